@@ -1,0 +1,3 @@
+// A cooperative task queue that fits resumable work into the time left before each frame.
+
+pub module
