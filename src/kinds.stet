@@ -1,0 +1,37 @@
+// Kinds of step, and what has been learned about how long each takes.
+
+// How many of a kind's latest steps its prediction comes from.
+const remembered_steps = 8
+
+// Steps of one kind are expected to take about as long as each other. Two kinds are the same if all
+// their fields are equal.
+pub data Kind {
+  name: Text,
+  // The prediction until a step of this kind has been timed.
+  first_guess: Duration = 1ms,
+} where first_guess >= 0s
+
+type History { recent: List<Duration> = [], predicted: Duration = 0s }
+
+pub type Estimates { histories: Map<Kind, History> }
+
+pub fn Estimates.new() -> Estimates { Estimates { histories: Map() } }
+
+pub fn Estimates.predict(self, kind: Kind) -> Duration {
+  @histories.get(kind)?.predicted else kind.first_guess
+}
+
+pub fn Estimates.learn(edit self, kind: Kind, took: Duration) {
+  edit history = @histories.get_or_insert(kind, History {})
+  if history.recent.size == remembered_steps { history.recent.remove(0) }
+  history.recent.push(took)
+  history.predicted = second_slowest(history.recent)
+}
+
+// An average would be too low for about half of all steps. The slowest would let a single hiccup
+// shut its kind out of every frame, and a kind that doesn't run can't be timed again.
+fn second_slowest(times: [Duration]) -> Duration {
+  require not times.is_empty()
+
+  times.sorted()[max(times.size - 2, 0)]
+}
