@@ -3,5 +3,8 @@
 pub module
 
 import ./src/kinds
+import ./src/line
 
 pub type Kind = kinds.Kind
+pub type TaskId = line.TaskId
+pub type Urgency = line.Urgency

@@ -1,0 +1,66 @@
+// The tasks that are ready to run, in order of urgency and then of arrival.
+//
+// Tasks of one kind and urgency either all fit or all don't, so they share a lane, and choosing a
+// step only looks at the front of each lane, however many tasks are waiting.
+
+import ./kinds { Kind }
+
+pub type Urgency = high | normal | low
+
+// A queue numbers its tasks from 0, in the order that they were added.
+pub type TaskId = distinct Int
+
+pub data Task<Work: Owned> { id: TaskId, kind: Kind, urgency: Urgency, work: Work }
+
+// Each arrival gets a higher turn than the one before.
+pub data Waiter<Work: Owned> { id: TaskId, turn: Int, work: Work }
+
+pub data Lane<Work: Owned> { kind: Kind, urgency: Urgency, waiters: Deque<Waiter<Work>> }
+
+// A lane is dropped when its last task leaves.
+pub type Line<Work: Owned> { pub readonly lanes: List<Lane<Work>>, next_turn: Int }
+
+pub fn Line.new() -> Line<Work> { Line { lanes: [], next_turn: 0 } }
+
+pub fn Line.task_count(self) -> Int { @lanes.sum(lane => lane.waiters.size) }
+
+// Puts a task behind all the others that are as urgent.
+pub fn Line.push(edit self, take task: Task<Work>) {
+  Task { id, kind, urgency, work } = take task
+  waiter = Waiter { id, turn: @next_turn, work }
+  @next_turn += 1
+
+  match @lanes.find_where(lane => lane.urgency == urgency and lane.kind == kind) {
+    some(at) => @lanes[at].waiters.push_back(waiter)
+    none => @lanes.push(Lane { kind, urgency, waiters: Deque.of([waiter]) })
+  }
+}
+
+// Takes the task at the front of a lane. The other lanes' positions may change.
+pub fn Line.pop(edit self, at: Int) -> Task<Work> {
+  require 0 <= at < @lanes.size
+
+  edit lane = @lanes[at]
+  Waiter { id, work, .. } = lane.waiters.remove(0)
+  task = Task { id, kind: lane.kind, urgency: lane.urgency, work }
+  if lane.waiters.is_empty() { _ = @lanes.swap_remove(at) }
+  task
+}
+
+// Returns the position of the lane whose front task is first in line, among those that qualify.
+pub fn Line.first_where(self, qualifies: fn(Lane<Work>) -> Bool) -> Int? {
+  var first: Int? = none
+  for at, lane in @lanes {
+    if first is some(best) and not lane.is_ahead_of(@lanes[best]) { continue }
+    if qualifies(lane) { first = at }
+  }
+
+  first
+}
+
+pub fn Lane.front(self) -> read Waiter<Work> { @waiters[0] }
+
+pub fn Lane.is_ahead_of(self, other: Lane<Work>) -> Bool {
+  if @urgency != other.urgency { return Int(@urgency) < Int(other.urgency) }
+  @front().turn < other.front().turn
+}
