@@ -1,10 +1,112 @@
 // A cooperative task queue that fits resumable work into the time left before each frame.
+//
+// The queue runs nothing and reads no clock. In each frame, call `begin_frame`, then `next_step`
+// and `finish_step` in turn until there's no next step, and then `end_frame`.
 
 pub module
 
-import ./src/kinds
-import ./src/line
+import ./src/frame as frames { Frame }
+import ./src/kinds { Estimates }
+import ./src/line { Line, Task }
 
 pub type Kind = kinds.Kind
+pub type Report = frames.Report
 pub type TaskId = line.TaskId
 pub type Urgency = line.Urgency
+
+// A step for the caller to run now. `work` is what the task was added with, or what its last step
+// left to do.
+pub data Step<Work: Owned> { task: TaskId, kind: Kind, work: Work, predicted: Duration }
+
+// What's left of a task after a step.
+pub type Outcome<Work: Owned> = done | more(Work)
+
+// Why a call was refused. A refused call changes nothing.
+pub type Misuse = no_frame | frame_not_ended | no_step | step_not_finished | negative_time
+
+Misuse is Shown {
+  fn text(self) -> Text {
+    match self {
+      :no_frame => "no frame is under way: call begin_frame first"
+      :frame_not_ended => "a frame is still under way: call end_frame first"
+      :no_step => "no step is running: call next_step first"
+      :step_not_finished => "a step is still running: call finish_step first"
+      :negative_time => "a step can't take a negative time"
+    }
+  }
+}
+
+// The task whose work the caller is holding.
+type Running { task: TaskId, kind: Kind, urgency: Urgency }
+
+// `Work` is the caller's own description of what a task still has to do.
+pub type Queue<Work: Owned> {
+  line: Line<Work>,
+  estimates: Estimates,
+  frame: Frame? = none,
+  running: Running? = none,
+  frames_begun: Int = 0,
+  tasks_added: Int = 0,
+}
+
+pub fn Queue.new() -> Queue<Work> { Queue { line: Line.new(), estimates: Estimates.new() } }
+
+// Returns how many tasks aren't done yet, including one that's running.
+pub fn Queue.task_count(self) -> Int { @line.task_count() + Int(@running is not none) }
+
+// Returns how long the next step of this kind is expected to take.
+pub fn Queue.predict(self, kind: Kind) -> Duration { @estimates.predict(kind) }
+
+// Queues a task. If a frame is under way, the task may run in it.
+pub fn Queue.add(
+  edit self,
+  take work: Work,
+  take kind: Kind,
+  urgency: Urgency = :normal,
+) -> ignorable TaskId {
+  id = TaskId(@tasks_added)
+  @tasks_added += 1
+  @line.push(Task { id, kind, urgency, work })
+  id
+}
+
+// Begins a frame that has this much time for steps, which is negative if it's already late.
+pub fn Queue.begin_frame(edit self, time_left: Duration) fails Misuse {
+  if @frame is not none { fail :frame_not_ended }
+  @frames_begun += 1
+  @frame = Frame.new(@frames_begun, time_left)
+}
+
+// Starts a step, or returns none if no task can have one in what's left of this frame.
+pub fn Queue.next_step(edit self) -> Step<Work>? fails Misuse {
+  frame = @frame else fail :no_frame
+  if @running is not none { fail :step_not_finished }
+
+  at = try @line.first_where(lane => @estimates.predict(lane.kind) <= frame.time_left)
+  Task { id, kind, urgency, work } = @line.pop(at)
+  predicted = @estimates.predict(kind)
+  @running = Running { task: id, kind, urgency }
+  Step { task: id, kind, work, predicted }
+}
+
+// Reports how long the running step took. If its task has more to do, it goes to the back of the
+// line.
+pub fn Queue.finish_step(edit self, took: Duration, take outcome: Outcome<Work>) fails Misuse {
+  edit frame = @frame else fail :no_frame
+  if took < 0s { fail :negative_time }
+  Running { task: id, kind, urgency } = @running.take() else fail :no_step
+
+  frame.finish_step(took)
+  @estimates.learn(kind, took)
+  match take outcome {
+    :done => {}
+    :more(work) => @line.push(Task { id, kind, urgency, work })
+  }
+}
+
+// Ends the frame, which is allowed even if more steps would fit.
+pub fn Queue.end_frame(edit self) -> Report fails Misuse {
+  if @running is not none { fail :step_not_finished }
+  frame = @frame.take() else fail :no_frame
+  frame.report()
+}

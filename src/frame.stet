@@ -1,0 +1,23 @@
+// The state of the frame that's under way.
+
+pub type Frame {
+  // Frames are numbered from 1.
+  pub readonly number: Int,
+  // This is negative once the frame has overrun.
+  pub readonly time_left: Duration,
+  step_count: Int = 0,
+}
+
+// What happened in a frame. `time_left` is negative if it overran.
+pub data Report { frame: Int, step_count: Int, time_left: Duration }
+
+pub fn Frame.new(number: Int, time_left: Duration) -> Frame { Frame { number, time_left } }
+
+pub fn Frame.finish_step(edit self, took: Duration) {
+  @step_count += 1
+  @time_left -= took
+}
+
+pub fn Frame.report(self) -> Report {
+  Report { frame: @number, step_count: @step_count, time_left: @time_left }
+}

@@ -1,0 +1,47 @@
+// Named jobs, and a frame loop that runs them, for the tests in this folder.
+import interframe { Kind, Queue, Report }
+
+pub data Job { name: Text, takes: Duration, steps_left: Int }
+
+pub const endless = 1_000_000
+
+// Adds a job of its own kind, whose steps take just as long as predicted.
+pub fn add_job(
+  edit queue: Queue<Job>,
+  name: Str,
+  takes: Duration,
+  steps: Int = 1,
+  urgency: interframe.Urgency = :normal,
+) {
+  queue.add(Job { name, takes, steps_left: steps }, Kind { name, first_guess: takes }, urgency)
+}
+
+// Runs steps until there are no more, and returns their jobs' names.
+pub fn run_steps(edit queue: Queue<Job>) -> Text {
+  var names = List<Text>()
+  while queue.next_step() is some(step) {
+    names.push(step.work.name)
+    rest = Job { ..step.work, steps_left: step.work.steps_left - 1 }
+    queue.finish_step(rest.takes, if rest.steps_left == 0 { :done } else { :more(rest) })
+  }
+
+  names.join(" ")
+}
+
+pub fn report_of_frame(edit queue: Queue<Job>, time_left: Duration) -> Report {
+  queue.begin_frame(time_left)
+  _ = run_steps(edit queue)
+  queue.end_frame()
+}
+
+// Runs some frames, and returns the names of the jobs that had steps, with a | between frames.
+pub fn run_frames(edit queue: Queue<Job>, time_left: Duration, count: Int = 1) -> Text {
+  var frames = List<Text>()
+  for _ in 0..count {
+    queue.begin_frame(time_left)
+    frames.push(run_steps(edit queue))
+    _ = queue.end_frame()
+  }
+
+  frames.join("|")
+}
