@@ -18,8 +18,8 @@ pub type Urgency = line.Urgency
 // left to do.
 pub data Step<Work: Owned> { task: TaskId, kind: Kind, work: Work, predicted: Duration }
 
-// What's left of a task after a step.
-pub type Outcome<Work: Owned> = done | more(Work)
+// What's left of a task after a step. With `next_frame`, the rest won't run in this frame.
+pub type Outcome<Work: Owned> = done | more(Work) | next_frame(Work)
 
 // Why a call was refused. A refused call changes nothing.
 pub type Misuse = no_frame | frame_not_ended | no_step | step_not_finished | negative_time
@@ -42,6 +42,8 @@ type Running { task: TaskId, kind: Kind, urgency: Urgency }
 // `Work` is the caller's own description of what a task still has to do.
 pub type Queue<Work: Owned> {
   line: Line<Work>,
+  // Work for the next frame, which joins the line when this one ends.
+  held: List<Task<Work>> = [],
   estimates: Estimates,
   frame: Frame? = none,
   running: Running? = none,
@@ -52,7 +54,7 @@ pub type Queue<Work: Owned> {
 pub fn Queue.new() -> Queue<Work> { Queue { line: Line.new(), estimates: Estimates.new() } }
 
 // Returns how many tasks aren't done yet, including one that's running.
-pub fn Queue.task_count(self) -> Int { @line.task_count() + Int(@running is not none) }
+pub fn Queue.task_count(self) -> Int { @line.task_count() + @held.size + Int(@running is not none) }
 
 // Returns how long the next step of this kind is expected to take.
 pub fn Queue.predict(self, kind: Kind) -> Duration { @estimates.predict(kind) }
@@ -64,10 +66,28 @@ pub fn Queue.add(
   take kind: Kind,
   urgency: Urgency = :normal,
 ) -> ignorable TaskId {
-  id = TaskId(@tasks_added)
-  @tasks_added += 1
+  id = @new_id()
   @line.push(Task { id, kind, urgency, work })
   id
+}
+
+// Queues a task that won't run in the frame that's under way. Between frames, it's the same as
+// `add`.
+pub fn Queue.add_for_next_frame(
+  edit self,
+  take work: Work,
+  take kind: Kind,
+  urgency: Urgency = :normal,
+) -> ignorable TaskId {
+  if @frame is none { return @add(work, kind, urgency) }
+  id = @new_id()
+  @held.push(Task { id, kind, urgency, work })
+  id
+}
+
+fn Queue.new_id(edit self) -> TaskId {
+  @tasks_added += 1
+  TaskId(@tasks_added - 1)
 }
 
 // Begins a frame that has this much time for steps, which is negative if it's already late.
@@ -101,6 +121,7 @@ pub fn Queue.finish_step(edit self, took: Duration, take outcome: Outcome<Work>)
   match take outcome {
     :done => {}
     :more(work) => @line.push(Task { id, kind, urgency, work })
+    :next_frame(work) => @held.push(Task { id, kind, urgency, work })
   }
 }
 
@@ -108,5 +129,7 @@ pub fn Queue.finish_step(edit self, took: Duration, take outcome: Outcome<Work>)
 pub fn Queue.end_frame(edit self) -> Report fails Misuse {
   if @running is not none { fail :step_not_finished }
   frame = @frame.take() else fail :no_frame
+  released = replace(edit @held, [])
+  for task in take released { @line.push(task) }
   frame.report()
 }
