@@ -8,15 +8,23 @@ pub module
 import ./src/frame as frames { Frame }
 import ./src/kinds { Estimates }
 import ./src/line { Line, Task }
+import ./src/overdue { find_overdue }
 
 pub type Kind = kinds.Kind
+pub type Patience = overdue.Patience
 pub type Report = frames.Report
 pub type TaskId = line.TaskId
 pub type Urgency = line.Urgency
 
 // A step for the caller to run now. `work` is what the task was added with, or what its last step
-// left to do.
-pub data Step<Work: Owned> { task: TaskId, kind: Kind, work: Work, predicted: Duration }
+// left to do. A step is forced if it's predicted to take longer than the time that's left.
+pub data Step<Work: Owned> {
+  task: TaskId,
+  kind: Kind,
+  work: Work,
+  predicted: Duration,
+  is_forced: Bool,
+}
 
 // What's left of a task after a step. With `next_frame`, the rest won't run in this frame.
 pub type Outcome<Work: Owned> = done | more(Work) | next_frame(Work)
@@ -45,13 +53,18 @@ pub type Queue<Work: Owned> {
   // Work for the next frame, which joins the line when this one ends.
   held: List<Task<Work>> = [],
   estimates: Estimates,
+  patience: Patience,
+  // The urgency of the last overdue task that was forced through.
+  last_served: Urgency = :low,
   frame: Frame? = none,
   running: Running? = none,
   frames_begun: Int = 0,
   tasks_added: Int = 0,
 }
 
-pub fn Queue.new() -> Queue<Work> { Queue { line: Line.new(), estimates: Estimates.new() } }
+pub fn Queue.new(patience: Patience = Patience {}) -> Queue<Work> {
+  Queue { line: Line.new(), estimates: Estimates.new(), patience }
+}
 
 // Returns how many tasks aren't done yet, including one that's running.
 pub fn Queue.task_count(self) -> Int { @line.task_count() + @held.size + Int(@running is not none) }
@@ -67,7 +80,7 @@ pub fn Queue.add(
   urgency: Urgency = :normal,
 ) -> ignorable TaskId {
   id = @new_id()
-  @line.push(Task { id, kind, urgency, work })
+  @line.push(Task { id, kind, urgency, work }, @frames_begun)
   id
 }
 
@@ -99,14 +112,26 @@ pub fn Queue.begin_frame(edit self, time_left: Duration) fails Misuse {
 
 // Starts a step, or returns none if no task can have one in what's left of this frame.
 pub fn Queue.next_step(edit self) -> Step<Work>? fails Misuse {
-  frame = @frame else fail :no_frame
+  edit frame = @frame else fail :no_frame
   if @running is not none { fail :step_not_finished }
 
-  at = try @line.first_where(lane => @estimates.predict(lane.kind) <= frame.time_left)
+  overdue_at = if frame.has_served_overdue {
+    none
+  } else {
+    find_overdue(@line, @patience, frame.number, @last_served)
+  }
+
+  first_at = @line.first_where(lane => @estimates.predict(lane.kind) <= frame.time_left)
+  at = try (overdue_at else first_at)
   Task { id, kind, urgency, work } = @line.pop(at)
+  if overdue_at == at {
+    frame.serve_overdue()
+    @last_served = urgency
+  }
+
   predicted = @estimates.predict(kind)
   @running = Running { task: id, kind, urgency }
-  Step { task: id, kind, work, predicted }
+  Step { task: id, kind, work, predicted, is_forced: predicted > frame.time_left }
 }
 
 // Reports how long the running step took. If its task has more to do, it goes to the back of the
@@ -120,7 +145,7 @@ pub fn Queue.finish_step(edit self, took: Duration, take outcome: Outcome<Work>)
   @estimates.learn(kind, took)
   match take outcome {
     :done => {}
-    :more(work) => @line.push(Task { id, kind, urgency, work })
+    :more(work) => @line.push(Task { id, kind, urgency, work }, @frames_begun)
     :next_frame(work) => @held.push(Task { id, kind, urgency, work })
   }
 }
@@ -130,6 +155,6 @@ pub fn Queue.end_frame(edit self) -> Report fails Misuse {
   if @running is not none { fail :step_not_finished }
   frame = @frame.take() else fail :no_frame
   released = replace(edit @held, [])
-  for task in take released { @line.push(task) }
+  for task in take released { @line.push(task, @frames_begun) }
   frame.report()
 }

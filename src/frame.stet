@@ -5,6 +5,8 @@ pub type Frame {
   pub readonly number: Int,
   // This is negative once the frame has overrun.
   pub readonly time_left: Duration,
+  // Whether this frame has forced an overdue task through. It does that only once.
+  pub readonly has_served_overdue: Bool = false,
   step_count: Int = 0,
 }
 
@@ -12,6 +14,8 @@ pub type Frame {
 pub data Report { frame: Int, step_count: Int, time_left: Duration }
 
 pub fn Frame.new(number: Int, time_left: Duration) -> Frame { Frame { number, time_left } }
+
+pub fn Frame.serve_overdue(edit self) { @has_served_overdue = true }
 
 pub fn Frame.finish_step(edit self, took: Duration) {
   @step_count += 1

@@ -12,8 +12,14 @@ pub type TaskId = distinct Int
 
 pub data Task<Work: Owned> { id: TaskId, kind: Kind, urgency: Urgency, work: Work }
 
-// Each arrival gets a higher turn than the one before.
-pub data Waiter<Work: Owned> { id: TaskId, turn: Int, work: Work }
+pub data Waiter<Work: Owned> {
+  id: TaskId,
+  // Each arrival gets a higher turn than the one before.
+  turn: Int,
+  // The number of the last frame that had begun when it arrived.
+  since: Int,
+  work: Work,
+}
 
 pub data Lane<Work: Owned> { kind: Kind, urgency: Urgency, waiters: Deque<Waiter<Work>> }
 
@@ -25,9 +31,9 @@ pub fn Line.new() -> Line<Work> { Line { lanes: [], next_turn: 0 } }
 pub fn Line.task_count(self) -> Int { @lanes.sum(lane => lane.waiters.size) }
 
 // Puts a task behind all the others that are as urgent.
-pub fn Line.push(edit self, take task: Task<Work>) {
+pub fn Line.push(edit self, take task: Task<Work>, frame_number: Int) {
   Task { id, kind, urgency, work } = take task
-  waiter = Waiter { id, turn: @next_turn, work }
+  waiter = Waiter { id, turn: @next_turn, since: frame_number, work }
   @next_turn += 1
 
   match @lanes.find_where(lane => lane.urgency == urgency and lane.kind == kind) {

@@ -2,7 +2,7 @@
 fn line_of(tasks: [(Str, Urgency)]) -> Line<Text> {
   var line = Line<Text>.new()
   for id, (name, urgency) in tasks {
-    line.push(Task { id: TaskId(id), kind: Kind { name: name[..1] }, urgency, work: name })
+    line.push(Task { id: TaskId(id), kind: Kind { name: name[..1] }, urgency, work: name }, 0)
   }
 
   line
