@@ -5,11 +5,13 @@
 
 pub module
 
+import ./src/choice { choose }
 import ./src/frame as frames { Frame }
 import ./src/kinds { Estimates }
 import ./src/line { Line, Task }
 import ./src/overdue { find_overdue }
 
+pub type Access = kinds.Access
 pub type Kind = kinds.Kind
 pub type Patience = overdue.Patience
 pub type Report = frames.Report
@@ -121,9 +123,9 @@ pub fn Queue.next_step(edit self) -> Step<Work>? fails Misuse {
     find_overdue(@line, @patience, frame.number, @last_served)
   }
 
-  first_at = @line.first_where(lane => @estimates.predict(lane.kind) <= frame.time_left)
-  at = try (overdue_at else first_at)
-  Task { id, kind, urgency, work } = @line.pop(at)
+  at = try choose(@line, @estimates, frame, overdue_at)
+  Task { id, kind, urgency, work, .. } = @line.pop(at)
+  frame.start_step(kind.access)
   if overdue_at == at {
     frame.serve_overdue()
     @last_served = urgency
@@ -143,10 +145,11 @@ pub fn Queue.finish_step(edit self, took: Duration, take outcome: Outcome<Work>)
 
   frame.finish_step(took)
   @estimates.learn(kind, took)
+  last_step_frame = frame.number
   match take outcome {
     :done => {}
-    :more(work) => @line.push(Task { id, kind, urgency, work }, @frames_begun)
-    :next_frame(work) => @held.push(Task { id, kind, urgency, work })
+    :more(work) => @line.push(Task { id, kind, urgency, last_step_frame, work }, @frames_begun)
+    :next_frame(work) => @held.push(Task { id, kind, urgency, last_step_frame, work })
   }
 }
 

@@ -3,10 +3,15 @@
 // How many of a kind's latest steps its prediction comes from.
 const remembered_steps = 8
 
+// What a step does to the state that's drawn, such as a page's layout. A step that both reads and
+// changes it is a write.
+pub type Access = read | write | neither
+
 // Steps of one kind are expected to take about as long as each other. Two kinds are the same if all
 // their fields are equal.
 pub data Kind {
   name: Text,
+  access: Access = :neither,
   // The prediction until a step of this kind has been timed.
   first_guess: Duration = 1ms,
 } where first_guess >= 0s

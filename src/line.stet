@@ -10,7 +10,13 @@ pub type Urgency = high | normal | low
 // A queue numbers its tasks from 0, in the order that they were added.
 pub type TaskId = distinct Int
 
-pub data Task<Work: Owned> { id: TaskId, kind: Kind, urgency: Urgency, work: Work }
+pub data Task<Work: Owned> {
+  id: TaskId,
+  kind: Kind,
+  urgency: Urgency,
+  last_step_frame: Int? = none,
+  work: Work,
+}
 
 pub data Waiter<Work: Owned> {
   id: TaskId,
@@ -18,6 +24,7 @@ pub data Waiter<Work: Owned> {
   turn: Int,
   // The number of the last frame that had begun when it arrived.
   since: Int,
+  last_step_frame: Int?,
   work: Work,
 }
 
@@ -32,8 +39,8 @@ pub fn Line.task_count(self) -> Int { @lanes.sum(lane => lane.waiters.size) }
 
 // Puts a task behind all the others that are as urgent.
 pub fn Line.push(edit self, take task: Task<Work>, frame_number: Int) {
-  Task { id, kind, urgency, work } = take task
-  waiter = Waiter { id, turn: @next_turn, since: frame_number, work }
+  Task { id, kind, urgency, last_step_frame, work } = take task
+  waiter = Waiter { id, turn: @next_turn, since: frame_number, last_step_frame, work }
   @next_turn += 1
 
   match @lanes.find_where(lane => lane.urgency == urgency and lane.kind == kind) {
@@ -47,18 +54,18 @@ pub fn Line.pop(edit self, at: Int) -> Task<Work> {
   require 0 <= at < @lanes.size
 
   edit lane = @lanes[at]
-  Waiter { id, work, .. } = lane.waiters.remove(0)
-  task = Task { id, kind: lane.kind, urgency: lane.urgency, work }
+  Waiter { id, last_step_frame, work, .. } = lane.waiters.remove(0)
+  task = Task { id, kind: lane.kind, urgency: lane.urgency, last_step_frame, work }
   if lane.waiters.is_empty() { _ = @lanes.swap_remove(at) }
   task
 }
 
 // Returns the position of the lane whose front task is first in line, among those that qualify.
-pub fn Line.first_where(self, qualifies: fn(Lane<Work>) -> Bool) -> Int? {
+pub fn Line.first_where(self, qualifies: fn(Int, Lane<Work>) -> Bool) -> Int? {
   var first: Int? = none
   for at, lane in @lanes {
     if first is some(best) and not lane.is_ahead_of(@lanes[best]) { continue }
-    if qualifies(lane) { first = at }
+    if qualifies(at, lane) { first = at }
   }
 
   first
@@ -69,4 +76,19 @@ pub fn Lane.front(self) -> read Waiter<Work> { @waiters[0] }
 pub fn Lane.is_ahead_of(self, other: Lane<Work>) -> Bool {
   if @urgency != other.urgency { return Int(@urgency) < Int(other.urgency) }
   @front().turn < other.front().turn
+}
+
+// Returns how many of this lane's tasks are ahead of the front task of another.
+pub fn Lane.count_ahead_of(self, other: Lane<Work>) -> Int {
+  if not @is_ahead_of(other) { return 0 }
+  if @urgency != other.urgency { return @waiters.size }
+
+  // A lane is in order of turns, so this is a binary search.
+  var low = 0, high = @waiters.size
+  while low < high {
+    middle = low + (high - low) / 2
+    if @waiters[middle].turn < other.front().turn { low = middle + 1 } else { high = middle }
+  }
+
+  low
 }

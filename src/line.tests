@@ -10,7 +10,7 @@ fn line_of(tasks: [(Str, Urgency)]) -> Line<Text> {
 
 fn drain(edit line: Line<Text>, skipped_kind: Str = "") -> Text {
   var names = List<Text>()
-  while line.first_where(lane => lane.kind.name != skipped_kind) is some(at) {
+  while line.first_where((_, lane) => lane.kind.name != skipped_kind) is some(at) {
     names.push(line.pop(at).work)
   }
 

@@ -36,7 +36,7 @@ pub fn find_overdue<Work: Owned>(
 ) -> Int? {
   for urgency in rotation_after(last_served) {
     // The first in line has waited longest.
-    at = line.first_where(lane => lane.urgency == urgency) else continue
+    at = line.first_where((_, lane) => lane.urgency == urgency) else continue
     if is_overdue(line.lanes[at], patience, frame_number) { return at }
   }
 

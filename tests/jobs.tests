@@ -1,19 +1,22 @@
 // Named jobs, and a frame loop that runs them, for the tests in this folder.
-import interframe { Kind, Queue, Report }
+import interframe { Access, Kind, Queue, Report, Urgency }
 
 pub data Job { name: Text, takes: Duration, steps_left: Int }
 
 pub const endless = 1_000_000
 
-// Adds a job of its own kind, whose steps take just as long as predicted.
+// Adds a job of its own kind, whose steps take just as long as predicted. It reads or writes
+// if its name starts with that word.
 pub fn add_job(
   edit queue: Queue<Job>,
   name: Str,
   takes: Duration,
   steps: Int = 1,
-  urgency: interframe.Urgency = :normal,
+  urgency: Urgency = :normal,
 ) {
-  queue.add(Job { name, takes, steps_left: steps }, Kind { name, first_guess: takes }, urgency)
+  access = Access.all.first_where(access => name.starts_with(access.name)) else :neither
+  kind = Kind { name, access, first_guess: takes }
+  queue.add(Job { name, takes, steps_left: steps }, kind, urgency)
 }
 
 // Runs steps until there are no more, and returns their jobs' names.

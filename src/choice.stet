@@ -1,0 +1,60 @@
+// Chooses which task has the next step.
+
+import ./frame { Frame }
+import ./kinds { Estimates }
+import ./line { Lane, Line }
+
+// Returns the position of the lane whose front task goes next. `overdue_at` is the lane of the task
+// that this frame still has to force through.
+pub fn choose<Work: Owned>(
+  line: Line<Work>,
+  estimates: Estimates,
+  frame: Frame,
+  overdue_at: Int?,
+) -> Int? {
+  // An overdue task goes first, when it's likeliest to fit. But a write would shut out the frame's
+  // reads, so it's the first of the writes, and its time is set aside until then.
+  var room = frame.time_left
+  if overdue_at is some(at) {
+    if line.lanes[at].kind.access != :write { return at }
+    room -= estimates.predict(line.lanes[at].kind)
+  }
+
+  first_at = try line.first_where((at, lane) => {
+    at == overdue_at or (frame.allows(lane.kind.access) and fits(lane, estimates, room))
+  })
+
+  if line.lanes[first_at].kind.access != :write { return first_at }
+  read_before_writes(line, estimates, frame, overdue_at, room) else overdue_at else first_at
+}
+
+fn fits<Work: Owned>(lane: Lane<Work>, estimates: Estimates, room: Duration) -> Bool {
+  estimates.predict(lane.kind) <= room
+}
+
+// Returns the lane of a read that may pass the write at the head of the line. So that reads can't
+// crowd out writes, it has to leave time for a step of each task that it passes, and it can't pass
+// once it has had a step in this frame.
+fn read_before_writes<Work: Owned>(
+  line: Line<Work>,
+  estimates: Estimates,
+  frame: Frame,
+  overdue_at: Int?,
+  room: Duration,
+) -> Int? {
+  if not frame.allows(:read) { return none }
+  read_at =
+    try line.first_where((_, lane) => { lane.kind.access == :read and fits(lane, estimates, room) })
+
+  reads = line.lanes[read_at]
+  if reads.front().last_step_frame == frame.number { return none }
+
+  var needed = estimates.predict(reads.kind)
+  for at, lane in line.lanes {
+    var passed = lane.count_ahead_of(reads)
+    if at == overdue_at and passed > 0 { passed -= 1 }  // Its time is set aside already.
+    if fits(lane, estimates, room) { needed += estimates.predict(lane.kind) * passed }
+  }
+
+  if needed <= room { read_at } else { none }
+}

@@ -1,0 +1,84 @@
+import interframe { Patience, Queue }
+import ./jobs { Job, add_job, endless, run_frames, run_steps }
+
+test "interleaved reads and writes run as a group of reads and then a group of writes" {
+  var queue = Queue<Job>.new()
+  for name in ["write1", "read1", "write2", "read2"] { add_job(edit queue, name, 1ms) }
+  expect run_frames(edit queue, 9ms) == "read1 read2 write1 write2"
+}
+
+test "a backlog is grouped a frame at a time" {
+  var queue = Queue<Job>.new()
+  for _ in 0..4 {
+    for name in ["write", "read"] { add_job(edit queue, name, 1ms) }
+  }
+
+  expect run_frames(edit queue, 4ms, count: 2) == "read read write write|read read write write"
+}
+
+test "a read that arrives after a write waits for the next frame, and other work doesn't" {
+  var queue = Queue<Job>.new()
+  queue.begin_frame(9ms)
+  add_job(edit queue, "write", 1ms)
+  expect run_steps(edit queue) == "write"
+  add_job(edit queue, "read", 1ms, urgency: :high)
+  add_job(edit queue, "sum", 1ms)
+  expect run_steps(edit queue) == "sum"
+  _ = queue.end_frame()
+  expect run_frames(edit queue, 9ms) == "read"
+}
+
+test "a read goes before more urgent writes only if it leaves them time" {
+  var queue = Queue<Job>.new()
+  for _ in 0..2 { add_job(edit queue, "write", 2ms, urgency: :high) }
+  add_job(edit queue, "read", 2ms, urgency: :low)
+  time_left = each(6ms, 5999us)
+  expected = if time_left == 6ms { "read write write|" } else { "write write|read" }
+  expect run_frames(edit queue, time_left, count: 2) == expected
+}
+
+test "a step that doesn't fit holds up neither reads nor writes" {
+  var queue = Queue<Job>.new()
+  for name in ["read_all", "write_all"] { add_job(edit queue, name, 20ms) }
+  for name in ["write", "read"] { add_job(edit queue, name, 1ms) }
+  expect run_frames(edit queue, 5ms) == "read write"
+}
+
+test "an endless read passes a write only once in a frame" {
+  var queue = Queue<Job>.new()
+  add_job(edit queue, "write", 1ms, steps: endless, urgency: :high)
+  add_job(edit queue, "read", 1ms, steps: endless, urgency: :low)
+  expect run_frames(edit queue, 3ms, count: 2) == "read write write|read write write"
+}
+
+test "an equally urgent read and write take turns, when a frame has room for one" {
+  var queue = Queue<Job>.new()
+  for name in ["read", "write"] { add_job(edit queue, name, 3ms, steps: endless) }
+  expect run_frames(edit queue, 4ms, count: 4) == "read|write|read|write"
+}
+
+test "an overdue write has its time set aside, and is the first of the writes" {
+  var queue = Queue<Job>.new(Patience { low: 0 })
+  add_job(edit queue, "write_old", 2ms, urgency: :low)
+  add_job(edit queue, "read", 1ms, steps: 3, urgency: :high)
+  add_job(edit queue, "write_new", 1ms)
+  time_left = each(1ms, 4ms, 6ms)
+  expect run_frames(edit queue, time_left) == match time_left.ms() {
+    1 => "write_old"
+    4 => "read read write_old"
+    else => "read read read write_old write_new"
+  }
+}
+
+test "an overdue write's time is set aside only once" {
+  var queue = Queue<Job>.new(Patience { normal: 0 })
+  for name in ["write", "write", "read"] { add_job(edit queue, name, 1ms) }
+  expect run_frames(edit queue, 3ms) == "read write write"
+}
+
+test "endless urgent writes don't starve a read" {
+  var queue = Queue<Job>.new(Patience { low: 1 })
+  add_job(edit queue, "write", 3ms, steps: endless, urgency: :high)
+  add_job(edit queue, "read", 3ms, urgency: :low)
+  expect run_frames(edit queue, 4ms, count: 3) == "write|read|write"
+}
