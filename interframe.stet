@@ -6,16 +6,20 @@
 pub module
 
 import ./src/choice { choose }
-import ./src/frame as frames { Frame }
+import ./src/frame { Frame }
 import ./src/kinds { Estimates }
 import ./src/line { Line, Task }
 import ./src/overdue { find_overdue }
+import ./src/report
 
 pub type Access = kinds.Access
+pub type Cause = report.Cause
 pub type Kind = kinds.Kind
+pub type Overrun = report.Overrun
 pub type Patience = overdue.Patience
-pub type Report = frames.Report
+pub type Report = report.Report
 pub type TaskId = line.TaskId
+pub type TimedStep = report.TimedStep
 pub type Urgency = line.Urgency
 
 // A step for the caller to run now. `work` is what the task was added with, or what its last step
@@ -143,7 +147,8 @@ pub fn Queue.finish_step(edit self, took: Duration, take outcome: Outcome<Work>)
   if took < 0s { fail :negative_time }
   Running { task: id, kind, urgency } = @running.take() else fail :no_step
 
-  frame.finish_step(took)
+  step = TimedStep { task: id, kind, predicted: @estimates.predict(kind), took }
+  frame.finish_step(step, was_guess: not @estimates.has_timed(kind))
   @estimates.learn(kind, took)
   last_step_frame = frame.number
   match take outcome {
@@ -151,6 +156,14 @@ pub fn Queue.finish_step(edit self, took: Duration, take outcome: Outcome<Work>)
     :more(work) => @line.push(Task { id, kind, urgency, last_step_frame, work }, @frames_begun)
     :next_frame(work) => @held.push(Task { id, kind, urgency, last_step_frame, work })
   }
+}
+
+// Tells the queue that no more than this is left of the frame, because time has gone outside its
+// steps. It's refused during a step, whose time would then be counted twice.
+pub fn Queue.lower_time_left(edit self, time_left: Duration) fails Misuse {
+  edit frame = @frame else fail :no_frame
+  if @running is not none { fail :step_not_finished }
+  frame.lower_time_left(time_left, :other_work)
 }
 
 // Ends the frame, which is allowed even if more steps would fit.

@@ -1,6 +1,7 @@
 // The state of the frame that's under way.
 
 import ./kinds { Access }
+import ./report { Cause, Overrun, Report, TimedStep }
 
 pub type Frame {
   // Frames are numbered from 1.
@@ -11,12 +12,14 @@ pub type Frame {
   pub readonly has_served_overdue: Bool = false,
   pub readonly has_written: Bool = false,
   step_count: Int = 0,
+  overruns: List<Overrun> = [],
 }
 
-// What happened in a frame. `time_left` is negative if it overran.
-pub data Report { frame: Int, step_count: Int, time_left: Duration }
-
-pub fn Frame.new(number: Int, time_left: Duration) -> Frame { Frame { number, time_left } }
+pub fn Frame.new(number: Int, time_left: Duration) -> Frame {
+  var frame = Frame { number, time_left: max(time_left, 0s) }
+  frame.lower_time_left(time_left, :late_start)
+  frame
+}
 
 pub fn Frame.allows(self, access: Access) -> Bool { access != :read or not @has_written }
 
@@ -26,11 +29,27 @@ pub fn Frame.start_step(edit self, access: Access) {
 
 pub fn Frame.serve_overdue(edit self) { @has_served_overdue = true }
 
-pub fn Frame.finish_step(edit self, took: Duration) {
+pub fn Frame.finish_step(edit self, take step: TimedStep, was_guess: Bool) {
   @step_count += 1
-  @time_left -= took
+  time_left = @time_left - step.took
+  cause: Cause = if step.predicted > @time_left {
+    :forced(step)
+  } else if was_guess {
+    :wrong_guess(step)
+  } else {
+    :underestimated(step)
+  }
+
+  @lower_time_left(time_left, cause)
+}
+
+// All time is spent through here, so that whatever is spent past the deadline has a cause.
+pub fn Frame.lower_time_left(edit self, time_left: Duration, take cause: Cause) {
+  excess = min(@time_left, 0s) - time_left
+  if excess > 0s { @overruns.push(Overrun { cause, excess }) }
+  @time_left = min(@time_left, time_left)
 }
 
 pub fn Frame.report(self) -> Report {
-  Report { frame: @number, step_count: @step_count, time_left: @time_left }
+  Report { frame: @number, step_count: @step_count, time_left: @time_left, overruns: @overruns }
 }

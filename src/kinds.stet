@@ -22,6 +22,8 @@ pub type Estimates { histories: Map<Kind, History> }
 
 pub fn Estimates.new() -> Estimates { Estimates { histories: Map() } }
 
+pub fn Estimates.has_timed(self, kind: Kind) -> Bool { @histories.has(kind) }
+
 pub fn Estimates.predict(self, kind: Kind) -> Duration {
   @histories.get(kind)?.predicted else kind.first_guess
 }

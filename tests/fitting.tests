@@ -64,6 +64,7 @@ test "calls that are out of order are refused, and lose nothing" {
   id = queue.add("a", Kind { name: "a" })
   expect queue.next_step() fails :no_frame
   expect queue.finish_step(1ms, :done) fails :no_frame
+  expect queue.lower_time_left(0s) fails :no_frame
   expect queue.end_frame() fails :no_frame
 
   queue.begin_frame(5ms)
@@ -72,6 +73,7 @@ test "calls that are out of order are refused, and lose nothing" {
 
   expect queue.next_step()?.task == id
   expect queue.next_step() fails :step_not_finished
+  expect queue.lower_time_left(0s) fails :step_not_finished
   expect queue.end_frame() fails :step_not_finished
   expect queue.finish_step(-1us, :done) fails :negative_time
   expect queue.task_count() == 1
