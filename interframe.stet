@@ -109,6 +109,15 @@ fn Queue.new_id(edit self) -> TaskId {
   TaskId(@tasks_added - 1)
 }
 
+// Drops the waiting tasks that match, and returns how many there were. It looks at every task but a
+// running one, which is dropped by finishing its step with `:done`.
+pub fn Queue.cancel_where(edit self, matches: fn(TaskId, Work) -> Bool) -> ignorable Int {
+  count_before = @task_count()
+  @line.remove_where(matches)
+  @held.retain(task => not matches(task.id, task.work))
+  count_before - @task_count()
+}
+
 // Begins a frame that has this much time for steps, which is negative if it's already late.
 pub fn Queue.begin_frame(edit self, time_left: Duration) fails Misuse {
   if @frame is not none { fail :frame_not_ended }

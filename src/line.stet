@@ -60,6 +60,14 @@ pub fn Line.pop(edit self, at: Int) -> Task<Work> {
   task
 }
 
+pub fn Line.remove_where(edit self, matches: fn(TaskId, Work) -> Bool) {
+  for edit lane in @lanes {
+    lane.waiters.retain(waiter => not matches(waiter.id, waiter.work))
+  }
+
+  @lanes.retain(lane => not lane.waiters.is_empty())
+}
+
 // Returns the position of the lane whose front task is first in line, among those that qualify.
 pub fn Line.first_where(self, qualifies: fn(Int, Lane<Work>) -> Bool) -> Int? {
   var first: Int? = none
