@@ -67,6 +67,7 @@ pub type Queue<Work: Owned> {
   frames_begun: Int = 0,
   tasks_added: Int = 0,
 }
+  claim if @frame is some(frame) { frame.number == @frames_begun }
 
 pub fn Queue.new(patience: Patience = Patience {}) -> Queue<Work> {
   Queue { line: Line.new(), estimates: Estimates.new(), patience }
@@ -127,13 +128,20 @@ pub fn Queue.begin_frame(edit self, time_left: Duration) fails Misuse {
 
 // Starts a step, or returns none if no task can have one in what's left of this frame.
 pub fn Queue.next_step(edit self) -> Step<Work>? fails Misuse {
+  // A step that isn't expected to fit is marked as forced, and its task is overdue.
+  claim if succeeds and result is some(step) {
+    step.predicted == (old self).predict(step.kind)
+      and step.is_forced == (step.predicted > (old self).time_left())
+      and if step.is_forced { (old self).is_overdue(step.task) }
+  }
+
   edit frame = @frame else fail :no_frame
   if @running is not none { fail :step_not_finished }
 
-  overdue_at = if frame.has_served_overdue {
-    none
-  } else {
+  overdue_at = if frame.can_serve_overdue() {
     find_overdue(@line, @patience, frame.number, @last_served)
+  } else {
+    none
   }
 
   at = try choose(@line, @estimates, frame, overdue_at)
@@ -183,3 +191,30 @@ pub fn Queue.end_frame(edit self) -> Report fails Misuse {
   for task in take released { @line.push(task, @frames_begun) }
   frame.report()
 }
+
+// The claims here and in proved.stet are written in these terms, which are never compiled.
+
+pub spec fn Queue.time_left(self) -> Duration { @frame?.time_left else 0s }
+
+// Whether this task is at the front of its lane, and has waited too long.
+pub spec fn Queue.is_overdue(self, id: TaskId) -> Bool {
+  any lane in @line.lanes {
+    lane.front().id == id and @has_waited_too_long(lane.urgency, lane.front().since)
+  }
+}
+
+spec fn Queue.has_waited_too_long(self, urgency: Urgency, since: Int) -> Bool {
+  frames_missed = @frames_begun - since - 1
+  match urgency {
+    :high => frames_missed >= @patience.high
+    :normal => frames_missed >= @patience.normal
+    :low => frames_missed >= @patience.low
+  }
+}
+
+// Whether a frame is under way that has used its one chance to force a step.
+pub spec fn Queue.is_done_forcing(self) -> Bool {
+  @frame is some(frame) and not frame.can_serve_overdue()
+}
+
+pub spec fn Queue.is_done_reading(self) -> Bool { @frame is some(frame) and frame.has_written }

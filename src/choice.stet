@@ -12,6 +12,13 @@ pub fn choose<Work: Owned>(
   frame: Frame,
   overdue_at: Int?,
 ) -> Int? {
+  // Only the overdue task is let off fitting, and the order of reads and writes.
+  claim if result is some(at) and at != overdue_at {
+    0 <= at < line.lanes.size
+      and estimates.predict(line.lanes[at].kind) <= frame.time_left
+      and frame.allows(line.lanes[at].kind.access)
+  }
+
   // An overdue task goes first, when it's likeliest to fit. But a write would shut out the frame's
   // reads, so it's the first of the writes, and its time is set aside until then.
   var room = frame.time_left

@@ -9,7 +9,7 @@ pub type Frame {
   // This is negative once the frame has overrun.
   pub readonly time_left: Duration,
   // Whether this frame has forced an overdue task through. It does that only once.
-  pub readonly has_served_overdue: Bool = false,
+  has_served_overdue: Bool = false,
   pub readonly has_written: Bool = false,
   step_count: Int = 0,
   overruns: List<Overrun> = [],
@@ -20,6 +20,9 @@ pub fn Frame.new(number: Int, time_left: Duration) -> Frame {
   frame.lower_time_left(time_left, :late_start)
   frame
 }
+
+// Once the writes have begun it's too late, since the overdue task could be a read.
+pub fn Frame.can_serve_overdue(self) -> Bool { not @has_served_overdue and not @has_written }
 
 pub fn Frame.allows(self, access: Access) -> Bool { access != :read or not @has_written }
 

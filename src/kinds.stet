@@ -16,7 +16,9 @@ pub data Kind {
   first_guess: Duration = 1ms,
 } where first_guess >= 0s
 
-type History { recent: List<Duration> = [], predicted: Duration = 0s }
+type StepTime = Duration where it >= 0s
+
+type History { recent: List<StepTime> = [], predicted: StepTime = 0s }
 
 pub type Estimates { histories: Map<Kind, History> }
 
@@ -24,11 +26,11 @@ pub fn Estimates.new() -> Estimates { Estimates { histories: Map() } }
 
 pub fn Estimates.has_timed(self, kind: Kind) -> Bool { @histories.has(kind) }
 
-pub fn Estimates.predict(self, kind: Kind) -> Duration {
+pub fn Estimates.predict(self, kind: Kind) -> StepTime {
   @histories.get(kind)?.predicted else kind.first_guess
 }
 
-pub fn Estimates.learn(edit self, kind: Kind, took: Duration) {
+pub fn Estimates.learn(edit self, kind: Kind, took: StepTime) {
   edit history = @histories.get_or_insert(kind, History {})
   if history.recent.size == remembered_steps { history.recent.remove(0) }
   history.recent.push(took)
@@ -37,7 +39,7 @@ pub fn Estimates.learn(edit self, kind: Kind, took: Duration) {
 
 // An average would be too low for about half of all steps. The slowest would let a single hiccup
 // shut its kind out of every frame, and a kind that doesn't run can't be timed again.
-fn second_slowest(times: [Duration]) -> Duration {
+fn second_slowest(times: [StepTime]) -> StepTime {
   require not times.is_empty()
 
   times.sorted()[max(times.size - 2, 0)]

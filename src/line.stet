@@ -32,6 +32,7 @@ pub data Lane<Work: Owned> { kind: Kind, urgency: Urgency, waiters: Deque<Waiter
 
 // A lane is dropped when its last task leaves.
 pub type Line<Work: Owned> { pub readonly lanes: List<Lane<Work>>, next_turn: Int }
+  claim every lane in @lanes { lane.waiters.size > 0 }
 
 pub fn Line.new() -> Line<Work> { Line { lanes: [], next_turn: 0 } }
 
@@ -53,6 +54,10 @@ pub fn Line.push(edit self, take task: Task<Work>, frame_number: Int) {
 pub fn Line.pop(edit self, at: Int) -> Task<Work> {
   require 0 <= at < @lanes.size
 
+  spec left = old @lanes[at]
+
+  claim result.id == left.front().id and result.kind == left.kind and result.urgency == left.urgency
+
   edit lane = @lanes[at]
   Waiter { id, last_step_frame, work, .. } = lane.waiters.remove(0)
   task = Task { id, kind: lane.kind, urgency: lane.urgency, last_step_frame, work }
@@ -70,8 +75,12 @@ pub fn Line.remove_where(edit self, matches: fn(TaskId, Work) -> Bool) {
 
 // Returns the position of the lane whose front task is first in line, among those that qualify.
 pub fn Line.first_where(self, qualifies: fn(Int, Lane<Work>) -> Bool) -> Int? {
+  claim if result is some(at) { 0 <= at < @lanes.size and qualifies(at, @lanes[at]) }
+
   var first: Int? = none
   for at, lane in @lanes {
+    invariant if first is some(best) { 0 <= best < at and qualifies(best, @lanes[best]) }
+
     if first is some(best) and not lane.is_ahead_of(@lanes[best]) { continue }
     if qualifies(at, lane) { first = at }
   }

@@ -34,6 +34,10 @@ pub fn find_overdue<Work: Owned>(
   frame_number: Int,
   last_served: Urgency,
 ) -> Int? {
+  claim if result is some(at) {
+    0 <= at < line.lanes.size and is_overdue(line.lanes[at], patience, frame_number)
+  }
+
   for urgency in rotation_after(last_served) {
     // The first in line has waited longest.
     at = line.first_where((_, lane) => lane.urgency == urgency) else continue

@@ -1,0 +1,62 @@
+// Laws about several calls, each written as a function that makes them. This file is only here for
+// its proofs, and the package's users can't import it.
+import ./interframe { Kind, Outcome, Queue, Step, TaskId, Urgency }
+
+pub data NewTask { work: Int, kind: Kind, urgency: Urgency }
+pub data Finish { took: Duration, outcome: Outcome<Int> }
+
+// Every call that can change a queue, apart from `end_frame`. So a list of these is anything that
+// can happen within one frame, including mistakes.
+pub type Call =
+  | add(NewTask)
+  | add_for_next_frame(NewTask)
+  | cancel(TaskId)
+  | begin_frame(Duration)
+  | next_step
+  | finish_step(Finish)
+  | lower_time_left(Duration)
+
+// Makes a call, and returns the step that it started, if any.
+fn make(edit queue: Queue<Int>, call: Call) -> Step<Int>? {
+  match call {
+    :add(task) => queue.add(task.work, task.kind, task.urgency)
+    :add_for_next_frame(task) => queue.add_for_next_frame(task.work, task.kind, task.urgency)
+    :cancel(canceled) => queue.cancel_where((id, _) => id == canceled)
+    :begin_frame(time_left) => queue.begin_frame(time_left) catch _ {}
+    :next_step => return queue.next_step() catch _ { none }
+    :finish_step(finish) => queue.finish_step(finish.took, finish.outcome) catch _ {}
+    :lower_time_left(time_left) => queue.lower_time_left(time_left) catch _ {}
+  }
+
+  none
+}
+
+pub fn forces_at_most_one_step(edit queue: Queue<Int>, calls: [Call]) -> Bool {
+  claim result
+
+  var has_forced = false
+  for call in calls {
+    invariant if has_forced { queue.is_done_forcing() }
+
+    step = make(edit queue, call) else continue
+    if step.is_forced and has_forced { return false }
+    if step.is_forced { has_forced = true }
+  }
+
+  true
+}
+
+pub fn starts_no_read_after_a_write(edit queue: Queue<Int>, calls: [Call]) -> Bool {
+  claim result
+
+  var has_written = false
+  for call in calls {
+    invariant if has_written { queue.is_done_reading() }
+
+    step = make(edit queue, call) else continue
+    if step.kind.access == :read and has_written { return false }
+    if step.kind.access == :write { has_written = true }
+  }
+
+  true
+}
