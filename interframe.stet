@@ -68,6 +68,8 @@ pub type Queue<Work: Owned> {
   tasks_added: Int = 0,
 }
   claim if @frame is some(frame) { frame.number == @frames_begun }
+  // No task is in two places, and an id isn't in use before it's given out.
+  claim every id: TaskId { @copies(id) <= Int(Int(id) < @tasks_added) }
 
 pub fn Queue.new(patience: Patience = Patience {}) -> Queue<Work> {
   Queue { line: Line.new(), estimates: Estimates.new(), patience }
@@ -86,6 +88,9 @@ pub fn Queue.add(
   take kind: Kind,
   urgency: Urgency = :normal,
 ) -> ignorable TaskId {
+  claim every id: TaskId { @has(id) == ((old self).has(id) or id == result) }
+  claim not (old self).has(result)
+
   id = @new_id()
   @line.push(Task { id, kind, urgency, work }, @frames_begun)
   id
@@ -99,6 +104,10 @@ pub fn Queue.add_for_next_frame(
   take kind: Kind,
   urgency: Urgency = :normal,
 ) -> ignorable TaskId {
+  claim every id: TaskId { @has(id) == ((old self).has(id) or id == result) }
+  claim not (old self).has(result)
+  claim if @frame is not none { @is_held(result) }
+
   if @frame is none { return @add(work, kind, urgency) }
   id = @new_id()
   @held.push(Task { id, kind, urgency, work })
@@ -112,7 +121,7 @@ fn Queue.new_id(edit self) -> TaskId {
 
 // Drops the waiting tasks that match, and returns how many there were. It looks at every task but a
 // running one, which is dropped by finishing its step with `:done`.
-pub fn Queue.cancel_where(edit self, matches: fn(TaskId, Work) -> Bool) -> ignorable Int {
+pub fn Queue.cancel_where(edit self, matches: pure fn(TaskId, Work) -> Bool) -> ignorable Int {
   count_before = @task_count()
   @line.remove_where(matches)
   @held.retain(task => not matches(task.id, task.work))
@@ -134,6 +143,12 @@ pub fn Queue.next_step(edit self) -> Step<Work>? fails Misuse {
       and step.is_forced == (step.predicted > (old self).time_left())
       and if step.is_forced { (old self).is_overdue(step.task) }
   }
+
+  claim if succeeds and result is some(step) {
+    (old self).has(step.task) and not (old self).is_held(step.task) and @is_running(step.task)
+  }
+
+  claim every id: TaskId { @has(id) == (old self).has(id) }
 
   edit frame = @frame else fail :no_frame
   if @running is not none { fail :step_not_finished }
@@ -160,6 +175,17 @@ pub fn Queue.next_step(edit self) -> Step<Work>? fails Misuse {
 // Reports how long the running step took. If its task has more to do, it goes to the back of the
 // line.
 pub fn Queue.finish_step(edit self, took: Duration, take outcome: Outcome<Work>) fails Misuse {
+  // Only a task that's done leaves the queue.
+  claim every id: TaskId {
+    @has(id)
+      == ((old self).has(id)
+        and not (succeeds and (old self).is_running(id) and old outcome is :done))
+  }
+
+  claim if succeeds and old outcome is :next_frame(_) and old @running is some(ran) {
+    @is_held(ran.task)
+  }
+
   edit frame = @frame else fail :no_frame
   if took < 0s { fail :negative_time }
   Running { task: id, kind, urgency } = @running.take() else fail :no_step
@@ -185,14 +211,38 @@ pub fn Queue.lower_time_left(edit self, time_left: Duration) fails Misuse {
 
 // Ends the frame, which is allowed even if more steps would fit.
 pub fn Queue.end_frame(edit self) -> Report fails Misuse {
+  claim every id: TaskId { @has(id) == (old self).has(id) }
+  claim if succeeds { @held.is_empty() }
+
   if @running is not none { fail :step_not_finished }
   frame = @frame.take() else fail :no_frame
   released = replace(edit @held, [])
-  for task in take released { @line.push(task, @frames_begun) }
+  spec all_released = released
+  for at, task in take released {
+    invariant every id: TaskId {
+      @line.copies(id) == (old @line).copies(id) + all_released[..at].count(each => each.id == id)
+    }
+
+    @line.push(task, @frames_begun)
+  }
+
   frame.report()
 }
 
 // The claims here and in proved.stet are written in these terms, which are never compiled.
+
+spec fn Queue.copies(self, id: TaskId) -> Int {
+  @line.copies(id) + @held.count(task => task.id == id) + Int(@is_running(id))
+}
+
+pub spec fn Queue.has(self, id: TaskId) -> Bool { @copies(id) > 0 }
+
+pub spec fn Queue.is_held(self, id: TaskId) -> Bool { @held.count(task => task.id == id) > 0 }
+
+pub spec fn Queue.is_running(self, id: TaskId) -> Bool { @running?.task == id }
+
+// Whether this task was added, and has since been done or canceled.
+pub spec fn Queue.is_gone(self, id: TaskId) -> Bool { Int(id) < @tasks_added and not @has(id) }
 
 pub spec fn Queue.time_left(self) -> Duration { @frame?.time_left else 0s }
 

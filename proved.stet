@@ -60,3 +60,42 @@ pub fn starts_no_read_after_a_write(edit queue: Queue<Int>, calls: [Call]) -> Bo
 
   true
 }
+
+// `add_for_next_frame` and `finish_step` claim that work for the next frame is held.
+pub fn never_starts_held_work(edit queue: Queue<Int>, held: TaskId, calls: [Call]) -> Bool {
+  proved require queue.is_held(held)
+
+  claim result
+
+  for call in calls {
+    invariant queue.is_held(held) or queue.is_gone(held)
+
+    if make(edit queue, call)?.task == held { return false }
+  }
+
+  true
+}
+
+pub fn never_starts_finished_work(
+  edit queue: Queue<Int>,
+  gone: TaskId,
+  frames: [List<Call>],
+) -> Bool {
+  proved require queue.is_gone(gone)
+
+  claim result
+
+  for calls in frames {
+    invariant queue.is_gone(gone)
+
+    for call in calls {
+      invariant queue.is_gone(gone)
+
+      if make(edit queue, call)?.task == gone { return false }
+    }
+
+    _ = queue.end_frame() catch _ { continue }
+  }
+
+  true
+}

@@ -40,6 +40,10 @@ pub fn Line.task_count(self) -> Int { @lanes.sum(lane => lane.waiters.size) }
 
 // Puts a task behind all the others that are as urgent.
 pub fn Line.push(edit self, take task: Task<Work>, frame_number: Int) {
+  claim every other: TaskId {
+    @copies(other) == (old self).copies(other) + Int(other == old task.id)
+  }
+
   Task { id, kind, urgency, last_step_frame, work } = take task
   waiter = Waiter { id, turn: @next_turn, since: frame_number, last_step_frame, work }
   @next_turn += 1
@@ -57,6 +61,9 @@ pub fn Line.pop(edit self, at: Int) -> Task<Work> {
   spec left = old @lanes[at]
 
   claim result.id == left.front().id and result.kind == left.kind and result.urgency == left.urgency
+  claim every other: TaskId {
+    @copies(other) == (old self).copies(other) - Int(other == result.id)
+  }
 
   edit lane = @lanes[at]
   Waiter { id, last_step_frame, work, .. } = lane.waiters.remove(0)
@@ -65,8 +72,12 @@ pub fn Line.pop(edit self, at: Int) -> Task<Work> {
   task
 }
 
-pub fn Line.remove_where(edit self, matches: fn(TaskId, Work) -> Bool) {
+pub fn Line.remove_where(edit self, matches: pure fn(TaskId, Work) -> Bool) {
+  claim every id: TaskId { @copies(id) <= (old self).copies(id) }
+
   for edit lane in @lanes {
+    invariant every id: TaskId { @lanes.sum(each => each.copies(id)) <= (old self).copies(id) }
+
     lane.waiters.retain(waiter => not matches(waiter.id, waiter.work))
   }
 
@@ -109,3 +120,12 @@ pub fn Lane.count_ahead_of(self, other: Lane<Work>) -> Int {
 
   low
 }
+
+// How many times a task is in line.
+pub spec fn Line.copies(self, id: TaskId) -> Int {
+  claim result >= 0
+
+  @lanes.sum(lane => lane.copies(id))
+}
+
+spec fn Lane.copies(self, id: TaskId) -> Int { @waiters.items().count(waiter => waiter.id == id) }
