@@ -8,7 +8,7 @@ pub module
 import ./src/choice { choose }
 import ./src/frame { Frame }
 import ./src/kinds { Estimates }
-import ./src/line { Line, Task }
+import ./src/line { Lane, Line, Task }
 import ./src/overdue { find_overdue }
 import ./src/report
 
@@ -148,6 +148,18 @@ pub fn Queue.next_step(edit self) -> Step<Work>? fails Misuse {
     (old self).has(step.task) and not (old self).is_held(step.task) and @is_running(step.task)
   }
 
+  // Equally urgent tasks take turns, unless time may be set aside for an overdue write.
+  claim if succeeds and result is some(step) and not (old self).has_overdue_write() {
+    any lane in old @line.lanes {
+      lane.front().id == step.task and (old self).has_the_turn(lane)
+    }
+  }
+
+  // There's a step whenever one fits.
+  claim if succeeds and result is none {
+    not (any lane in old @line.lanes { (old self).can_start(lane) })
+  }
+
   claim every id: TaskId { @has(id) == (old self).has(id) }
 
   edit frame = @frame else fail :no_frame
@@ -175,6 +187,10 @@ pub fn Queue.next_step(edit self) -> Step<Work>? fails Misuse {
 // Reports how long the running step took. If its task has more to do, it goes to the back of the
 // line.
 pub fn Queue.finish_step(edit self, took: Duration, take outcome: Outcome<Work>) fails Misuse {
+  claim if succeeds and old outcome is :more(_) and old @running is some(ran) {
+    @line.has_just_added(ran.task, @frames_begun)
+  }
+
   // Only a task that's done leaves the queue.
   claim every id: TaskId {
     @has(id)
@@ -259,6 +275,28 @@ spec fn Queue.has_waited_too_long(self, urgency: Urgency, since: Int) -> Bool {
     :high => frames_missed >= @patience.high
     :normal => frames_missed >= @patience.normal
     :low => frames_missed >= @patience.low
+  }
+}
+
+spec fn Queue.has_overdue_write(self) -> Bool {
+  any lane in @line.lanes {
+    lane.kind.access == :write and @has_waited_too_long(lane.urgency, lane.front().since)
+  }
+}
+
+spec fn Queue.can_start(self, lane: Lane<Work>) -> Bool {
+  @predict(lane.kind) <= @time_left() and not (lane.kind.access == :read and @is_done_reading())
+}
+
+// Whether no equally urgent task that can start has an earlier turn than this lane's front task. A
+// read is only compared with reads, since it may pass the others to stay ahead of a write.
+spec fn Queue.has_the_turn(self, lane: Lane<Work>) -> Bool {
+  every other in @line.lanes {
+    if other.urgency == lane.urgency
+        and @can_start(other)
+        and (lane.kind.access != :read or other.kind.access == :read) {
+      every waiter in other.waiters { waiter.turn >= lane.front().turn }
+    }
   }
 }
 

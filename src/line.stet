@@ -33,6 +33,7 @@ pub data Lane<Work: Owned> { kind: Kind, urgency: Urgency, waiters: Deque<Waiter
 // A lane is dropped when its last task leaves.
 pub type Line<Work: Owned> { pub readonly lanes: List<Lane<Work>>, next_turn: Int }
   claim every lane in @lanes { lane.waiters.size > 0 }
+  claim every lane in @lanes { lane.is_in_turn_before(@next_turn) }
 
 pub fn Line.new() -> Line<Work> { Line { lanes: [], next_turn: 0 } }
 
@@ -40,6 +41,7 @@ pub fn Line.task_count(self) -> Int { @lanes.sum(lane => lane.waiters.size) }
 
 // Puts a task behind all the others that are as urgent.
 pub fn Line.push(edit self, take task: Task<Work>, frame_number: Int) {
+  claim @has_just_added(old task.id, frame_number)
   claim every other: TaskId {
     @copies(other) == (old self).copies(other) + Int(other == old task.id)
   }
@@ -77,6 +79,7 @@ pub fn Line.remove_where(edit self, matches: pure fn(TaskId, Work) -> Bool) {
 
   for edit lane in @lanes {
     invariant every id: TaskId { @lanes.sum(each => each.copies(id)) <= (old self).copies(id) }
+    invariant every each in @lanes { each.is_in_turn_before(@next_turn) }
 
     lane.waiters.retain(waiter => not matches(waiter.id, waiter.work))
   }
@@ -87,10 +90,18 @@ pub fn Line.remove_where(edit self, matches: pure fn(TaskId, Work) -> Bool) {
 // Returns the position of the lane whose front task is first in line, among those that qualify.
 pub fn Line.first_where(self, qualifies: fn(Int, Lane<Work>) -> Bool) -> Int? {
   claim if result is some(at) { 0 <= at < @lanes.size and qualifies(at, @lanes[at]) }
+  claim every other_at, other in @lanes {
+    if qualifies(other_at, other) { result is some(at) and not other.is_ahead_of(@lanes[at]) }
+  }
 
   var first: Int? = none
   for at, lane in @lanes {
     invariant if first is some(best) { 0 <= best < at and qualifies(best, @lanes[best]) }
+    invariant every i in 0..at {
+      if qualifies(i, @lanes[i]) {
+        first is some(best) and not @lanes[i].is_ahead_of(@lanes[best])
+      }
+    }
 
     if first is some(best) and not lane.is_ahead_of(@lanes[best]) { continue }
     if qualifies(at, lane) { first = at }
@@ -129,3 +140,20 @@ pub spec fn Line.copies(self, id: TaskId) -> Int {
 }
 
 spec fn Lane.copies(self, id: TaskId) -> Int { @waiters.items().count(waiter => waiter.id == id) }
+
+// Whether this task has the latest turn of all, and began to wait in this frame.
+pub spec fn Line.has_just_added(self, id: TaskId, frame_number: Int) -> Bool {
+  any lane in @lanes {
+    lane.waiters.last() is some(last)
+      and last.id == id
+      and last.turn == @next_turn - 1
+      and last.since == frame_number
+  }
+}
+
+spec fn Lane.is_in_turn_before(self, next_turn: Int) -> Bool {
+  spec waiters = @waiters.items()
+  every i in 0..waiters.size {
+    waiters[i].turn < next_turn and every j in 0..i { waiters[j].turn < waiters[i].turn }
+  }
+}

@@ -38,6 +38,12 @@ pub fn find_overdue<Work: Owned>(
     0 <= at < line.lanes.size and is_overdue(line.lanes[at], patience, frame_number)
   }
 
+  claim if result is some(at) {
+    every lane in line.lanes {
+      if lane.urgency == line.lanes[at].urgency { not lane.is_ahead_of(line.lanes[at]) }
+    }
+  }
+
   for urgency in rotation_after(last_served) {
     // The first in line has waited longest.
     at = line.first_where((_, lane) => lane.urgency == urgency) else continue
