@@ -10,7 +10,7 @@ import ./src/frame { Frame }
 import ./src/kinds { Estimates }
 import ./src/line { Lane, Line, Task }
 import ./src/overdue { find_overdue }
-import ./src/report
+import ./src/report { explains_debt }
 
 pub type Access = kinds.Access
 pub type Cause = report.Cause
@@ -130,6 +130,9 @@ pub fn Queue.cancel_where(edit self, matches: pure fn(TaskId, Work) -> Bool) -> 
 
 // Begins a frame that has this much time for steps, which is negative if it's already late.
 pub fn Queue.begin_frame(edit self, time_left: Duration) fails Misuse {
+  claim fails == (old @frame is not none)
+  claim if succeeds { @time_left() == time_left } else { identical(self, old self) }
+
   if @frame is not none { fail :frame_not_ended }
   @frames_begun += 1
   @frame = Frame.new(@frames_begun, time_left)
@@ -137,6 +140,10 @@ pub fn Queue.begin_frame(edit self, time_left: Duration) fails Misuse {
 
 // Starts a step, or returns none if no task can have one in what's left of this frame.
 pub fn Queue.next_step(edit self) -> Step<Work>? fails Misuse {
+  claim fails == (old @frame is none or old @running is not none)
+  claim if fails { identical(self, old self) }
+  claim @time_left() == (old self).time_left()
+
   // A step that isn't expected to fit is marked as forced, and its task is overdue.
   claim if succeeds and result is some(step) {
     step.predicted == (old self).predict(step.kind)
@@ -187,6 +194,13 @@ pub fn Queue.next_step(edit self) -> Step<Work>? fails Misuse {
 // Reports how long the running step took. If its task has more to do, it goes to the back of the
 // line.
 pub fn Queue.finish_step(edit self, took: Duration, take outcome: Outcome<Work>) fails Misuse {
+  claim fails == (old @frame is none or old @running is none or took < 0s)
+  claim if succeeds {
+    @time_left() == (old self).time_left() - took
+  } else {
+    identical(self, old self)
+  }
+
   claim if succeeds and old outcome is :more(_) and old @running is some(ran) {
     @line.has_just_added(ran.task, @frames_begun)
   }
@@ -220,6 +234,13 @@ pub fn Queue.finish_step(edit self, took: Duration, take outcome: Outcome<Work>)
 // Tells the queue that no more than this is left of the frame, because time has gone outside its
 // steps. It's refused during a step, whose time would then be counted twice.
 pub fn Queue.lower_time_left(edit self, time_left: Duration) fails Misuse {
+  claim fails == (old @frame is none or old @running is not none)
+  claim if succeeds {
+    @time_left() == min((old self).time_left(), time_left)
+  } else {
+    identical(self, old self)
+  }
+
   edit frame = @frame else fail :no_frame
   if @running is not none { fail :step_not_finished }
   frame.lower_time_left(time_left, :other_work)
@@ -227,8 +248,12 @@ pub fn Queue.lower_time_left(edit self, time_left: Duration) fails Misuse {
 
 // Ends the frame, which is allowed even if more steps would fit.
 pub fn Queue.end_frame(edit self) -> Report fails Misuse {
+  claim fails == (old @frame is none or old @running is not none)
   claim every id: TaskId { @has(id) == (old self).has(id) }
-  claim if succeeds { @held.is_empty() }
+  claim if succeeds { @held.is_empty() } else { identical(self, old self) }
+  claim if succeeds {
+    result.time_left == (old self).time_left() and explains_debt(result.overruns, result.time_left)
+  }
 
   if @running is not none { fail :step_not_finished }
   frame = @frame.take() else fail :no_frame

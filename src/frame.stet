@@ -1,7 +1,7 @@
 // The state of the frame that's under way.
 
 import ./kinds { Access }
-import ./report { Cause, Overrun, Report, TimedStep }
+import ./report { Cause, Overrun, Report, TimedStep, explains_debt }
 
 pub type Frame {
   // Frames are numbered from 1.
@@ -14,6 +14,7 @@ pub type Frame {
   step_count: Int = 0,
   overruns: List<Overrun> = [],
 }
+  claim explains_debt(@overruns, @time_left)
 
 pub fn Frame.new(number: Int, time_left: Duration) -> Frame {
   var frame = Frame { number, time_left: max(time_left, 0s) }

@@ -23,6 +23,11 @@ pub data Overrun { cause: Cause, excess: Duration }
 // If the frame overran, `time_left` is negative, and the overruns' excesses add up to that debt.
 pub data Report { frame: Int, step_count: Int, time_left: Duration, overruns: List<Overrun> }
 
+pub spec fn explains_debt(overruns: [Overrun], time_left: Duration) -> Bool {
+  overruns.sum(overrun => overrun.excess.micros()) == max(-time_left.micros(), 0)
+    and every overrun in overruns { overrun.excess > 0s }
+}
+
 TimedStep is Shown {
   fn text(self) -> Text {
     "{@kind.name} (task {Int(@task)}) took {@took}, predicted {@predicted}"
