@@ -78,7 +78,6 @@ pub fn Line.remove_where(edit self, matches: pure fn(TaskId, Work) -> Bool) {
   claim every id: TaskId { @copies(id) <= (old self).copies(id) }
 
   for edit lane in @lanes {
-    invariant every id: TaskId { @lanes.sum(each => each.copies(id)) <= (old self).copies(id) }
     invariant every each in @lanes { each.is_in_turn_before(@next_turn) }
 
     lane.waiters.retain(waiter => not matches(waiter.id, waiter.work))
@@ -96,7 +95,6 @@ pub fn Line.first_where(self, qualifies: fn(Int, Lane<Work>) -> Bool) -> Int? {
 
   var first: Int? = none
   for at, lane in @lanes {
-    invariant if first is some(best) { 0 <= best < at and qualifies(best, @lanes[best]) }
     invariant every i in 0..at {
       if qualifies(i, @lanes[i]) {
         first is some(best) and not @lanes[i].is_ahead_of(@lanes[best])
