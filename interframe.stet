@@ -90,6 +90,7 @@ pub fn Queue.add(
 ) -> ignorable TaskId {
   claim every id: TaskId { @has(id) == ((old self).has(id) or id == result) }
   claim not (old self).has(result)
+  claim identical(@frame, old @frame)
 
   id = @new_id()
   @line.push(Task { id, kind, urgency, work }, @frames_begun)
@@ -106,6 +107,7 @@ pub fn Queue.add_for_next_frame(
 ) -> ignorable TaskId {
   claim every id: TaskId { @has(id) == ((old self).has(id) or id == result) }
   claim not (old self).has(result)
+  claim identical(@frame, old @frame)
   claim if @frame is not none { @is_held(result) }
 
   if @frame is none { return @add(work, kind, urgency) }
@@ -122,6 +124,8 @@ fn Queue.new_id(edit self) -> TaskId {
 // Drops the waiting tasks that match, and returns how many there were. It looks at every task but a
 // running one, which is dropped by finishing its step with `:done`.
 pub fn Queue.cancel_where(edit self, matches: pure fn(TaskId, Work) -> Bool) -> ignorable Int {
+  claim identical(@frame, old @frame)
+
   count_before = @task_count()
   @line.remove_where(matches)
   @held.retain(task => not matches(task.id, task.work))

@@ -12,7 +12,9 @@ pub fn choose<Work: Owned>(
   frame: Frame,
   overdue_at: Int?,
 ) -> Int? {
-  // Only the overdue task is let off fitting, and the order of reads and writes.
+  require if overdue_at is some(at) { 0 <= at < line.lanes.size }
+
+  // Any task but the overdue one has to fit, and can't be a read that follows a write.
   claim if result is some(at) and at != overdue_at {
     0 <= at < line.lanes.size
       and estimates.predict(line.lanes[at].kind) <= frame.time_left

@@ -81,3 +81,7 @@ test "calls that are out of order are refused, and lose nothing" {
   queue.finish_step(1ms, :done)
   expect queue.end_frame().time_left == 4ms and queue.task_count() == 0
 }
+
+test "a refusal says what to call" {
+  expect "{interframe.Misuse.no_frame}" == "no frame is under way: call begin_frame first"
+}
