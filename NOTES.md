@@ -20,3 +20,18 @@
 5. No task waits forever, however slow its steps are and however busy the queue is.
 6. No task is lost, and none runs again after it's done.
 7. Whenever a frame overruns, I'm told what caused it.
+
+## Other rules that a user would notice
+- A step that's predicted to take exactly the time left fits.
+- The overdue task goes first in its frame. If it's a write, it's the first of the writes, and the
+  steps before it have to fit in the time that it leaves.
+- A frame forces its overdue task through even if it has no time at all, or began late.
+- A task's wait starts again after each of its steps. So a task whose steps never fit has one step
+  each time that its patience runs out.
+- Work for the next frame goes to the back of the line when this frame ends. Between frames,
+  `add_for_next_frame` is the same as `add`.
+- Reported times are trusted. If an endless task's steps are all reported as 0, only
+  `lower_time_left` or `end_frame` stops it from running on in that frame.
+- `lower_time_left` never adds time.
+- A step that's slower than predicted isn't an overrun unless it ends past the deadline.
+- Two kinds share what's learned only if their name, access and first guess are all equal.
