@@ -28,6 +28,27 @@ test "a wrong first guess is told apart from a step that's slower than usual" {
     == ["1ms over, because a step was slower than usual: decode (task 1) took 9ms, predicted 6ms"]
 }
 
+test "a step that was predicted to fit exactly isn't blamed as forced, even if it's overdue" {
+  var queue = Queue<Job>.new(Patience { normal: each(0, 15) })
+  first = queue.add(job(3ms), decode)
+  guessed = TimedStep { task: first, kind: decode, predicted: 1ms, took: 3ms }
+  expect report_of_frame(edit queue, 1ms).overruns
+    == [Overrun { cause: :wrong_guess(guessed), excess: 2ms }]
+
+  second = queue.add(job(4ms), decode)
+  learned = TimedStep { task: second, kind: decode, predicted: 3ms, took: 4ms }
+  expect report_of_frame(edit queue, 3ms).overruns
+    == [Overrun { cause: :underestimated(learned), excess: 1ms }]
+}
+
+test "a step that was predicted to miss by a microsecond is blamed as forced" {
+  var queue = Queue<Job>.new(Patience { normal: 0 })
+  task = queue.add(job(1ms), decode)
+  step = TimedStep { task, kind: decode, predicted: 1ms, took: 1ms }
+  expect report_of_frame(edit queue, 999us).overruns
+    == [Overrun { cause: :forced(step), excess: 1us }]
+}
+
 test "a late frame and a forced step are each blamed for their own part" {
   var queue = Queue<Job>.new(Patience { normal: 0 })
   add_job(edit queue, "save", 20ms)

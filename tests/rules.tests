@@ -1,6 +1,8 @@
 // Runs long random sessions, and watches from outside for a breach of any rule in NOTES.md. The
 // watcher knows nothing of how the queue chooses, and only sees what a caller would.
-import interframe { Access, Kind, Outcome, Patience, Queue, Report, Step, TaskId, Urgency }
+import interframe {
+  Access, Cause, Kind, Outcome, Overrun, Patience, Queue, Report, Step, TaskId, TimedStep, Urgency,
+}
 import random
 
 data Watched {
@@ -25,6 +27,9 @@ type Watcher {
   time_left: Duration = 0s,
   // This frame's steps so far.
   steps: List<Step<Int>> = [],
+  // What this frame's report should list so far.
+  overruns: List<Overrun> = [],
+  timed_kinds: Set<Kind> = Set(),
 }
 
 fn Watcher.patience_for(self, urgency: Urgency) -> Int {
@@ -94,9 +99,31 @@ fn Watcher.may_be_squeezed_out(self, task: Watched) -> Bool {
   })
 }
 
+// Takes time from the frame, and blames `cause` for the part that's past the deadline.
+fn Watcher.spend(edit self, time: Duration, cause: Cause) {
+  @time_left -= time
+  excess = min(time, -@time_left)
+  if excess > 0s { @overruns.push(Overrun { cause, excess }) }
+}
+
+fn Watcher.see_finish(edit self, step: Step<Int>, took: Duration) {
+  timed = TimedStep { task: step.task, kind: step.kind, predicted: step.predicted, took }
+  cause: Cause = if step.is_forced {
+    :forced(timed)
+  } else if @timed_kinds.has(step.kind) {
+    :underestimated(timed)
+  } else {
+    :wrong_guess(timed)
+  }
+
+  @spend(took, cause)
+  @timed_kinds.add(step.kind)
+}
+
 fn Watcher.see_report(edit self, report: Report) {
   expect report.frame == @frame and report.step_count == @steps.size
   expect report.time_left == @time_left
+  expect report.overruns == @overruns
   expect report.overruns.all(overrun => overrun.excess > 0s)
   expect report.overruns.sum(overrun => overrun.excess.micros()) == max(-@time_left.micros(), 0)
 
@@ -108,6 +135,7 @@ fn Watcher.see_report(edit self, report: Report) {
   @tasks.retain(task => not task.is_held)
   for task in held { @enqueue(Watched { ..task, is_held: false }) }
   @steps.clear()
+  @overruns.clear()
 }
 
 fn Watcher.meddle(edit self, edit rng: random.Rng, in_frame: Bool) {
@@ -127,6 +155,9 @@ fn Watcher.run_frame(edit self, edit rng: random.Rng) {
   @frame += 1
   @time_left = (rng.below(12) - 1) * 1ms
   @queue.begin_frame(@time_left)
+  if @time_left < 0s {
+    @overruns.push(Overrun { cause: :late_start, excess: -@time_left })
+  }
 
   while @queue.next_step() is some(step) {
     var task = @see_step(step)
@@ -142,7 +173,7 @@ fn Watcher.run_frame(edit self, edit rng: random.Rng) {
     }
 
     @queue.finish_step(took, outcome)
-    @time_left -= took
+    @see_finish(step, took)
     if outcome is not :done {
       @enqueue(Watched { ..task, is_held: outcome is :next_frame(_) })
     }
@@ -150,7 +181,7 @@ fn Watcher.run_frame(edit self, edit rng: random.Rng) {
     expect @queue.task_count() == @tasks.size
 
     if rng.below(10) == 0 {
-      @time_left -= 1ms
+      @spend(1ms, :other_work)
       @queue.lower_time_left(@time_left)
     }
   }
