@@ -76,6 +76,20 @@ test "an overdue write's time is set aside only once" {
   expect run_frames(edit queue, 3ms) == "read write write"
 }
 
+test "a read passes a lone overdue write if there's just time for both" {
+  var queue = Queue<Job>.new(Patience { normal: 0 })
+  add_job(edit queue, "write", 1ms)
+  add_job(edit queue, "read", 2ms, urgency: each(:normal, :low))
+  time_left = each(3ms, 2999us)
+  expect run_frames(edit queue, time_left) == if time_left == 3ms { "read write" } else { "write" }
+}
+
+test "a read that passes an overdue write leaves time for the writes behind that one too" {
+  var queue = Queue<Job>.new(Patience { normal: 0 })
+  for name in ["write", "write", "read"] { add_job(edit queue, name, 1ms) }
+  expect run_frames(edit queue, 2999us) == "write write"
+}
+
 test "endless urgent writes don't starve a read" {
   var queue = Queue<Job>.new(Patience { low: 1 })
   add_job(edit queue, "write", 3ms, steps: endless, urgency: :high)

@@ -1,0 +1,199 @@
+// Compares the queue with a plain list of tasks, which is chosen from as README.md and NOTES.md
+// say. The watcher in rules.tests allows any step that breaks no rule, and this expects one exact
+// step.
+import interframe { Access, Kind, Outcome, Patience, Queue, Step, TaskId, Urgency }
+import random
+
+data Listed {
+  id: TaskId,
+  kind: Kind,
+  urgency: Urgency,
+  work: Int,
+  // How many frames have begun since it joined the line.
+  age: Int = 0,
+}
+
+type ModelFrame {
+  time_left: Duration,
+  started: List<Listed> = [],
+  has_served_overdue: Bool = false,
+}
+
+type Model {
+  patience: Patience,
+  // In order of arrival.
+  line: List<Listed> = [],
+  held: List<Listed> = [],
+  running: Listed? = none,
+  frame: ModelFrame? = none,
+  last_served: Urgency = :low,
+  times: Map<Kind, List<Duration>> = Map(),
+}
+
+fn Model.predict(self, kind: Kind) -> Duration {
+  times = @times.get(kind) else return kind.first_guess
+  slowest_first = times.last_items(8).sorted().reversed()
+  slowest_first.get(1) else slowest_first[0]
+}
+
+fn Model.overdue_task(self) -> Listed? {
+  for offset in 1..=3 {
+    rank = (Int(@last_served) + offset) % 3
+    patience = [@patience.high, @patience.normal, @patience.low][rank]
+    return @line.first_where(task => Int(task.urgency) == rank and task.age > patience)
+      else continue
+  }
+
+  none
+}
+
+fn Model.choose(self, frame: ModelFrame, overdue: Listed?) -> Listed? {
+  var room = frame.time_left
+  if overdue is some(task) {
+    if task.kind.access != :write { return task }
+    room -= @predict(task.kind)
+  }
+
+  has_written = frame.started.any(task => task.kind.access == :write)
+  var ready = @line.filter(task => task == overdue or @predict(task.kind) <= room)
+  if has_written { ready.retain(task => task.kind.access != :read) }
+  ready.sort_by(task => Int(task.urgency))
+
+  first = try ready.first()
+  if first.kind.access != :write { return first }
+  if ready.find_where(task => task.kind.access == :read) is some(at) {
+    var spare = room
+    for task in ready[..at + 1] {
+      if task != overdue { spare -= @predict(task.kind) }
+    }
+
+    if spare >= 0s and frame.started.all(task => task.id != ready[at].id) { return ready[at] }
+  }
+
+  overdue else first
+}
+
+fn Model.next_step(edit self) -> Step<Int>? {
+  var frame = @frame else panic("no frame is under way")
+  overdue = if frame.has_served_overdue { none } else { @overdue_task() }
+  task = try @choose(frame, overdue)
+  if task == overdue {
+    frame.has_served_overdue = true
+    @last_served = task.urgency
+  }
+
+  frame.started.push(task)
+  @frame = frame
+  @line.retain(other => other != task)
+  @running = task
+
+  predicted = @predict(task.kind)
+  is_forced = predicted > frame.time_left
+  Step { task: task.id, kind: task.kind, work: task.work, predicted, is_forced }
+}
+
+fn Model.finish_step(edit self, took: Duration, outcome: Outcome<Int>) {
+  task = @running.take() else panic("no step is running")
+  edit frame = @frame else panic("no frame is under way")
+  frame.time_left -= took
+  @times.get_or_insert(task.kind, []).push(took)
+  match outcome {
+    :done => {}
+    :more(work) => @line.push(Listed { ..task, work, age: 0 })
+    :next_frame(work) => @held.push(Listed { ..task, work, age: 0 })
+  }
+}
+
+// Each method makes a call on both the queue and the model, and compares their answers.
+type Session { queue: Queue<Int>, model: Model, rng: random.Rng }
+
+fn Session.add(edit self) {
+  access = Access.all[@rng.below(3)]
+  kind = Kind { name: "step", access, first_guess: [1ms, 3ms][@rng.below(2)] }
+  urgency = Urgency.all[@rng.below(3)]
+  work = @rng.below(100)
+  if @rng.below(4) > 0 {
+    @model.line.push(Listed { id: @queue.add(work, kind, urgency), kind, urgency, work })
+    return
+  }
+
+  task = Listed { id: @queue.add_for_next_frame(work, kind, urgency), kind, urgency, work }
+  if @model.frame is none { @model.line.push(task) } else { @model.held.push(task) }
+}
+
+fn is_canceled(id: TaskId, work: Int, remainder: Int) -> Bool { (Int(id) + work) % 5 == remainder }
+
+fn Session.cancel(edit self) {
+  remainder = @rng.below(5)
+  expect @queue.cancel_where((id, work) => is_canceled(id, work, remainder))
+    == (@model.line + @model.held).count(task => is_canceled(task.id, task.work, remainder))
+  @model.line.retain(task => not is_canceled(task.id, task.work, remainder))
+  @model.held.retain(task => not is_canceled(task.id, task.work, remainder))
+}
+
+fn Session.begin_frame(edit self) {
+  time_left = (@rng.below(16) - 1) * 1ms
+  @queue.begin_frame(time_left)
+  @model.frame = ModelFrame { time_left }
+  for edit task in @model.line { task.age += 1 }
+}
+
+fn Session.finish_step(edit self, kind: Kind) {
+  took = if @rng.below(6) == 0 { @rng.below(10) * 1ms } else { kind.first_guess }
+  outcome: Outcome<Int> = match @rng.below(3) {
+    0 => :done
+    1 => :next_frame(@rng.below(100))
+    else => :more(@rng.below(100))
+  }
+
+  @queue.finish_step(took, outcome)
+  @model.finish_step(took, outcome)
+  expect @queue.predict(kind) == @model.predict(kind)
+}
+
+// Returns whether a step was started.
+fn Session.next_step(edit self) -> Bool {
+  step = @queue.next_step()
+  expect step == @model.next_step()
+  step is not none
+}
+
+fn Session.lower_time_left(edit self) {
+  time_left = (@rng.below(16) - 1) * 1ms
+  @queue.lower_time_left(time_left)
+  if edit @model.frame is some(frame) { frame.time_left = min(frame.time_left, time_left) }
+}
+
+fn Session.end_frame(edit self) {
+  expect @queue.end_frame().time_left == @model.frame.take()?.time_left
+  @model.line.append(replace(edit @model.held, []))
+}
+
+// Makes one call that's in order. A frame is sometimes ended while it still has steps to give.
+fn Session.make_call(edit self, backlog: Int) {
+  if @queue.task_count() < backlog and @rng.below(3) == 0 { return @add() }
+  if @rng.below(100) == 0 { return @cancel() }
+  if @model.frame is none { return @begin_frame() }
+  if @model.running is some(task) { return @finish_step(task.kind) }
+  if @rng.below(10) == 0 { return @lower_time_left() }
+  if @rng.below(20) == 0 or not @next_step() { @end_frame() }
+}
+
+type FewFrames = Int where 0 <= it <= 9
+
+test "the queue gives the steps that a plain list does" (seed: u64, frames: [FewFrames; 3]) {
+  patience = Patience { high: frames[0], normal: frames[1], low: frames[2] }
+  var session = Session {
+    queue: Queue.new(patience),
+    model: Model { patience },
+    rng: random.new(seed),
+  }
+
+  for backlog in [4, 40, 10] {
+    for _ in 0..400 {
+      session.make_call(backlog)
+      Model { line, held, running, .. } = session.model
+      expect session.queue.task_count() == line.size + held.size + Int(running is not none)
+    }
+  }
+}
