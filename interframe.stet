@@ -68,6 +68,7 @@ pub type Queue<Work: Owned> {
   tasks_added: Int = 0,
 }
   claim if @frame is some(frame) { frame.number == @frames_begun }
+  claim if @running is not none { @frame is not none }
   // No task is in two places, and an id isn't in use before it's given out.
   claim every id: TaskId { @copies(id) <= Int(Int(id) < @tasks_added) }
 
@@ -136,6 +137,7 @@ pub fn Queue.cancel_where(edit self, matches: pure fn(TaskId, Work) -> Bool) -> 
 pub fn Queue.begin_frame(edit self, time_left: Duration) fails Misuse {
   claim fails == (old @frame is not none)
   claim if succeeds { @time_left() == time_left } else { identical(self, old self) }
+  claim if succeeds { @blames(:late_start, old self) }
 
   if @frame is not none { fail :frame_not_ended }
   @frames_begun += 1
@@ -146,7 +148,7 @@ pub fn Queue.begin_frame(edit self, time_left: Duration) fails Misuse {
 pub fn Queue.next_step(edit self) -> Step<Work>? fails Misuse {
   claim fails == (old @frame is none or old @running is not none)
   claim if fails { identical(self, old self) }
-  claim @time_left() == (old self).time_left()
+  claim @time_left() == (old self).time_left() and @overruns() == (old self).overruns()
 
   // A step that isn't expected to fit is marked as forced, and its task is overdue.
   claim if succeeds and result is some(step) {
@@ -205,6 +207,10 @@ pub fn Queue.finish_step(edit self, took: Duration, take outcome: Outcome<Work>)
     identical(self, old self)
   }
 
+  claim if succeeds and old @running is some(ran) {
+    @blames((old self).cause_for(ran, took), old self)
+  }
+
   claim if succeeds and old outcome is :more(_) and old @running is some(ran) {
     @line.has_just_added(ran.task, @frames_begun)
   }
@@ -240,7 +246,7 @@ pub fn Queue.finish_step(edit self, took: Duration, take outcome: Outcome<Work>)
 pub fn Queue.lower_time_left(edit self, time_left: Duration) fails Misuse {
   claim fails == (old @frame is none or old @running is not none)
   claim if succeeds {
-    @time_left() == min((old self).time_left(), time_left)
+    @time_left() == min((old self).time_left(), time_left) and @blames(:other_work, old self)
   } else {
     identical(self, old self)
   }
@@ -255,6 +261,7 @@ pub fn Queue.end_frame(edit self) -> Report fails Misuse {
   claim fails == (old @frame is none or old @running is not none)
   claim every id: TaskId { @has(id) == (old self).has(id) }
   claim if succeeds { @held.is_empty() } else { identical(self, old self) }
+  claim if succeeds { result.overruns == (old self).overruns() }
   claim if succeeds {
     result.time_left == (old self).time_left() and explains_debt(result.overruns, result.time_left)
   }
@@ -286,10 +293,31 @@ pub spec fn Queue.is_held(self, id: TaskId) -> Bool { @held.count(task => task.i
 
 pub spec fn Queue.is_running(self, id: TaskId) -> Bool { @running?.task == id }
 
+pub spec fn Queue.running_kind(self) -> Kind? { @running?.kind }
+
 // Whether this task was added, and has since been done or canceled.
 pub spec fn Queue.is_gone(self, id: TaskId) -> Bool { Int(id) < @tasks_added and not @has(id) }
 
 pub spec fn Queue.time_left(self) -> Duration { @frame?.time_left else 0s }
+
+pub spec fn Queue.overruns(self) -> [Overrun] {
+  if @frame is some(frame) { frame.overruns } else { [] }
+}
+
+// Whether the overruns are those of `before`, and then one with this cause if more time has since
+// gone past the deadline.
+spec fn Queue.blames(self, cause: Cause, before: Queue<Work>) -> Bool {
+  excess = min(before.time_left(), 0s) - @time_left()
+  @overruns() == before.overruns() + if excess > 0s { [Overrun { cause, excess }] } else { [] }
+}
+
+spec fn Queue.cause_for(self, ran: Running, took: Duration) -> Cause {
+  step = TimedStep { task: ran.task, kind: ran.kind, predicted: @predict(ran.kind), took }
+  if step.predicted > @time_left() { return :forced(step) }
+  if @has_timed(ran.kind) { :underestimated(step) } else { :wrong_guess(step) }
+}
+
+pub spec fn Queue.has_timed(self, kind: Kind) -> Bool { @estimates.has_timed(kind) }
 
 // Whether this task is at the front of its lane, and has waited too long.
 pub spec fn Queue.is_overdue(self, id: TaskId) -> Bool {

@@ -1,6 +1,6 @@
 // Laws about several calls, each written as a function that makes them. This file is only here for
 // its proofs, and the package's users can't import it.
-import ./interframe { Kind, Outcome, Queue, Step, TaskId, Urgency }
+import ./interframe { Kind, Outcome, Queue, Step, TaskId, TimedStep, Urgency }
 
 pub data NewTask { work: Int, kind: Kind, urgency: Urgency }
 pub data Finish { took: Duration, outcome: Outcome<Int> }
@@ -98,4 +98,36 @@ pub fn never_starts_finished_work(
   }
 
   true
+}
+
+// A step that ends past the deadline is blamed in the terms in which it was handed out, whatever is
+// called while it runs.
+pub fn blames_the_step_that_overran(edit queue: Queue<Int>, calls: [Call], finish: Finish) -> Bool {
+  claim result
+
+  step = (queue.next_step() catch _ { none }) else return true
+  for call in calls {
+    invariant queue.is_running(step.task) and queue.running_kind() == step.kind
+    invariant step.predicted == queue.predict(step.kind)
+    invariant step.is_forced == (step.predicted > queue.time_left())
+
+    if call is not :finish_step(_) { _ = make(edit queue, call) }
+  }
+
+  queue.finish_step(finish.took, finish.outcome) catch _ { return finish.took < 0s }
+  report = queue.end_frame() catch _ { return false }
+
+  // A debt stops growing at the least Duration, which is some 36,000 years.
+  is_at_limit = report.time_left - 1us == report.time_left
+  if finish.took == 0s or report.time_left >= 0s or is_at_limit { return true }
+
+  ran = TimedStep { task: step.task, kind: step.kind, predicted: step.predicted, took: finish.took }
+  overrun = report.overruns.last() else return false
+  overrun.excess == min(finish.took, -report.time_left) and match overrun.cause {
+    :forced(blamed) => blamed == ran and step.is_forced
+    :underestimated(blamed) | :wrong_guess(blamed) => {
+      blamed == ran and not step.is_forced and ran.took > ran.predicted
+    }
+    :late_start | :other_work => false
+  }
 }

@@ -12,7 +12,7 @@ pub type Frame {
   has_served_overdue: Bool = false,
   pub readonly has_written: Bool = false,
   step_count: Int = 0,
-  overruns: List<Overrun> = [],
+  pub readonly overruns: List<Overrun> = [],
 }
   claim explains_debt(@overruns, @time_left)
 
