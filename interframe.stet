@@ -8,7 +8,7 @@ pub module
 import ./src/choice { choose }
 import ./src/frame { Frame }
 import ./src/kinds { Estimates }
-import ./src/line { Lane, Line, Task }
+import ./src/line { Lane, Line, Place, Task }
 import ./src/overdue { find_overdue }
 import ./src/report { explains_debt }
 
@@ -71,8 +71,13 @@ pub type Queue<Work: Owned> {
   claim if @running is not none { @frame is not none }
   // No task is in two places, and an id isn't in use before it's given out.
   claim every id: TaskId { @copies(id) <= Int(Int(id) < @tasks_added) }
+  // Only a new frame makes a wait longer, and nothing changes how long is too long.
+  claim every pub method except [begin_frame] { @frames_begun == old @frames_begun }
+  claim every pub method { @patience == old @patience }
 
 pub fn Queue.new(patience: Patience = Patience {}) -> Queue<Work> {
+  claim result.patience == patience and result.task_count() == 0
+
   Queue { line: Line.new(), estimates: Estimates.new(), patience }
 }
 
@@ -91,7 +96,8 @@ pub fn Queue.add(
 ) -> ignorable TaskId {
   claim every id: TaskId { @has(id) == ((old self).has(id) or id == result) }
   claim not (old self).has(result)
-  claim identical(@frame, old @frame)
+  claim @has_lined_up([Task { id: result, kind: old kind, urgency, work: old work }], old self)
+  claim identical(self, Queue { ..old self, line: @line, tasks_added: @tasks_added })
 
   id = @new_id()
   @line.push(Task { id, kind, urgency, work }, @frames_begun)
@@ -108,8 +114,13 @@ pub fn Queue.add_for_next_frame(
 ) -> ignorable TaskId {
   claim every id: TaskId { @has(id) == ((old self).has(id) or id == result) }
   claim not (old self).has(result)
-  claim identical(@frame, old @frame)
   claim if @frame is not none { @is_held(result) }
+  claim @has_queued(
+    Task { id: result, kind: old kind, urgency, work: old work },
+    old self,
+    is_held: @frame is not none,
+  )
+  claim identical(self, Queue { ..old self, line: @line, held: @held, tasks_added: @tasks_added })
 
   if @frame is none { return @add(work, kind, urgency) }
   id = @new_id()
@@ -137,7 +148,11 @@ pub fn Queue.cancel_where(edit self, matches: pure fn(TaskId, Work) -> Bool) -> 
 pub fn Queue.begin_frame(edit self, time_left: Duration) fails Misuse {
   claim fails == (old @frame is not none)
   claim if succeeds { @time_left() == time_left } else { identical(self, old self) }
-  claim if succeeds { @blames(:late_start, old self) }
+  claim if succeeds {
+    @frames_begun == old @frames_begun + 1 and @blames(:late_start, old self)
+  }
+
+  claim identical(self, Queue { ..old self, frame: @frame, frames_begun: @frames_begun })
 
   if @frame is not none { fail :frame_not_ended }
   @frames_begun += 1
@@ -175,6 +190,21 @@ pub fn Queue.next_step(edit self) -> Step<Work>? fails Misuse {
 
   claim every id: TaskId { @has(id) == (old self).has(id) }
 
+  // The step is of a task that was in line, and the others keep their places.
+  claim if succeeds and result is some(step) {
+    any lane in old @line.lanes { @has_started(step, lane.first_place(), old self) }
+  } else {
+    identical(self, old self)
+  }
+
+  claim identical(self, Queue {
+    ..old self,
+    line: @line,
+    frame: @frame,
+    running: @running,
+    last_served: @last_served,
+  })
+
   edit frame = @frame else fail :no_frame
   if @running is not none { fail :step_not_finished }
 
@@ -211,8 +241,13 @@ pub fn Queue.finish_step(edit self, took: Duration, take outcome: Outcome<Work>)
     @blames((old self).cause_for(ran, took), old self)
   }
 
-  claim if succeeds and old outcome is :more(_) and old @running is some(ran) {
-    @line.has_just_added(ran.task, @frames_begun)
+  // What's left of the task keeps its id, kind and urgency.
+  claim if succeeds and old @running is some(ran) {
+    match old outcome {
+      :done => identical(@line, old @line) and identical(@held, old @held)
+      :more(work) => @has_queued(ran.rest(work, @frames_begun), old self, is_held: false)
+      :next_frame(work) => @has_queued(ran.rest(work, @frames_begun), old self, is_held: true)
+    }
   }
 
   // Only a task that's done leaves the queue.
@@ -251,6 +286,8 @@ pub fn Queue.lower_time_left(edit self, time_left: Duration) fails Misuse {
     identical(self, old self)
   }
 
+  claim identical(self, Queue { ..old self, frame: @frame })
+
   edit frame = @frame else fail :no_frame
   if @running is not none { fail :step_not_finished }
   frame.lower_time_left(time_left, :other_work)
@@ -261,6 +298,8 @@ pub fn Queue.end_frame(edit self) -> Report fails Misuse {
   claim fails == (old @frame is none or old @running is not none)
   claim every id: TaskId { @has(id) == (old self).has(id) }
   claim if succeeds { @held.is_empty() } else { identical(self, old self) }
+  claim if succeeds { @has_lined_up(old @held, old self) }
+  claim identical(self, Queue { ..old self, line: @line, held: @held, frame: @frame })
   claim if succeeds { result.overruns == (old self).overruns() }
   claim if succeeds {
     result.time_left == (old self).time_left() and explains_debt(result.overruns, result.time_left)
@@ -271,6 +310,7 @@ pub fn Queue.end_frame(edit self) -> Report fails Misuse {
   released = replace(edit @held, [])
   spec all_released = released
   for at, task in take released {
+    invariant @line.has_added(all_released[..at], old @line, @frames_begun)
     invariant every id: TaskId {
       @line.copies(id) == (old @line).copies(id) + all_released[..at].count(each => each.id == id)
     }
@@ -297,6 +337,33 @@ pub spec fn Queue.running_kind(self) -> Kind? { @running?.kind }
 
 // Whether this task was added, and has since been done or canceled.
 pub spec fn Queue.is_gone(self, id: TaskId) -> Bool { Int(id) < @tasks_added and not @has(id) }
+
+// Whether these tasks have joined the back of the line, with their waits counted from the latest
+// frame, and the others have kept their places.
+spec fn Queue.has_lined_up(self, tasks: [Task<Work>], before: Queue<Work>) -> Bool {
+  @line.has_added(tasks, before.line, @frames_begun)
+}
+
+spec fn Queue.has_queued(self, task: Task<Work>, before: Queue<Work>, is_held: Bool) -> Bool {
+  if is_held {
+    identical(@held, before.held + [task]) and identical(@line, before.line)
+  } else {
+    identical(@held, before.held) and @has_lined_up([task], before)
+  }
+}
+
+spec fn Queue.has_started(self, step: Step<Work>, place: Place<Work>, before: Queue<Work>) -> Bool {
+  Task { id, kind, urgency, work, .. } = place.task
+  step.task == id
+    and step.kind == kind
+    and identical(step.work, work)
+    and @running == Running { task: id, kind, urgency }
+    and @line.has_removed(place, before.line)
+}
+
+spec fn Running.rest<Work: Owned>(self, work: Work, last_step_frame: Int) -> Task<Work> {
+  Task { id: @task, kind: @kind, urgency: @urgency, last_step_frame, work }
+}
 
 pub spec fn Queue.time_left(self) -> Duration { @frame?.time_left else 0s }
 

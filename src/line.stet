@@ -30,10 +30,18 @@ pub data Waiter<Work: Owned> {
 
 pub data Lane<Work: Owned> { kind: Kind, urgency: Urgency, waiters: Deque<Waiter<Work>> }
 
+// All that the line knows about one task. Only claims use it, so that they needn't speak of lanes.
+pub data Place<Work: Owned> { task: Task<Work>, turn: Int, since: Int }
+
 // A lane is dropped when its last task leaves.
-pub type Line<Work: Owned> { pub readonly lanes: List<Lane<Work>>, next_turn: Int }
+pub type Line<Work: Owned> { pub readonly lanes: List<Lane<Work>>, pub readonly next_turn: Int }
   claim every lane in @lanes { lane.waiters.size > 0 }
   claim every lane in @lanes { lane.is_in_turn_before(@next_turn) }
+  claim every at, lane in @lanes {
+    every other in 0..at {
+      @lanes[other].urgency != lane.urgency or @lanes[other].kind != lane.kind
+    }
+  }
 
 pub fn Line.new() -> Line<Work> { Line { lanes: [], next_turn: 0 } }
 
@@ -41,7 +49,7 @@ pub fn Line.task_count(self) -> Int { @lanes.sum(lane => lane.waiters.size) }
 
 // Puts a task behind all the others that are as urgent.
 pub fn Line.push(edit self, take task: Task<Work>, frame_number: Int) {
-  claim @has_just_added(old task.id, frame_number)
+  claim @has_added([old task], old self, frame_number)
   claim every other: TaskId {
     @copies(other) == (old self).copies(other) + Int(other == old task.id)
   }
@@ -62,7 +70,8 @@ pub fn Line.pop(edit self, at: Int) -> Task<Work> {
 
   spec left = old @lanes[at]
 
-  claim result.id == left.front().id and result.kind == left.kind and result.urgency == left.urgency
+  claim identical(result, left.first_place().task)
+  claim @has_removed(left.first_place(), old self)
   claim every other: TaskId {
     @copies(other) == (old self).copies(other) - Int(other == result.id)
   }
@@ -130,6 +139,53 @@ pub fn Lane.count_ahead_of(self, other: Lane<Work>) -> Int {
   low
 }
 
+pub spec fn Line.has(self, place: Place<Work>) -> Bool {
+  opaque
+
+  claim if result { place.turn < @next_turn }
+
+  any lane in @lanes { lane.has(place) }
+}
+
+spec fn Lane.has(self, place: Place<Work>) -> Bool {
+  any waiter in @waiters { identical(place, @place_of(waiter)) }
+}
+
+pub spec fn Lane.first_place(self) -> Place<Work> {
+  require @waiters.size > 0
+
+  @place_of(@waiters.items()[0])
+}
+
+spec fn Lane.place_of(self, waiter: Waiter<Work>) -> Place<Work> {
+  Waiter { id, turn, since, last_step_frame, work } = waiter
+  Place { task: Task { id, kind: @kind, urgency: @urgency, last_step_frame, work }, turn, since }
+}
+
+// Whether this line is `before` with these tasks behind it, in order, and waiting since this frame.
+pub spec fn Line.has_added(
+  self,
+  tasks: [Task<Work>],
+  before: Line<Work>,
+  frame_number: Int,
+) -> Bool {
+  @next_turn == before.next_turn + tasks.size and every place: Place<Work> {
+    @has(place)
+      == if tasks.get(place.turn - before.next_turn) is some(task) {
+        identical(place.task, task) and place.since == frame_number
+      } else {
+        before.has(place)
+      }
+  }
+}
+
+// Whether this line is `before` without one of its places.
+pub spec fn Line.has_removed(self, removed: Place<Work>, before: Line<Work>) -> Bool {
+  @next_turn == before.next_turn and before.has(removed) and every place: Place<Work> {
+    @has(place) == (before.has(place) and not identical(place, removed))
+  }
+}
+
 // How many times a task is in line.
 pub spec fn Line.copies(self, id: TaskId) -> Int {
   claim result >= 0
@@ -138,16 +194,6 @@ pub spec fn Line.copies(self, id: TaskId) -> Int {
 }
 
 spec fn Lane.copies(self, id: TaskId) -> Int { @waiters.items().count(waiter => waiter.id == id) }
-
-// Whether this task has the latest turn of all, and began to wait in this frame.
-pub spec fn Line.has_just_added(self, id: TaskId, frame_number: Int) -> Bool {
-  any lane in @lanes {
-    lane.waiters.last() is some(last)
-      and last.id == id
-      and last.turn == @next_turn - 1
-      and last.since == frame_number
-  }
-}
 
 spec fn Lane.is_in_turn_before(self, next_turn: Int) -> Bool {
   spec waiters = @waiters.items()
