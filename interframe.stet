@@ -8,7 +8,7 @@ pub module
 import ./src/choice { choose }
 import ./src/frame { Frame }
 import ./src/kinds { Estimates }
-import ./src/line { Lane, Line, Place, Task }
+import ./src/line { Lane, Line, Place, Task, counted_tasks_have_places }
 import ./src/overdue { find_overdue }
 import ./src/report { explains_debt }
 
@@ -136,7 +136,14 @@ fn Queue.new_id(edit self) -> TaskId {
 // Drops the waiting tasks that match, and returns how many there were. It looks at every task but a
 // running one, which is dropped by finishing its step with `:done`.
 pub fn Queue.cancel_where(edit self, matches: pure fn(TaskId, Work) -> Bool) -> ignorable Int {
-  claim identical(@frame, old @frame)
+  // Just the tasks that match are dropped, and the others keep their places.
+  claim every place: Place<Work> {
+    @line.has(place) == ((old @line).has(place) and not matches(place.task.id, place.task.work))
+  }
+
+  claim identical(@held, (old @held).filter(task => not matches(task.id, task.work)))
+  claim identical(self, Queue { ..old self, line: @line, held: @held })
+  claim result == (old self).task_count() - @task_count()
 
   count_before = @task_count()
   @line.remove_where(matches)
@@ -329,11 +336,13 @@ spec fn Queue.copies(self, id: TaskId) -> Int {
 
 pub spec fn Queue.has(self, id: TaskId) -> Bool { @copies(id) > 0 }
 
+internal spec fn Queue.is_waiting(self, place: Place<Work>) -> Bool { @line.has(place) }
+
 pub spec fn Queue.is_held(self, id: TaskId) -> Bool { @held.count(task => task.id == id) > 0 }
 
 pub spec fn Queue.is_running(self, id: TaskId) -> Bool { @running?.task == id }
 
-pub spec fn Queue.running_kind(self) -> Kind? { @running?.kind }
+internal spec fn Queue.running_kind(self) -> Kind? { @running?.kind }
 
 // Whether this task was added, and has since been done or canceled.
 pub spec fn Queue.is_gone(self, id: TaskId) -> Bool { Int(id) < @tasks_added and not @has(id) }
@@ -367,7 +376,7 @@ spec fn Running.rest<Work: Owned>(self, work: Work, last_step_frame: Int) -> Tas
 
 pub spec fn Queue.time_left(self) -> Duration { @frame?.time_left else 0s }
 
-pub spec fn Queue.overruns(self) -> [Overrun] {
+spec fn Queue.overruns(self) -> [Overrun] {
   if @frame is some(frame) { frame.overruns } else { [] }
 }
 
@@ -381,10 +390,8 @@ spec fn Queue.blames(self, cause: Cause, before: Queue<Work>) -> Bool {
 spec fn Queue.cause_for(self, ran: Running, took: Duration) -> Cause {
   step = TimedStep { task: ran.task, kind: ran.kind, predicted: @predict(ran.kind), took }
   if step.predicted > @time_left() { return :forced(step) }
-  if @has_timed(ran.kind) { :underestimated(step) } else { :wrong_guess(step) }
+  if @estimates.has_timed(ran.kind) { :underestimated(step) } else { :wrong_guess(step) }
 }
-
-pub spec fn Queue.has_timed(self, kind: Kind) -> Bool { @estimates.has_timed(kind) }
 
 // Whether this task is at the front of its lane, and has waited too long.
 pub spec fn Queue.is_overdue(self, id: TaskId) -> Bool {
@@ -430,3 +437,12 @@ pub spec fn Queue.is_done_forcing(self) -> Bool {
 }
 
 pub spec fn Queue.is_done_reading(self) -> Bool { @frame is some(frame) and frame.has_written }
+
+internal proof fn tasks_in_line_have_places<Work: Owned>(queue: Queue<Work>) {
+  claim every id: TaskId {
+    (queue.has(id) and not queue.is_held(id) and not queue.is_running(id))
+      == any place: Place<Work> { queue.is_waiting(place) and place.task.id == id }
+  }
+
+  counted_tasks_have_places(queue.line)
+}

@@ -1,6 +1,7 @@
 // Laws about several calls, each written as a function that makes them. This file is only here for
 // its proofs, and the package's users can't import it.
 import ./interframe { Kind, Outcome, Queue, Step, TaskId, TimedStep, Urgency }
+import ./src/line { Place }
 
 pub data NewTask { work: Int, kind: Kind, urgency: Urgency }
 pub data Finish { took: Duration, outcome: Outcome<Int> }
@@ -10,7 +11,8 @@ pub data Finish { took: Duration, outcome: Outcome<Int> }
 pub type Call =
   | add(NewTask)
   | add_for_next_frame(NewTask)
-  | cancel(TaskId)
+  // No two tasks have the same id, so a list of ids can stand for any test that a caller passes.
+  | cancel(List<TaskId>)
   | begin_frame(Duration)
   | next_step
   | finish_step(Finish)
@@ -21,7 +23,7 @@ fn make(edit queue: Queue<Int>, call: Call) -> Step<Int>? {
   match call {
     :add(task) => queue.add(task.work, task.kind, task.urgency)
     :add_for_next_frame(task) => queue.add_for_next_frame(task.work, task.kind, task.urgency)
-    :cancel(canceled) => queue.cancel_where((id, _) => id == canceled)
+    :cancel(canceled) => queue.cancel_where((id, _) => canceled.has(id))
     :begin_frame(time_left) => queue.begin_frame(time_left) catch _ {}
     :next_step => return queue.next_step() catch _ { none }
     :finish_step(finish) => queue.finish_step(finish.took, finish.outcome) catch _ {}
@@ -130,4 +132,14 @@ pub fn blames_the_step_that_overran(edit queue: Queue<Int>, calls: [Call], finis
     }
     :late_start | :other_work => false
   }
+}
+
+pub fn cancels_just_these(edit queue: Queue<Int>, canceled: [TaskId]) {
+  claim every id: TaskId {
+    queue.has(id) == ((old queue).has(id) and (queue.is_running(id) or not canceled.has(id)))
+  }
+
+  proof interframe.tasks_in_line_have_places(queue)
+  queue.cancel_where((id, _) => canceled.has(id))
+  proof interframe.tasks_in_line_have_places(queue)
 }

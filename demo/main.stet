@@ -73,10 +73,16 @@ fn main() {
     queue.add(:decode(Decoding { photo, strips_left: 3 }), decode)
   }
 
+  // This photo is just out of view, so it's only decoded if there's time to spare.
+  queue.add(:decode(Decoding { photo: "crow", strips_left: 3 }), decode, :low)
+
   while queue.task_count() > 0 {
     deadline = Clock.monotonic() + frame_length
     spend(drawing_time)
     run_frame(edit queue, deadline)
+
+    // The user has scrolled the other way.
+    queue.cancel_where((_, job) => job is :decode(decoding) and decoding.photo == "crow")
     spend(max(deadline - Clock.monotonic(), 0s))
   }
 }

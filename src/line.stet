@@ -85,6 +85,10 @@ pub fn Line.pop(edit self, at: Int) -> Task<Work> {
 
 pub fn Line.remove_where(edit self, matches: pure fn(TaskId, Work) -> Bool) {
   claim every id: TaskId { @copies(id) <= (old self).copies(id) }
+  claim @next_turn == old @next_turn
+  claim every place: Place<Work> {
+    @has(place) == ((old self).has(place) and not matches(place.task.id, place.task.work))
+  }
 
   for edit lane in @lanes {
     invariant every each in @lanes { each.is_in_turn_before(@next_turn) }
@@ -199,5 +203,22 @@ spec fn Lane.is_in_turn_before(self, next_turn: Int) -> Bool {
   spec waiters = @waiters.items()
   every i in 0..waiters.size {
     waiters[i].turn < next_turn and every j in 0..i { waiters[j].turn < waiters[i].turn }
+  }
+}
+
+// Ties the claims that count ids to those about places.
+pub proof fn counted_tasks_have_places<Work: Owned>(line: Line<Work>) {
+  claim every place: Place<Work> {
+    if line.has(place) { line.copies(place.task.id) > 0 }
+  }
+
+  claim every id: TaskId {
+    if line.copies(id) > 0 {
+      any place: Place<Work> { line.has(place) and place.task.id == id }
+    }
+  }
+
+  prove every lane in line.lanes {
+    every waiter in lane.waiters { line.has(lane.place_of(waiter)) }
   }
 }
