@@ -5,6 +5,8 @@
 
 pub module
 
+part terms
+
 import ./src/choice { choose }
 import ./src/frame { Frame }
 import ./src/kinds { Estimates }
@@ -326,123 +328,4 @@ pub fn Queue.end_frame(edit self) -> Report fails Misuse {
   }
 
   frame.report()
-}
-
-// The claims here and in proved.stet are written in these terms, which are never compiled.
-
-spec fn Queue.copies(self, id: TaskId) -> Int {
-  @line.copies(id) + @held.count(task => task.id == id) + Int(@is_running(id))
-}
-
-pub spec fn Queue.has(self, id: TaskId) -> Bool { @copies(id) > 0 }
-
-internal spec fn Queue.is_waiting(self, place: Place<Work>) -> Bool { @line.has(place) }
-
-pub spec fn Queue.is_held(self, id: TaskId) -> Bool { @held.count(task => task.id == id) > 0 }
-
-pub spec fn Queue.is_running(self, id: TaskId) -> Bool { @running?.task == id }
-
-internal spec fn Queue.running_kind(self) -> Kind? { @running?.kind }
-
-// Whether this task was added, and has since been done or canceled.
-pub spec fn Queue.is_gone(self, id: TaskId) -> Bool { Int(id) < @tasks_added and not @has(id) }
-
-// Whether these tasks have joined the back of the line, with their waits counted from the latest
-// frame, and the others have kept their places.
-spec fn Queue.has_lined_up(self, tasks: [Task<Work>], before: Queue<Work>) -> Bool {
-  @line.has_added(tasks, before.line, @frames_begun)
-}
-
-spec fn Queue.has_queued(self, task: Task<Work>, before: Queue<Work>, is_held: Bool) -> Bool {
-  if is_held {
-    identical(@held, before.held + [task]) and identical(@line, before.line)
-  } else {
-    identical(@held, before.held) and @has_lined_up([task], before)
-  }
-}
-
-spec fn Queue.has_started(self, step: Step<Work>, place: Place<Work>, before: Queue<Work>) -> Bool {
-  Task { id, kind, urgency, work, .. } = place.task
-  step.task == id
-    and step.kind == kind
-    and identical(step.work, work)
-    and @running == Running { task: id, kind, urgency }
-    and @line.has_removed(place, before.line)
-}
-
-spec fn Running.rest<Work: Owned>(self, work: Work, last_step_frame: Int) -> Task<Work> {
-  Task { id: @task, kind: @kind, urgency: @urgency, last_step_frame, work }
-}
-
-pub spec fn Queue.time_left(self) -> Duration { @frame?.time_left else 0s }
-
-spec fn Queue.overruns(self) -> [Overrun] {
-  if @frame is some(frame) { frame.overruns } else { [] }
-}
-
-// Whether the overruns are those of `before`, and then one with this cause if more time has since
-// gone past the deadline.
-spec fn Queue.blames(self, cause: Cause, before: Queue<Work>) -> Bool {
-  excess = min(before.time_left(), 0s) - @time_left()
-  @overruns() == before.overruns() + if excess > 0s { [Overrun { cause, excess }] } else { [] }
-}
-
-spec fn Queue.cause_for(self, ran: Running, took: Duration) -> Cause {
-  step = TimedStep { task: ran.task, kind: ran.kind, predicted: @predict(ran.kind), took }
-  if step.predicted > @time_left() { return :forced(step) }
-  if @estimates.has_timed(ran.kind) { :underestimated(step) } else { :wrong_guess(step) }
-}
-
-// Whether this task is at the front of its lane, and has waited too long.
-pub spec fn Queue.is_overdue(self, id: TaskId) -> Bool {
-  any lane in @line.lanes {
-    lane.front().id == id and @has_waited_too_long(lane.urgency, lane.front().since)
-  }
-}
-
-spec fn Queue.has_waited_too_long(self, urgency: Urgency, since: Int) -> Bool {
-  frames_missed = @frames_begun - since - 1
-  match urgency {
-    :high => frames_missed >= @patience.high
-    :normal => frames_missed >= @patience.normal
-    :low => frames_missed >= @patience.low
-  }
-}
-
-spec fn Queue.has_overdue_write(self) -> Bool {
-  any lane in @line.lanes {
-    lane.kind.access == :write and @has_waited_too_long(lane.urgency, lane.front().since)
-  }
-}
-
-spec fn Queue.can_start(self, lane: Lane<Work>) -> Bool {
-  @predict(lane.kind) <= @time_left() and not (lane.kind.access == :read and @is_done_reading())
-}
-
-// Whether no equally urgent task that can start has an earlier turn than this lane's front task. A
-// read is only compared with reads, since it may pass the others to stay ahead of a write.
-spec fn Queue.has_the_turn(self, lane: Lane<Work>) -> Bool {
-  every other in @line.lanes {
-    if other.urgency == lane.urgency
-        and @can_start(other)
-        and (lane.kind.access != :read or other.kind.access == :read) {
-      every waiter in other.waiters { waiter.turn >= lane.front().turn }
-    }
-  }
-}
-
-// Whether a frame is under way that has used its one chance to force a step.
-pub spec fn Queue.is_done_forcing(self) -> Bool {
-  @frame is some(frame) and not frame.can_serve_overdue()
-}
-
-pub spec fn Queue.is_done_reading(self) -> Bool { @frame is some(frame) and frame.has_written }
-
-internal proof fn tasks_in_line_have_places<Work: Owned>(queue: Queue<Work>) {
-  claim every id: TaskId {
-    (queue.has(id) and not queue.is_held(id) and not queue.is_running(id))
-      == any place: Place<Work> { queue.is_waiting(place) and place.task.id == id }
-  }
-
-  counted_tasks_have_places(queue.line)
 }
