@@ -10,8 +10,8 @@ part terms
 import ./src/choice { choose }
 import ./src/frame { Frame }
 import ./src/kinds { Estimates }
-import ./src/line { Lane, Line, Place, Task, counted_tasks_have_places }
-import ./src/overdue { find_overdue }
+import ./src/line { Lane, Line, Place, Task, counted_tasks_have_places, fronts_stand_for_all }
+import ./src/overdue { find_overdue, has_waited_too_long, is_served_before }
 import ./src/report { explains_debt }
 
 pub type Access = kinds.Access
@@ -71,6 +71,7 @@ pub type Queue<Work: Owned> {
 }
   claim if @frame is some(frame) { frame.number == @frames_begun }
   claim if @running is not none { @frame is not none }
+  claim @line.is_in_order_at(@frames_begun)
   // No task is in two places, and an id isn't in use before it's given out.
   claim every id: TaskId { @copies(id) <= Int(Int(id) < @tasks_added) }
   // Only a new frame makes a wait longer, and nothing changes how long is too long.
@@ -181,6 +182,34 @@ pub fn Queue.next_step(edit self) -> Step<Work>? fails Misuse {
       and if step.is_forced { (old self).is_overdue(step.task) }
   }
 
+  // Only the overdue task that's owed a step is ever forced, and its urgency has then had its turn.
+  claim every place: Place<Work> {
+    if succeeds and result is some(step) and @has_taken(place, old self) {
+      if (old self).is_owed_a_step(place) {
+        @is_done_forcing() and @last_served == place.task.urgency
+      } else {
+        not step.is_forced and @last_served == old @last_served
+      }
+    }
+  }
+
+  // That task goes first, or if it's a write, before any other write.
+  claim every owed: Place<Work> {
+    if succeeds and (old self).is_owed_a_step(owed) and @is_waiting(owed) {
+      owed.task.kind.access == :write
+        and result is some(step)
+        and step.kind.access != :write
+        and not @is_done_forcing()
+    }
+  }
+
+  // If any task is overdue, one of them is owed a step.
+  claim every late: Place<Work> {
+    if succeeds and (old self).is_overdue_at(late) and not (old self).is_done_forcing() {
+      any owed: Place<Work> { (old self).is_owed_a_step(owed) }
+    }
+  }
+
   claim if succeeds and result is some(step) {
     (old self).has(step.task) and not (old self).is_held(step.task) and @is_running(step.task)
   }
@@ -217,6 +246,7 @@ pub fn Queue.next_step(edit self) -> Step<Work>? fails Misuse {
   edit frame = @frame else fail :no_frame
   if @running is not none { fail :step_not_finished }
 
+  proof fronts_stand_for_all(@line)
   overdue_at = if frame.can_serve_overdue() {
     find_overdue(@line, @patience, frame.number, @last_served)
   } else {

@@ -42,6 +42,10 @@ spec fn Queue.has_started(self, step: Step<Work>, place: Place<Work>, before: Qu
     and @line.has_removed(place, before.line)
 }
 
+spec fn Queue.has_taken(self, place: Place<Work>, before: Queue<Work>) -> Bool {
+  before.is_waiting(place) and not @is_waiting(place)
+}
+
 spec fn Running.rest<Work: Owned>(self, work: Work, last_step_frame: Int) -> Task<Work> {
   Task { id: @task, kind: @kind, urgency: @urgency, last_step_frame, work }
 }
@@ -65,25 +69,24 @@ spec fn Queue.cause_for(self, ran: Running, took: Duration) -> Cause {
   if @estimates.has_timed(ran.kind) { :underestimated(step) } else { :wrong_guess(step) }
 }
 
-// Whether this task is at the front of its lane, and has waited too long.
 pub spec fn Queue.is_overdue(self, id: TaskId) -> Bool {
-  any lane in @line.lanes {
-    lane.front().id == id and @has_waited_too_long(lane.urgency, lane.front().since)
-  }
+  any place: Place<Work> { place.task.id == id and @is_overdue_at(place) }
 }
 
-spec fn Queue.has_waited_too_long(self, urgency: Urgency, since: Int) -> Bool {
-  frames_missed = @frames_begun - since - 1
-  match urgency {
-    :high => frames_missed >= @patience.high
-    :normal => frames_missed >= @patience.normal
-    :low => frames_missed >= @patience.low
+internal spec fn Queue.is_overdue_at(self, place: Place<Work>) -> Bool {
+  @is_waiting(place) and has_waited_too_long(place, @patience, @frames_begun)
+}
+
+// Whether this is the overdue task that the frame still has to force through.
+spec fn Queue.is_owed_a_step(self, place: Place<Work>) -> Bool {
+  not @is_done_forcing() and @is_overdue_at(place) and every other: Place<Work> {
+    if @is_overdue_at(other) { not is_served_before(other, place, @last_served) }
   }
 }
 
 spec fn Queue.has_overdue_write(self) -> Bool {
   any lane in @line.lanes {
-    lane.kind.access == :write and @has_waited_too_long(lane.urgency, lane.front().since)
+    lane.kind.access == :write and @is_overdue_at(lane.first_place())
   }
 }
 

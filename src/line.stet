@@ -190,6 +190,20 @@ pub spec fn Line.has_removed(self, removed: Place<Work>, before: Line<Work>) -> 
   }
 }
 
+// Whether no two tasks share a turn, an earlier turn never has a shorter wait, and no wait starts
+// after this frame.
+pub spec fn Line.is_in_order_at(self, frame_number: Int) -> Bool {
+  every place: Place<Work> {
+    if @has(place) {
+      place.since <= frame_number and every other: Place<Work> {
+        if @has(other) and other.turn <= place.turn {
+          other.since <= place.since and (other.turn < place.turn or identical(other, place))
+        }
+      }
+    }
+  }
+}
+
 // How many times a task is in line.
 pub spec fn Line.copies(self, id: TaskId) -> Int {
   claim result >= 0
@@ -220,5 +234,19 @@ pub proof fn counted_tasks_have_places<Work: Owned>(line: Line<Work>) {
 
   prove every lane in line.lanes {
     every waiter in lane.waiters { line.has(lane.place_of(waiter)) }
+  }
+}
+
+// This is why a choice need only look at the front of each lane.
+pub proof fn fronts_stand_for_all<Work: Owned>(line: Line<Work>) {
+  claim every lane in line.lanes { line.has(lane.first_place()) }
+  claim every place: Place<Work> {
+    if line.has(place) {
+      any lane in line.lanes {
+        lane.kind == place.task.kind
+          and lane.urgency == place.task.urgency
+          and lane.first_place().turn <= place.turn
+      }
+    }
   }
 }

@@ -1,6 +1,6 @@
 // Which tasks have waited too long, and which of them a frame forces through.
 
-import ./line { Lane, Line, Urgency }
+import ./line { Lane, Line, Place, Urgency, fronts_stand_for_all }
 
 // How many whole frames a task can go without a step before it's overdue. With 0, it's overdue as
 // soon as another frame begins.
@@ -34,16 +34,22 @@ pub fn find_overdue<Work: Owned>(
   frame_number: Int,
   last_served: Urgency,
 ) -> Int? {
+  claim if result is some(at) { 0 <= at < line.lanes.size }
+
+  // It's overdue, and goes before every other task that is.
   claim if result is some(at) {
-    0 <= at < line.lanes.size and is_overdue(line.lanes[at], patience, frame_number)
+    has_waited_too_long(line.lanes[at].first_place(), patience, frame_number)
   }
 
-  claim if result is some(at) {
-    every lane in line.lanes {
-      if lane.urgency == line.lanes[at].urgency { not lane.is_ahead_of(line.lanes[at]) }
+  claim every place: Place<Work> {
+    if line.is_in_order_at(frame_number)
+        and line.has(place)
+        and has_waited_too_long(place, patience, frame_number) {
+      result is some(at) and not is_served_before(place, line.lanes[at].first_place(), last_served)
     }
   }
 
+  proof fronts_stand_for_all(line)
   for urgency in rotation_after(last_served) {
     // The first in line has waited longest.
     at = line.first_where((_, lane) => lane.urgency == urgency) else continue
@@ -51,4 +57,33 @@ pub fn find_overdue<Work: Owned>(
   }
 
   none
+}
+
+pub spec fn has_waited_too_long<Work: Owned>(
+  place: Place<Work>,
+  patience: Patience,
+  frame_number: Int,
+) -> Bool {
+  frames_missed = frame_number - place.since - 1
+  match place.task.urgency {
+    :high => frames_missed >= patience.high
+    :normal => frames_missed >= patience.normal
+    :low => frames_missed >= patience.low
+  }
+}
+
+// How many urgencies have their turn at being forced through before this one does.
+pub spec fn urgencies_before(urgency: Urgency, last_served: Urgency) -> Int {
+  gap = Int(urgency) - Int(last_served)
+  if gap > 0 { gap - 1 } else { gap + 2 }
+}
+
+pub spec fn is_served_before<Work: Owned>(
+  place: Place<Work>,
+  other: Place<Work>,
+  last_served: Urgency,
+) -> Bool {
+  if place.task.urgency == other.task.urgency { return place.turn < other.turn }
+  urgencies_before(place.task.urgency, last_served)
+    < urgencies_before(other.task.urgency, last_served)
 }
