@@ -183,12 +183,13 @@ pub fn Queue.next_step(edit self) -> Step<Work>? fails Misuse {
   }
 
   // Only the overdue task that's owed a step is ever forced, and its urgency has then had its turn.
+  // Any other step has to leave time for it.
   claim every place: Place<Work> {
     if succeeds and result is some(step) and @has_taken(place, old self) {
       if (old self).is_owed_a_step(place) {
         @is_done_forcing() and @last_served == place.task.urgency
       } else {
-        not step.is_forced and @last_served == old @last_served
+        not step.is_forced and (old self).can_start(place) and @last_served == old @last_served
       }
     }
   }
@@ -214,16 +215,23 @@ pub fn Queue.next_step(edit self) -> Step<Work>? fails Misuse {
     (old self).has(step.task) and not (old self).is_held(step.task) and @is_running(step.task)
   }
 
-  // Equally urgent tasks take turns, unless time may be set aside for an overdue write.
-  claim if succeeds and result is some(step) and not (old self).has_overdue_write() {
-    any lane in old @line.lanes {
-      lane.front().id == step.task and (old self).has_the_turn(lane)
+  // More urgent tasks go first, and equally urgent ones go in turn. The overdue task only passes
+  // more urgent ones.
+  claim every place: Place<Work> {
+    every other: Place<Work> {
+      if succeeds
+          and @has_taken(place, old self)
+          and (old self).can_start(other)
+          and other.is_ahead_of(place) {
+        (old self).may_pass(place, other)
+          or ((old self).is_owed_a_step(place) and other.task.urgency != place.task.urgency)
+      }
     }
   }
 
   // There's a step whenever one fits.
   claim if succeeds and result is none {
-    not (any lane in old @line.lanes { (old self).can_start(lane) })
+    every place: Place<Work> { not (old self).fits(place) }
   }
 
   claim every id: TaskId { @has(id) == (old self).has(id) }
@@ -251,6 +259,11 @@ pub fn Queue.next_step(edit self) -> Step<Work>? fails Misuse {
     find_overdue(@line, @patience, frame.number, @last_served)
   } else {
     none
+  }
+
+  prove every place: Place<Work> {
+    (old self).is_owed_a_step(place)
+      == (overdue_at is some(owed_at) and identical(place, @line.lanes[owed_at].first_place()))
   }
 
   at = try choose(@line, @estimates, frame, overdue_at)

@@ -79,31 +79,40 @@ internal spec fn Queue.is_overdue_at(self, place: Place<Work>) -> Bool {
 
 // Whether this is the overdue task that the frame still has to force through.
 spec fn Queue.is_owed_a_step(self, place: Place<Work>) -> Bool {
+  opaque
+
   not @is_done_forcing() and @is_overdue_at(place) and every other: Place<Work> {
     if @is_overdue_at(other) { not is_served_before(other, place, @last_served) }
   }
 }
 
-spec fn Queue.has_overdue_write(self) -> Bool {
-  any lane in @line.lanes {
-    lane.kind.access == :write and @is_overdue_at(lane.first_place())
-  }
+// Whether this task is in line, fits in the time left, and isn't a read that has missed its group.
+spec fn Queue.fits(self, place: Place<Work>) -> Bool {
+  @is_waiting(place)
+    and @predict(place.task.kind) <= @time_left()
+    and not (place.task.kind.access == :read and @is_done_reading())
 }
 
-spec fn Queue.can_start(self, lane: Lane<Work>) -> Bool {
-  @predict(lane.kind) <= @time_left() and not (lane.kind.access == :read and @is_done_reading())
-}
-
-// Whether no equally urgent task that can start has an earlier turn than this lane's front task. A
-// read is only compared with reads, since it may pass the others to stay ahead of a write.
-spec fn Queue.has_the_turn(self, lane: Lane<Work>) -> Bool {
-  every other in @line.lanes {
-    if other.urgency == lane.urgency
-        and @can_start(other)
-        and (lane.kind.access != :read or other.kind.access == :read) {
-      every waiter in other.waiters { waiter.turn >= lane.front().turn }
+// Whether it also leaves time for the overdue task, if the frame still owes one a step.
+internal spec fn Queue.can_start(self, place: Place<Work>) -> Bool {
+  @fits(place) and every owed: Place<Work> {
+    if @is_owed_a_step(owed) {
+      @predict(place.task.kind) <= @time_left() - @predict(owed.task.kind)
     }
   }
+}
+
+// Whether `passer` is a read that may go before `passed` to stay ahead of the frame's writes. It
+// hasn't had a step in this frame, and if it kept its turn, a write would start first.
+spec fn Queue.may_pass(self, passer: Place<Work>, passed: Place<Work>) -> Bool {
+  passer.task.kind.access == :read
+    and passed.task.kind.access != :read
+    and passer.task.last_step_frame != @frames_begun
+    and any writer: Place<Work> {
+      writer.task.kind.access == :write
+        and (@can_start(writer) or @is_owed_a_step(writer))
+        and not passed.is_ahead_of(writer)
+    }
 }
 
 // Whether a frame is under way that has used its one chance to force a step.

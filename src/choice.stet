@@ -51,6 +51,20 @@ fn read_before_writes<Work: Owned>(
   overdue_at: Int?,
   room: Duration,
 ) -> Int? {
+  // It's the first in line of the reads that fit.
+  claim if result is some(at) {
+    0 <= at < line.lanes.size
+      and not frame.has_written
+      and line.lanes[at].kind.access == :read
+      and estimates.predict(line.lanes[at].kind) <= room
+      and line.lanes[at].front().last_step_frame != frame.number
+      and every lane in line.lanes {
+        if lane.kind.access == :read and estimates.predict(lane.kind) <= room {
+          not lane.is_ahead_of(line.lanes[at])
+        }
+      }
+  }
+
   if not frame.allows(:read) { return none }
   read_at =
     try line.first_where((_, lane) => { lane.kind.access == :read and fits(lane, estimates, room) })

@@ -166,6 +166,11 @@ spec fn Lane.place_of(self, waiter: Waiter<Work>) -> Place<Work> {
   Place { task: Task { id, kind: @kind, urgency: @urgency, last_step_frame, work }, turn, since }
 }
 
+pub spec fn Place.is_ahead_of(self, other: Place<Work>) -> Bool {
+  if @task.urgency == other.task.urgency { return @turn < other.turn }
+  @task.urgency == :high or other.task.urgency == :low
+}
+
 // Whether this line is `before` with these tasks behind it, in order, and waiting since this frame.
 pub spec fn Line.has_added(
   self,

@@ -90,6 +90,20 @@ test "a read that passes an overdue write leaves time for the writes behind that
   expect run_frames(edit queue, 2999us) == "write write"
 }
 
+test "a backlog of overdue writes takes turns" {
+  var queue = Queue<Job>.new(Patience { normal: 0 })
+  for n in 1..=4 { add_job(edit queue, "write{n}", 1ms, steps: endless) }
+  expect run_frames(edit queue, 3ms, count: 2) == "write1 write2 write3|write4 write1 write2"
+}
+
+test "a task that only fits in an overdue write's time is passed over, until it's overdue too" {
+  var queue = Queue<Job>.new(Patience { normal: 2, low: 0 })
+  add_job(edit queue, "large", 3ms, steps: endless)
+  add_job(edit queue, "small", 1ms, steps: endless)
+  add_job(edit queue, "write", 2ms, steps: endless, urgency: :low)
+  expect run_frames(edit queue, 4ms, count: 3) == "small small write|small small write|large small"
+}
+
 test "endless urgent writes don't starve a read" {
   var queue = Queue<Job>.new(Patience { low: 1 })
   add_job(edit queue, "write", 3ms, steps: endless, urgency: :high)
