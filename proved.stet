@@ -18,6 +18,9 @@ pub type Call =
   | finish_step(Finish)
   | lower_time_left(Duration)
 
+// A list of these is anything that can happen over any number of frames.
+pub type Event = call(Call) | end_frame
+
 // Makes a call, and returns the step that it started, if any.
 fn make(edit queue: Queue<Int>, call: Call) -> Step<Int>? {
   match call {
@@ -30,6 +33,12 @@ fn make(edit queue: Queue<Int>, call: Call) -> Step<Int>? {
     :lower_time_left(time_left) => queue.lower_time_left(time_left) catch _ {}
   }
 
+  none
+}
+
+fn play(edit queue: Queue<Int>, event: Event) -> Step<Int>? {
+  if event is :call(call) { return make(edit queue, call) }
+  _ = queue.end_frame() catch _ { return none }
   none
 }
 
@@ -142,4 +151,40 @@ pub fn cancels_just_these(edit queue: Queue<Int>, canceled: [TaskId]) {
   proof interframe.tasks_in_line_have_places(queue)
   queue.cancel_where((id, _) => canceled.has(id))
   proof interframe.tasks_in_line_have_places(queue)
+}
+
+// For as long as a task waits, an equally urgent rival that has had one step gets no other at a
+// time when that task could start. The exception is a read's first step of a frame, if that task
+// isn't a read.
+pub fn takes_turns(
+  edit queue: Queue<Int>,
+  waiting: Place<Int>,
+  rival: TaskId,
+  events: [Event],
+) -> ProofOnly<Bool> {
+  proved require queue.is_waiting(waiting)
+
+  claim result
+
+  spec var rival_ran_in: Int? = none
+  spec var is_fair = true
+  for event in events {
+    invariant is_fair and waiting.turn < queue.next_turn()
+    invariant if rival_ran_in is some(frame) { queue.is_behind(rival, waiting.turn, frame) }
+
+    spec could_start = queue.can_start(waiting)
+    step = play(edit queue, event) else continue
+    if step.task != rival { continue }
+    proof interframe.tasks_in_line_have_places(queue)
+
+    spec is_passing_read = step.kind.access == :read
+      and waiting.task.kind.access != :read
+      and rival_ran_in != queue.frame_number()
+    spec is_out_of_turn =
+      rival_ran_in is not none and could_start and queue.running_urgency() == waiting.task.urgency
+    spec is_fair = is_fair and (is_passing_read or not is_out_of_turn)
+    spec rival_ran_in = queue.frame_number()
+  }
+
+  proof_only(is_fair)
 }
