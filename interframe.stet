@@ -11,7 +11,7 @@ import ./src/choice { choose }
 import ./src/frame { Frame }
 import ./src/kinds { Estimates }
 import ./src/line { Lane, Line, Place, Task, counted_tasks_have_places, fronts_stand_for_all }
-import ./src/overdue { find_overdue, has_waited_too_long, is_served_before }
+import ./src/overdue { find_overdue, has_waited_too_long, is_served_before, urgencies_before }
 import ./src/report { explains_debt }
 
 pub type Access = kinds.Access
@@ -77,6 +77,8 @@ pub type Queue<Work: Owned> {
   // Only a new frame makes a wait longer, and nothing changes how long is too long.
   claim every pub method except [begin_frame] { @frames_begun == old @frames_begun }
   claim every pub method { @patience == old @patience }
+  // No task gets in line ahead of an equally urgent one.
+  claim every pub method { @has_set_no_task_back(old self) }
 
 pub fn Queue.new(patience: Patience = Patience {}) -> Queue<Work> {
   claim result.patience == patience and result.task_count() == 0
@@ -201,6 +203,14 @@ pub fn Queue.next_step(edit self) -> Step<Work>? fails Misuse {
         and result is some(step)
         and step.kind.access != :write
         and not @is_done_forcing()
+    }
+  }
+
+  // An overdue task that's left waiting never loses ground, and gains some when another is served.
+  claim every late: Place<Work> {
+    if @is_overdue_at(late) {
+      @served_before(late) + Int(@is_done_forcing())
+        <= (old self).served_before(late) + Int((old self).is_done_forcing())
     }
   }
 
@@ -363,6 +373,12 @@ pub fn Queue.end_frame(edit self) -> Report fails Misuse {
   spec all_released = released
   for at, task in take released {
     invariant @line.has_added(all_released[..at], old @line, @frames_begun)
+    invariant every place: Place<Work> {
+      if (old @line).has(place) {
+        @line.peers_ahead_of(place) == (old @line).peers_ahead_of(place)
+      }
+    }
+
     invariant every id: TaskId {
       @line.copies(id) == (old @line).copies(id) + all_released[..at].count(each => each.id == id)
     }

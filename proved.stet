@@ -188,3 +188,45 @@ pub fn takes_turns(
 
   proof_only(is_fair)
 }
+
+// An overdue task misses at most three frames for each equally urgent task that's ahead of it, and
+// two more. A frame counts as missed if `next_step` returns none while that task is still waiting,
+// so one that the caller cuts short doesn't count.
+pub fn never_starves(
+  edit queue: Queue<Int>,
+  waiting: Place<Int>,
+  events: [Event],
+) -> ProofOnly<Bool> {
+  proved require queue.is_waiting(waiting) and not queue.is_overdue_at(waiting)
+
+  claim result
+
+  spec limit = 3 * queue.peers_ahead_of(waiting) + 2
+  spec var missed = 0
+  spec var is_missing_this_frame = false
+  for event in events {
+    invariant waiting.turn < queue.next_turn() and missed + Int(is_missing_this_frame) <= limit
+    invariant if queue.is_overdue_at(waiting) {
+      missed + Int(queue.is_done_forcing()) + queue.served_before(waiting) <= limit
+        and (queue.is_done_forcing() or not is_missing_this_frame)
+    } else if queue.is_waiting(waiting) {
+      missed == 0 and not is_missing_this_frame and 3 * queue.peers_ahead_of(waiting) + 2 <= limit
+    }
+
+    match event {
+      :call(:next_step) => {
+        step = queue.next_step() catch _ { continue }
+        spec is_missing_this_frame =
+          is_missing_this_frame or (step is none and queue.is_overdue_at(waiting))
+      }
+      :call(call) => _ = make(edit queue, call)
+      :end_frame => {
+        _ = queue.end_frame() catch _ { continue }
+        spec missed += Int(is_missing_this_frame)
+        spec is_missing_this_frame = false
+      }
+    }
+  }
+
+  proof_only(missed + Int(is_missing_this_frame) <= limit)
+}

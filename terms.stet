@@ -106,6 +106,21 @@ spec fn Queue.is_owed_a_step(self, place: Place<Work>) -> Bool {
   }
 }
 
+internal spec fn Queue.peers_ahead_of(self, place: Place<Work>) -> Int {
+  @line.peers_ahead_of(place)
+}
+
+spec fn Queue.has_set_no_task_back(self, before: Queue<Work>) -> Bool {
+  every place: Place<Work> {
+    if before.is_waiting(place) { @peers_ahead_of(place) <= before.peers_ahead_of(place) }
+  }
+}
+
+// The most tasks that can be forced through before this one, once it's overdue.
+internal spec fn Queue.served_before(self, place: Place<Work>) -> Int {
+  3 * @peers_ahead_of(place) + urgencies_before(place.task.urgency, @last_served)
+}
+
 // Whether this task is in line, fits in the time left, and isn't a read that has missed its group.
 spec fn Queue.fits(self, place: Place<Work>) -> Bool {
   @is_waiting(place)

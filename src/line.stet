@@ -50,6 +50,10 @@ pub fn Line.task_count(self) -> Int { @lanes.sum(lane => lane.waiters.size) }
 // Puts a task behind all the others that are as urgent.
 pub fn Line.push(edit self, take task: Task<Work>, frame_number: Int) {
   claim @has_added([old task], old self, frame_number)
+  claim every place: Place<Work> {
+    if (old self).has(place) { @peers_ahead_of(place) == (old self).peers_ahead_of(place) }
+  }
+
   claim every other: TaskId {
     @copies(other) == (old self).copies(other) + Int(other == old task.id)
   }
@@ -72,6 +76,12 @@ pub fn Line.pop(edit self, at: Int) -> Task<Work> {
 
   claim identical(result, left.first_place().task)
   claim @has_removed(left.first_place(), old self)
+  claim every place: Place<Work> {
+    @peers_ahead_of(place)
+      == (old self).peers_ahead_of(place)
+        - Int(left.urgency == place.task.urgency and left.first_place().turn < place.turn)
+  }
+
   claim every other: TaskId {
     @copies(other) == (old self).copies(other) - Int(other == result.id)
   }
@@ -86,6 +96,7 @@ pub fn Line.pop(edit self, at: Int) -> Task<Work> {
 pub fn Line.remove_where(edit self, matches: pure fn(TaskId, Work) -> Bool) {
   claim every id: TaskId { @copies(id) <= (old self).copies(id) }
   claim @next_turn == old @next_turn
+  claim every place: Place<Work> { @peers_ahead_of(place) <= (old self).peers_ahead_of(place) }
   claim every place: Place<Work> {
     @has(place) == ((old self).has(place) and not matches(place.task.id, place.task.work))
   }
@@ -207,6 +218,20 @@ pub spec fn Line.is_in_order_at(self, frame_number: Int) -> Bool {
       }
     }
   }
+}
+
+// How many equally urgent tasks have earlier turns.
+pub spec fn Line.peers_ahead_of(self, place: Place<Work>) -> Int {
+  opaque
+
+  claim result >= 0
+
+  @lanes.sum(lane => lane.peers_ahead_of(place))
+}
+
+spec fn Lane.peers_ahead_of(self, place: Place<Work>) -> Int {
+  if @urgency != place.task.urgency { return 0 }
+  @waiters.items().count(waiter => waiter.turn < place.turn)
 }
 
 // How many times a task is in line.

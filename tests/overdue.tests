@@ -63,6 +63,14 @@ test "the urgencies take turns at being forced through" {
   expect run_frames(edit queue, 5ms, count: 6) == "high|normal|low|high|normal|low"
 }
 
+test "an overdue task can miss three frames for each task ahead of it, and two more" {
+  var queue = Queue<Job>.new(impatient)
+  for name in ["ahead", "last"] { add_job(edit queue, name, 20ms, urgency: :low) }
+  add_job(edit queue, "normal", 20ms, steps: endless)
+  add_job(edit queue, "high", 20ms, steps: endless, urgency: :high)
+  expect run_frames(edit queue, 5ms, count: 6) == "high|normal|ahead|high|normal|last"
+}
+
 test "work for the next frame isn't forced in this one" {
   var queue = Queue<Text>.new(impatient)
   queue.begin_frame(0s)
