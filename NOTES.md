@@ -28,6 +28,8 @@
 - A step that's predicted to take exactly the time left fits.
 - The overdue task goes first in its frame. If it's a write, it's the first of the writes, and the
   steps before it have to fit in the time that it leaves.
+- If a frame is ended after some of those steps but before that write, the next frame's overdue task
+  goes first even if it's a write, and then that frame has no reads.
 - A frame forces its overdue task through even if it has no time at all, or began late.
 - A task's wait starts again after each of its steps. So a task whose steps never fit has one step
   each time that its patience runs out.

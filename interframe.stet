@@ -64,6 +64,9 @@ pub type Queue<Work: Owned> {
   patience: Patience,
   // The urgency of the last overdue task that was forced through.
   last_served: Urgency = :low,
+  // The frame that gave other tasks their steps ahead of an overdue write, which hasn't had its own
+  // since. The caller may end every frame early, so no later frame can put it off again.
+  put_off_in: Int? = none,
   frame: Frame? = none,
   running: Running? = none,
   frames_begun: Int = 0,
@@ -196,13 +199,16 @@ pub fn Queue.next_step(edit self) -> Step<Work>? fails Misuse {
     }
   }
 
-  // That task goes first, or if it's a write, before any other write.
+  // That task goes first, or if it's a write that no earlier frame has put off, before any other
+  // write.
   claim every owed: Place<Work> {
     if succeeds and (old self).is_owed_a_step(owed) and @is_waiting(owed) {
       owed.task.kind.access == :write
         and result is some(step)
         and step.kind.access != :write
         and not @is_done_forcing()
+        and @put_off_in == @frames_begun
+        and (old @put_off_in is none or old @put_off_in == @frames_begun)
     }
   }
 
@@ -259,6 +265,7 @@ pub fn Queue.next_step(edit self) -> Step<Work>? fails Misuse {
     frame: @frame,
     running: @running,
     last_served: @last_served,
+    put_off_in: @put_off_in,
   })
 
   edit frame = @frame else fail :no_frame
@@ -276,13 +283,16 @@ pub fn Queue.next_step(edit self) -> Step<Work>? fails Misuse {
       == (overdue_at is some(owed_at) and identical(place, @line.lanes[owed_at].first_place()))
   }
 
-  at = try choose(@line, @estimates, frame, overdue_at)
+  can_put_off = @put_off_in is none or @put_off_in == frame.number
+  at = try choose(@line, @estimates, frame, overdue_at, can_put_off)
   Task { id, kind, urgency, work, .. } = @line.pop(at)
   frame.start_step(kind.access)
   if overdue_at == at {
     frame.serve_overdue()
     @last_served = urgency
   }
+
+  @put_off_in = if overdue_at is none or overdue_at == at { none } else { frame.number }
 
   predicted = @estimates.predict(kind)
   @running = Running { task: id, kind, urgency }

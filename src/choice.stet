@@ -5,12 +5,13 @@ import ./kinds { Estimates }
 import ./line { Lane, Line }
 
 // Returns the position of the lane whose front task goes next. `overdue_at` is the lane of the task
-// that this frame still has to force through.
+// that this frame still has to force through, and only if `can_put_off` may others go before it.
 pub fn choose<Work: Owned>(
   line: Line<Work>,
   estimates: Estimates,
   frame: Frame,
   overdue_at: Int?,
+  can_put_off: Bool,
 ) -> Int? {
   require if overdue_at is some(at) { 0 <= at < line.lanes.size }
 
@@ -25,7 +26,7 @@ pub fn choose<Work: Owned>(
   // reads, so it's the first of the writes, and its time is set aside until then.
   var room = frame.time_left
   if overdue_at is some(at) {
-    if line.lanes[at].kind.access != :write { return at }
+    if line.lanes[at].kind.access != :write or not can_put_off { return at }
     room -= estimates.predict(line.lanes[at].kind)
   }
 

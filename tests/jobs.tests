@@ -19,10 +19,10 @@ pub fn add_job(
   queue.add(Job { name, takes, steps_left: steps }, kind, urgency)
 }
 
-// Runs steps until there are no more, and returns their jobs' names.
-pub fn run_steps(edit queue: Queue<Job>) -> Text {
+// Runs steps until there are no more or it has run `max_steps`, and returns their jobs' names.
+pub fn run_steps(edit queue: Queue<Job>, max_steps: Int? = none) -> Text {
   var names = List<Text>()
-  while queue.next_step() is some(step) {
+  while names.size != max_steps and queue.next_step() is some(step) {
     names.push(step.work.name)
     rest = Job { ..step.work, steps_left: step.work.steps_left - 1 }
     queue.finish_step(rest.takes, if rest.steps_left == 0 { :done } else { :more(rest) })
@@ -38,11 +38,16 @@ pub fn report_of_frame(edit queue: Queue<Job>, time_left: Duration) -> Report {
 }
 
 // Runs some frames, and returns the names of the jobs that had steps, with a | between frames.
-pub fn run_frames(edit queue: Queue<Job>, time_left: Duration, count: Int = 1) -> Text {
+pub fn run_frames(
+  edit queue: Queue<Job>,
+  time_left: Duration,
+  count: Int = 1,
+  max_steps: Int? = none,
+) -> Text {
   var frames = List<Text>()
   for _ in 0..count {
     queue.begin_frame(time_left)
-    frames.push(run_steps(edit queue))
+    frames.push(run_steps(edit queue, max_steps))
     _ = queue.end_frame()
   }
 

@@ -17,6 +17,8 @@ type ModelFrame {
   time_left: Duration,
   started: List<Listed> = [],
   has_served_overdue: Bool = false,
+  // Whether its latest step went ahead of an overdue task.
+  is_putting_off: Bool = false,
 }
 
 type Model {
@@ -27,6 +29,8 @@ type Model {
   running: Listed? = none,
   frame: ModelFrame? = none,
   last_served: Urgency = :low,
+  // Whether the last frame that had any steps was ended while it was putting one off.
+  was_cut_short: Bool = false,
   times: Map<Kind, List<Duration>> = Map(),
 }
 
@@ -50,7 +54,7 @@ fn Model.overdue_task(self) -> Listed? {
 fn Model.choose(self, frame: ModelFrame, overdue: Listed?) -> Listed? {
   var room = frame.time_left
   if overdue is some(task) {
-    if task.kind.access != :write { return task }
+    if task.kind.access != :write or @was_cut_short { return task }
     room -= @predict(task.kind)
   }
 
@@ -82,6 +86,7 @@ fn Model.next_step(edit self) -> Step<Int>? {
     @last_served = task.urgency
   }
 
+  frame.is_putting_off = overdue is not none and task != overdue
   frame.started.push(task)
   @frame = frame
   @line.retain(other => other != task)
@@ -165,7 +170,9 @@ fn Session.lower_time_left(edit self) {
 }
 
 fn Session.end_frame(edit self) {
-  expect @queue.end_frame().time_left == @model.frame.take()?.time_left
+  frame = @model.frame.take() else panic("no frame is under way")
+  expect @queue.end_frame().time_left == frame.time_left
+  if not frame.started.is_empty() { @model.was_cut_short = frame.is_putting_off }
   @model.line.append(replace(edit @model.held, []))
 }
 

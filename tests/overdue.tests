@@ -80,3 +80,20 @@ test "work for the next frame isn't forced in this one" {
   queue.begin_frame(0s)
   expect queue.next_step()?.work == "a"
 }
+
+test "frames that are always ended early don't starve a write, or the overdue tasks after it" {
+  var queue = Queue<Job>.new(Patience { high: 9, normal: 0, low: 0 })
+  add_job(edit queue, "high", 1ms, steps: endless, urgency: :high)
+  add_job(edit queue, "write", 1ms)
+  add_job(edit queue, "low", 1ms, urgency: :low)
+  expect run_frames(edit queue, 9ms, count: 4, max_steps: 2)
+    == "high high|write high|low high|high high"
+}
+
+test "an overdue write only goes before the reads after a frame that put it off" {
+  var queue = Queue<Job>.new(Patience { high: 9, normal: 0 })
+  add_job(edit queue, "read", 1ms, steps: endless, urgency: :high)
+  add_job(edit queue, "write", 1ms, steps: endless)
+  expect run_frames(edit queue, 2ms, max_steps: 1) == "read"
+  expect run_frames(edit queue, 2ms, count: 2) == "write write|read write"
+}
