@@ -74,6 +74,7 @@ pub type Queue<Work: Owned> {
 }
   claim if @frame is some(frame) { frame.number == @frames_begun }
   claim if @running is not none { @frame is not none }
+  claim if @put_off_in is some(number) { number <= @frames_begun and not @is_done_forcing() }
   claim @line.is_in_order_at(@frames_begun)
   // No task is in two places, and an id isn't in use before it's given out.
   claim every id: TaskId { @copies(id) <= Int(Int(id) < @tasks_added) }

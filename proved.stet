@@ -230,3 +230,39 @@ pub fn never_starves(
 
   proof_only(missed + Int(is_missing_this_frame) <= limit)
 }
+
+// However early the caller ends its frames, the limit is at most doubled, plus one. Here a frame
+// counts as missed if `next_step` is called in it at all, and the task is still waiting afterward.
+pub fn never_starves_in_short_frames(
+  edit queue: Queue<Int>,
+  waiting: Place<Int>,
+  events: [Event],
+) -> ProofOnly<Bool> {
+  proved require queue.is_waiting(waiting) and not queue.is_overdue_at(waiting)
+
+  claim result
+
+  spec limit = 6 * queue.peers_ahead_of(waiting) + 5
+  spec var missed = 0
+  spec var last_tried: Int? = none
+  for event in events {
+    invariant waiting.turn < queue.next_turn() and missed <= limit
+    invariant if queue.is_overdue_at(waiting) {
+      missed + 2 * queue.served_before(waiting) + Int(not queue.has_put_off_a_write()) <= limit
+        and (last_tried == queue.frame_number() or not queue.has_faced_overdue())
+    } else if queue.is_waiting(waiting) {
+      missed == 0 and 6 * queue.peers_ahead_of(waiting) + 5 <= limit
+    }
+
+    if event is not :call(:next_step) {
+      _ = play(edit queue, event)
+      continue
+    }
+
+    _ = queue.next_step() catch _ { continue }
+    spec missed += Int(queue.is_overdue_at(waiting) and last_tried != queue.frame_number())
+    spec last_tried = queue.frame_number()
+  }
+
+  proof_only(missed <= limit)
+}

@@ -155,6 +155,13 @@ pub spec fn Queue.is_done_forcing(self) -> Bool {
   @frame is some(frame) and not frame.can_serve_overdue()
 }
 
+internal spec fn Queue.has_put_off_a_write(self) -> Bool { @put_off_in is not none }
+
+// Whether the latest frame has either used that chance, or put it off.
+internal spec fn Queue.has_faced_overdue(self) -> Bool {
+  @is_done_forcing() or @put_off_in == @frames_begun
+}
+
 pub spec fn Queue.is_done_reading(self) -> Bool { @frame is some(frame) and frame.has_written }
 
 internal proof fn tasks_in_line_have_places<Work: Owned>(queue: Queue<Work>) {
