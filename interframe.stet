@@ -312,6 +312,7 @@ pub fn Queue.finish_step(edit self, took: Duration, take outcome: Outcome<Work>)
 
   claim if succeeds and old @running is some(ran) {
     @blames((old self).cause_for(ran, took), old self)
+      and @estimates.has_learned(ran.kind, took, old @estimates)
   }
 
   // What's left of the task keeps its id, kind and urgency.

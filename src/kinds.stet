@@ -21,16 +21,31 @@ type StepTime = Duration where it >= 0s
 type History { recent: List<StepTime> = [], predicted: StepTime = 0s }
 
 pub type Estimates { histories: Map<Kind, History> }
+  claim every _, history in @histories {
+    history.recent.size <= remembered_steps and is_second_slowest(history.predicted, history.recent)
+  }
 
 pub fn Estimates.new() -> Estimates { Estimates { histories: Map() } }
 
-pub fn Estimates.has_timed(self, kind: Kind) -> Bool { @histories.has(kind) }
+pub fn Estimates.has_timed(self, kind: Kind) -> Bool {
+  claim result == not @recent(kind).is_empty()
+
+  @histories.has(kind)
+}
 
 pub fn Estimates.predict(self, kind: Kind) -> StepTime {
+  claim if @recent(kind).is_empty() {
+    result == kind.first_guess
+  } else {
+    is_second_slowest(result, @recent(kind))
+  }
+
   @histories.get(kind)?.predicted else kind.first_guess
 }
 
 pub fn Estimates.learn(edit self, kind: Kind, took: StepTime) {
+  claim @has_learned(kind, took, old self)
+
   edit history = @histories.get_or_insert(kind, History {})
   if history.recent.size == remembered_steps { history.recent.remove(0) }
   history.recent.push(took)
@@ -42,5 +57,24 @@ pub fn Estimates.learn(edit self, kind: Kind, took: StepTime) {
 fn second_slowest(times: [StepTime]) -> StepTime {
   require not times.is_empty()
 
+  claim is_second_slowest(result, times)
+
   times.sorted()[max(times.size - 2, 0)]
+}
+
+spec fn Estimates.recent(self, kind: Kind) -> [StepTime] {
+  if @histories.get(kind) is some(history) { history.recent } else { [] }
+}
+
+// Whether this kind's last eight times now end with `took`, and no other kind's have changed.
+pub spec fn Estimates.has_learned(self, kind: Kind, took: StepTime, before: Estimates) -> Bool {
+  times = before.recent(kind) + [took]
+  @recent(kind) == times[max(times.size - 8, 0)..]
+    and every other: Kind { other == kind or @recent(other) == before.recent(other) }
+}
+
+// A lone time counts as its own second slowest.
+spec fn is_second_slowest(time: Duration, times: [StepTime]) -> Bool {
+  times.count(each => each > time) <= 1
+    and times.count(each => each >= time) >= if times.size == 1 { 1 } else { 2 }
 }
