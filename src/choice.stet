@@ -56,14 +56,20 @@ fn read_before_writes<Work: Owned>(
   claim if result is some(at) {
     0 <= at < line.lanes.size
       and not frame.has_written
-      and line.lanes[at].kind.access == :read
-      and estimates.predict(line.lanes[at].kind) <= room
+      and is_first_read(line, estimates, line.lanes[at], room)
       and line.lanes[at].front().last_step_frame != frame.number
-      and every lane in line.lanes {
-        if lane.kind.access == :read and estimates.predict(lane.kind) <= room {
-          not lane.is_ahead_of(line.lanes[at])
-        }
-      }
+  }
+
+  // It leaves time for those that it passes, and the first read that fits is returned if it does.
+  claim if result is some(at) { leaves_time(line, estimates, at, overdue_at, room) }
+  claim if result is none and not frame.has_written and any lane in line.lanes {
+    lane.kind.access == :read and estimates.predict(lane.kind) <= room
+  } {
+    any at, lane in line.lanes {
+      is_first_read(line, estimates, lane, room)
+        and (lane.front().last_step_frame == frame.number
+          or not leaves_time(line, estimates, at, overdue_at, room))
+    }
   }
 
   if not frame.allows(:read) { return none }
@@ -75,10 +81,62 @@ fn read_before_writes<Work: Owned>(
 
   var needed = estimates.predict(reads.kind)
   for at, lane in line.lanes {
+    invariant needed.micros()
+      == min(micros_needed(line.lanes[..at], estimates, reads, overdue_at, room), 1 << 60)
+
     var passed = lane.count_ahead_of(reads)
     if at == overdue_at and passed > 0 { passed -= 1 }  // Its time is set aside already.
     if fits(lane, estimates, room) { needed += estimates.predict(lane.kind) * passed }
   }
 
   if needed <= room { read_at } else { none }
+}
+
+spec fn is_first_read<Work: Owned>(
+  line: Line<Work>,
+  estimates: Estimates,
+  reads: Lane<Work>,
+  room: Duration,
+) -> Bool {
+  reads.kind.access == :read
+    and estimates.predict(reads.kind) <= room
+    and every lane in line.lanes {
+      if lane.kind.access == :read and estimates.predict(lane.kind) <= room {
+        not lane.is_ahead_of(reads)
+      }
+    }
+}
+
+// A sum of Durations stops at the longest one, which is 2^60 microseconds.
+spec fn leaves_time<Work: Owned>(
+  line: Line<Work>,
+  estimates: Estimates,
+  read_at: Int,
+  overdue_at: Int?,
+  room: Duration,
+) -> Bool {
+  line.lanes.get(read_at) is some(reads)
+    and min(micros_needed(line.lanes, estimates, reads, overdue_at, room), 1 << 60) <= room.micros()
+}
+
+// The time for a read, and for each task in these lanes that's ahead of it and fits, apart from the
+// overdue one.
+spec fn micros_needed<Work: Owned>(
+  lanes: [Lane<Work>],
+  estimates: Estimates,
+  reads: Lane<Work>,
+  overdue_at: Int?,
+  room: Duration,
+) -> Int {
+  lane = lanes.last() else return estimates.predict(reads.kind).micros()
+  at = lanes.size - 1
+  earlier = micros_needed(lanes[..at], estimates, reads, overdue_at, room)
+  if lane.waiters.size == 0 or reads.waiters.size == 0 or estimates.predict(lane.kind) > room {
+    return earlier
+  }
+
+  reader = reads.first_place()
+  passed =
+    lane.tasks_ahead_of(reader) - Int(at == overdue_at and lane.first_place().is_ahead_of(reader))
+  earlier + passed * estimates.predict(lane.kind).micros()
 }

@@ -141,12 +141,22 @@ pub fn Lane.is_ahead_of(self, other: Lane<Work>) -> Bool {
 
 // Returns how many of this lane's tasks are ahead of the front task of another.
 pub fn Lane.count_ahead_of(self, other: Lane<Work>) -> Int {
+  claim if @is_in_turn() and other.waiters.size > 0 {
+    result == @tasks_ahead_of(other.first_place())
+  }
+
   if not @is_ahead_of(other) { return 0 }
   if @urgency != other.urgency { return @waiters.size }
 
   // A lane is in order of turns, so this is a binary search.
   var low = 0, high = @waiters.size
   while low < high {
+    invariant if @is_in_turn() {
+      every at, waiter in @waiters {
+        if waiter.turn < other.front().turn { at < high } else { at >= low }
+      }
+    }
+
     middle = low + (high - low) / 2
     if @waiters[middle].turn < other.front().turn { low = middle + 1 } else { high = middle }
   }
@@ -243,11 +253,19 @@ pub spec fn Line.copies(self, id: TaskId) -> Int {
 
 spec fn Lane.copies(self, id: TaskId) -> Int { @waiters.items().count(waiter => waiter.id == id) }
 
-spec fn Lane.is_in_turn_before(self, next_turn: Int) -> Bool {
+pub spec fn Lane.tasks_ahead_of(self, place: Place<Work>) -> Int {
+  @waiters.items().count(waiter => @place_of(waiter).is_ahead_of(place))
+}
+
+spec fn Lane.is_in_turn(self) -> Bool {
   spec waiters = @waiters.items()
   every i in 0..waiters.size {
-    waiters[i].turn < next_turn and every j in 0..i { waiters[j].turn < waiters[i].turn }
+    every j in 0..i { waiters[j].turn < waiters[i].turn }
   }
+}
+
+spec fn Lane.is_in_turn_before(self, next_turn: Int) -> Bool {
+  @is_in_turn() and every waiter in @waiters { waiter.turn < next_turn }
 }
 
 // Ties the claims that count ids to those about places.
