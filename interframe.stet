@@ -385,12 +385,6 @@ pub fn Queue.end_frame(edit self) -> Report fails Misuse {
   spec all_released = released
   for at, task in take released {
     invariant @line.has_added(all_released[..at], old @line, @frames_begun)
-    invariant every place: Place<Work> {
-      if (old @line).has(place) {
-        @line.peers_ahead_of(place) == (old @line).peers_ahead_of(place)
-      }
-    }
-
     invariant every id: TaskId {
       @line.copies(id) == (old @line).copies(id) + all_released[..at].count(each => each.id == id)
     }

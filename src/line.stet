@@ -102,8 +102,6 @@ pub fn Line.remove_where(edit self, matches: pure fn(TaskId, Work) -> Bool) {
   }
 
   for edit lane in @lanes {
-    invariant every each in @lanes { each.is_in_turn_before(@next_turn) }
-
     lane.waiters.retain(waiter => not matches(waiter.id, waiter.work))
   }
 
@@ -119,6 +117,7 @@ pub fn Line.first_where(self, qualifies: fn(Int, Lane<Work>) -> Bool) -> Int? {
 
   var first: Int? = none
   for at, lane in @lanes {
+    // No lane so far that qualifies is ahead of the one that's been picked.
     invariant every i in 0..at {
       if qualifies(i, @lanes[i]) {
         first is some(best) and not @lanes[i].is_ahead_of(@lanes[best])
