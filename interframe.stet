@@ -83,6 +83,10 @@ pub type Queue<Work: Owned> {
   claim every pub method { @patience == old @patience }
   // No task gets in line ahead of an equally urgent one.
   claim every pub method { @has_set_no_task_back(old self) }
+  // Only starting a write shuts out a frame's reads.
+  claim every pub method except [next_step] {
+    if @is_done_reading() { (old self).is_done_reading() }
+  }
 
 pub fn Queue.new(patience: Patience = Patience {}) -> Queue<Work> {
   claim result.patience == patience and result.task_count() == 0
@@ -230,6 +234,10 @@ pub fn Queue.next_step(edit self) -> Step<Work>? fails Misuse {
 
   claim if succeeds and result is some(step) {
     (old self).has(step.task) and not (old self).is_held(step.task) and @is_running(step.task)
+  }
+
+  claim if succeeds and result is some(step) {
+    @is_done_reading() == ((old self).is_done_reading() or step.kind.access == :write)
   }
 
   // More urgent tasks go first, and equally urgent ones go in turn. The overdue task only passes
