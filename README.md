@@ -79,35 +79,61 @@ task, so with a million tasks of ten kinds, a step costs about half a microsecon
   it leaves time for a step of each task that it passes.
 - **Overdue tasks.** A task is overdue once it has gone as many whole frames without a step as its
   urgency's patience. Each frame gives one overdue task a step, whether or not that fits. The
-  urgencies take turns at this, each sending the task that has waited longest.
+  urgencies take turns at this, each sending the task that has waited longest. If that's a write,
+  its time is set aside while reads and more urgent work go first.
 - **Overruns.** Each has an `excess` and a `cause`. That's a step that was `:forced`,
   `:underestimated` or a `:wrong_guess` (with its task, kind, prediction and real time), or else a
   `:late_start` or `:other_work`.
 
 ## What's proved
-These are proved of calls that return, for the types of work that this package, its demo and its
-script use.
-- A step that's predicted to exceed the time left starts only if its task is overdue, and a frame
-  starts at most one.
-- Work that's queued for the next frame doesn't start before this frame ends.
-- No read starts after a write in the same frame.
-- A task with more to do in this frame gets the latest turn, and no task starts while an equally
-  urgent one that can start has an earlier turn. That leaves out a read that passes tasks which
-  aren't reads, and any choice that's made while an overdue write is waiting.
-- If a task in line fits, and isn't a read that has missed its group, `next_step` returns a step.
-- Apart from canceling, a task leaves the queue only by being done. One that has left never runs
-  again.
-- A report's time left is what the frame began with, less the times that you reported, and if it's
-  negative, the overruns add up to it exactly.
-- A call is refused only if it's out of order or `took` is negative, and then changes nothing.
+The claims about one call are in interframe.stet and src/, and those about any run of calls are in
+proved.stet. Here a task *can start* if it's in line, it fits in the time left less any that's set
+aside for an overdue write, and it isn't a read in a frame that has started a write.
+- **Fitting.** A step that's predicted to exceed the time left starts only if its task is overdue,
+  and a frame starts at most one. If any task can start, `next_step` returns a step.
+- **Predictions.** A kind's is its first guess, then its only time, and then the second slowest of
+  its last eight.
+- **The next frame.** Work that's queued for it doesn't start before this frame ends.
+- **Reads and writes.** No read starts after a write in the same frame.
+- **Order.** No task starts while one that can start is more urgent, or is as urgent and joined the
+  line earlier. There are two exceptions. The frame's overdue task may pass more urgent ones. A read
+  that hasn't had a step in this frame may pass a write, and the tasks behind it that aren't reads.
+- **Turns.** While a task waits, over any number of frames, an equally urgent one gets no second
+  step at a moment when the first can start. The exception is a read's first step of a frame, if
+  the waiting task isn't a read.
+- **Waits.** A wait is counted from when the task joined the line, which for work that's held is
+  the end of its frame. Until it starts or is canceled, a task keeps its wait, turn, kind, urgency
+  and work.
+- **No starvation.** Say that a task joins the line behind n equally urgent ones. Once it's overdue,
+  it misses at most 3n + 2 frames in which you go on until `next_step` returns none. However early
+  you end them, it misses at most 6n + 5 in which you call `next_step` at all.
+- **No loss.** A task leaves the queue only by being done, or by matching in `cancel_where`, which
+  drops every task that matches and isn't running. One that has left never runs again.
+- **Overruns.** A report's time left is what the frame began with, less the times that you reported,
+  and if it's negative, the overruns add up to it exactly. Each is blamed on the call that spent its
+  time. A step is `:forced` just if it was handed out as forced, and otherwise a `:wrong_guess` just
+  if its kind had never been timed.
+- **Refusals.** A call is refused only if it's out of order or `took` is negative, and then changes
+  nothing.
+
+### Where the proofs stop
+- They're about calls that return. That none panics or runs forever isn't proved.
+- They're for work that's an `Int` or the demo's `Job`, though the queue never looks inside it.
+- They all hold for a caller that cancels. `cancel_where` is proved for the closures that this
+  package passes it, and one of those matches any list of ids. No two tasks share an id, so that
+  covers every set of tasks that your closure could pick.
+- A Duration stops at about 36,000 years, so a debt beyond that isn't reported.
 
 ## What's only tested
-- That no task starves, and that more urgent tasks go first.
-- That waits are counted from the right frame, and that a task keeps its turn, kind and work as
-  others come and go.
-- The predictions, when a read passes a write, which cause an overrun is given, and which tasks
-  `cancel_where` drops.
+- That a read does pass a write when it may, and leaves time for the tasks that it passes. The
+  function that decides this is proved, but not when it's asked or how much time it's given.
+- That an overdue write does wait for its frame's reads and more urgent work.
+- The numbers that `task_count` and `cancel_where` return, a report's `frame` and `step_count`,
+  which `Misuse` a refusal gives, the defaults, and the wording of the messages that tests cover.
+- That a million tasks can be run, and many canceled, without looking at each one for every step.
 
-Besides examples of each, tests/rules.tests watches long random sessions from the caller's side.
-The overflow of counters and some indexes are checked at run time, as is that a `first_guess` isn't
-negative.
+Besides examples, there are long random sessions. tests/rules.tests watches them from the caller's
+side for a broken rule, and tests/model.tests compares each step with what a plain list would give.
+
+## What's checked at run time
+The overflow of counters, some indexes, and that a `first_guess` isn't negative.
