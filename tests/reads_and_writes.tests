@@ -57,6 +57,20 @@ test "an equally urgent read and write take turns, when a frame has room for one
   expect run_frames(edit queue, 4ms, count: 4) == "read|write|read|write"
 }
 
+test "a read that has passed an equally urgent write doesn't pass it again in the next frame" {
+  var queue = Queue<Job>.new()
+  for name in ["write", "read"] { add_job(edit queue, name, 1ms, steps: endless) }
+  expect run_frames(edit queue, 3ms, count: 4, max_steps: 1) == "read|write|read|write"
+}
+
+test "a read doesn't use an urgent write to get more turns than an equally urgent task" {
+  var queue = Queue<Job>.new(Patience { normal: 3 })
+  add_job(edit queue, "write", 1ms, steps: endless, urgency: :high)
+  for name in ["sum", "read"] { add_job(edit queue, name, 1ms, steps: endless) }
+  expect run_frames(edit queue, 3ms, count: 4)
+    == "read write write|write write write|write write write|sum read write"
+}
+
 test "an overdue write has its time set aside, and is the first of the writes" {
   var queue = Queue<Job>.new(Patience { low: 0 })
   add_job(edit queue, "write_old", 2ms, urgency: :low)
