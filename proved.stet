@@ -154,8 +154,7 @@ pub fn cancels_just_these(edit queue: Queue<Int>, canceled: [TaskId]) {
 }
 
 // For as long as a task waits, an equally urgent rival that has had one step gets no other at a
-// time when that task could start. The exception is a read's first step of a frame, if that task
-// isn't a read.
+// time when that task could start.
 pub fn takes_turns(
   edit queue: Queue<Int>,
   waiting: Place<Int>,
@@ -166,24 +165,21 @@ pub fn takes_turns(
 
   claim result
 
-  spec var rival_ran_in: Int? = none
+  spec var has_rival_run = false
   spec var is_fair = true
   for event in events {
     invariant is_fair and waiting.turn < queue.next_turn()
-    invariant if rival_ran_in is some(frame) { queue.is_behind(rival, waiting.turn, frame) }
+    invariant if has_rival_run { queue.is_behind(rival, waiting.turn) }
 
     spec could_start = queue.can_start(waiting)
     step = play(edit queue, event) else continue
     if step.task != rival { continue }
     proof interframe.tasks_in_line_have_places(queue)
 
-    spec is_passing_read = step.kind.access == :read
-      and waiting.task.kind.access != :read
-      and rival_ran_in != queue.frame_number()
     spec is_out_of_turn =
-      rival_ran_in is not none and could_start and queue.running_urgency() == waiting.task.urgency
-    spec is_fair = is_fair and (is_passing_read or not is_out_of_turn)
-    spec rival_ran_in = queue.frame_number()
+      has_rival_run and could_start and queue.running_urgency() == waiting.task.urgency
+    spec is_fair = is_fair and not is_out_of_turn
+    spec has_rival_run = true
   }
 
   proof_only(is_fair)

@@ -22,18 +22,11 @@ internal spec fn Queue.frame_number(self) -> Int { @frames_begun }
 
 internal spec fn Queue.next_turn(self) -> Int { @line.next_turn }
 
-// Whether a task, wherever it is now, had its last step in this frame and comes after this turn.
-internal spec fn Queue.is_behind(self, id: TaskId, turn: Int, last_step_frame: Int) -> Bool {
-  Int(id) < @tasks_added
-    and (if @is_running(id) { @frames_begun == last_step_frame } else { true })
-    and (every task in @held {
-      if task.id == id { task.last_step_frame == last_step_frame }
-    })
-    and every place: Place<Work> {
-      if @is_waiting(place) and place.task.id == id {
-        place.turn > turn and place.task.last_step_frame == last_step_frame
-      }
-    }
+// Whether a task, wherever it is now, comes after this turn.
+internal spec fn Queue.is_behind(self, id: TaskId, turn: Int) -> Bool {
+  Int(id) < @tasks_added and every place: Place<Work> {
+    if @is_waiting(place) and place.task.id == id { place.turn > turn }
+  }
 }
 
 // Whether this task was added, and has since been done or canceled.

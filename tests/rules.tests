@@ -16,6 +16,8 @@ data Watched {
   is_held: Bool,
   // The frame by which it must have had its next step.
   deadline: Int = 0,
+  // The tasks that have had steps since it joined the line.
+  waited_for: List<TaskId> = [],
 }
 
 type Watcher {
@@ -52,7 +54,7 @@ fn Watcher.fits(self, task: Watched) -> Bool { @queue.predict(task.kind) <= @tim
 fn Watcher.enqueue(edit self, task: Watched) {
   ahead = @tasks.count(other => other.urgency == task.urgency)
   deadline = @frame + @patience_for(task.urgency) + 3 * (ahead + 1)
-  @tasks.push(Watched { ..task, since: @frame, deadline })
+  @tasks.push(Watched { ..task, since: @frame, deadline, waited_for: [] })
 }
 
 fn Watcher.add(edit self, kind: Kind, urgency: Urgency, for_next_frame: Bool, in_frame: Bool) {
@@ -76,16 +78,19 @@ fn Watcher.see_step(edit self, step: Step<Int>) -> Watched {
     expect @is_overdue(task) and @steps.all(earlier => not earlier.is_forced)
   }
 
-  // A task only goes out of turn if it's a read that's having its first step of the frame, or if
-  // the other's time could be set aside for an overdue write.
+  // A task only goes out of order if it's a read that's having its first step of the frame, or if
+  // the other's time could be set aside for an overdue write. Even a read gets no second step while
+  // an equally urgent task waits.
   is_first_read = task.kind.access == :read and @steps.all(earlier => earlier.task != task.id)
   for other_at, other in @tasks {
     if not @can_start(other) or not @fits(other) or @may_be_squeezed_out(other) { continue }
+    if other.urgency == task.urgency { expect not other.waited_for.has(task.id) }
     if is_first_read and other.kind.access != :read { continue }
     if other.urgency == task.urgency { expect other_at >= at }
     if Int(other.urgency) < Int(task.urgency) { expect @is_overdue(task) }
   }
 
+  for edit other in @tasks { other.waited_for.push(step.task) }
   @steps.push(step)
   @tasks.remove(at)
 }
