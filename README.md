@@ -76,7 +76,8 @@ task, so with a million tasks of ten kinds, a step costs about half a microsecon
   that are as urgent. A task that doesn't fit keeps its place.
 - **Reads and writes.** Once a frame has started a write, reads wait for the next frame. Before
   that, the first read in line that fits may pass a write, if it hasn't had a step in this frame and
-  it leaves time for a step of each task that it passes.
+  it leaves time for a step of each task that it passes. It can't if that would be its second step
+  while an equally urgent task that fits has waited.
 - **Overdue tasks.** A task is overdue once it has gone as many whole frames without a step as its
   urgency's patience. Each frame gives one overdue task a step, whether or not that fits. The
   urgencies take turns at this, each sending the task that has waited longest. If that's a write,
@@ -99,8 +100,7 @@ aside for an overdue write, and it isn't a read in a frame that has started a wr
   line earlier. There are two exceptions. The frame's overdue task may pass more urgent ones. A read
   that hasn't had a step in this frame may pass a write, and the tasks behind it that aren't reads.
 - **Turns.** While a task waits, over any number of frames, an equally urgent one gets no second
-  step at a moment when the first can start. The exception is a read's first step of a frame, if
-  the waiting task isn't a read.
+  step at a moment when the first can start.
 - **Waits.** A wait is counted from when the task joined the line, which for work that's held is
   the end of its frame. Until it starts or is canceled, a task keeps its wait, turn, kind, urgency
   and work.

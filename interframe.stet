@@ -10,7 +10,9 @@ part terms
 import ./src/choice { choose }
 import ./src/frame { Frame }
 import ./src/kinds { Estimates }
-import ./src/line { Lane, Line, Place, Task, counted_tasks_have_places, fronts_stand_for_all }
+import ./src/line {
+  Lane, Line, Place, StepStart, Task, counted_tasks_have_places, fronts_stand_for_all,
+}
 import ./src/overdue { find_overdue, has_waited_too_long, is_served_before, urgencies_before }
 import ./src/report { explains_debt }
 
@@ -53,7 +55,7 @@ Misuse is Shown {
 }
 
 // The task whose work the caller is holding.
-type Running { task: TaskId, kind: Kind, urgency: Urgency }
+type Running { task: TaskId, kind: Kind, urgency: Urgency, start: StepStart }
 
 // `Work` is the caller's own description of what a task still has to do.
 pub type Queue<Work: Owned> {
@@ -304,7 +306,8 @@ pub fn Queue.next_step(edit self) -> Step<Work>? fails Misuse {
   @put_off_in = if overdue_at is none or overdue_at == at { none } else { frame.number }
 
   predicted = @estimates.predict(kind)
-  @running = Running { task: id, kind, urgency }
+  start = StepStart { frame: frame.number, next_turn: @line.next_turn }
+  @running = Running { task: id, kind, urgency, start }
   Step { task: id, kind, work, predicted, is_forced: predicted > frame.time_left }
 }
 
@@ -327,8 +330,8 @@ pub fn Queue.finish_step(edit self, took: Duration, take outcome: Outcome<Work>)
   claim if succeeds and old @running is some(ran) {
     match old outcome {
       :done => identical(@line, old @line) and identical(@held, old @held)
-      :more(work) => @has_queued(ran.rest(work, @frames_begun), old self, is_held: false)
-      :next_frame(work) => @has_queued(ran.rest(work, @frames_begun), old self, is_held: true)
+      :more(work) => @has_queued(ran.rest(work), old self, is_held: false)
+      :next_frame(work) => @has_queued(ran.rest(work), old self, is_held: true)
     }
   }
 
@@ -345,16 +348,15 @@ pub fn Queue.finish_step(edit self, took: Duration, take outcome: Outcome<Work>)
 
   edit frame = @frame else fail :no_frame
   if took < 0s { fail :negative_time }
-  Running { task: id, kind, urgency } = @running.take() else fail :no_step
+  Running { task: id, kind, urgency, start } = @running.take() else fail :no_step
 
   step = TimedStep { task: id, kind, predicted: @estimates.predict(kind), took }
   frame.finish_step(step, was_guess: not @estimates.has_timed(kind))
   @estimates.learn(kind, took)
-  last_step_frame = frame.number
   match take outcome {
     :done => {}
-    :more(work) => @line.push(Task { id, kind, urgency, last_step_frame, work }, @frames_begun)
-    :next_frame(work) => @held.push(Task { id, kind, urgency, last_step_frame, work })
+    :more(work) => @line.push(Task { id, kind, urgency, last_step: start, work }, @frames_begun)
+    :next_frame(work) => @held.push(Task { id, kind, urgency, last_step: start, work })
   }
 }
 

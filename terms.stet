@@ -22,11 +22,18 @@ internal spec fn Queue.frame_number(self) -> Int { @frames_begun }
 
 internal spec fn Queue.next_turn(self) -> Int { @line.next_turn }
 
-// Whether a task, wherever it is now, comes after this turn.
+// Whether a task, wherever it is now, comes after this turn, and has had a step since it was given.
 internal spec fn Queue.is_behind(self, id: TaskId, turn: Int) -> Bool {
-  Int(id) < @tasks_added and every place: Place<Work> {
-    if @is_waiting(place) and place.task.id == id { place.turn > turn }
-  }
+  Int(id) < @tasks_added
+    and (if @running is some(ran) and ran.task == id { ran.start.next_turn > turn } else { true })
+    and (every task in @held {
+      if task.id == id { task.has_run_since(turn) }
+    })
+    and every place: Place<Work> {
+      if @is_waiting(place) and place.task.id == id {
+        place.turn > turn and place.task.has_run_since(turn)
+      }
+    }
 }
 
 // Whether this task was added, and has since been done or canceled.
@@ -48,10 +55,11 @@ spec fn Queue.has_queued(self, task: Task<Work>, before: Queue<Work>, is_held: B
 
 spec fn Queue.has_started(self, step: Step<Work>, place: Place<Work>, before: Queue<Work>) -> Bool {
   Task { id, kind, urgency, work, .. } = place.task
+  start = StepStart { frame: @frames_begun, next_turn: @line.next_turn }
   step.task == id
     and step.kind == kind
     and identical(step.work, work)
-    and @running == Running { task: id, kind, urgency }
+    and @running == Running { task: id, kind, urgency, start }
     and @line.has_removed(place, before.line)
 }
 
@@ -59,8 +67,8 @@ spec fn Queue.has_taken(self, place: Place<Work>, before: Queue<Work>) -> Bool {
   before.is_waiting(place) and not @is_waiting(place)
 }
 
-spec fn Running.rest<Work: Owned>(self, work: Work, last_step_frame: Int) -> Task<Work> {
-  Task { id: @task, kind: @kind, urgency: @urgency, last_step_frame, work }
+spec fn Running.rest<Work: Owned>(self, work: Work) -> Task<Work> {
+  Task { id: @task, kind: @kind, urgency: @urgency, last_step: @start, work }
 }
 
 pub spec fn Queue.time_left(self) -> Duration { @frame?.time_left else 0s }
@@ -131,11 +139,13 @@ internal spec fn Queue.can_start(self, place: Place<Work>) -> Bool {
 }
 
 // Whether `passer` is a read that may go before `passed` to stay ahead of the frame's writes. It
-// hasn't had a step in this frame, and if it kept its turn, a write would start first.
+// hasn't had a step in this frame, or while an equally urgent `passed` has waited, and if it kept
+// its turn, a write would start first.
 spec fn Queue.may_pass(self, passer: Place<Work>, passed: Place<Work>) -> Bool {
   passer.task.kind.access == :read
     and passed.task.kind.access != :read
-    and passer.task.last_step_frame != @frames_begun
+    and passer.task.last_step?.frame != @frames_begun
+    and not (passer.task.urgency == passed.task.urgency and passer.task.has_run_since(passed.turn))
     and any writer: Place<Work> {
       writer.task.kind.access == :write
         and (@can_start(writer) or @is_owed_a_step(writer))

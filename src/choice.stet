@@ -2,7 +2,7 @@
 
 import ./frame { Frame }
 import ./kinds { Estimates }
-import ./line { Lane, Line }
+import ./line { Lane, Line, Place, fronts_stand_for_all }
 
 // Returns the position of the lane whose front task goes next. `overdue_at` is the lane of the task
 // that this frame still has to force through, and only if `can_put_off` may others go before it.
@@ -44,7 +44,8 @@ fn fits<Work: Owned>(lane: Lane<Work>, estimates: Estimates, room: Duration) -> 
 
 // Returns the lane of a read that may pass the write at the head of the line. So that reads can't
 // crowd out writes, it has to leave time for a step of each task that it passes, and it can't pass
-// once it has had a step in this frame.
+// once it has had a step in this frame. They may not get that time, so it also can't have a second
+// step while an equally urgent task waits.
 fn read_before_writes<Work: Owned>(
   line: Line<Work>,
   estimates: Estimates,
@@ -57,7 +58,7 @@ fn read_before_writes<Work: Owned>(
     0 <= at < line.lanes.size
       and not frame.has_written
       and is_first_read(line, estimates, line.lanes[at], room)
-      and line.lanes[at].front().last_step_frame != frame.number
+      and not has_had_its_turn(line, estimates, frame, line.lanes[at])
   }
 
   // It leaves time for those that it passes, and the first read that fits is returned if it does.
@@ -67,7 +68,7 @@ fn read_before_writes<Work: Owned>(
   } {
     any at, lane in line.lanes {
       is_first_read(line, estimates, lane, room)
-        and (lane.front().last_step_frame == frame.number
+        and (has_had_its_turn(line, estimates, frame, lane)
           or not leaves_time(line, estimates, at, overdue_at, room))
     }
   }
@@ -77,7 +78,7 @@ fn read_before_writes<Work: Owned>(
     try line.first_where((_, lane) => { lane.kind.access == :read and fits(lane, estimates, room) })
 
   reads = line.lanes[read_at]
-  if reads.front().last_step_frame == frame.number { return none }
+  if has_had_its_turn(line, estimates, frame, reads) { return none }
 
   var needed = estimates.predict(reads.kind)
   for at, lane in line.lanes {
@@ -90,6 +91,33 @@ fn read_before_writes<Work: Owned>(
   }
 
   if needed <= room { read_at } else { none }
+}
+
+fn has_had_its_turn<Work: Owned>(
+  line: Line<Work>,
+  estimates: Estimates,
+  frame: Frame,
+  reads: Lane<Work>,
+) -> Bool {
+  require reads.waiters.size > 0
+
+  spec reader = reads.first_place().task
+
+  claim result
+    == (reader.last_step?.frame == frame.number or any place: Place<Work> {
+      line.has(place)
+        and place.task.urgency == reader.urgency
+        and reader.has_run_since(place.turn)
+        and estimates.predict(place.task.kind) <= frame.time_left
+    })
+
+  proof fronts_stand_for_all(line)
+  last_step = reads.front().last_step else return false
+  last_step.frame == frame.number or line.lanes.any(lane => {
+    lane.urgency == reads.urgency
+      and lane.front().turn < last_step.next_turn
+      and fits(lane, estimates, frame.time_left)
+  })
 }
 
 spec fn is_first_read<Work: Owned>(

@@ -10,11 +10,14 @@ pub type Urgency = high | normal | low
 // A queue numbers its tasks from 0, in the order that they were added.
 pub type TaskId = distinct Int
 
+// When a step started. The tasks that were in line by then have turns below `next_turn`.
+pub data StepStart { frame: Int, next_turn: Int }
+
 pub data Task<Work: Owned> {
   id: TaskId,
   kind: Kind,
   urgency: Urgency,
-  last_step_frame: Int? = none,
+  last_step: StepStart? = none,
   work: Work,
 }
 
@@ -24,7 +27,7 @@ pub data Waiter<Work: Owned> {
   turn: Int,
   // The number of the last frame that had begun when it arrived.
   since: Int,
-  last_step_frame: Int?,
+  last_step: StepStart?,
   work: Work,
 }
 
@@ -58,8 +61,8 @@ pub fn Line.push(edit self, take task: Task<Work>, frame_number: Int) {
     @copies(other) == (old self).copies(other) + Int(other == old task.id)
   }
 
-  Task { id, kind, urgency, last_step_frame, work } = take task
-  waiter = Waiter { id, turn: @next_turn, since: frame_number, last_step_frame, work }
+  Task { id, kind, urgency, last_step, work } = take task
+  waiter = Waiter { id, turn: @next_turn, since: frame_number, last_step, work }
   @next_turn += 1
 
   match @lanes.find_where(lane => lane.urgency == urgency and lane.kind == kind) {
@@ -87,8 +90,8 @@ pub fn Line.pop(edit self, at: Int) -> Task<Work> {
   }
 
   edit lane = @lanes[at]
-  Waiter { id, last_step_frame, work, .. } = lane.waiters.remove(0)
-  task = Task { id, kind: lane.kind, urgency: lane.urgency, last_step_frame, work }
+  Waiter { id, last_step, work, .. } = lane.waiters.remove(0)
+  task = Task { id, kind: lane.kind, urgency: lane.urgency, last_step, work }
   if lane.waiters.is_empty() { _ = @lanes.swap_remove(at) }
   task
 }
@@ -182,13 +185,18 @@ pub spec fn Lane.first_place(self) -> Place<Work> {
 }
 
 spec fn Lane.place_of(self, waiter: Waiter<Work>) -> Place<Work> {
-  Waiter { id, turn, since, last_step_frame, work } = waiter
-  Place { task: Task { id, kind: @kind, urgency: @urgency, last_step_frame, work }, turn, since }
+  Waiter { id, turn, since, last_step, work } = waiter
+  Place { task: Task { id, kind: @kind, urgency: @urgency, last_step, work }, turn, since }
 }
 
 pub spec fn Place.is_ahead_of(self, other: Place<Work>) -> Bool {
   if @task.urgency == other.task.urgency { return @turn < other.turn }
   @task.urgency == :high or other.task.urgency == :low
+}
+
+// Whether this task has started a step since that turn was given out.
+pub spec fn Task.has_run_since(self, turn: Int) -> Bool {
+  @last_step is some(step) and step.next_turn > turn
 }
 
 // Whether this line is `before` with these tasks behind it, in order, and waiting since this frame.

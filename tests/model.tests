@@ -11,6 +11,8 @@ data Listed {
   work: Int,
   // How many frames have begun since it joined the line.
   age: Int = 0,
+  // The tasks that have had steps since it joined the line.
+  waited_for: List<TaskId> = [],
 }
 
 type ModelFrame {
@@ -71,7 +73,14 @@ fn Model.choose(self, frame: ModelFrame, overdue: Listed?) -> Listed? {
       if task != overdue { spare -= @predict(task.kind) }
     }
 
-    if spare >= 0s and frame.started.all(task => task.id != ready[at].id) { return ready[at] }
+    reader = ready[at]
+    has_had_its_turn = frame.started.any(task => task.id == reader.id) or @line.any(task => {
+      task.urgency == reader.urgency
+        and task.waited_for.has(reader.id)
+        and @predict(task.kind) <= frame.time_left
+    })
+
+    if spare >= 0s and not has_had_its_turn { return reader }
   }
 
   overdue else first
@@ -90,7 +99,8 @@ fn Model.next_step(edit self) -> Step<Int>? {
   frame.started.push(task)
   @frame = frame
   @line.retain(other => other != task)
-  @running = task
+  for edit other in @line { other.waited_for.push(task.id) }
+  @running = Listed { ..task, age: 0, waited_for: [] }
 
   predicted = @predict(task.kind)
   is_forced = predicted > frame.time_left
@@ -104,8 +114,8 @@ fn Model.finish_step(edit self, took: Duration, outcome: Outcome<Int>) {
   @times.get_or_insert(task.kind, []).push(took)
   match outcome {
     :done => {}
-    :more(work) => @line.push(Listed { ..task, work, age: 0 })
-    :next_frame(work) => @held.push(Listed { ..task, work, age: 0 })
+    :more(work) => @line.push(Listed { ..task, work })
+    :next_frame(work) => @held.push(Listed { ..task, work })
   }
 }
 

@@ -1,4 +1,4 @@
-import interframe { Patience, Queue }
+import interframe { Kind, Patience, Queue }
 import ./jobs { Job, add_job, endless, run_frames, run_steps }
 
 test "interleaved reads and writes run as a group of reads and then a group of writes" {
@@ -69,6 +69,20 @@ test "a read doesn't use an urgent write to get more turns than an equally urgen
   for name in ["sum", "read"] { add_job(edit queue, name, 1ms, steps: endless) }
   expect run_frames(edit queue, 3ms, count: 4)
     == "read write write|write write write|write write write|sum read write"
+}
+
+test "a read that runs once in each frame stays ahead of a write that has had steps since" {
+  var queue = Queue<Job>.new()
+  add_job(edit queue, "write", 1ms, steps: endless)
+  queue.add(Job { name: "read", takes: 1ms, steps_left: 1 }, Kind { name: "read", access: :read })
+  for _ in 0..3 {
+    queue.begin_frame(3ms)
+    step = queue.next_step() else panic("the read should have a step")
+    expect step.work.name == "read"
+    queue.finish_step(1ms, :next_frame(step.work))
+    expect run_steps(edit queue) == "write write"
+    _ = queue.end_frame()
+  }
 }
 
 test "an overdue write has its time set aside, and is the first of the writes" {
