@@ -124,12 +124,29 @@ test "a backlog of overdue writes takes turns" {
   expect run_frames(edit queue, 3ms, count: 2) == "write1 write2 write3|write4 write1 write2"
 }
 
-test "a task that only fits in an overdue write's time is passed over, until it's overdue too" {
+test "a task that only fits in an overdue write's time lets the write go first, and nothing else" {
   var queue = Queue<Job>.new(Patience { normal: 2, low: 0 })
   add_job(edit queue, "large", 3ms, steps: endless)
   add_job(edit queue, "small", 1ms, steps: endless)
   add_job(edit queue, "write", 2ms, steps: endless, urgency: :low)
-  expect run_frames(edit queue, 4ms, count: 3) == "small small write|small small write|large small"
+  expect run_frames(edit queue, 4ms, count: 3) == "write small small|write small small|large small"
+}
+
+test "that task has its turn if the write is quicker than predicted" {
+  var queue = Queue<Job>.new(Patience { low: 0 })
+  add_job(edit queue, "large", 3ms)
+  add_job(edit queue, "small", 1ms, steps: endless)
+  place = Kind { name: "place", access: :write, first_guess: 2ms }
+  queue.add(Job { name: "write", takes: 1ms, steps_left: 1 }, place, :low)
+  expect run_frames(edit queue, 4ms) == "write large"
+}
+
+test "a read may pass that task to stay ahead of the write, but only once while it waits" {
+  var queue = Queue<Job>.new(Patience { low: 0 })
+  add_job(edit queue, "large", 3ms)
+  add_job(edit queue, "read", 1ms, steps: endless)
+  add_job(edit queue, "write", 2ms, steps: endless, urgency: :low)
+  expect run_frames(edit queue, 4ms, count: 2) == "read write|write"
 }
 
 test "endless urgent writes don't starve a read" {
