@@ -248,7 +248,7 @@ pub fn Queue.next_step(edit self) -> Step<Work>? fails Misuse {
     every other: Place<Work> {
       if succeeds
           and @has_taken(place, old self)
-          and (old self).can_start(other)
+          and (old self).fits(other)
           and other.is_ahead_of(place) {
         (old self).may_pass(place, other)
           or ((old self).is_owed_a_step(place) and other.task.urgency != place.task.urgency)

@@ -154,7 +154,7 @@ pub fn cancels_just_these(edit queue: Queue<Int>, canceled: [TaskId]) {
 }
 
 // For as long as a task waits, an equally urgent rival that has had one step gets no other at a
-// time when that task could start.
+// time when that task fits.
 pub fn takes_turns(
   edit queue: Queue<Int>,
   waiting: Place<Int>,
@@ -171,13 +171,13 @@ pub fn takes_turns(
     invariant is_fair and waiting.turn < queue.next_turn()
     invariant if has_rival_run { queue.is_behind(rival, waiting.turn) }
 
-    spec could_start = queue.can_start(waiting)
+    spec did_fit = queue.fits(waiting)
     step = play(edit queue, event) else continue
     if step.task != rival { continue }
     proof interframe.tasks_in_line_have_places(queue)
 
     spec is_out_of_turn =
-      has_rival_run and could_start and queue.running_urgency() == waiting.task.urgency
+      has_rival_run and did_fit and queue.running_urgency() == waiting.task.urgency
     spec is_fair = is_fair and not is_out_of_turn
     spec has_rival_run = true
   }

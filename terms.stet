@@ -123,14 +123,14 @@ internal spec fn Queue.served_before(self, place: Place<Work>) -> Int {
 }
 
 // Whether this task is in line, fits in the time left, and isn't a read that has missed its group.
-spec fn Queue.fits(self, place: Place<Work>) -> Bool {
+internal spec fn Queue.fits(self, place: Place<Work>) -> Bool {
   @is_waiting(place)
     and @predict(place.task.kind) <= @time_left()
     and not (place.task.kind.access == :read and @is_done_reading())
 }
 
 // Whether it also leaves time for the overdue task, if the frame still owes one a step.
-internal spec fn Queue.can_start(self, place: Place<Work>) -> Bool {
+spec fn Queue.can_start(self, place: Place<Work>) -> Bool {
   @fits(place) and every owed: Place<Work> {
     if @is_owed_a_step(owed) {
       @predict(place.task.kind) <= @time_left() - @predict(owed.task.kind)
@@ -138,19 +138,21 @@ internal spec fn Queue.can_start(self, place: Place<Work>) -> Bool {
   }
 }
 
+// Whether a write would start if this task were first in line: its own step, or an overdue write
+// that it leaves no time for.
+spec fn Queue.brings_on_writes(self, place: Place<Work>) -> Bool {
+  @fits(place) and (place.task.kind.access == :write or not @can_start(place))
+}
+
 // Whether `passer` is a read that may go before `passed` to stay ahead of the frame's writes. It
 // hasn't had a step in this frame, or while an equally urgent `passed` has waited, and if it kept
 // its turn, a write would start first.
 spec fn Queue.may_pass(self, passer: Place<Work>, passed: Place<Work>) -> Bool {
   passer.task.kind.access == :read
-    and passed.task.kind.access != :read
+    and not (passed.task.kind.access == :read and @can_start(passed))
     and passer.task.last_step?.frame != @frames_begun
     and not (passer.task.urgency == passed.task.urgency and passer.task.has_run_since(passed.turn))
-    and any writer: Place<Work> {
-      writer.task.kind.access == :write
-        and (@can_start(writer) or @is_owed_a_step(writer))
-        and not passed.is_ahead_of(writer)
-    }
+    and any first: Place<Work> { @brings_on_writes(first) and not passed.is_ahead_of(first) }
 }
 
 // Whether a frame is under way that has used its one chance to force a step.

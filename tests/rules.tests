@@ -78,14 +78,14 @@ fn Watcher.see_step(edit self, step: Step<Int>) -> Watched {
     expect @is_overdue(task) and @steps.all(earlier => not earlier.is_forced)
   }
 
-  // A task only goes out of order if it's a read that's having its first step of the frame, or if
-  // the other's time could be set aside for an overdue write. Even a read gets no second step while
-  // an equally urgent task waits.
+  // A task only goes out of order if it's a read that's having its first step of the frame, and
+  // only passes another read that could be too slow to precede an overdue write. Even a read gets
+  // no second step while an equally urgent task waits.
   is_first_read = task.kind.access == :read and @steps.all(earlier => earlier.task != task.id)
   for other_at, other in @tasks {
-    if not @can_start(other) or not @fits(other) or @may_be_squeezed_out(other) { continue }
+    if not @can_start(other) or not @fits(other) { continue }
     if other.urgency == task.urgency { expect not other.waited_for.has(task.id) }
-    if is_first_read and other.kind.access != :read { continue }
+    if is_first_read and (other.kind.access != :read or @may_be_squeezed_out(other)) { continue }
     if other.urgency == task.urgency { expect other_at >= at }
     if Int(other.urgency) < Int(task.urgency) { expect @is_overdue(task) }
   }
