@@ -10,9 +10,10 @@
   number for each urgency.
 - **Must every overdue task run at once?** We force one through in each frame. If all of them went
   first, a large old backlog would shut out urgent work, and make every frame overrun.
-- **Does a task "fit" if it needs the time that's set aside for an overdue write?** We say no, since
-  the write would then overrun. So while there's a backlog of overdue writes, a task that would fit
-  an empty frame can lose its turn to smaller ones, in every frame until it's overdue itself.
+- **Should a task run if it fits, but needs the time that's set aside for an overdue write?** We run
+  the write first, and then the task if it still fits. So under a backlog of overdue writes it may
+  wait until it's overdue itself, and an equally urgent read gets only one step meanwhile. The
+  alternative is to run the task first, and let the write overrun the frame.
 
 ## Rules that must always hold
 1. A step that isn't expected to fit never starts, unless its task is overdue, and a frame starts

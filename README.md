@@ -81,15 +81,16 @@ task, so with a million tasks of ten kinds, a step costs about half a microsecon
 - **Overdue tasks.** A task is overdue once it has gone as many whole frames without a step as its
   urgency's patience. Each frame gives one overdue task a step, whether or not that fits. The
   urgencies take turns at this, each sending the task that has waited longest. If that's a write,
-  its time is set aside while reads and more urgent work go first.
+  its time is set aside while reads and more urgent work go first. It stops waiting when the first
+  task in line that fits would need that time.
 - **Overruns.** Each has an `excess` and a `cause`. That's a step that was `:forced`,
   `:underestimated` or a `:wrong_guess` (with its task, kind, prediction and real time), or else a
   `:late_start` or `:other_work`.
 
 ## What's proved
 The claims about one call are in interframe.stet and src/, and those about any run of calls are in
-proved.stet. Here a task *can start* if it's in line, it fits in the time left less any that's set
-aside for an overdue write, and it isn't a read in a frame that has started a write.
+proved.stet. Here a task *can start* if it's in line, it fits in the time left, and it isn't a read
+in a frame that has started a write.
 - **Fitting.** A step that's predicted to exceed the time left starts only if its task is overdue,
   and a frame starts at most one. If any task can start, `next_step` returns a step.
 - **Predictions.** A kind's is its first guess, then its only time, and then the second slowest of
@@ -98,7 +99,8 @@ aside for an overdue write, and it isn't a read in a frame that has started a wr
 - **Reads and writes.** No read starts after a write in the same frame.
 - **Order.** No task starts while one that can start is more urgent, or is as urgent and joined the
   line earlier. There are two exceptions. The frame's overdue task may pass more urgent ones. A read
-  that hasn't had a step in this frame may pass a write, and the tasks behind it that aren't reads.
+  that hasn't had a step in this frame may pass a write, or a task that leaves no time for an overdue
+  write, and then also the tasks behind that one, apart from reads that do leave it time.
 - **Turns.** While a task waits, over any number of frames, an equally urgent one gets no second
   step at a moment when the first can start.
 - **Waits.** A wait is counted from when the task joined the line, which for work that's held is

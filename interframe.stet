@@ -201,7 +201,9 @@ pub fn Queue.next_step(edit self) -> Step<Work>? fails Misuse {
       if (old self).is_owed_a_step(place) {
         @is_done_forcing() and @last_served == place.task.urgency
       } else {
-        not step.is_forced and (old self).can_start(place) and @last_served == old @last_served
+        not step.is_forced
+          and (old self).fits_beside_overdue(place)
+          and @last_served == old @last_served
       }
     }
   }

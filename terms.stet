@@ -130,7 +130,7 @@ internal spec fn Queue.fits(self, place: Place<Work>) -> Bool {
 }
 
 // Whether it also leaves time for the overdue task, if the frame still owes one a step.
-spec fn Queue.can_start(self, place: Place<Work>) -> Bool {
+spec fn Queue.fits_beside_overdue(self, place: Place<Work>) -> Bool {
   @fits(place) and every owed: Place<Work> {
     if @is_owed_a_step(owed) {
       @predict(place.task.kind) <= @time_left() - @predict(owed.task.kind)
@@ -141,7 +141,7 @@ spec fn Queue.can_start(self, place: Place<Work>) -> Bool {
 // Whether a write would start if this task were first in line: its own step, or an overdue write
 // that it leaves no time for.
 spec fn Queue.brings_on_writes(self, place: Place<Work>) -> Bool {
-  @fits(place) and (place.task.kind.access == :write or not @can_start(place))
+  @fits(place) and (place.task.kind.access == :write or not @fits_beside_overdue(place))
 }
 
 // Whether `passer` is a read that may go before `passed` to stay ahead of the frame's writes. It
@@ -149,7 +149,7 @@ spec fn Queue.brings_on_writes(self, place: Place<Work>) -> Bool {
 // its turn, a write would start first.
 spec fn Queue.may_pass(self, passer: Place<Work>, passed: Place<Work>) -> Bool {
   passer.task.kind.access == :read
-    and not (passed.task.kind.access == :read and @can_start(passed))
+    and not (passed.task.kind.access == :read and @fits_beside_overdue(passed))
     and passer.task.last_step?.frame != @frames_begun
     and not (passer.task.urgency == passed.task.urgency and passer.task.has_run_since(passed.turn))
     and any first: Place<Work> { @brings_on_writes(first) and not passed.is_ahead_of(first) }

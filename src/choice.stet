@@ -31,10 +31,12 @@ pub fn choose<Work: Owned>(
   }
 
   first_at = try line.first_where((at, lane) => {
-    at == overdue_at or (frame.allows(lane.kind.access) and fits(lane, estimates, room))
+    at == overdue_at or (frame.allows(lane.kind.access) and fits(lane, estimates, frame.time_left))
   })
 
-  if line.lanes[first_at].kind.access != :write { return first_at }
+  // If the first in line needs that time, the write goes now, and it may then still fit.
+  first = line.lanes[first_at]
+  if first.kind.access != :write and fits(first, estimates, room) { return first_at }
   read_before_writes(line, estimates, frame, overdue_at, room) else overdue_at else first_at
 }
 
@@ -42,7 +44,7 @@ fn fits<Work: Owned>(lane: Lane<Work>, estimates: Estimates, room: Duration) -> 
   estimates.predict(lane.kind) <= room
 }
 
-// Returns the lane of a read that may pass the write at the head of the line. So that reads can't
+// Returns the lane of a read that may go before the frame's first write. So that reads can't
 // crowd out writes, it has to leave time for a step of each task that it passes, and it can't pass
 // once it has had a step in this frame. They may not get that time, so it also can't have a second
 // step while an equally urgent task waits.

@@ -61,12 +61,13 @@ fn Model.choose(self, frame: ModelFrame, overdue: Listed?) -> Listed? {
   }
 
   has_written = frame.started.any(task => task.kind.access == :write)
-  var ready = @line.filter(task => task == overdue or @predict(task.kind) <= room)
+  var ready = @line.filter(task => task == overdue or @predict(task.kind) <= frame.time_left)
   if has_written { ready.retain(task => task.kind.access != :read) }
   ready.sort_by(task => Int(task.urgency))
 
   first = try ready.first()
-  if first.kind.access != :write { return first }
+  if first.kind.access != :write and @predict(first.kind) <= room { return first }
+  ready.retain(task => task == overdue or @predict(task.kind) <= room)
   if ready.find_where(task => task.kind.access == :read) is some(at) {
     var spare = room
     for task in ready[..at + 1] {

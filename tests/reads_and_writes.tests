@@ -146,7 +146,7 @@ test "a read may pass that task to stay ahead of the write, but only once while 
   add_job(edit queue, "large", 3ms)
   add_job(edit queue, "read", 1ms, steps: endless)
   add_job(edit queue, "write", 2ms, steps: endless, urgency: :low)
-  expect run_frames(edit queue, 4ms, count: 2) == "read write|write"
+  expect run_frames(edit queue, 4ms, count: 2) == "read write|write write"
 }
 
 test "endless urgent writes don't starve a read" {
