@@ -83,6 +83,10 @@ pub type Queue<Work: Owned> {
   // Only a new frame makes a wait longer, and nothing changes how long is too long.
   claim every pub method except [begin_frame] { @frames_begun == old @frames_begun }
   claim every pub method { @patience == old @patience }
+  // Which calls are in order depends on this, so only two of them change it.
+  claim every pub method except [begin_frame, end_frame] {
+    (@frame is none) == (old @frame is none)
+  }
   // No task gets in line ahead of an equally urgent one.
   claim every pub method { @has_set_no_task_back(old self) }
   // Only starting a write shuts out a frame's reads.
@@ -91,7 +95,8 @@ pub type Queue<Work: Owned> {
   }
 
 pub fn Queue.new(patience: Patience = Patience {}) -> Queue<Work> {
-  claim result.patience == patience and result.task_count() == 0
+  claim result.patience == patience and result.task_count() == 0 and result.frame is none
+  claim every kind: Kind { result.predict(kind) == kind.first_guess }
 
   Queue { line: Line.new(), estimates: Estimates.new(), patience }
 }
@@ -169,6 +174,7 @@ pub fn Queue.cancel_where(edit self, matches: pure fn(TaskId, Work) -> Bool) -> 
 // Begins a frame that has this much time for steps, which is negative if it's already late.
 pub fn Queue.begin_frame(edit self, time_left: Duration) fails Misuse {
   claim fails == (old @frame is not none)
+  claim @frame is not none
   claim if succeeds { @time_left() == time_left } else { identical(self, old self) }
   claim if succeeds {
     @frames_begun == old @frames_begun + 1 and @blames(:late_start, old self)
@@ -383,7 +389,7 @@ pub fn Queue.lower_time_left(edit self, time_left: Duration) fails Misuse {
 pub fn Queue.end_frame(edit self) -> Report fails Misuse {
   claim fails == (old @frame is none or old @running is not none)
   claim every id: TaskId { @has(id) == (old self).has(id) }
-  claim if succeeds { @held.is_empty() } else { identical(self, old self) }
+  claim if succeeds { @frame is none and @held.is_empty() } else { identical(self, old self) }
   claim if succeeds { @has_lined_up(old @held, old self) }
   claim identical(self, Queue { ..old self, line: @line, held: @held, frame: @frame })
   claim if succeeds { result.overruns == (old self).overruns() }
