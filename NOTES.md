@@ -5,7 +5,19 @@
   together, and then its writes. It isn't a dependency between tasks, so a read that doesn't fit
   never holds a write back. A write that needs a read's answer is added when that read is done.
 - **Which wins, if a read and a write are equally urgent?** They can't both take strict turns and
-  stay in groups. The groups win: once the writes begin, the read waits for the next frame.
+  stay in groups. The groups win: once the writes begin, the read waits for the next frame. So in
+  frames of eight steps, a long read has one and a long write has seven. The alternatives are to
+  leave the rest of the frame idle, or to allow a second group of reads in it.
+- **How much of a frame may less urgent reads take from a write?** All but one step. In frames of
+  eight steps, a backlog of low reads has seven and a long high write has one. The alternative is
+  that a read never passes a more urgent write, and so waits for a later frame.
+- **How soon should a kind recover from slow steps?** Once it's predicted not to fit, it's only
+  timed again when it's overdue. A slow first step costs one such wait, and two slow steps in a row
+  cost seven, which is 427 frames for a lone low task. The alternative is to forget old times as
+  frames pass, which would cause more overruns for kinds that really are slow.
+- **Should a negative `took` be refused?** It is, and the outcome that came with it is dropped. If
+  the work can't be copied, the caller then has nothing left to finish the step with but `:done`.
+  The alternative is to count it as 0, which would hide a clock that goes back.
 - **How long is too long?** The package has no clock, so it counts frames, and the user chooses a
   number for each urgency.
 - **Must every overdue task run at once?** We force one through in each frame. If all of them went

@@ -62,16 +62,18 @@ demo/main.stet is a larger example, with reads, writes and an overrun.
 | `cancel_where((id, work) => …)` | Drops the waiting tasks that match. |
 | `task_count()`, `predict(kind)` | Return how many tasks are unfinished, and how long a step should take. |
 
-A call that's out of order, or a negative `took`, fails with a `Misuse` and changes nothing.
+A call that's out of order, or a negative `took`, fails with a `Misuse` and changes nothing in the
+queue. A refused `finish_step` doesn't give its outcome back, so time steps with a monotonic clock.
 
 A `Kind` has a `name`, an `access` (`:read`, `:write` or by default `:neither`) and a `first_guess`
 (1 ms by default). Use one kind for each sort of step, and not one for each task: kinds are never
 forgotten, and choosing a step takes time for each kind that's waiting. It doesn't look at each
-task, so with a million tasks of ten kinds, a step costs about half a microsecond.
+task, so with a million tasks of ten kinds, a step costs under a microsecond. `cancel_where` does
+look at each one, so cancel many tasks in one call.
 
 ## How it chooses
 - **Predictions.** A step is expected to take as long as the second slowest of its kind's last
-  eight. So one hiccup is ignored, and two are believed.
+  eight. So one hiccup is ignored, unless it's the kind's only step so far, and two are believed.
 - **The line.** The most urgent task that fits goes next. After a step, it goes behind the others
   that are as urgent. A task that doesn't fit keeps its place.
 - **Reads and writes.** Once a frame has started a write, reads wait for the next frame. Before
@@ -99,8 +101,8 @@ in a frame that has started a write.
 - **Reads and writes.** No read starts after a write in the same frame.
 - **Order.** No task starts while one that can start is more urgent, or is as urgent and joined the
   line earlier. There are two exceptions. The frame's overdue task may pass more urgent ones. A read
-  that hasn't had a step in this frame may pass a write, or a task that leaves no time for an overdue
-  write, and then also the tasks behind that one, apart from reads that do leave it time.
+  that hasn't had a step in this frame may pass a write, or a task that leaves no time for an
+  overdue write, and then also the tasks behind that one, apart from reads that do leave it time.
 - **Turns.** While a task waits, over any number of frames, an equally urgent one gets no second
   step at a moment when the first can start.
 - **Waits.** A wait is counted from when the task joined the line, which for work that's held is
@@ -116,7 +118,7 @@ in a frame that has started a write.
   time. A step is `:forced` just if it was handed out as forced, and otherwise a `:wrong_guess` just
   if its kind had never been timed.
 - **Refusals.** A call is refused only if it's out of order or `took` is negative, and then changes
-  nothing.
+  nothing in the queue.
 
 ### Where the proofs stop
 - They're about calls that return. That none panics or runs forever isn't proved.

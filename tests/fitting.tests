@@ -85,3 +85,14 @@ test "calls that are out of order are refused, and lose nothing" {
 test "a refusal says what to call" {
   expect "{interframe.Misuse.no_frame}" == "no frame is under way: call begin_frame first"
 }
+
+unique type Upload { name: Text }
+
+test "work that can't be copied is handed from step to step" {
+  var queue = Queue<Upload>.new()
+  queue.add(Upload { name: "a" }, Kind { name: "upload" })
+  queue.begin_frame(5ms)
+  step = queue.next_step() else panic("the task should have a step")
+  queue.finish_step(1ms, :more(take step.work))
+  expect queue.next_step() is some(next) and next.work.name == "a"
+}

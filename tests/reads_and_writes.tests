@@ -57,6 +57,17 @@ test "an equally urgent read and write take turns, when a frame has room for one
   expect run_frames(edit queue, 4ms, count: 4) == "read|write|read|write"
 }
 
+test "the groups can give one side most of a frame, whatever the urgencies" {
+  var queue = Queue<Job>.new()
+  for name in ["read", "write"] { add_job(edit queue, name, 1ms, steps: endless) }
+  expect run_frames(edit queue, 8ms) == "read" + " write".repeat(7)
+
+  queue = Queue<Job>.new()
+  add_job(edit queue, "write", 1ms, steps: endless, urgency: :high)
+  for _ in 0..20 { add_job(edit queue, "read", 1ms, urgency: :low) }
+  expect run_frames(edit queue, 8ms) == "read ".repeat(7) + "write"
+}
+
 test "a read that has passed an equally urgent write doesn't pass it again in the next frame" {
   var queue = Queue<Job>.new()
   for name in ["write", "read"] { add_job(edit queue, name, 1ms, steps: endless) }
