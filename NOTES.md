@@ -1,31 +1,24 @@
 # Notes
 
 ## Open questions about the spec
-- **What is a group of reads or writes?** We take it to be those of one frame: a frame's reads run
-  together, and then its writes. It isn't a dependency between tasks, so a read that doesn't fit
-  never holds a write back. A write that needs a read's answer is added when that read is done.
-- **Which wins, if a read and a write are equally urgent?** They can't both take strict turns and
-  stay in groups. The groups win: once the writes begin, the read waits for the next frame. So in
-  frames of eight steps, a long read has one and a long write has seven. The alternatives are to
-  leave the rest of the frame idle, or to allow a second group of reads in it.
-- **How much of a frame may less urgent reads take from a write?** All but one step. In frames of
-  eight steps, a backlog of low reads has seven and a long high write has one. The alternative is
-  that a read never passes a more urgent write, and so waits for a later frame.
-- **How soon should a kind recover from slow steps?** Once it's predicted not to fit, it's only
-  timed again when it's overdue. A slow first step costs one such wait, and two slow steps in a row
-  cost seven, which is 427 frames for a lone low task. The alternative is to forget old times as
-  frames pass, which would cause more overruns for kinds that really are slow.
-- **Should a negative `took` be refused?** It is, and the outcome that came with it is dropped. If
-  the work can't be copied, the caller then has nothing left to finish the step with but `:done`.
-  The alternative is to count it as 0, which would hide a clock that goes back.
-- **How long is too long?** The package has no clock, so it counts frames, and the user chooses a
-  number for each urgency.
-- **Must every overdue task run at once?** We force one through in each frame. If all of them went
-  first, a large old backlog would shut out urgent work, and make every frame overrun.
-- **Should a task run if it fits, but needs the time that's set aside for an overdue write?** We run
-  the write first, and then the task if it still fits. So under a backlog of overdue writes it may
-  wait until it's overdue itself, and an equally urgent read gets only one step meanwhile. The
-  alternative is to run the task first, and let the write overrun the frame.
+- **Does the half that a read has to leave include an overdue write's time?** We take it that it
+  does. In a frame of 8 ms with an overdue write of 2 ms, a read may pass again until 4 ms are left.
+  The alternative is to take the write's time off first, which would stop the read at 6 ms.
+- **Should a read whose steps are all reported as 0 keep passing?** It does, since it always leaves
+  half of the frame. So if it's endless, the write that it passes waits until the caller uses
+  `lower_time_left` or `end_frame`. The alternative is that a read predicted at 0 passes only once.
+
+### Decided by the owner
+- A group is one frame's reads or writes, and a frame has no second group of reads. It isn't a
+  dependency between tasks, so a read that doesn't fit never holds a write back. A write that needs
+  a read's answer is added when that read is done.
+- If a read and a write are equally urgent, the groups win over strict turns. In frames of eight
+  steps, a long read has one and a long write has seven.
+- A negative `took` is refused, and the outcome that came with it is dropped.
+- Patience is counted in frames, and a frame forces one overdue task through.
+- An overdue write goes before a task that needs its time, which then runs if it still fits. Under
+  a backlog of overdue writes, that task may wait until it's overdue itself, and an equally urgent
+  read gets only one step meanwhile.
 
 ## Rules that must always hold
 1. A step that isn't expected to fit never starts, unless its task is overdue, and a frame starts
@@ -36,9 +29,21 @@
 5. No task waits forever, however slow its steps are and however busy the queue is.
 6. No task is lost, and none runs again after it's done.
 7. Whenever a frame overruns, I'm told what caused it.
+8. A kind's prediction comes from its last eight times, counting from its latest forced step that
+   turned out to fit. That's one that took no more than the time that was left when it started.
+9. Unless it's the frame's overdue task, a read never starts while a more urgent task is midway and
+   could start. A task of any access is midway if its latest step ended with `:more`.
 
 ## Other rules that a user would notice
 - A step that's predicted to take exactly the time left fits.
+- A kind that has forgotten its earlier times still counts as timed, so its next overrun isn't a
+  `:wrong_guess`.
+- A read that has had a step in this frame may pass again if its predicted time would leave at least
+  half of the time that `begin_frame` was given. `lower_time_left` doesn't change that half.
+- Only the first read in line that fits may pass. If the half stops it, the reads behind it wait
+  too, even those that have had no step in this frame.
+- A midway task holds less urgent reads back wherever it is in the line, and even if it needs the
+  time that's set aside for an overdue write.
 - The overdue task goes first in its frame. If it's a write, it's the first of the writes, and the
   steps before it have to fit in the time that it leaves.
 - If a frame is ended after some of those steps but before that write, the next frame's overdue task
