@@ -74,6 +74,7 @@ look at each one, so cancel many tasks in one call.
 ## How it chooses
 - **Predictions.** A step is expected to take as long as the second slowest of its kind's last
   eight. So one hiccup is ignored, unless it's the kind's only step so far, and two are believed.
+  If a forced step takes no more than the time that was left, its kind forgets its earlier times.
 - **The line.** The most urgent task that fits goes next. After a step, it goes behind the others
   that are as urgent. A task that doesn't fit keeps its place.
 - **Reads and writes.** Once a frame has started a write, reads wait for the next frame. Before

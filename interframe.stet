@@ -331,7 +331,17 @@ pub fn Queue.finish_step(edit self, took: Duration, take outcome: Outcome<Work>)
 
   claim if succeeds and old @running is some(ran) {
     @blames((old self).cause_for(ran, took), old self)
-      and @estimates.has_learned(ran.kind, took, old @estimates)
+  }
+
+  // The kind starts over just if the step was forced and turned out to fit.
+  claim if succeeds and old @running is some(ran) {
+    @estimates.has_learned(
+      ran.kind,
+      took,
+      old @estimates,
+      starts_over: (old self).predict(ran.kind) > (old self).time_left()
+        and took <= (old self).time_left(),
+    )
   }
 
   // What's left of the task keeps its id, kind and urgency.
@@ -359,8 +369,11 @@ pub fn Queue.finish_step(edit self, took: Duration, take outcome: Outcome<Work>)
   Running { task: id, kind, urgency, start } = @running.take() else fail :no_step
 
   step = TimedStep { task: id, kind, predicted: @estimates.predict(kind), took }
+
+  // A kind that doesn't fit is only timed when it's forced, so its slow times would last too long.
+  was_forced_but_fit = took <= frame.time_left < step.predicted
   frame.finish_step(step, was_guess: not @estimates.has_timed(kind))
-  @estimates.learn(kind, took)
+  @estimates.learn(kind, took, starts_over: was_forced_but_fit)
   match take outcome {
     :done => {}
     :more(work) => @line.push(Task { id, kind, urgency, last_step: start, work }, @frames_begun)

@@ -43,10 +43,12 @@ pub fn Estimates.predict(self, kind: Kind) -> StepTime {
   @histories.get(kind)?.predicted else kind.first_guess
 }
 
-pub fn Estimates.learn(edit self, kind: Kind, took: StepTime) {
-  claim @has_learned(kind, took, old self)
+// With `starts_over`, the kind forgets its earlier times.
+pub fn Estimates.learn(edit self, kind: Kind, took: StepTime, starts_over: Bool = false) {
+  claim @has_learned(kind, took, old self, starts_over)
 
   edit history = @histories.get_or_insert(kind, History {})
+  if starts_over { history.recent.clear() }
   if history.recent.size == remembered_steps { history.recent.remove(0) }
   history.recent.push(took)
   history.predicted = second_slowest(history.recent)
@@ -66,10 +68,17 @@ spec fn Estimates.recent(self, kind: Kind) -> [StepTime] {
   if @histories.get(kind) is some(history) { history.recent } else { [] }
 }
 
-// Whether this kind's last eight times now end with `took`, and no other kind's have changed.
-pub spec fn Estimates.has_learned(self, kind: Kind, took: StepTime, before: Estimates) -> Bool {
+// Whether this kind's last eight times now end with `took`, which is its only one if it has started
+// over, and no other kind's have changed.
+pub spec fn Estimates.has_learned(
+  self,
+  kind: Kind,
+  took: StepTime,
+  before: Estimates,
+  starts_over: Bool,
+) -> Bool {
   times = before.recent(kind) + [took]
-  @recent(kind) == times[max(times.size - 8, 0)..]
+  @recent(kind) == times[max(times.size - if starts_over { 1 } else { 8 }, 0)..]
     and every other: Kind { other == kind or @recent(other) == before.recent(other) }
 }
 

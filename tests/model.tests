@@ -110,7 +110,9 @@ fn Model.next_step(edit self) -> Step<Int>? {
 
 fn Model.finish_step(edit self, took: Duration, outcome: Outcome<Int>) {
   task = @running.take() else panic("no step is running")
+  predicted = @predict(task.kind)
   edit frame = @frame else panic("no frame is under way")
+  if predicted > frame.time_left and took <= frame.time_left { @times[task.kind] = [] }
   frame.time_left -= took
   @times.get_or_insert(task.kind, []).push(took)
   match outcome {

@@ -98,15 +98,15 @@ test "an overdue write only goes before the reads after a frame that put it off"
   expect run_frames(edit queue, 2ms, count: 2) == "write write|read write"
 }
 
-test "after two slow steps, a kind has to be overdue seven times before it fits again" {
+test "after two slow steps, a kind has to be overdue once before it fits again" {
   decode = Kind { name: "decode" }
   var queue = Queue<Job>.new()
   queue.add(Job { name: "slow", takes: 20ms, steps_left: 2 }, decode, :high)
   expect run_frames(edit queue, 8ms, count: 4) == "slow|||slow"
 
   queue.add(Job { name: "a", takes: 1ms, steps_left: 8 }, decode, :low)
-  expect run_frames(edit queue, 8ms, count: 426).count("a") == 6
+  expect run_frames(edit queue, 8ms, count: 60) == "|".repeat(59)
   expect queue.predict(decode) == 20ms
-  _ = run_frames(edit queue, 8ms)
+  expect run_frames(edit queue, 8ms) == "a a a a a a a a"
   expect queue.predict(decode) == 1ms
 }

@@ -1,0 +1,106 @@
+// How a kind recovers from slow steps.
+import interframe { Kind, Patience, Queue, Urgency }
+
+const decode = Kind { name: "decode" }
+
+// A task's work is the times that its remaining steps will take.
+type Times = List<Duration>
+
+// Queues a task whose steps take these times at first, and 1 ms from then on.
+fn queue_of(first_times: [Duration], steps: Int, urgency: Urgency = :high) -> Queue<Times> {
+  var queue = Queue<Times>.new()
+  queue.add(first_times + List.filled(steps - first_times.size, 1ms), decode, urgency)
+  queue
+}
+
+// Returns an F for each forced step and an s for each other, with a | between frames.
+fn run_frames(edit queue: Queue<Times>, count: Int = 1, time_left: Duration = 8ms) -> Text {
+  var frames = List<Text>()
+  for _ in 0..count {
+    var steps = ""
+    queue.begin_frame(time_left)
+    while queue.next_step() is some(step) {
+      steps.add(if step.is_forced { "F" } else { "s" })
+      rest = copy step.work[1..]
+      queue.finish_step(step.work[0], if rest.is_empty() { :done } else { :more(rest) })
+    }
+
+    _ = queue.end_frame()
+    frames.push(steps)
+  }
+
+  frames.join("|")
+}
+
+test "a forced step that turns out to fit makes its kind forget its slow times" {
+  var queue = queue_of([20ms, 20ms], steps: 30)
+  expect run_frames(edit queue, count: 7) == "s|||F|||Fsssssss"
+  expect queue.predict(decode) == 1ms
+}
+
+test "a forced step that takes exactly the time left is its kind's only time" {
+  var queue = queue_of([20ms, 20ms, 8ms], steps: 30)
+  expect run_frames(edit queue, count: 7) == "s|||F|||F"
+  expect queue.predict(decode) == 8ms
+  expect run_frames(edit queue) == "ssssssss"
+}
+
+test "a forced step that overruns forgets nothing" {
+  var queue = queue_of([20ms, 20ms, each(9ms, 8001us)], steps: 30)
+  expect run_frames(edit queue, count: 7) == "s|||F|||F"
+  expect queue.predict(decode) == 20ms
+  expect run_frames(edit queue) == ""
+}
+
+test "a step that wasn't forced forgets nothing" {
+  var queue = queue_of([6ms, 6ms, 1ms], steps: 3)
+  expect run_frames(edit queue, count: 3) == "s|s|s"
+  expect queue.predict(decode) == 6ms
+}
+
+test "a step that's overdue but predicted to fit forgets nothing" {
+  var queue = Queue<Times>.new(Patience { normal: 0 })
+  queue.add([8ms, 8ms, 1ms], decode)
+  expect run_frames(edit queue, count: 3) == "s|s|s"
+  expect queue.predict(decode) == 8ms
+}
+
+test "two slow steps cost a low task two waits" {
+  var queue = queue_of([20ms, 20ms], steps: 200, urgency: :low)
+  wait = "|".repeat(61)
+  expect run_frames(edit queue, count: 147)
+    == "s{wait}F{wait}Fsssssss" + "|ssssssss".repeat(23) + "|ssssss"
+  expect queue.task_count() == 0
+}
+
+test "a forced step has to fit the time left when it started, and not the whole frame" {
+  var queue = queue_of([20ms, 20ms], steps: 2)
+  expect run_frames(edit queue, count: 4) == "s|||F"
+  queue.add([], decode, :high)
+  expect run_frames(edit queue, count: 2) == "|"
+
+  time_left = each(-1us, 0s, 3ms)
+  took = each(0s, 3ms, 4ms)
+  queue.begin_frame(8ms)
+  queue.lower_time_left(time_left)
+  expect queue.next_step()?.is_forced == true
+  queue.finish_step(took, :done)
+  expect queue.predict(decode) == if took <= time_left { took } else { 20ms }
+}
+
+test "a kind that has started over still counts as timed, and other kinds keep their times" {
+  other = Kind { name: "other" }
+  var queue = Queue<Times>.new(Patience { normal: 0 })
+  queue.add([30ms], other)
+  queue.add([20ms, 20ms, 1ms, 9ms], decode)
+  expect run_frames(edit queue, count: 3) == "s|s|F"
+
+  queue.begin_frame(8ms)
+  for took in [1ms, 9ms] {
+    expect queue.next_step()?.is_forced == (took == 1ms)
+    queue.finish_step(took, :more([]))
+  }
+
+  expect queue.end_frame().overruns is [overrun] and overrun.cause is :underestimated(_)
+  expect queue.predict(other) == 30ms
+}
