@@ -264,6 +264,20 @@ pub fn Queue.next_step(edit self) -> Step<Work>? fails Misuse {
     }
   }
 
+  // No read but the overdue one starts while a more urgent task is midway and could start.
+  claim every place: Place<Work> {
+    every other: Place<Work> {
+      if succeeds
+          and @has_taken(place, old self)
+          and place.task.kind.access == :read
+          and (old self).fits(other)
+          and other.task.is_midway
+          and other.is_ahead_of(place) {
+        (old self).is_owed_a_step(place) or other.task.urgency == place.task.urgency
+      }
+    }
+  }
+
   // There's a step whenever one fits.
   claim if succeeds and result is none {
     every place: Place<Work> { not (old self).fits(place) }
@@ -344,12 +358,12 @@ pub fn Queue.finish_step(edit self, took: Duration, take outcome: Outcome<Work>)
     )
   }
 
-  // What's left of the task keeps its id, kind and urgency.
+  // What's left of the task keeps its id, kind and urgency, and is midway just after `:more`.
   claim if succeeds and old @running is some(ran) {
     match old outcome {
       :done => identical(@line, old @line) and identical(@held, old @held)
-      :more(work) => @has_queued(ran.rest(work), old self, is_held: false)
-      :next_frame(work) => @has_queued(ran.rest(work), old self, is_held: true)
+      :more(work) => @has_queued(ran.rest(work, is_midway: true), old self, is_held: false)
+      :next_frame(work) => @has_queued(ran.rest(work, is_midway: false), old self, is_held: true)
     }
   }
 
@@ -376,7 +390,9 @@ pub fn Queue.finish_step(edit self, took: Duration, take outcome: Outcome<Work>)
   @estimates.learn(kind, took, starts_over: was_forced_but_fit)
   match take outcome {
     :done => {}
-    :more(work) => @line.push(Task { id, kind, urgency, last_step: start, work }, @frames_begun)
+    :more(work) => {
+      @line.push(Task { id, kind, urgency, last_step: start, is_midway: true, work }, @frames_begun)
+    }
     :next_frame(work) => @held.push(Task { id, kind, urgency, last_step: start, work })
   }
 }

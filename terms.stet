@@ -67,8 +67,8 @@ spec fn Queue.has_taken(self, place: Place<Work>, before: Queue<Work>) -> Bool {
   before.is_waiting(place) and not @is_waiting(place)
 }
 
-spec fn Running.rest<Work: Owned>(self, work: Work) -> Task<Work> {
-  Task { id: @task, kind: @kind, urgency: @urgency, last_step: @start, work }
+spec fn Running.rest<Work: Owned>(self, work: Work, is_midway: Bool) -> Task<Work> {
+  Task { id: @task, kind: @kind, urgency: @urgency, last_step: @start, is_midway, work }
 }
 
 pub spec fn Queue.time_left(self) -> Duration { @frame?.time_left else 0s }

@@ -47,7 +47,7 @@ fn fits<Work: Owned>(lane: Lane<Work>, estimates: Estimates, room: Duration) -> 
 // Returns the lane of a read that may go before the frame's first write. So that reads can't
 // crowd out writes, it has to leave time for a step of each task that it passes, and it can't pass
 // once it has had a step in this frame. They may not get that time, so it also can't have a second
-// step while an equally urgent task waits.
+// step while an equally urgent task waits. Nor can it hold up a more urgent task that's midway.
 fn read_before_writes<Work: Owned>(
   line: Line<Work>,
   estimates: Estimates,
@@ -61,6 +61,7 @@ fn read_before_writes<Work: Owned>(
       and not frame.has_written
       and is_first_read(line, estimates, line.lanes[at], room)
       and not has_had_its_turn(line, estimates, frame, line.lanes[at])
+      and not would_hold_up_urgent_work(line, estimates, frame, line.lanes[at])
   }
 
   // It leaves time for those that it passes, and the first read that fits is returned if it does.
@@ -71,6 +72,7 @@ fn read_before_writes<Work: Owned>(
     any at, lane in line.lanes {
       is_first_read(line, estimates, lane, room)
         and (has_had_its_turn(line, estimates, frame, lane)
+          or would_hold_up_urgent_work(line, estimates, frame, lane)
           or not leaves_time(line, estimates, at, overdue_at, room))
     }
   }
@@ -81,6 +83,7 @@ fn read_before_writes<Work: Owned>(
 
   reads = line.lanes[read_at]
   if has_had_its_turn(line, estimates, frame, reads) { return none }
+  if would_hold_up_urgent_work(line, estimates, frame, reads) { return none }
 
   var needed = estimates.predict(reads.kind)
   for at, lane in line.lanes {
@@ -118,6 +121,26 @@ fn has_had_its_turn<Work: Owned>(
   last_step.frame == frame.number or line.lanes.any(lane => {
     lane.urgency == reads.urgency
       and lane.front().turn < last_step.next_turn
+      and fits(lane, estimates, frame.time_left)
+  })
+}
+
+fn would_hold_up_urgent_work<Work: Owned>(
+  line: Line<Work>,
+  estimates: Estimates,
+  frame: Frame,
+  reads: Lane<Work>,
+) -> Bool {
+  claim result == any place: Place<Work> {
+    line.has(place)
+      and place.task.is_midway
+      and Int(place.task.urgency) < Int(reads.urgency)
+      and estimates.predict(place.task.kind) <= frame.time_left
+  }
+
+  line.lanes.any(lane => {
+    lane.midway_count > 0
+      and Int(lane.urgency) < Int(reads.urgency)
       and fits(lane, estimates, frame.time_left)
   })
 }

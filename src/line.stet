@@ -18,6 +18,8 @@ pub data Task<Work: Owned> {
   kind: Kind,
   urgency: Urgency,
   last_step: StepStart? = none,
+  // Whether its latest step ended with `:more`.
+  is_midway: Bool = false,
   work: Work,
 }
 
@@ -28,10 +30,17 @@ pub data Waiter<Work: Owned> {
   // The number of the last frame that had begun when it arrived.
   since: Int,
   last_step: StepStart?,
+  is_midway: Bool,
   work: Work,
 }
 
-pub data Lane<Work: Owned> { kind: Kind, urgency: Urgency, waiters: Deque<Waiter<Work>> }
+pub data Lane<Work: Owned> {
+  kind: Kind,
+  urgency: Urgency,
+  waiters: Deque<Waiter<Work>>,
+  // A midway task needn't be at the front, and this saves looking for one.
+  midway_count: Int,
+}
 
 // All that the line knows about one task. Only claims use it, so that they needn't speak of lanes.
 pub data Place<Work: Owned> { task: Task<Work>, turn: Int, since: Int }
@@ -40,6 +49,9 @@ pub data Place<Work: Owned> { task: Task<Work>, turn: Int, since: Int }
 pub type Line<Work: Owned> { pub readonly lanes: List<Lane<Work>>, pub readonly next_turn: Int }
   claim every lane in @lanes { lane.waiters.size > 0 }
   claim every lane in @lanes { lane.is_in_turn_before(@next_turn) }
+  claim every lane in @lanes {
+    lane.midway_count == lane.waiters.items().count(waiter => waiter.is_midway)
+  }
   claim every at, lane in @lanes {
     every other in 0..at {
       @lanes[other].urgency != lane.urgency or @lanes[other].kind != lane.kind
@@ -61,13 +73,18 @@ pub fn Line.push(edit self, take task: Task<Work>, frame_number: Int) {
     @copies(other) == (old self).copies(other) + Int(other == old task.id)
   }
 
-  Task { id, kind, urgency, last_step, work } = take task
-  waiter = Waiter { id, turn: @next_turn, since: frame_number, last_step, work }
+  Task { id, kind, urgency, last_step, is_midway, work } = take task
+  waiter = Waiter { id, turn: @next_turn, since: frame_number, last_step, is_midway, work }
   @next_turn += 1
 
   match @lanes.find_where(lane => lane.urgency == urgency and lane.kind == kind) {
-    some(at) => @lanes[at].waiters.push_back(waiter)
-    none => @lanes.push(Lane { kind, urgency, waiters: Deque.of([waiter]) })
+    some(at) => {
+      @lanes[at].waiters.push_back(waiter)
+      @lanes[at].midway_count += Int(is_midway)
+    }
+    none => {
+      @lanes.push(Lane { kind, urgency, waiters: Deque.of([waiter]), midway_count: Int(is_midway) })
+    }
   }
 }
 
@@ -90,8 +107,9 @@ pub fn Line.pop(edit self, at: Int) -> Task<Work> {
   }
 
   edit lane = @lanes[at]
-  Waiter { id, last_step, work, .. } = lane.waiters.remove(0)
-  task = Task { id, kind: lane.kind, urgency: lane.urgency, last_step, work }
+  Waiter { id, last_step, is_midway, work, .. } = lane.waiters.remove(0)
+  lane.midway_count -= Int(is_midway)
+  task = Task { id, kind: lane.kind, urgency: lane.urgency, last_step, is_midway, work }
   if lane.waiters.is_empty() { _ = @lanes.swap_remove(at) }
   task
 }
@@ -106,6 +124,7 @@ pub fn Line.remove_where(edit self, matches: pure fn(TaskId, Work) -> Bool) {
 
   for edit lane in @lanes {
     lane.waiters.retain(waiter => not matches(waiter.id, waiter.work))
+    lane.midway_count = lane.waiters.count(waiter => waiter.is_midway)
   }
 
   @lanes.retain(lane => not lane.waiters.is_empty())
@@ -185,8 +204,9 @@ pub spec fn Lane.first_place(self) -> Place<Work> {
 }
 
 spec fn Lane.place_of(self, waiter: Waiter<Work>) -> Place<Work> {
-  Waiter { id, turn, since, last_step, work } = waiter
-  Place { task: Task { id, kind: @kind, urgency: @urgency, last_step, work }, turn, since }
+  Waiter { id, turn, since, last_step, is_midway, work } = waiter
+  task = Task { id, kind: @kind, urgency: @urgency, last_step, is_midway, work }
+  Place { task, turn, since }
 }
 
 pub spec fn Place.is_ahead_of(self, other: Place<Work>) -> Bool {

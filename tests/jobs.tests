@@ -1,7 +1,8 @@
 // Named jobs, and a frame loop that runs them, for the tests in this folder.
-import interframe { Access, Kind, Queue, Report, Urgency }
+import interframe { Access, Kind, Outcome, Queue, Report, Urgency }
 
-pub data Job { name: Text, takes: Duration, steps_left: Int }
+// An animation ends its steps with `:next_frame`, and any other job with `:more`.
+pub data Job { name: Text, takes: Duration, steps_left: Int, is_animation: Bool = false }
 
 pub const endless = 1_000_000
 
@@ -13,10 +14,11 @@ pub fn add_job(
   takes: Duration,
   steps: Int = 1,
   urgency: Urgency = :normal,
+  is_animation: Bool = false,
 ) {
   access = Access.all.first_where(access => name.starts_with(access.name)) else :neither
   kind = Kind { name, access, first_guess: takes }
-  queue.add(Job { name, takes, steps_left: steps }, kind, urgency)
+  queue.add(Job { name, takes, steps_left: steps, is_animation }, kind, urgency)
 }
 
 // Runs steps until there are no more or it has run `max_steps`, and returns their jobs' names.
@@ -25,10 +27,20 @@ pub fn run_steps(edit queue: Queue<Job>, max_steps: Int? = none) -> Text {
   while names.size != max_steps and queue.next_step() is some(step) {
     names.push(step.work.name)
     rest = Job { ..step.work, steps_left: step.work.steps_left - 1 }
-    queue.finish_step(rest.takes, if rest.steps_left == 0 { :done } else { :more(rest) })
+    queue.finish_step(rest.takes, outcome_of(rest))
   }
 
   names.join(" ")
+}
+
+fn outcome_of(rest: Job) -> Outcome<Job> {
+  if rest.steps_left == 0 { return :done }
+  if rest.is_animation { :next_frame(rest) } else { :more(rest) }
+}
+
+// Returns what `run_steps` does for this many reads and then this many writes.
+pub fn groups(reads: Int = 0, writes: Int = 0) -> Text {
+  ("read ".repeat(reads) + "write ".repeat(writes)).trim()
 }
 
 pub fn report_of_frame(edit queue: Queue<Job>, time_left: Duration) -> Report {

@@ -13,6 +13,7 @@ data Listed {
   age: Int = 0,
   // The tasks that have had steps since it joined the line.
   waited_for: List<TaskId> = [],
+  latest_outcome: Outcome<Int>? = none,
 }
 
 type ModelFrame {
@@ -81,7 +82,13 @@ fn Model.choose(self, frame: ModelFrame, overdue: Listed?) -> Listed? {
         and @predict(task.kind) <= frame.time_left
     })
 
-    if spare >= 0s and not has_had_its_turn { return reader }
+    is_held_back = @line.any(task => {
+      Int(task.urgency) < Int(reader.urgency)
+        and task.latest_outcome is some(:more(_))
+        and @predict(task.kind) <= frame.time_left
+    })
+
+    if spare >= 0s and not has_had_its_turn and not is_held_back { return reader }
   }
 
   overdue else first
@@ -117,8 +124,8 @@ fn Model.finish_step(edit self, took: Duration, outcome: Outcome<Int>) {
   @times.get_or_insert(task.kind, []).push(took)
   match outcome {
     :done => {}
-    :more(work) => @line.push(Listed { ..task, work })
-    :next_frame(work) => @held.push(Listed { ..task, work })
+    :more(work) => @line.push(Listed { ..task, work, latest_outcome: outcome })
+    :next_frame(work) => @held.push(Listed { ..task, work, latest_outcome: outcome })
   }
 }
 

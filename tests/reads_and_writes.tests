@@ -44,11 +44,11 @@ test "a step that doesn't fit holds up neither reads nor writes" {
   expect run_frames(edit queue, 5ms) == "read write"
 }
 
-test "an endless read passes a write only once in a frame" {
+test "an endless read passes an urgent write only until that has begun" {
   var queue = Queue<Job>.new()
   add_job(edit queue, "write", 1ms, steps: endless, urgency: :high)
   add_job(edit queue, "read", 1ms, steps: endless, urgency: :low)
-  expect run_frames(edit queue, 3ms, count: 2) == "read write write|read write write"
+  expect run_frames(edit queue, 3ms, count: 2) == "read write write|write write write"
 }
 
 test "an equally urgent read and write take turns, when a frame has room for one" {
@@ -76,10 +76,16 @@ test "a read that has passed an equally urgent write doesn't pass it again in th
 
 test "a read doesn't use an urgent write to get more turns than an equally urgent task" {
   var queue = Queue<Job>.new(Patience { normal: 3 })
-  add_job(edit queue, "write", 1ms, steps: endless, urgency: :high)
   for name in ["sum", "read"] { add_job(edit queue, name, 1ms, steps: endless) }
-  expect run_frames(edit queue, 3ms, count: 4)
-    == "read write write|write write write|write write write|sum read write"
+
+  // Each frame has a new write, since one that's midway would hold the read back anyway.
+  var frames = List<Text>()
+  for steps in [2, 3, 3, 1] {
+    add_job(edit queue, "write", 1ms, steps: steps, urgency: :high)
+    frames.push(run_frames(edit queue, 3ms))
+  }
+
+  expect frames.join("|") == "read write write|write write write|write write write|sum read write"
 }
 
 test "a read that runs once in each frame stays ahead of a write that has had steps since" {

@@ -14,6 +14,7 @@ data Watched {
   // The frame in which it was added or had its last step.
   since: Int,
   is_held: Bool,
+  is_midway: Bool = false,
   // The frame by which it must have had its next step.
   deadline: Int = 0,
   // The tasks that have had steps since it joined the line.
@@ -80,11 +81,13 @@ fn Watcher.see_step(edit self, step: Step<Int>) -> Watched {
 
   // A task only goes out of order if it's a read that's having its first step of the frame, and
   // only passes another read that could be too slow to precede an overdue write. Even a read gets
-  // no second step while an equally urgent task waits.
+  // no second step while an equally urgent task waits, and has to be overdue to go before a more
+  // urgent one that's midway.
   is_first_read = task.kind.access == :read and @steps.all(earlier => earlier.task != task.id)
   for other_at, other in @tasks {
     if not @can_start(other) or not @fits(other) { continue }
     if other.urgency == task.urgency { expect not other.waited_for.has(task.id) }
+    if other.is_midway and Int(other.urgency) < Int(task.urgency) { expect @is_overdue(task) }
     if is_first_read and (other.kind.access != :read or @may_be_squeezed_out(other)) { continue }
     if other.urgency == task.urgency { expect other_at >= at }
     if Int(other.urgency) < Int(task.urgency) { expect @is_overdue(task) }
@@ -180,7 +183,11 @@ fn Watcher.run_frame(edit self, edit rng: random.Rng) {
     @queue.finish_step(took, outcome)
     @see_finish(step, took)
     if outcome is not :done {
-      @enqueue(Watched { ..task, is_held: outcome is :next_frame(_) })
+      @enqueue(Watched {
+        ..task,
+        is_held: outcome is :next_frame(_),
+        is_midway: outcome is :more(_),
+      })
     }
 
     expect @queue.task_count() == @tasks.size
