@@ -78,10 +78,11 @@ look at each one, so cancel many tasks in one call.
 - **The line.** The most urgent task that fits goes next. After a step, it goes behind the others
   that are as urgent. A task that doesn't fit keeps its place.
 - **Reads and writes.** Once a frame has started a write, reads wait for the next frame. Before
-  that, the first read in line that fits may pass a write, if it hasn't had a step in this frame and
-  it leaves time for a step of each task that it passes. It can't if that would be its second step
-  while an equally urgent task that fits has waited, or while a more urgent task that fits is
-  *midway*, which means that its latest step ended with `:more`.
+  that, the first read in line that fits may pass a write, if all of these hold:
+  - It leaves time for a step of each task that it passes.
+  - If it has had a step in this frame, it leaves at least half of the time that the frame began with.
+  - It wouldn't be having a second step while an equally urgent task that fits has waited.
+  - No more urgent task that fits is *midway*, which means that its latest step ended with `:more`.
 - **Overdue tasks.** A task is overdue once it has gone as many whole frames without a step as its
   urgency's patience. Each frame gives one overdue task a step, whether or not that fits. The
   urgencies take turns at this, each sending the task that has waited longest. If that's a write,

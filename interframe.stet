@@ -87,6 +87,10 @@ pub type Queue<Work: Owned> {
   claim every pub method except [begin_frame, end_frame] {
     (@frame is none) == (old @frame is none)
   }
+  // Nothing in a frame changes the time that it began with.
+  claim every pub method except [begin_frame, end_frame] {
+    @time_at_start() == (old self).time_at_start()
+  }
   // No task gets in line ahead of an equally urgent one.
   claim every pub method { @has_set_no_task_back(old self) }
   // Only starting a write shuts out a frame's reads.
@@ -176,6 +180,7 @@ pub fn Queue.begin_frame(edit self, time_left: Duration) fails Misuse {
   claim fails == (old @frame is not none)
   claim @frame is not none
   claim if succeeds { @time_left() == time_left } else { identical(self, old self) }
+  claim if succeeds { @time_at_start() == time_left }
   claim if succeeds {
     @frames_begun == old @frames_begun + 1 and @blames(:late_start, old self)
   }

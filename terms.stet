@@ -73,6 +73,8 @@ spec fn Running.rest<Work: Owned>(self, work: Work, is_midway: Bool) -> Task<Wor
 
 pub spec fn Queue.time_left(self) -> Duration { @frame?.time_left else 0s }
 
+spec fn Queue.time_at_start(self) -> Duration { @frame?.time_at_start else 0s }
+
 spec fn Queue.overruns(self) -> [Overrun] {
   if @frame is some(frame) { frame.overruns } else { [] }
 }
@@ -144,13 +146,18 @@ spec fn Queue.brings_on_writes(self, place: Place<Work>) -> Bool {
   @fits(place) and (place.task.kind.access == :write or not @fits_beside_overdue(place))
 }
 
+// Whether this task's step would leave at least half of the time that the frame began with.
+spec fn Queue.leaves_half(self, place: Place<Work>) -> Bool {
+  2 * (@time_left().micros() - @predict(place.task.kind).micros()) >= @time_at_start().micros()
+}
+
 // Whether `passer` is a read that may go before `passed` to stay ahead of the frame's writes. It
-// hasn't had a step in this frame, or while an equally urgent `passed` has waited, and if it kept
-// its turn, a write would start first.
+// leaves half of the frame if it has had a step in it, it hasn't had one while an equally urgent
+// `passed` has waited, and if it kept its turn, a write would start first.
 spec fn Queue.may_pass(self, passer: Place<Work>, passed: Place<Work>) -> Bool {
   passer.task.kind.access == :read
     and not (passed.task.kind.access == :read and @fits_beside_overdue(passed))
-    and passer.task.last_step?.frame != @frames_begun
+    and (passer.task.last_step?.frame != @frames_begun or @leaves_half(passer))
     and not (passer.task.urgency == passed.task.urgency and passer.task.has_run_since(passed.turn))
     and any first: Place<Work> { @brings_on_writes(first) and not passed.is_ahead_of(first) }
 }

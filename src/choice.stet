@@ -45,9 +45,10 @@ fn fits<Work: Owned>(lane: Lane<Work>, estimates: Estimates, room: Duration) -> 
 }
 
 // Returns the lane of a read that may go before the frame's first write. So that reads can't
-// crowd out writes, it has to leave time for a step of each task that it passes, and it can't pass
-// once it has had a step in this frame. They may not get that time, so it also can't have a second
-// step while an equally urgent task waits. Nor can it hold up a more urgent task that's midway.
+// crowd out writes, it has to leave time for a step of each task that it passes, and half of the
+// frame if it has already had a step in it. They may not get that time, so it also can't have a
+// second step while an equally urgent task waits. Nor can it hold up a more urgent one that's
+// midway.
 fn read_before_writes<Work: Owned>(
   line: Line<Work>,
   estimates: Estimates,
@@ -108,8 +109,11 @@ fn has_had_its_turn<Work: Owned>(
 
   spec reader = reads.first_place().task
 
+  spec is_past_half =
+    2 * (frame.time_left - estimates.predict(reads.kind)).micros() < frame.time_at_start.micros()
+
   claim result
-    == (reader.last_step?.frame == frame.number or any place: Place<Work> {
+    == ((reader.last_step?.frame == frame.number and is_past_half) or any place: Place<Work> {
       line.has(place)
         and place.task.urgency == reader.urgency
         and reader.has_run_since(place.turn)
@@ -118,7 +122,11 @@ fn has_had_its_turn<Work: Owned>(
 
   proof fronts_stand_for_all(line)
   last_step = reads.front().last_step else return false
-  last_step.frame == frame.number or line.lanes.any(lane => {
+  if last_step.frame == frame.number and not frame.keeps_half_after(estimates.predict(reads.kind)) {
+    return true
+  }
+
+  line.lanes.any(lane => {
     lane.urgency == reads.urgency
       and lane.front().turn < last_step.next_turn
       and fits(lane, estimates, frame.time_left)

@@ -6,6 +6,7 @@ import ./report { Cause, Overrun, Report, TimedStep, explains_debt }
 pub type Frame {
   // Frames are numbered from 1.
   pub readonly number: Int,
+  pub readonly time_at_start: Duration,
   // This is negative once the frame has overrun.
   pub readonly time_left: Duration,
   // Whether this frame has forced an overdue task through. It does that only once.
@@ -17,7 +18,7 @@ pub type Frame {
   claim explains_debt(@overruns, @time_left)
 
 pub fn Frame.new(number: Int, time_left: Duration) -> Frame {
-  var frame = Frame { number, time_left: max(time_left, 0s) }
+  var frame = Frame { number, time_at_start: time_left, time_left: max(time_left, 0s) }
   frame.lower_time_left(time_left, :late_start)
   frame
 }
@@ -26,6 +27,13 @@ pub fn Frame.new(number: Int, time_left: Duration) -> Frame {
 pub fn Frame.can_serve_overdue(self) -> Bool { not @has_served_overdue and not @has_written }
 
 pub fn Frame.allows(self, access: Access) -> Bool { access != :read or not @has_written }
+
+// Whether a step this long would leave at least half of the time that the frame began with.
+pub fn Frame.keeps_half_after(self, step_time: Duration) -> Bool {
+  // Halving would round an odd number of microseconds.
+  left = @time_left - step_time
+  left >= @time_at_start - left
+}
 
 pub fn Frame.start_step(edit self, access: Access) {
   if access == :write { @has_written = true }

@@ -17,6 +17,7 @@ data Listed {
 }
 
 type ModelFrame {
+  began_with: Duration,
   time_left: Duration,
   started: List<Listed> = [],
   has_served_overdue: Bool = false,
@@ -76,7 +77,9 @@ fn Model.choose(self, frame: ModelFrame, overdue: Listed?) -> Listed? {
     }
 
     reader = ready[at]
-    has_had_its_turn = frame.started.any(task => task.id == reader.id) or @line.any(task => {
+    is_repeat = frame.started.any(task => task.id == reader.id)
+    leaves_half = (frame.time_left - @predict(reader.kind)) * 2 >= frame.began_with
+    has_had_its_turn = (is_repeat and not leaves_half) or @line.any(task => {
       task.urgency == reader.urgency
         and task.waited_for.has(reader.id)
         and @predict(task.kind) <= frame.time_left
@@ -159,7 +162,7 @@ fn Session.cancel(edit self) {
 fn Session.begin_frame(edit self) {
   time_left = (@rng.below(16) - 1) * 1ms
   @queue.begin_frame(time_left)
-  @model.frame = ModelFrame { time_left }
+  @model.frame = ModelFrame { began_with: time_left, time_left }
   for edit task in @model.line { task.age += 1 }
 }
 

@@ -27,6 +27,7 @@ type Watcher {
   // The unfinished tasks, in the order that they joined the line.
   tasks: List<Watched> = [],
   frame: Int = 0,
+  began_with: Duration = 0s,
   time_left: Duration = 0s,
   // This frame's steps so far.
   steps: List<Step<Int>> = [],
@@ -79,16 +80,18 @@ fn Watcher.see_step(edit self, step: Step<Int>) -> Watched {
     expect @is_overdue(task) and @steps.all(earlier => not earlier.is_forced)
   }
 
-  // A task only goes out of order if it's a read that's having its first step of the frame, and
-  // only passes another read that could be too slow to precede an overdue write. Even a read gets
-  // no second step while an equally urgent task waits, and has to be overdue to go before a more
-  // urgent one that's midway.
-  is_first_read = task.kind.access == :read and @steps.all(earlier => earlier.task != task.id)
+  // A task only goes out of order if it's a read that's having its first step of the frame or
+  // leaves half of it, and only passes another read that could be too slow to precede an overdue
+  // write. Even a read gets no second step while an equally urgent task waits, and has to be
+  // overdue to go before a more urgent one that's midway.
+  is_first_step = @steps.all(earlier => earlier.task != task.id)
+  leaves_half = (@time_left - step.predicted) * 2 >= @began_with
+  may_pass = task.kind.access == :read and (is_first_step or leaves_half)
   for other_at, other in @tasks {
     if not @can_start(other) or not @fits(other) { continue }
     if other.urgency == task.urgency { expect not other.waited_for.has(task.id) }
     if other.is_midway and Int(other.urgency) < Int(task.urgency) { expect @is_overdue(task) }
-    if is_first_read and (other.kind.access != :read or @may_be_squeezed_out(other)) { continue }
+    if may_pass and (other.kind.access != :read or @may_be_squeezed_out(other)) { continue }
     if other.urgency == task.urgency { expect other_at >= at }
     if Int(other.urgency) < Int(task.urgency) { expect @is_overdue(task) }
   }
@@ -162,6 +165,7 @@ fn Watcher.run_frame(edit self, edit rng: random.Rng) {
   @meddle(edit rng, in_frame: false)
   @frame += 1
   @time_left = (rng.below(12) - 1) * 1ms
+  @began_with = @time_left
   @queue.begin_frame(@time_left)
   if @time_left < 0s {
     @overruns.push(Overrun { cause: :late_start, excess: -@time_left })
