@@ -92,6 +92,19 @@ look at each one, so cancel many tasks in one call.
   `:underestimated` or a `:wrong_guess` (with its task, kind, prediction and real time), or else a
   `:late_start` or `:other_work`.
 
+### Choosing urgencies for a long read
+**A long read gets only one step a frame beside an equally urgent write,** as it is if you leave
+both at `:normal`. The write has the next turn, and that ends the frame's reads. To avoid this, give
+them different urgencies. In frames of eight steps:
+
+| The write | A less urgent read has | An equally urgent one has | A more urgent one has |
+|-|-|-|-|
+| is long, and ends its steps with `:more` | a step when it's overdue, once the write has begun | one step, and the write has seven | all eight, except when the write is overdue |
+| has one step a frame, and ends it with `:next_frame` | four steps, and then the write has its own | one step, and the rest goes unused | all eight, except when the write is overdue |
+
+So make an animation's write more urgent than the read. Beside a long write, make whichever should
+finish first the more urgent.
+
 ## What's proved
 The claims about one call are in interframe.stet and src/, and those about any run of calls are in
 proved.stet. Here a task *can start* if it's in line, it fits in the time left, and it isn't a read

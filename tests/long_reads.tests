@@ -1,5 +1,5 @@
 // A read may pass again while it leaves half of the frame.
-import interframe { Patience, Queue }
+import interframe { Patience, Queue, Urgency }
 import ./jobs { Job, add_job, endless, groups, run_frames, run_steps }
 
 // An endless normal read, and a high write that has one step in each frame.
@@ -118,4 +118,33 @@ test "such a read doesn't starve the write if the caller ends its frames early" 
   var queue = read_beside_animation(read_time: 0s)
   expect run_frames(edit queue, 8ms, count: 4, max_steps: 2)
     == "read read|read read|read read|write"
+}
+
+// These two cover the table in README.md's advice on urgencies.
+test "beside a long write, the more urgent task has the frame unless the other is overdue" {
+  var queue = Queue<Job>.new(Patience { normal: 2, low: 2 })
+  add_job(edit queue, "write", 1ms, steps: endless)
+  urgency = each(Urgency.all)
+  add_job(edit queue, "read", 1ms, steps: endless, urgency: urgency)
+  for reads in match urgency {
+    :low => [4, 0, 0, 1, 0]
+    :normal => [1, 1, 1, 1, 1]
+    :high => [8, 8, 7, 8, 8]
+  } {
+    expect run_frames(edit queue, 8ms) == groups(reads, writes: 8 - reads)
+  }
+}
+
+test "beside an animation, only a less urgent read has several steps without stalling it" {
+  var queue = Queue<Job>.new(Patience { normal: 2 })
+  add_job(edit queue, "write", 1ms, steps: endless, is_animation: true)
+  urgency = each(Urgency.all)
+  add_job(edit queue, "read", 1ms, steps: endless, urgency: urgency)
+  for reads in match urgency {
+    :low => [4, 4, 4, 4]
+    :normal => [1, 1, 1, 1]
+    :high => [8, 8, 7, 8]
+  } {
+    expect run_frames(edit queue, 8ms) == groups(reads, writes: Int(reads < 8))
+  }
 }
