@@ -2,7 +2,7 @@
 
 import ./frame { Frame }
 import ./kinds { Estimates }
-import ./line { Lane, Line, Place, fronts_stand_for_all }
+import ./line { Lane, Line, Place, fronts_stand_for_all, midway_tasks_are_counted }
 
 // Returns the position of the lane whose front task goes next. `overdue_at` is the lane of the task
 // that this frame still has to force through, and only if `can_put_off` may others go before it.
@@ -146,6 +146,7 @@ fn would_hold_up_urgent_work<Work: Owned>(
       and estimates.predict(place.task.kind) <= frame.time_left
   }
 
+  proof midway_tasks_are_counted(line)
   line.lanes.any(lane => {
     lane.midway_count > 0
       and Int(lane.urgency) < Int(reads.urgency)

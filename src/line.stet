@@ -122,12 +122,25 @@ pub fn Line.remove_where(edit self, matches: pure fn(TaskId, Work) -> Bool) {
     @has(place) == ((old self).has(place) and not matches(place.task.id, place.task.work))
   }
 
-  for edit lane in @lanes {
-    lane.waiters.retain(waiter => not matches(waiter.id, waiter.work))
-    lane.midway_count = lane.waiters.count(waiter => waiter.is_midway)
+  for edit lane in @lanes { lane.remove_where(matches) }
+  @lanes.retain(lane => not lane.waiters.is_empty())
+}
+
+fn Lane.remove_where(edit self, matches: pure fn(TaskId, Work) -> Bool) {
+  claim @kind == old @kind and @urgency == old @urgency
+  claim @midway_count == @waiters.items().count(waiter => waiter.is_midway)
+  claim every turn: Int {
+    if (old self).is_in_turn_before(turn) { @is_in_turn_before(turn) }
   }
 
-  @lanes.retain(lane => not lane.waiters.is_empty())
+  claim every id: TaskId { @copies(id) <= (old self).copies(id) }
+  claim every place: Place<Work> { @peers_ahead_of(place) <= (old self).peers_ahead_of(place) }
+  claim every place: Place<Work> {
+    @has(place) == ((old self).has(place) and not matches(place.task.id, place.task.work))
+  }
+
+  @waiters.retain(waiter => not matches(waiter.id, waiter.work))
+  @midway_count = @waiters.count(waiter => waiter.is_midway)
 }
 
 // Returns the position of the lane whose front task is first in line, among those that qualify.
@@ -304,6 +317,19 @@ pub proof fn counted_tasks_have_places<Work: Owned>(line: Line<Work>) {
   claim every id: TaskId {
     if line.copies(id) > 0 {
       any place: Place<Work> { line.has(place) and place.task.id == id }
+    }
+  }
+
+  prove every lane in line.lanes {
+    every waiter in lane.waiters { line.has(lane.place_of(waiter)) }
+  }
+}
+
+// Ties each lane's count of midway tasks to the claims about places.
+pub proof fn midway_tasks_are_counted<Work: Owned>(line: Line<Work>) {
+  claim every lane in line.lanes {
+    if lane.midway_count > 0 {
+      any place: Place<Work> { line.has(place) and place.task.is_midway and lane.has(place) }
     }
   }
 
