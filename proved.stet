@@ -143,6 +143,59 @@ pub fn blames_the_step_that_overran(edit queue: Queue<Int>, calls: [Call], finis
   }
 }
 
+// A step that was handed out as forced, and takes no more than the time that was then left, becomes
+// its kind's prediction, whatever is called while it runs.
+pub fn recovers_after_a_forced_step(
+  edit queue: Queue<Int>,
+  calls: [Call],
+  finish: Finish,
+) -> ProofOnly<Bool> {
+  claim result
+
+  spec time_left = queue.time_left()
+  step = (queue.next_step() catch _ { none }) else return proof_only(true)
+  for call in calls {
+    invariant queue.running_kind() == step.kind and queue.time_left() == time_left
+    invariant step.predicted == queue.predict(step.kind)
+
+    if call is not :finish_step(_) { _ = make(edit queue, call) }
+  }
+
+  queue.finish_step(finish.took, finish.outcome) catch _ { return proof_only(finish.took < 0s) }
+  prediction = queue.predict(step.kind)
+  proof_only(if step.is_forced and finish.took <= time_left { prediction == finish.took })
+}
+
+// While a task is midway and could start, a less urgent read has to be overdue to have a step, and
+// a frame gives at most one. `finish_step` claims that a task is midway after `:more`.
+pub fn holds_reads_back(
+  edit queue: Queue<Int>,
+  midway: Place<Int>,
+  calls: [Call],
+) -> ProofOnly<Bool> {
+  proved require midway.task.is_midway
+
+  claim result
+
+  spec var has_been_passed = false
+  spec var is_held_back = true
+  for call in calls {
+    invariant is_held_back and if has_been_passed { queue.is_done_forcing() }
+
+    spec before = queue
+    step = make(edit queue, call) else continue
+    spec is_passed = step.kind.access == :read
+      and before.fits(midway)
+      and queue.running_urgency() is some(urgency)
+      and Int(midway.task.urgency) < Int(urgency)
+    spec is_held_back = is_held_back
+      and if is_passed { before.is_overdue(step.task) and not has_been_passed }
+    spec has_been_passed = has_been_passed or is_passed
+  }
+
+  proof_only(is_held_back)
+}
+
 pub fn cancels_just_these(edit queue: Queue<Int>, canceled: [TaskId]) {
   claim every id: TaskId {
     queue.has(id) == ((old queue).has(id) and (queue.is_running(id) or not canceled.has(id)))

@@ -84,6 +84,6 @@ pub spec fn Estimates.has_learned(
 
 // A lone time counts as its own second slowest.
 spec fn is_second_slowest(time: Duration, times: [StepTime]) -> Bool {
-  times.count(each => each > time) <= 1
-    and times.count(each => each >= time) >= if times.size == 1 { 1 } else { 2 }
+  if times.size == 1 { return time == times[0] }
+  times.count(each => each > time) <= 1 and times.count(each => each >= time) >= 2
 }
