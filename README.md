@@ -73,14 +73,15 @@ look at each one, so cancel many tasks in one call.
 
 ## How it chooses
 - **Predictions.** A step is expected to take as long as the second slowest of its kind's last
-  eight. So one hiccup is ignored, unless it's the kind's only step so far, and two are believed.
+  eight. So one hiccup is ignored, unless it's the kind's only time, and two are believed.
   If a forced step takes no more than the time that was left, its kind forgets its earlier times.
 - **The line.** The most urgent task that fits goes next. After a step, it goes behind the others
   that are as urgent. A task that doesn't fit keeps its place.
 - **Reads and writes.** Once a frame has started a write, reads wait for the next frame. Before
   that, the first read in line that fits may pass a write, if all of these hold:
   - It leaves time for a step of each task that it passes.
-  - If it has had a step in this frame, it leaves at least half of the time that the frame began with.
+  - It hasn't had a step in this frame, or it leaves at least half of the time that the frame began
+    with.
   - It wouldn't be having a second step while an equally urgent task that fits has waited.
   - No more urgent task that fits is *midway*, which means that its latest step ended with `:more`.
 - **Overdue tasks.** A task is overdue once it has gone as many whole frames without a step as its
@@ -93,9 +94,9 @@ look at each one, so cancel many tasks in one call.
   `:late_start` or `:other_work`.
 
 ### Choosing urgencies for a long read
-**A long read gets only one step a frame beside an equally urgent write,** as it is if you leave
-both at `:normal`. The write has the next turn, and that ends the frame's reads. To avoid this, give
-them different urgencies. In frames of eight steps:
+**A long read gets only one step a frame beside an equally urgent write,** which is what happens if
+you leave both at `:normal`. The write has the next turn, and that ends the frame's reads. To avoid
+this, give them different urgencies. In frames of eight steps:
 
 | The write | A less urgent read has | An equally urgent one has | A more urgent one has |
 |-|-|-|-|
@@ -112,18 +113,22 @@ in a frame that has started a write.
 - **Fitting.** A step that's predicted to exceed the time left starts only if its task is overdue,
   and a frame starts at most one. If any task can start, `next_step` returns a step.
 - **Predictions.** A kind's is its first guess, then its only time, and then the second slowest of
-  its last eight.
+  its last eight. Its times are counted from its latest forced step that took no more than the time
+  that was left, and nothing else makes it forget one early.
 - **The next frame.** Work that's queued for it doesn't start before this frame ends.
 - **Reads and writes.** No read starts after a write in the same frame.
 - **Order.** No task starts while one that can start is more urgent, or is as urgent and joined the
   line earlier. There are two exceptions. The frame's overdue task may pass more urgent ones. A read
-  that hasn't had a step in this frame may pass a write, or a task that leaves no time for an
-  overdue write, and then also the tasks behind that one, apart from reads that do leave it time.
+  may pass a write, or a task that leaves no time for an overdue write, and then also the tasks
+  behind that one, apart from reads that do leave it time. If that read has had a step in this
+  frame, its prediction leaves at least half of the time that the frame began with.
+- **Midway tasks.** A task is midway just if its latest step ended with `:more`. Unless it's the
+  frame's overdue task, no read starts while a more urgent task is midway and can start.
 - **Turns.** While a task waits, over any number of frames, an equally urgent one gets no second
   step at a moment when the first can start.
 - **Waits.** A wait is counted from when the task joined the line, which for work that's held is
   the end of its frame. Until it starts or is canceled, a task keeps its wait, turn, kind, urgency
-  and work.
+  and work, and stays midway if it was.
 - **No starvation.** Say that a task joins the line behind n equally urgent ones. Once it's overdue,
   it misses at most 3n + 2 frames in which you go on until `next_step` returns none. However early
   you end them, it misses at most 6n + 5 in which you call `next_step` at all.
@@ -145,8 +150,10 @@ in a frame that has started a write.
 - A Duration stops at about 36,000 years, so a debt beyond that isn't reported.
 
 ## What's only tested
-- That a read does pass a write when it may, and leaves time for the tasks that it passes. The
-  function that decides this is proved, but not when it's asked or how much time it's given.
+- That a read does pass a write when it may, for the first time or again, and leaves time for the
+  tasks that it passes. The function that decides this is proved, but not when it's asked or how
+  much time it's given.
+- The numbers of steps in the table on choosing urgencies.
 - That an overdue write does wait for its frame's reads and more urgent work.
 - The numbers that `task_count` and `cancel_where` return, a report's `frame` and `step_count`,
   which `Misuse` a refusal gives, the defaults, and the wording of the messages that tests cover.
