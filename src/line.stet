@@ -49,9 +49,7 @@ pub data Place<Work: Owned> { task: Task<Work>, turn: Int, since: Int }
 pub type Line<Work: Owned> { pub readonly lanes: List<Lane<Work>>, pub readonly next_turn: Int }
   claim every lane in @lanes { lane.waiters.size > 0 }
   claim every lane in @lanes { lane.is_in_turn_before(@next_turn) }
-  claim every lane in @lanes {
-    lane.midway_count == lane.waiters.items().count(waiter => waiter.is_midway)
-  }
+  claim every lane in @lanes { lane.is_counted() }
   claim every at, lane in @lanes {
     every other in 0..at {
       @lanes[other].urgency != lane.urgency or @lanes[other].kind != lane.kind
@@ -128,7 +126,7 @@ pub fn Line.remove_where(edit self, matches: pure fn(TaskId, Work) -> Bool) {
 
 fn Lane.remove_where(edit self, matches: pure fn(TaskId, Work) -> Bool) {
   claim @kind == old @kind and @urgency == old @urgency
-  claim @midway_count == @waiters.items().count(waiter => waiter.is_midway)
+  claim if (old self).is_counted() { @is_counted() }
   claim every turn: Int {
     if (old self).is_in_turn_before(turn) { @is_in_turn_before(turn) }
   }
@@ -139,8 +137,13 @@ fn Lane.remove_where(edit self, matches: pure fn(TaskId, Work) -> Bool) {
     @has(place) == ((old self).has(place) and not matches(place.task.id, place.task.work))
   }
 
+  size_before = @waiters.size
   @waiters.retain(waiter => not matches(waiter.id, waiter.work))
-  @midway_count = @waiters.count(waiter => waiter.is_midway)
+
+  // Counting takes a second pass, which most lanes don't need.
+  if @midway_count > 0 and @waiters.size < size_before {
+    @midway_count = @waiters.count(waiter => waiter.is_midway)
+  }
 }
 
 // Returns the position of the lane whose front task is first in line, among those that qualify.
@@ -295,6 +298,10 @@ spec fn Lane.copies(self, id: TaskId) -> Int { @waiters.items().count(waiter => 
 
 pub spec fn Lane.tasks_ahead_of(self, place: Place<Work>) -> Int {
   @waiters.items().count(waiter => @place_of(waiter).is_ahead_of(place))
+}
+
+spec fn Lane.is_counted(self) -> Bool {
+  @midway_count == @waiters.items().count(waiter => waiter.is_midway)
 }
 
 spec fn Lane.is_in_turn(self) -> Bool {
