@@ -1,17 +1,14 @@
 # Notes
 
 ## Open questions about the spec
-- **Does the half that a read has to leave include an overdue write's time?** We take it that it
-  does. In a frame of 8 ms with an overdue write of 2 ms, a read may pass again until 4 ms are left.
-  The alternative is to take the write's time off first, which would stop the read at 6 ms.
-- **Should a read whose steps are all reported as 0 keep passing?** It does, since it always leaves
-  half of the frame. So if it's endless, the write that it passes waits until the caller uses
-  `lower_time_left` or `end_frame`. The alternative is that a read predicted at 0 passes only once.
+- **Where does work for the next frame stand if it's freed in the frame in which it was added?** We
+  take it that it goes behind the work that's held by then, as a freed task goes to the back of the
+  line. The alternative is that it goes ahead of held work that was added after it.
 
 ### Decided by the owner
 - A group is one frame's reads or writes, and a frame has no second group of reads. It isn't a
   dependency between tasks, so a read that doesn't fit never holds a write back. A write that needs
-  a read's answer is added when that read is done.
+  a read's answer waits for that read.
 - If a read and a write are equally urgent, the groups win over strict turns. In frames of eight
   steps, a long read has one and a long write has seven.
 - A negative `took` is refused, and the outcome that came with it is dropped.
@@ -19,6 +16,10 @@
 - An overdue write goes before a task that needs its time, which then runs if it still fits. Under
   a backlog of overdue writes, that task may wait until it's overdue itself, and an equally urgent
   read gets only one step meanwhile.
+- The half that a read has to leave includes an overdue write's time. In a frame of 8 ms with an
+  overdue write of 2 ms, a read may pass again until 4 ms are left.
+- A read whose steps are all reported as 0 may keep passing. If it's endless, the write that it
+  passes waits until the caller uses `lower_time_left` or `end_frame`.
 
 ## Rules that must always hold
 1. A step that isn't expected to fit never starts, unless its task is overdue, and a frame starts
@@ -26,13 +27,18 @@
 2. Work that I queue for the next frame never runs in this one.
 3. Equally urgent tasks that fit take turns.
 4. Once a frame has started a write, it starts no more reads.
-5. No task waits forever, however slow its steps are and however busy the queue is.
-6. No task is lost, and none runs again after it's done.
+5. No task waits forever, however slow its steps are and however busy the queue is, unless one that
+   it waits for never ends.
+6. No task is lost, and none runs again after it's done or dropped.
 7. Whenever a frame overruns, I'm told what caused it.
 8. A kind's prediction comes from its last eight times, counting from its latest forced step that
    turned out to fit. That's one that took no more than the time that was left when it started.
 9. Unless it's the frame's overdue task, a read never starts while a more urgent task is midway and
    could start. A task of any access is midway if its latest step ended with `:more`.
+10. A task never starts until every task that it waits for is done, and never starts if one of them
+    is dropped. One that had already left the queue when it was named is no wait at all.
+11. A task in line is at least as urgent as every task that waits for it, directly or through
+    others, and never loses urgency while it's in line.
 
 ## Other rules that a user would notice
 - A step that's predicted to take exactly the time left fits.
@@ -58,3 +64,15 @@
 - `lower_time_left` never adds time.
 - A step that's slower than predicted isn't an overrun unless it ends past the deadline.
 - Two kinds share what's learned only if their name, access and first guess are all equal.
+- A blocked task can't be overdue and holds nothing back. Its wait starts when it joins the line.
+- Tasks that are freed together go in the order that they were added.
+- A blocked task for the next frame is held only if it's freed in the frame in which it was added.
+- A task lends its urgency as soon as it's added, even if it's for the next frame.
+- A raised task goes to the back of its new urgency's line, and its wait starts again. It stays
+  midway if it was, and a step that it has had in this frame still counts. Tasks that are raised
+  together keep the order in which they stood, more urgent first.
+- A task that's running, held or blocked takes what's lent to it at the moment when it joins the
+  line, so a lender that has been dropped by then counts for nothing.
+- A step that gives up is spent, learned and blamed like any other.
+- Canceling can't drop a running task, so the tasks that wait for it stay unless they match too.
+- A negative id is one that the queue hasn't given out.
