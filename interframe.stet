@@ -9,6 +9,7 @@ part terms
 
 import ./src/choice { choose }
 import ./src/frame { Frame }
+import ./src/id_set { IdSet }
 import ./src/kinds { Estimates }
 import ./src/line {
   Lane, Line, Place, StepStart, Task, counted_tasks_have_places, fronts_stand_for_all,
@@ -39,6 +40,9 @@ pub data Step<Work: Owned> {
 // What's left of a task after a step. With `next_frame`, the rest won't run in this frame.
 pub type Outcome<Work: Owned> = done | more(Work) | next_frame(Work)
 
+// Where a task is. One that's `held` joins the line when this frame ends.
+pub type Status = held | in_line | running | not_in_queue
+
 // Why a call was refused. A refused call changes nothing.
 pub type Misuse = no_frame | frame_not_ended | no_step | step_not_finished | negative_time
 
@@ -62,6 +66,9 @@ pub type Queue<Work: Owned> {
   line: Line<Work>,
   // Work for the next frame, which joins the line when this one ends.
   held: List<Task<Work>> = [],
+  // These say where a task is without a search.
+  unfinished_ids: IdSet,
+  held_ids: IdSet,
   estimates: Estimates,
   patience: Patience,
   // The urgency of the last overdue task that was forced through.
@@ -102,11 +109,24 @@ pub fn Queue.new(patience: Patience = Patience {}) -> Queue<Work> {
   claim result.patience == patience and result.task_count() == 0 and result.frame is none
   claim every kind: Kind { result.predict(kind) == kind.first_guess }
 
-  Queue { line: Line.new(), estimates: Estimates.new(), patience }
+  Queue {
+    line: Line.new(),
+    unfinished_ids: IdSet.new(),
+    held_ids: IdSet.new(),
+    estimates: Estimates.new(),
+    patience,
+  }
 }
 
 // Returns how many tasks aren't done yet, including one that's running.
 pub fn Queue.task_count(self) -> Int { @line.task_count() + @held.size + Int(@running is not none) }
+
+// Returns where a task is now. The queue doesn't remember how one left.
+pub fn Queue.status(self, id: TaskId) -> Status {
+  if not @unfinished_ids.has(id) { return :not_in_queue }
+  if @running?.task == id { return :running }
+  if @held_ids.has(id) { :held } else { :in_line }
+}
 
 // Returns how long the next step of this kind is expected to take.
 pub fn Queue.predict(self, kind: Kind) -> Duration { @estimates.predict(kind) }
@@ -121,9 +141,15 @@ pub fn Queue.add(
   claim every id: TaskId { @has(id) == ((old self).has(id) or id == result) }
   claim not (old self).has(result)
   claim @has_lined_up([Task { id: result, kind: old kind, urgency, work: old work }], old self)
-  claim identical(self, Queue { ..old self, line: @line, tasks_added: @tasks_added })
+  claim identical(self, Queue {
+    ..old self,
+    line: @line,
+    unfinished_ids: @unfinished_ids,
+    tasks_added: @tasks_added,
+  })
 
   id = @new_id()
+  @unfinished_ids.add(id)
   @line.push(Task { id, kind, urgency, work }, @frames_begun)
   id
 }
@@ -144,10 +170,19 @@ pub fn Queue.add_for_next_frame(
     old self,
     is_held: @frame is not none,
   )
-  claim identical(self, Queue { ..old self, line: @line, held: @held, tasks_added: @tasks_added })
+  claim identical(self, Queue {
+    ..old self,
+    line: @line,
+    held: @held,
+    unfinished_ids: @unfinished_ids,
+    held_ids: @held_ids,
+    tasks_added: @tasks_added,
+  })
 
   if @frame is none { return @add(work, kind, urgency) }
   id = @new_id()
+  @unfinished_ids.add(id)
+  @held_ids.add(id)
   @held.push(Task { id, kind, urgency, work })
   id
 }
@@ -166,12 +201,30 @@ pub fn Queue.cancel_where(edit self, matches: pure fn(TaskId, Work) -> Bool) -> 
   }
 
   claim identical(@held, (old @held).filter(task => not matches(task.id, task.work)))
-  claim identical(self, Queue { ..old self, line: @line, held: @held })
+  claim identical(self, Queue {
+    ..old self,
+    line: @line,
+    held: @held,
+    unfinished_ids: @unfinished_ids,
+    held_ids: @held_ids,
+  })
+
   claim result == (old self).task_count() - @task_count()
 
   count_before = @task_count()
-  @line.remove_where(matches)
+  var canceled = @line.remove_where(matches)
+  canceled.append(@held.filter_map(task => if matches(task.id, task.work) {
+    task.id
+  } else {
+    none
+  }))
+
   @held.retain(task => not matches(task.id, task.work))
+  for id in canceled {
+    @unfinished_ids.remove(id)
+    @held_ids.remove(id)
+  }
+
   count_before - @task_count()
 }
 
@@ -394,11 +447,14 @@ pub fn Queue.finish_step(edit self, took: Duration, take outcome: Outcome<Work>)
   frame.finish_step(step, was_guess: not @estimates.has_timed(kind))
   @estimates.learn(kind, took, starts_over: was_forced_but_fit)
   match take outcome {
-    :done => {}
+    :done => @unfinished_ids.remove(id)
     :more(work) => {
       @line.push(Task { id, kind, urgency, last_step: start, is_midway: true, work }, @frames_begun)
     }
-    :next_frame(work) => @held.push(Task { id, kind, urgency, last_step: start, work })
+    :next_frame(work) => {
+      @held_ids.add(id)
+      @held.push(Task { id, kind, urgency, last_step: start, work })
+    }
   }
 }
 
@@ -425,7 +481,14 @@ pub fn Queue.end_frame(edit self) -> Report fails Misuse {
   claim every id: TaskId { @has(id) == (old self).has(id) }
   claim if succeeds { @frame is none and @held.is_empty() } else { identical(self, old self) }
   claim if succeeds { @has_lined_up(old @held, old self) }
-  claim identical(self, Queue { ..old self, line: @line, held: @held, frame: @frame })
+  claim identical(self, Queue {
+    ..old self,
+    line: @line,
+    held: @held,
+    held_ids: @held_ids,
+    frame: @frame,
+  })
+
   claim if succeeds { result.overruns == (old self).overruns() }
   claim if succeeds {
     result.time_left == (old self).time_left() and explains_debt(result.overruns, result.time_left)
@@ -434,6 +497,7 @@ pub fn Queue.end_frame(edit self) -> Report fails Misuse {
   if @running is not none { fail :step_not_finished }
   frame = @frame.take() else fail :no_frame
   released = replace(edit @held, [])
+  @held_ids.clear()
   spec all_released = released
   for at, task in take released {
     invariant @line.has_added(all_released[..at], old @line, @frames_begun)

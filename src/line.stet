@@ -112,7 +112,8 @@ pub fn Line.pop(edit self, at: Int) -> Task<Work> {
   task
 }
 
-pub fn Line.remove_where(edit self, matches: pure fn(TaskId, Work) -> Bool) {
+// Drops the tasks that match, and returns their ids.
+pub fn Line.remove_where(edit self, matches: pure fn(TaskId, Work) -> Bool) -> List<TaskId> {
   claim every id: TaskId { @copies(id) <= (old self).copies(id) }
   claim @next_turn == old @next_turn
   claim every place: Place<Work> { @peers_ahead_of(place) <= (old self).peers_ahead_of(place) }
@@ -120,11 +121,13 @@ pub fn Line.remove_where(edit self, matches: pure fn(TaskId, Work) -> Bool) {
     @has(place) == ((old self).has(place) and not matches(place.task.id, place.task.work))
   }
 
-  for edit lane in @lanes { lane.remove_where(matches) }
+  var removed = List<TaskId>()
+  for edit lane in @lanes { removed.append(lane.remove_where(matches)) }
   @lanes.retain(lane => not lane.waiters.is_empty())
+  removed
 }
 
-fn Lane.remove_where(edit self, matches: pure fn(TaskId, Work) -> Bool) {
+fn Lane.remove_where(edit self, matches: pure fn(TaskId, Work) -> Bool) -> List<TaskId> {
   claim @kind == old @kind and @urgency == old @urgency
   claim if (old self).is_counted() { @is_counted() }
   claim every turn: Int {
@@ -137,13 +140,14 @@ fn Lane.remove_where(edit self, matches: pure fn(TaskId, Work) -> Bool) {
     @has(place) == ((old self).has(place) and not matches(place.task.id, place.task.work))
   }
 
-  size_before = @waiters.size
-  @waiters.retain(waiter => not matches(waiter.id, waiter.work))
+  removed =
+    @waiters.filter_map(waiter => if matches(waiter.id, waiter.work) { waiter.id } else { none })
 
-  // Counting takes a second pass, which most lanes don't need.
-  if @midway_count > 0 and @waiters.size < size_before {
-    @midway_count = @waiters.count(waiter => waiter.is_midway)
-  }
+  // Closing the gaps and counting take more passes, which most lanes don't need.
+  if removed.is_empty() { return removed }
+  @waiters.retain(waiter => not matches(waiter.id, waiter.work))
+  if @midway_count > 0 { @midway_count = @waiters.count(waiter => waiter.is_midway) }
+  removed
 }
 
 // Returns the position of the lane whose front task is first in line, among those that qualify.
