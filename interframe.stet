@@ -16,6 +16,7 @@ import ./src/line {
 }
 import ./src/overdue { find_overdue, has_waited_too_long, is_served_before, urgencies_before }
 import ./src/report { explains_debt }
+import ./src/waits { Blocked, Waits }
 
 pub type Access = kinds.Access
 pub type Cause = report.Cause
@@ -40,11 +41,18 @@ pub data Step<Work: Owned> {
 // What's left of a task after a step. With `next_frame`, the rest won't run in this frame.
 pub type Outcome<Work: Owned> = done | more(Work) | next_frame(Work)
 
-// Where a task is. One that's `held` joins the line when this frame ends.
-pub type Status = held | in_line | running | not_in_queue
+// Where a task is. One that's `blocked` waits for other tasks, and one that's `held` joins the line
+// when this frame ends.
+pub type Status = blocked | held | in_line | running | not_in_queue
 
 // Why a call was refused. A refused call changes nothing.
-pub type Misuse = no_frame | frame_not_ended | no_step | step_not_finished | negative_time
+pub type Misuse =
+  | no_frame
+  | frame_not_ended
+  | no_step
+  | step_not_finished
+  | negative_time
+  | unknown_task
 
 Misuse is Shown {
   fn text(self) -> Text {
@@ -54,6 +62,7 @@ Misuse is Shown {
       :no_step => "no step is running: call next_step first"
       :step_not_finished => "a step is still running: call finish_step first"
       :negative_time => "a step can't take a negative time"
+      :unknown_task => "a task can only wait for ids that this queue has given out"
     }
   }
 }
@@ -66,6 +75,7 @@ pub type Queue<Work: Owned> {
   line: Line<Work>,
   // Work for the next frame, which joins the line when this one ends.
   held: List<Task<Work>> = [],
+  waits: Waits<Work>,
   // These say where a task is without a search.
   unfinished_ids: IdSet,
   held_ids: IdSet,
@@ -111,6 +121,7 @@ pub fn Queue.new(patience: Patience = Patience {}) -> Queue<Work> {
 
   Queue {
     line: Line.new(),
+    waits: Waits.new(),
     unfinished_ids: IdSet.new(),
     held_ids: IdSet.new(),
     estimates: Estimates.new(),
@@ -118,13 +129,16 @@ pub fn Queue.new(patience: Patience = Patience {}) -> Queue<Work> {
   }
 }
 
-// Returns how many tasks aren't done yet, including one that's running.
-pub fn Queue.task_count(self) -> Int { @line.task_count() + @held.size + Int(@running is not none) }
+// Returns how many tasks aren't done yet, including those that are running or blocked.
+pub fn Queue.task_count(self) -> Int {
+  @line.task_count() + @held.size + @waits.task_count() + Int(@running is not none)
+}
 
 // Returns where a task is now. The queue doesn't remember how one left.
 pub fn Queue.status(self, id: TaskId) -> Status {
   if not @unfinished_ids.has(id) { return :not_in_queue }
   if @running?.task == id { return :running }
+  if @waits.is_blocked(id) { return :blocked }
   if @held_ids.has(id) { :held } else { :in_line }
 }
 
@@ -187,13 +201,59 @@ pub fn Queue.add_for_next_frame(
   id
 }
 
+// Queues a task that's blocked until all of these are done, and is dropped if one of them is. A
+// task that has already left the queue is no wait at all, even if it was canceled or gave up.
+pub fn Queue.add_after(
+  edit self,
+  waits_for: [TaskId],
+  take work: Work,
+  take kind: Kind,
+  urgency: Urgency = :normal,
+) -> ignorable TaskId fails Misuse {
+  awaited = @unfinished_among(waits_for)
+  if awaited.is_empty() { return @add(work, kind, urgency) }
+  @add_blocked(awaited, work, kind, urgency, first_frame: @frames_begun)
+}
+
+// The same, but the task won't run in the frame that's under way, even if it's freed in it.
+pub fn Queue.add_for_next_frame_after(
+  edit self,
+  waits_for: [TaskId],
+  take work: Work,
+  take kind: Kind,
+  urgency: Urgency = :normal,
+) -> ignorable TaskId fails Misuse {
+  awaited = @unfinished_among(waits_for)
+  if awaited.is_empty() { return @add_for_next_frame(work, kind, urgency) }
+  @add_blocked(awaited, work, kind, urgency, first_frame: @frames_begun + 1)
+}
+
+fn Queue.unfinished_among(self, ids: [TaskId]) -> List<TaskId> fails Misuse {
+  if not ids.all(id => 0 <= Int(id) < @tasks_added) { fail :unknown_task }
+  ids.filter(id => @unfinished_ids.has(id))
+}
+
+fn Queue.add_blocked(
+  edit self,
+  awaited: [TaskId],
+  take work: Work,
+  take kind: Kind,
+  urgency: Urgency,
+  first_frame: Int,
+) -> TaskId {
+  id = @new_id()
+  @unfinished_ids.add(id)
+  @waits.block(Blocked { task: Task { id, kind, urgency, work }, first_frame }, awaited)
+  id
+}
+
 fn Queue.new_id(edit self) -> TaskId {
   @tasks_added += 1
   TaskId(@tasks_added - 1)
 }
 
-// Drops the waiting tasks that match, and returns how many there were. It looks at every task but a
-// running one, which is dropped by finishing its step with `:done`.
+// Drops the tasks that match and all that wait for them, and returns how many there were. It looks
+// at every task but a running one, which is dropped by finishing its step with `:done`.
 pub fn Queue.cancel_where(edit self, matches: pure fn(TaskId, Work) -> Bool) -> ignorable Int {
   // Just the tasks that match are dropped, and the others keep their places.
   claim every place: Place<Work> {
@@ -205,6 +265,7 @@ pub fn Queue.cancel_where(edit self, matches: pure fn(TaskId, Work) -> Bool) -> 
     ..old self,
     line: @line,
     held: @held,
+    waits: @waits,
     unfinished_ids: @unfinished_ids,
     held_ids: @held_ids,
   })
@@ -220,12 +281,20 @@ pub fn Queue.cancel_where(edit self, matches: pure fn(TaskId, Work) -> Bool) -> 
   }))
 
   @held.retain(task => not matches(task.id, task.work))
-  for id in canceled {
-    @unfinished_ids.remove(id)
-    @held_ids.remove(id)
-  }
-
+  for id in canceled { @held_ids.remove(id) }
+  canceled.append(@waits.ids_where(matches))
+  drop_with_waiters(canceled, edit @waits, edit @unfinished_ids)
   count_before - @task_count()
+}
+
+fn drop_with_waiters<Work: Owned>(
+  take ids: List<TaskId>,
+  edit waits: Waits<Work>,
+  edit unfinished_ids: IdSet,
+) {
+  ids.append(waits.all_waiting_for(ids))
+  waits.remove(ids)
+  for id in ids { unfinished_ids.remove(id) }
 }
 
 // Begins a frame that has this much time for steps, which is negative if it's already late.
@@ -392,7 +461,7 @@ pub fn Queue.next_step(edit self) -> Step<Work>? fails Misuse {
 }
 
 // Reports how long the running step took. If its task has more to do, it goes to the back of the
-// line.
+// line. If it's done, so do the tasks that this frees.
 pub fn Queue.finish_step(edit self, took: Duration, take outcome: Outcome<Work>) fails Misuse {
   claim fails == (old @frame is none or old @running is none or took < 0s)
   claim if succeeds {
@@ -419,7 +488,9 @@ pub fn Queue.finish_step(edit self, took: Duration, take outcome: Outcome<Work>)
   // What's left of the task keeps its id, kind and urgency, and is midway just after `:more`.
   claim if succeeds and old @running is some(ran) {
     match old outcome {
-      :done => identical(@line, old @line) and identical(@held, old @held)
+      :done => if (old @waits).task_count() == 0 {
+        identical(@line, old @line) and identical(@held, old @held)
+      }
       :more(work) => @has_queued(ran.rest(work, is_midway: true), old self, is_held: false)
       :next_frame(work) => @has_queued(ran.rest(work, is_midway: false), old self, is_held: true)
     }
@@ -447,7 +518,17 @@ pub fn Queue.finish_step(edit self, took: Duration, take outcome: Outcome<Work>)
   frame.finish_step(step, was_guess: not @estimates.has_timed(kind))
   @estimates.learn(kind, took, starts_over: was_forced_but_fit)
   match take outcome {
-    :done => @unfinished_ids.remove(id)
+    :done => {
+      @unfinished_ids.remove(id)
+      for freed in take @waits.finish(id) {
+        if freed.first_frame <= @frames_begun {
+          @line.push(take freed.task, @frames_begun)
+        } else {
+          @held_ids.add(freed.task.id)
+          @held.push(take freed.task)
+        }
+      }
+    }
     :more(work) => {
       @line.push(Task { id, kind, urgency, last_step: start, is_midway: true, work }, @frames_begun)
     }

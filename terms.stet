@@ -3,7 +3,10 @@
 part of interframe
 
 spec fn Queue.copies(self, id: TaskId) -> Int {
-  @line.copies(id) + @held.count(task => task.id == id) + Int(@is_running(id))
+  @line.copies(id)
+    + @held.count(task => task.id == id)
+    + Int(@is_running(id))
+    + Int(@waits.is_blocked(id))
 }
 
 pub spec fn Queue.has(self, id: TaskId) -> Bool { @copies(id) > 0 }

@@ -1,5 +1,5 @@
 // Named jobs, and a frame loop that runs them, for the tests in this folder.
-import interframe { Access, Kind, Outcome, Queue, Report, Urgency }
+import interframe { Access, Kind, Outcome, Queue, Report, TaskId, Urgency }
 
 // An animation ends its steps with `:next_frame`, and any other job with `:more`.
 pub data Job { name: Text, takes: Duration, steps_left: Int, is_animation: Bool = false }
@@ -15,10 +15,16 @@ pub fn add_job(
   steps: Int = 1,
   urgency: Urgency = :normal,
   is_animation: Bool = false,
-) {
+  after: [TaskId] = [],
+) -> ignorable TaskId {
   access = Access.all.first_where(access => name.starts_with(access.name)) else :neither
   kind = Kind { name, access, first_guess: takes }
-  queue.add(Job { name, takes, steps_left: steps, is_animation }, kind, urgency)
+  job = Job { name, takes, steps_left: steps, is_animation }
+  if after.is_empty() {
+    queue.add(job, kind, urgency)
+  } else {
+    queue.add_after(after, job, kind, urgency)
+  }
 }
 
 // Runs steps until there are no more or it has run `max_steps`, and returns their jobs' names.
