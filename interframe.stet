@@ -38,8 +38,9 @@ pub data Step<Work: Owned> {
   is_forced: Bool,
 }
 
-// What's left of a task after a step. With `next_frame`, the rest won't run in this frame.
-pub type Outcome<Work: Owned> = done | more(Work) | next_frame(Work)
+// What's left of a task after a step. With `next_frame`, the rest won't run in this frame. With
+// `give_up`, the task is dropped, and so is every task that waits for it.
+pub type Outcome<Work: Owned> = done | more(Work) | next_frame(Work) | give_up
 
 // Where a task is. One that's `blocked` waits for other tasks, and one that's `held` joins the line
 // when this frame ends.
@@ -253,7 +254,7 @@ fn Queue.new_id(edit self) -> TaskId {
 }
 
 // Drops the tasks that match and all that wait for them, and returns how many there were. It looks
-// at every task but a running one, which is dropped by finishing its step with `:done`.
+// at every task but a running one, which is dropped by finishing its step with `:give_up`.
 pub fn Queue.cancel_where(edit self, matches: pure fn(TaskId, Work) -> Bool) -> ignorable Int {
   // Just the tasks that match are dropped, and the others keep their places.
   claim every place: Place<Work> {
@@ -493,14 +494,17 @@ pub fn Queue.finish_step(edit self, took: Duration, take outcome: Outcome<Work>)
       }
       :more(work) => @has_queued(ran.rest(work, is_midway: true), old self, is_held: false)
       :next_frame(work) => @has_queued(ran.rest(work, is_midway: false), old self, is_held: true)
+      :give_up => identical(@line, old @line) and identical(@held, old @held)
     }
   }
 
-  // Only a task that's done leaves the queue.
+  // Unless the step gives up, only a task that's done leaves the queue.
   claim every id: TaskId {
-    @has(id)
-      == ((old self).has(id)
-        and not (succeeds and (old self).is_running(id) and old outcome is :done))
+    if old outcome is not :give_up {
+      @has(id)
+        == ((old self).has(id)
+          and not (succeeds and (old self).is_running(id) and old outcome is :done))
+    }
   }
 
   claim if succeeds and old outcome is :next_frame(_) and old @running is some(ran) {
@@ -536,6 +540,7 @@ pub fn Queue.finish_step(edit self, took: Duration, take outcome: Outcome<Work>)
       @held_ids.add(id)
       @held.push(Task { id, kind, urgency, last_step: start, work })
     }
+    :give_up => drop_with_waiters([id], edit @waits, edit @unfinished_ids)
   }
 }
 

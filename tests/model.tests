@@ -126,7 +126,7 @@ fn Model.finish_step(edit self, took: Duration, outcome: Outcome<Int>) {
   frame.time_left -= took
   @times.get_or_insert(task.kind, []).push(took)
   match outcome {
-    :done => {}
+    :done | :give_up => {}
     :more(work) => @line.push(Listed { ..task, work, latest_outcome: outcome })
     :next_frame(work) => @held.push(Listed { ..task, work, latest_outcome: outcome })
   }
