@@ -69,7 +69,7 @@ Misuse is Shown {
 }
 
 // The task whose work the caller is holding.
-type Running { task: TaskId, kind: Kind, urgency: Urgency, start: StepStart }
+type Running { task: TaskId, kind: Kind, urgency: Urgency, own_urgency: Urgency, start: StepStart }
 
 // `Work` is the caller's own description of what a task still has to do.
 pub type Queue<Work: Owned> {
@@ -155,7 +155,10 @@ pub fn Queue.add(
 ) -> ignorable TaskId {
   claim every id: TaskId { @has(id) == ((old self).has(id) or id == result) }
   claim not (old self).has(result)
-  claim @has_lined_up([Task { id: result, kind: old kind, urgency, work: old work }], old self)
+  claim @has_lined_up(
+    [Task { id: result, kind: old kind, urgency, own_urgency: urgency, work: old work }],
+    old self,
+  )
   claim identical(self, Queue {
     ..old self,
     line: @line,
@@ -165,7 +168,7 @@ pub fn Queue.add(
 
   id = @new_id()
   @unfinished_ids.add(id)
-  @line.push(Task { id, kind, urgency, work }, @frames_begun)
+  @line.push(Task { id, kind, urgency, own_urgency: urgency, work }, @frames_begun)
   id
 }
 
@@ -181,7 +184,7 @@ pub fn Queue.add_for_next_frame(
   claim not (old self).has(result)
   claim if @frame is not none { @is_held(result) }
   claim @has_queued(
-    Task { id: result, kind: old kind, urgency, work: old work },
+    Task { id: result, kind: old kind, urgency, own_urgency: urgency, work: old work },
     old self,
     is_held: @frame is not none,
   )
@@ -198,12 +201,13 @@ pub fn Queue.add_for_next_frame(
   id = @new_id()
   @unfinished_ids.add(id)
   @held_ids.add(id)
-  @held.push(Task { id, kind, urgency, work })
+  @held.push(Task { id, kind, urgency, own_urgency: urgency, work })
   id
 }
 
-// Queues a task that's blocked until all of these are done, and is dropped if one of them is. A
-// task that has already left the queue is no wait at all, even if it was canceled or gave up.
+// Queues a task that's blocked until all of these are done, and is dropped if one of them is. It
+// lends them its urgency. One that has already left the queue is no wait at all, even if it was
+// canceled or gave up.
 pub fn Queue.add_after(
   edit self,
   waits_for: [TaskId],
@@ -244,8 +248,24 @@ fn Queue.add_blocked(
 ) -> TaskId {
   id = @new_id()
   @unfinished_ids.add(id)
-  @waits.block(Blocked { task: Task { id, kind, urgency, work }, first_frame }, awaited)
+  task = Task { id, kind, urgency, own_urgency: urgency, work }
+  borrowers = @waits.block(Blocked { task, first_frame }, awaited)
+  for raised in take @line.take_below(urgency, borrowers) {
+    line_up(take raised.task, edit @line, @waits, @frames_begun)
+  }
+
   id
+}
+
+// Puts a task at the back of the line, with whatever urgency is lent to it now.
+fn line_up<Work: Owned>(
+  take task: Task<Work>,
+  edit line: Line<Work>,
+  waits: Waits<Work>,
+  frame_number: Int,
+) {
+  task.urgency = waits.urgency_for(task.id, task.own_urgency)
+  line.push(task, frame_number)
 }
 
 fn Queue.new_id(edit self) -> TaskId {
@@ -446,7 +466,7 @@ pub fn Queue.next_step(edit self) -> Step<Work>? fails Misuse {
 
   can_put_off = @put_off_in is none or @put_off_in == frame.number
   at = try choose(@line, @estimates, frame, overdue_at, can_put_off)
-  Task { id, kind, urgency, work, .. } = @line.pop(at)
+  Task { id, kind, urgency, own_urgency, work, .. } = @line.pop(at)
   frame.start_step(kind.access)
   if overdue_at == at {
     frame.serve_overdue()
@@ -457,7 +477,7 @@ pub fn Queue.next_step(edit self) -> Step<Work>? fails Misuse {
 
   predicted = @estimates.predict(kind)
   start = StepStart { frame: frame.number, next_turn: @line.next_turn }
-  @running = Running { task: id, kind, urgency, start }
+  @running = Running { task: id, kind, urgency, own_urgency, start }
   Step { task: id, kind, work, predicted, is_forced: predicted > frame.time_left }
 }
 
@@ -486,7 +506,7 @@ pub fn Queue.finish_step(edit self, took: Duration, take outcome: Outcome<Work>)
     )
   }
 
-  // What's left of the task keeps its id, kind and urgency, and is midway just after `:more`.
+  // What's left of the task keeps its id, kind and own urgency, and is midway just after `:more`.
   claim if succeeds and old @running is some(ran) {
     match old outcome {
       :done => if (old @waits).task_count() == 0 {
@@ -513,7 +533,7 @@ pub fn Queue.finish_step(edit self, took: Duration, take outcome: Outcome<Work>)
 
   edit frame = @frame else fail :no_frame
   if took < 0s { fail :negative_time }
-  Running { task: id, kind, urgency, start } = @running.take() else fail :no_step
+  Running { task: id, kind, urgency, own_urgency, start } = @running.take() else fail :no_step
 
   step = TimedStep { task: id, kind, predicted: @estimates.predict(kind), took }
 
@@ -526,7 +546,7 @@ pub fn Queue.finish_step(edit self, took: Duration, take outcome: Outcome<Work>)
       @unfinished_ids.remove(id)
       for freed in take @waits.finish(id) {
         if freed.first_frame <= @frames_begun {
-          @line.push(take freed.task, @frames_begun)
+          line_up(take freed.task, edit @line, @waits, @frames_begun)
         } else {
           @held_ids.add(freed.task.id)
           @held.push(take freed.task)
@@ -534,11 +554,12 @@ pub fn Queue.finish_step(edit self, took: Duration, take outcome: Outcome<Work>)
       }
     }
     :more(work) => {
-      @line.push(Task { id, kind, urgency, last_step: start, is_midway: true, work }, @frames_begun)
+      rest = Task { id, kind, urgency, own_urgency, last_step: start, is_midway: true, work }
+      line_up(rest, edit @line, @waits, @frames_begun)
     }
     :next_frame(work) => {
       @held_ids.add(id)
-      @held.push(Task { id, kind, urgency, last_step: start, work })
+      @held.push(Task { id, kind, urgency, own_urgency, last_step: start, work })
     }
     :give_up => drop_with_waiters([id], edit @waits, edit @unfinished_ids)
   }
@@ -586,12 +607,16 @@ pub fn Queue.end_frame(edit self) -> Report fails Misuse {
   @held_ids.clear()
   spec all_released = released
   for at, task in take released {
-    invariant @line.has_added(all_released[..at], old @line, @frames_begun)
+    invariant @line.has_added(
+      all_released[..at].map(each => @waits.lent_to(each)),
+      old @line,
+      @frames_begun,
+    )
     invariant every id: TaskId {
       @line.copies(id) == (old @line).copies(id) + all_released[..at].count(each => each.id == id)
     }
 
-    @line.push(task, @frames_begun)
+    line_up(task, edit @line, @waits, @frames_begun)
   }
 
   frame.report()

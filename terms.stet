@@ -42,10 +42,10 @@ internal spec fn Queue.is_behind(self, id: TaskId, turn: Int) -> Bool {
 // Whether this task was added, and has since been done or canceled.
 pub spec fn Queue.is_gone(self, id: TaskId) -> Bool { Int(id) < @tasks_added and not @has(id) }
 
-// Whether these tasks have joined the back of the line, with their waits counted from the latest
-// frame, and the others have kept their places.
+// Whether these tasks have joined the back of the line, with what's lent to them and with their
+// waits counted from the latest frame, and the others have kept their places.
 spec fn Queue.has_lined_up(self, tasks: [Task<Work>], before: Queue<Work>) -> Bool {
-  @line.has_added(tasks, before.line, @frames_begun)
+  @line.has_added(tasks.map(task => @waits.lent_to(task)), before.line, @frames_begun)
 }
 
 spec fn Queue.has_queued(self, task: Task<Work>, before: Queue<Work>, is_held: Bool) -> Bool {
@@ -57,12 +57,12 @@ spec fn Queue.has_queued(self, task: Task<Work>, before: Queue<Work>, is_held: B
 }
 
 spec fn Queue.has_started(self, step: Step<Work>, place: Place<Work>, before: Queue<Work>) -> Bool {
-  Task { id, kind, urgency, work, .. } = place.task
+  Task { id, kind, urgency, own_urgency, work, .. } = place.task
   start = StepStart { frame: @frames_begun, next_turn: @line.next_turn }
   step.task == id
     and step.kind == kind
     and identical(step.work, work)
-    and @running == Running { task: id, kind, urgency, start }
+    and @running == Running { task: id, kind, urgency, own_urgency, start }
     and @line.has_removed(place, before.line)
 }
 
@@ -71,7 +71,15 @@ spec fn Queue.has_taken(self, place: Place<Work>, before: Queue<Work>) -> Bool {
 }
 
 spec fn Running.rest<Work: Owned>(self, work: Work, is_midway: Bool) -> Task<Work> {
-  Task { id: @task, kind: @kind, urgency: @urgency, last_step: @start, is_midway, work }
+  Task {
+    id: @task,
+    kind: @kind,
+    urgency: @urgency,
+    own_urgency: @own_urgency,
+    last_step: @start,
+    is_midway,
+    work,
+  }
 }
 
 pub spec fn Queue.time_left(self) -> Duration { @frame?.time_left else 0s }

@@ -7,6 +7,11 @@ import ./kinds { Kind }
 
 pub type Urgency = high | normal | low
 
+pub fn Urgency.is_above(self, other: Urgency) -> Bool { Int(self) < Int(other) }
+
+// Building a lane again costs about as much as moving each of its tasks this many times.
+const moves_per_rebuilt_task = 4
+
 // A queue numbers its tasks from 0, in the order that they were added.
 pub type TaskId = distinct Int
 
@@ -16,7 +21,9 @@ pub data StepStart { frame: Int, next_turn: Int }
 pub data Task<Work: Owned> {
   id: TaskId,
   kind: Kind,
+  // The rules go by this, which is above its own urgency if another task has lent it one.
   urgency: Urgency,
+  own_urgency: Urgency,
   last_step: StepStart? = none,
   // Whether its latest step ended with `:more`.
   is_midway: Bool = false,
@@ -29,6 +36,7 @@ pub data Waiter<Work: Owned> {
   turn: Int,
   // The number of the last frame that had begun when it arrived.
   since: Int,
+  own_urgency: Urgency,
   last_step: StepStart?,
   is_midway: Bool,
   work: Work,
@@ -42,11 +50,18 @@ pub data Lane<Work: Owned> {
   midway_count: Int,
 }
 
-// All that the line knows about one task. Only claims use it, so that they needn't speak of lanes.
+// All that the line knows about one task. Claims use it, so that they needn't speak of lanes.
 pub data Place<Work: Owned> { task: Task<Work>, turn: Int, since: Int }
 
 // A lane is dropped when its last task leaves.
-pub type Line<Work: Owned> { pub readonly lanes: List<Lane<Work>>, pub readonly next_turn: Int }
+pub type Line<Work: Owned> {
+  pub readonly lanes: List<Lane<Work>>,
+  pub readonly next_turn: Int,
+  // The turn of each task that came before `indexed_to`, and of some that have left. It's only
+  // brought up to date when a task has to be found, so that steps don't pay for it.
+  turns: Map<TaskId, Int> = Map(),
+  indexed_to: Int = 0,
+}
   claim every lane in @lanes { lane.waiters.size > 0 }
   claim every lane in @lanes { lane.is_in_turn_before(@next_turn) }
   claim every lane in @lanes { lane.is_counted() }
@@ -71,8 +86,17 @@ pub fn Line.push(edit self, take task: Task<Work>, frame_number: Int) {
     @copies(other) == (old self).copies(other) + Int(other == old task.id)
   }
 
-  Task { id, kind, urgency, last_step, is_midway, work } = take task
-  waiter = Waiter { id, turn: @next_turn, since: frame_number, last_step, is_midway, work }
+  Task { id, kind, urgency, own_urgency, last_step, is_midway, work } = take task
+  waiter = Waiter {
+    id,
+    turn: @next_turn,
+    since: frame_number,
+    own_urgency,
+    last_step,
+    is_midway,
+    work,
+  }
+
   @next_turn += 1
 
   match @lanes.find_where(lane => lane.urgency == urgency and lane.kind == kind) {
@@ -105,11 +129,80 @@ pub fn Line.pop(edit self, at: Int) -> Task<Work> {
   }
 
   edit lane = @lanes[at]
-  Waiter { id, last_step, is_midway, work, .. } = lane.waiters.remove(0)
-  lane.midway_count -= Int(is_midway)
-  task = Task { id, kind: lane.kind, urgency: lane.urgency, last_step, is_midway, work }
+  Place { task, .. } = lane.remove(0)
   if lane.waiters.is_empty() { _ = @lanes.swap_remove(at) }
   task
+}
+
+fn Lane.remove(edit self, at: Int) -> Place<Work> {
+  require 0 <= at < @waiters.size
+
+  waiter = @waiters.remove(at)
+  @midway_count -= Int(waiter.is_midway)
+  waiter.into_place(@kind, @urgency)
+}
+
+fn Waiter.into_place(take self, take kind: Kind, urgency: Urgency) -> Place<Work> {
+  Waiter { id, turn, since, own_urgency, last_step, is_midway, work } = take self
+  Place { task: Task { id, kind, urgency, own_urgency, last_step, is_midway, work }, turn, since }
+}
+
+// Takes out those of these tasks that are in line below this urgency, in the order that they stood.
+pub fn Line.take_below(edit self, urgency: Urgency, ids: [TaskId]) -> List<Place<Work>> {
+  var taken = List<Place<Work>>()
+  if ids.is_empty() or not @lanes.any(lane => urgency.is_above(lane.urgency)) { return taken }
+
+  @update_index()
+  turns = Set.of(ids.filter_map(id => @turns.get(id)))
+  for edit lane in @lanes {
+    if urgency.is_above(lane.urgency) { taken.append(lane.take_turns(turns)) }
+  }
+
+  @lanes.retain(lane => not lane.waiters.is_empty())
+  taken.sort_by(place => (Int(place.task.urgency), place.turn))
+  taken
+}
+
+fn Line.update_index(edit self) {
+  // It starts over once it's mostly of tasks that have left.
+  if @turns.size > 2 * @task_count() { (@turns, @indexed_to) = (Map(), 0) }
+  for lane in @lanes {
+    for at in lane.count_before(@indexed_to)..lane.waiters.size {
+      @turns[lane.waiters[at].id] = lane.waiters[at].turn
+    }
+  }
+
+  @indexed_to = @next_turn
+}
+
+// Takes out the tasks that have these turns. Closing a gap moves the tasks between it and the
+// nearer end, so for many tasks far from the ends, it's quicker to build the lane again.
+fn Lane.take_turns(edit self, turns: Set<Int>) -> List<Place<Work>> {
+  positions = turns.filter_map(turn => @position_of(turn))
+  var taken = List<Place<Work>>()
+  if positions.sum(at => min(at, @waiters.size - at)) <= moves_per_rebuilt_task * @waiters.size {
+    for turn in turns {
+      if @position_of(turn) is some(at) { taken.push(@remove(at)) }
+    }
+
+    return taken
+  }
+
+  for waiter in take replace(edit @waiters, Deque()).into_list() {
+    if turns.has(waiter.turn) {
+      taken.push(waiter.into_place(@kind, @urgency))
+    } else {
+      @waiters.push_back(waiter)
+    }
+  }
+
+  @midway_count = @waiters.count(waiter => waiter.is_midway)
+  taken
+}
+
+fn Lane.position_of(self, turn: Int) -> Int? {
+  at = @count_before(turn)
+  if @waiters.get(at)?.turn == turn { at } else { none }
 }
 
 // Drops the tasks that match, and returns their ids.
@@ -188,18 +281,22 @@ pub fn Lane.count_ahead_of(self, other: Lane<Work>) -> Int {
 
   if not @is_ahead_of(other) { return 0 }
   if @urgency != other.urgency { return @waiters.size }
+  @count_before(other.front().turn)
+}
 
+// Returns how many of this lane's tasks have earlier turns.
+fn Lane.count_before(self, turn: Int) -> Int {
   // A lane is in order of turns, so this is a binary search.
   var low = 0, high = @waiters.size
   while low < high {
     invariant if @is_in_turn() {
       every at, waiter in @waiters {
-        if waiter.turn < other.front().turn { at < high } else { at >= low }
+        if waiter.turn < turn { at < high } else { at >= low }
       }
     }
 
     middle = low + (high - low) / 2
-    if @waiters[middle].turn < other.front().turn { low = middle + 1 } else { high = middle }
+    if @waiters[middle].turn < turn { low = middle + 1 } else { high = middle }
   }
 
   low
@@ -224,8 +321,8 @@ pub spec fn Lane.first_place(self) -> Place<Work> {
 }
 
 spec fn Lane.place_of(self, waiter: Waiter<Work>) -> Place<Work> {
-  Waiter { id, turn, since, last_step, is_midway, work } = waiter
-  task = Task { id, kind: @kind, urgency: @urgency, last_step, is_midway, work }
+  Waiter { id, turn, since, own_urgency, last_step, is_midway, work } = waiter
+  task = Task { id, kind: @kind, urgency: @urgency, own_urgency, last_step, is_midway, work }
   Place { task, turn, since }
 }
 

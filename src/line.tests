@@ -2,7 +2,8 @@
 fn line_of(tasks: [(Str, Urgency)]) -> Line<Text> {
   var line = Line<Text>.new()
   for id, (name, urgency) in tasks {
-    line.push(Task { id: TaskId(id), kind: Kind { name: name[..1] }, urgency, work: name }, 0)
+    kind = Kind { name: name[..1] }
+    line.push(Task { id: TaskId(id), kind, urgency, own_urgency: urgency, work: name }, 0)
   }
 
   line
@@ -29,4 +30,43 @@ test "a task that's passed over keeps its place" {
   var line = line_of([("a1", :normal), ("b1", :normal), ("a2", :normal), ("b2", :low)])
   expect drain(edit line, skipped_kind: "a") == "b1 b2"
   expect drain(edit line) == "a1 a2"
+}
+
+test "tasks are taken out in the order that they stood, if they're less urgent" {
+  var line = line_of([("a1", :low), ("b1", :high), ("b2", :normal), ("c1", :low), ("a2", :low)])
+  taken = line.take_below(:high, [4, 3, 1, 2, 3, 9].map(id => TaskId(id)))
+  expect taken.map(place => place.task.work) == ["b2", "c1", "a2"]
+  expect drain(edit line) == "b1 a1"
+}
+
+test "a lane keeps its order and its count of midway tasks, however many are taken out" {
+  var line = Line<Int>.new()
+  for id in 0..200 {
+    task = Task {
+      id: TaskId(id),
+      kind: Kind { name: "a" },
+      urgency: :low,
+      own_urgency: :low,
+      is_midway: id % 3 == 0,
+      work: id,
+    }
+
+    line.push(task, 0)
+  }
+
+  gap = each(2, 70)
+  ids = List.filled_by(200, id => id)
+  taken = line.take_below(:high, ids.filter(id => id % gap == 0).reversed().map(id => TaskId(id)))
+  expect taken.map(place => place.task.work) == ids.filter(id => id % gap == 0)
+  expect line.lanes[0].waiters.map(waiter => waiter.work) == ids.filter(id => id % gap != 0)
+  expect line.lanes[0].midway_count == ids.count(id => id % gap != 0 and id % 3 == 0)
+}
+
+test "the index forgets tasks that have left" {
+  var line = line_of([("a", :low)])
+  for id in 1..100 {
+    kind = Kind { name: "b" }
+    line.push(Task { id: TaskId(id), kind, urgency: :low, own_urgency: :low, work: "b" }, 0)
+    expect line.take_below(:high, [TaskId(id)]).size == 1 and line.turns.size <= 5
+  }
 }
