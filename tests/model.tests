@@ -1,14 +1,20 @@
 // Compares the queue with a plain list of tasks, which is chosen from as README.md and NOTES.md
 // say. The watcher in rules.tests allows any step that breaks no rule, and this expects one exact
 // step.
-import interframe { Access, Kind, Outcome, Patience, Queue, Step, TaskId, Urgency }
+import interframe { Access, Kind, Outcome, Patience, Queue, Status, Step, TaskId, Urgency }
 import random
 
 data Listed {
   id: TaskId,
   kind: Kind,
+  // What it last joined the line with, or was raised to.
   urgency: Urgency,
+  own_urgency: Urgency,
   work: Int,
+  // The tasks that it named, and that aren't done yet.
+  waits_for: List<TaskId> = [],
+  // Whether it's for the next frame, and the one in which it was added is still under way.
+  is_early: Bool = false,
   // How many frames have begun since it joined the line.
   age: Int = 0,
   // The tasks that have had steps since it joined the line.
@@ -30,6 +36,9 @@ type Model {
   // In order of arrival.
   line: List<Listed> = [],
   held: List<Listed> = [],
+  // In the order that they were added.
+  blocked: List<Listed> = [],
+  tasks_added: Int = 0,
   running: Listed? = none,
   frame: ModelFrame? = none,
   last_served: Urgency = :low,
@@ -42,6 +51,70 @@ fn Model.predict(self, kind: Kind) -> Duration {
   times = @times.get(kind) else return kind.first_guess
   slowest_first = times.last_items(8).sorted().reversed()
   slowest_first.get(1) else slowest_first[0]
+}
+
+fn Model.status(self, id: TaskId) -> Status {
+  if @blocked.any(task => task.id == id) { return :blocked }
+  if @held.any(task => task.id == id) { return :held }
+  if @line.any(task => task.id == id) { return :in_line }
+  if @running?.id == id { :running } else { :not_in_queue }
+}
+
+fn Model.task_count(self) -> Int {
+  @line.size + @held.size + @blocked.size + Int(@running is not none)
+}
+
+// A task only waits for earlier ones, so one pass finds those that wait through others too.
+fn Model.all_waiting_for(self, id: TaskId) -> List<Listed> {
+  var found = List<Listed>()
+  for task in @blocked {
+    if task.waits_for.has(id) or found.any(other => task.waits_for.has(other.id)) {
+      found.push(task)
+    }
+  }
+
+  found
+}
+
+fn Model.join(edit self, task: Listed) {
+  lenders = @all_waiting_for(task.id) + [task]
+  urgency = Urgency.all.first_where(urgency => lenders.any(each => each.own_urgency == urgency))
+    else panic("a task has an urgency of its own")
+  @line.push(Listed { ..task, urgency, age: 0, waited_for: [] })
+}
+
+fn Model.hold_or_join(edit self, task: Listed) {
+  if task.is_early { @held.push(Listed { ..task, is_early: false }) } else { @join(task) }
+}
+
+fn Model.add(edit self, take task: Listed) {
+  @tasks_added += 1
+  task.waits_for.retain(id => @status(id) != :not_in_queue)
+  if task.waits_for.is_empty() { return @hold_or_join(task) }
+
+  @blocked.push(task)
+  raised = @line.filter(other => {
+    Int(task.urgency) < Int(other.urgency) and @all_waiting_for(other.id).has(task)
+  })
+
+  @line.retain(other => not raised.has(other))
+  for other in raised.sorted_by(other => Int(other.urgency)) {
+    @line.push(Listed { ..other, urgency: task.urgency, age: 0, waited_for: [] })
+  }
+}
+
+fn Model.free_after(edit self, done: TaskId) {
+  for edit task in @blocked { task.waits_for.retain(id => id != done) }
+  freed = @blocked.filter(task => task.waits_for.is_empty())
+  @blocked.retain(task => not task.waits_for.is_empty())
+  for task in freed { @hold_or_join(task) }
+}
+
+fn Model.drop(edit self, id: TaskId) {
+  dropped = @all_waiting_for(id).map(task => task.id) + [id]
+  @line.retain(task => not dropped.has(task.id))
+  @held.retain(task => not dropped.has(task.id))
+  @blocked.retain(task => not dropped.has(task.id))
 }
 
 fn Model.overdue_task(self) -> Listed? {
@@ -126,37 +199,77 @@ fn Model.finish_step(edit self, took: Duration, outcome: Outcome<Int>) {
   frame.time_left -= took
   @times.get_or_insert(task.kind, []).push(took)
   match outcome {
-    :done | :give_up => {}
-    :more(work) => @line.push(Listed { ..task, work, latest_outcome: outcome })
+    :done => @free_after(task.id)
+    :give_up => @drop(task.id)
+    :more(work) => @join(Listed { ..task, work, latest_outcome: outcome })
     :next_frame(work) => @held.push(Listed { ..task, work, latest_outcome: outcome })
   }
 }
 
 // Each method makes a call on both the queue and the model, and compares their answers.
-type Session { queue: Queue<Int>, model: Model, rng: random.Rng }
+type Session { queue: Queue<Int>, model: Model, rng: random.Rng, has_waits: Bool }
 
 fn Session.add(edit self) {
   access = Access.all[@rng.below(3)]
   kind = Kind { name: "step", access, first_guess: [1ms, 3ms][@rng.below(2)] }
   urgency = Urgency.all[@rng.below(3)]
   work = @rng.below(100)
-  if @rng.below(4) > 0 {
-    @model.line.push(Listed { id: @queue.add(work, kind, urgency), kind, urgency, work })
+  is_for_next_frame = @rng.below(4) == 0
+
+  // It names some of the latest ids, and now and then one that hasn't been given out.
+  count = if @has_waits { @rng.below(4) } else { 0 }
+  waits_for = List.filled_by(count, _ => TaskId(@model.tasks_added - @rng.below(16)))
+  id = @add_to_queue(waits_for, work, kind, urgency, is_for_next_frame)
+  if waits_for.any(other => Int(other) < 0 or Int(other) == @model.tasks_added) {
+    expect id is none
     return
   }
 
-  task = Listed { id: @queue.add_for_next_frame(work, kind, urgency), kind, urgency, work }
-  if @model.frame is none { @model.line.push(task) } else { @model.held.push(task) }
+  is_early = is_for_next_frame and @model.frame is not none
+  task = Listed {
+    id: TaskId(@model.tasks_added),
+    kind,
+    urgency,
+    own_urgency: urgency,
+    work,
+    waits_for,
+    is_early,
+  }
+
+  expect id == task.id
+  @model.add(task)
+}
+
+// Returns none if the task is refused.
+fn Session.add_to_queue(
+  edit self,
+  waits_for: [TaskId],
+  work: Int,
+  kind: Kind,
+  urgency: Urgency,
+  is_for_next_frame: Bool,
+) -> TaskId? {
+  match (@has_waits, is_for_next_frame) {
+    (false, false) => @queue.add(work, kind, urgency)
+    (false, true) => @queue.add_for_next_frame(work, kind, urgency)
+    (true, false) => @queue.add_after(waits_for, work, kind, urgency)
+    (true, true) => @queue.add_for_next_frame_after(waits_for, work, kind, urgency)
+  } catch :unknown_task {
+    none
+  }
 }
 
 fn is_canceled(id: TaskId, work: Int, remainder: Int) -> Bool { (Int(id) + work) % 5 == remainder }
 
 fn Session.cancel(edit self) {
   remainder = @rng.below(5)
+  count_before = @model.task_count()
+  for task in @model.line + @model.held + @model.blocked {
+    if is_canceled(task.id, task.work, remainder) { @model.drop(task.id) }
+  }
+
   expect @queue.cancel_where((id, work) => is_canceled(id, work, remainder))
-    == (@model.line + @model.held).count(task => is_canceled(task.id, task.work, remainder))
-  @model.line.retain(task => not is_canceled(task.id, task.work, remainder))
-  @model.held.retain(task => not is_canceled(task.id, task.work, remainder))
+    == count_before - @model.task_count()
 }
 
 fn Session.begin_frame(edit self) {
@@ -169,7 +282,7 @@ fn Session.begin_frame(edit self) {
 fn Session.finish_step(edit self, kind: Kind) {
   took = if @rng.below(6) == 0 { @rng.below(10) * 1ms } else { kind.first_guess }
   outcome: Outcome<Int> = match @rng.below(3) {
-    0 => :done
+    0 => if @has_waits and @rng.below(5) == 0 { :give_up } else { :done }
     1 => :next_frame(@rng.below(100))
     else => :more(@rng.below(100))
   }
@@ -196,7 +309,8 @@ fn Session.end_frame(edit self) {
   frame = @model.frame.take() else panic("no frame is under way")
   expect @queue.end_frame().time_left == frame.time_left
   if not frame.started.is_empty() { @model.was_cut_short = frame.is_putting_off }
-  @model.line.append(replace(edit @model.held, []))
+  for task in replace(edit @model.held, []) { @model.join(task) }
+  for edit task in @model.blocked { task.is_early = false }
 }
 
 // Makes one call that's in order. A frame is sometimes ended while it still has steps to give.
@@ -211,19 +325,29 @@ fn Session.make_call(edit self, backlog: Int) {
 
 type FewFrames = Int where 0 <= it <= 9
 
-test "the queue gives the steps that a plain list does" (seed: u64, frames: [FewFrames; 3]) {
+fn compare(seed: u64, frames: [FewFrames; 3], has_waits: Bool) {
   patience = Patience { high: frames[0], normal: frames[1], low: frames[2] }
   var session = Session {
     queue: Queue.new(patience),
     model: Model { patience },
     rng: random.new(seed),
+    has_waits,
   }
 
   for backlog in [4, 40, 10] {
     for _ in 0..400 {
       session.make_call(backlog)
-      Model { line, held, running, .. } = session.model
-      expect session.queue.task_count() == line.size + held.size + Int(running is not none)
+      expect session.queue.task_count() == session.model.task_count()
+      id = TaskId(session.model.tasks_added - session.rng.below(20))
+      expect session.queue.status(id) == session.model.status(id)
     }
   }
+}
+
+test "the queue gives the steps that a plain list does" (seed: u64, frames: [FewFrames; 3]) {
+  compare(seed, frames, has_waits: false)
+}
+
+test "it does so when tasks wait for others too" (seed: u64, frames: [FewFrames; 3]) {
+  compare(seed, frames, has_waits: true)
 }
