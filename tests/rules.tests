@@ -9,6 +9,9 @@ data Watched {
   id: TaskId,
   kind: Kind,
   urgency: Urgency,
+  own_urgency: Urgency,
+  // The unfinished tasks that it waits for, directly or through others.
+  needs: Set<TaskId> = Set(),
   // The task's work is the number of steps that it has had.
   steps: Int = 0,
   // The frame in which it was added or had its last step.
@@ -24,8 +27,10 @@ data Watched {
 type Watcher {
   queue: Queue<Int>,
   patience: Patience,
-  // The unfinished tasks, in the order that they joined the line.
+  has_waits: Bool,
+  // The unfinished tasks that aren't blocked, in the order that they joined the line.
   tasks: List<Watched> = [],
+  blocked: List<Watched> = [],
   frame: Int = 0,
   began_with: Duration = 0s,
   time_left: Duration = 0s,
@@ -54,9 +59,16 @@ fn Watcher.fits(self, task: Watched) -> Bool { @queue.predict(task.kind) <= @tim
 
 // Once a task is overdue, its urgency is served at least every third frame.
 fn Watcher.enqueue(edit self, task: Watched) {
-  ahead = @tasks.count(other => other.urgency == task.urgency)
-  deadline = @frame + @patience_for(task.urgency) + 3 * (ahead + 1)
-  @tasks.push(Watched { ..task, since: @frame, deadline, waited_for: [] })
+  var urgency = task.own_urgency
+  for other in @blocked {
+    if other.needs.has(task.id) and Int(other.own_urgency) < Int(urgency) {
+      urgency = other.own_urgency
+    }
+  }
+
+  ahead = @tasks.count(other => other.urgency == urgency)
+  deadline = @frame + @patience_for(urgency) + 3 * (ahead + 1)
+  @tasks.push(Watched { ..task, urgency, since: @frame, deadline, waited_for: [] })
 }
 
 fn Watcher.add(edit self, kind: Kind, urgency: Urgency, for_next_frame: Bool, in_frame: Bool) {
@@ -67,12 +79,62 @@ fn Watcher.add(edit self, kind: Kind, urgency: Urgency, for_next_frame: Bool, in
   }
 
   expect @tasks.all(task => task.id != id)
-  @enqueue(Watched { id, kind, urgency, since: @frame, is_held: for_next_frame and in_frame })
+  @enqueue(Watched {
+    id,
+    kind,
+    urgency,
+    own_urgency: urgency,
+    since: @frame,
+    is_held: for_next_frame and in_frame,
+  })
+}
+
+// `waits_for` has only unfinished tasks, and at least one.
+fn Watcher.add_blocked(
+  edit self,
+  waits_for: [TaskId],
+  kind: Kind,
+  urgency: Urgency,
+  is_held: Bool,
+) {
+  id = if is_held {
+    @queue.add_for_next_frame_after(waits_for, 0, kind, urgency)
+  } else {
+    @queue.add_after(waits_for, 0, kind, urgency)
+  }
+
+  var needs = Set.of(waits_for)
+  for other in @blocked {
+    if waits_for.has(other.id) { needs.add_all(other.needs) }
+  }
+
+  @blocked.push(Watched { id, kind, urgency, own_urgency: urgency, needs, since: @frame, is_held })
+  raised = @tasks.filter(
+    task => needs.has(task.id) and not task.is_held and Int(urgency) < Int(task.urgency)
+  )
+  @tasks.retain(task => not raised.has(task))
+  for task in raised.sorted_by(task => Int(task.urgency)) { @enqueue(task) }
+}
+
+fn Watcher.see_done(edit self, id: TaskId) {
+  for edit task in @blocked { task.needs.swap_remove(id) }
+  freed = @blocked.filter(task => task.needs.is_empty())
+  @blocked.retain(task => not task.needs.is_empty())
+  for task in freed { @enqueue(task) }
+}
+
+// Returns how many tasks went with it.
+fn Watcher.see_drop(edit self, id: TaskId) -> ignorable Int {
+  count = @blocked.count(task => task.needs.has(id))
+  @tasks.retain(task => task.id != id)
+  @blocked.retain(task => task.id != id and not task.needs.has(id))
+  count
 }
 
 // Checks a step that has just started, and returns its task.
 fn Watcher.see_step(edit self, step: Step<Int>) -> Watched {
-  at = @tasks.find_where(task => task.id == step.task) else panic("a finished task ran again")
+  at = @tasks.find_where(task => task.id == step.task)
+    else panic("a finished, dropped or blocked task ran")
   task = @tasks[at]
   expect step.work == task.steps and step.kind == task.kind and @can_start(task)
   expect step.predicted == @queue.predict(task.kind) and step.is_forced == not @fits(task)
@@ -145,24 +207,36 @@ fn Watcher.see_report(edit self, report: Report) {
   held = @tasks.filter(task => task.is_held)
   @tasks.retain(task => not task.is_held)
   for task in held { @enqueue(Watched { ..task, is_held: false }) }
+  for edit task in @blocked { task.is_held = false }
   @steps.clear()
   @overruns.clear()
 }
 
-fn Watcher.meddle(edit self, edit rng: random.Rng, in_frame: Bool) {
-  if @tasks.size < 12 and rng.below(2) == 0 {
+// A frame is under way just if a task is running.
+fn Watcher.meddle(edit self, edit rng: random.Rng, running: TaskId?) {
+  ids = (@tasks + @blocked).map(task => task.id)
+  if ids.size < 12 and rng.below(2) == 0 {
     kind = Kind { name: "{rng.below(2)}", access: Access.all[rng.below(3)] }
-    @add(kind, Urgency.all[rng.below(3)], for_next_frame: rng.below(4) == 0, in_frame: in_frame)
+    urgency = Urgency.all[rng.below(3)]
+    for_next_frame = rng.below(4) == 0
+    in_frame = running is not none
+
+    var waits_for = ids.filter(_ => @has_waits and rng.below(8) == 0)
+    if running is some(id) and @has_waits and rng.below(4) == 0 { waits_for.push(id) }
+    if waits_for.is_empty() {
+      @add(kind, urgency, for_next_frame, in_frame)
+    } else {
+      @add_blocked(waits_for, kind, urgency, is_held: for_next_frame and in_frame)
+    }
   }
 
-  if rng.below(30) == 0 and not @tasks.is_empty() {
-    canceled = @tasks.remove(rng.below(@tasks.size))
-    expect @queue.cancel_where((id, _) => id == canceled.id) == 1
+  if rng.below(30) == 0 and rng.choice(ids) is some(canceled) {
+    expect @queue.cancel_where((id, _) => id == canceled) == 1 + @see_drop(canceled)
   }
 }
 
 fn Watcher.run_frame(edit self, edit rng: random.Rng) {
-  @meddle(edit rng, in_frame: false)
+  @meddle(edit rng, running: none)
   @frame += 1
   @time_left = (rng.below(12) - 1) * 1ms
   @began_with = @time_left
@@ -173,28 +247,27 @@ fn Watcher.run_frame(edit self, edit rng: random.Rng) {
 
   while @queue.next_step() is some(step) {
     var task = @see_step(step)
-    @meddle(edit rng, in_frame: true)
+    @meddle(edit rng, running: step.task)
 
     usual = if task.kind.name == "0" { 1ms } else { 3ms }
     took = [0s, usual, usual, usual, usual, usual, usual + 1ms, 12ms][rng.below(8)]
     task.steps += 1
     outcome: Outcome<Int> = match rng.below(4) {
-      0 => :done
+      0 => if @has_waits and rng.below(5) == 0 { :give_up } else { :done }
       1 => :next_frame(task.steps)
       else => :more(task.steps)
     }
 
     @queue.finish_step(took, outcome)
     @see_finish(step, took)
-    if outcome is not :done {
-      @enqueue(Watched {
-        ..task,
-        is_held: outcome is :next_frame(_),
-        is_midway: outcome is :more(_),
-      })
+    match outcome {
+      :done => @see_done(task.id)
+      :give_up => @see_drop(task.id)
+      :more(_) => @enqueue(Watched { ..task, is_held: false, is_midway: true })
+      :next_frame(_) => @enqueue(Watched { ..task, is_held: true, is_midway: false })
     }
 
-    expect @queue.task_count() == @tasks.size
+    expect @queue.task_count() == @tasks.size + @blocked.size
 
     if rng.below(10) == 0 {
       @spend(1ms, :other_work)
@@ -207,9 +280,16 @@ fn Watcher.run_frame(edit self, edit rng: random.Rng) {
 
 type FewFrames = Int where 0 <= it <= 9
 
-test "no session breaks a rule" (seed: u64, high: FewFrames, normal: FewFrames, low: FewFrames) {
+fn watch(seed: u64, patience: Patience, has_waits: Bool) {
   var rng = random.new(seed)
-  patience = Patience { high, normal, low }
-  var watcher = Watcher { queue: Queue.new(patience), patience }
+  var watcher = Watcher { queue: Queue.new(patience), patience, has_waits }
   for _ in 0..150 { watcher.run_frame(edit rng) }
+}
+
+test "no session breaks a rule" (seed: u64, high: FewFrames, normal: FewFrames, low: FewFrames) {
+  watch(seed, Patience { high, normal, low }, has_waits: false)
+}
+
+test "nor does one with waits" (seed: u64, high: FewFrames, normal: FewFrames, low: FewFrames) {
+  watch(seed, Patience { high, normal, low }, has_waits: true)
 }
