@@ -47,29 +47,62 @@ fn main() {
 }
 ```
 
-demo/main.stet is a larger example, with reads, writes and an overrun.
+demo/main.stet is a larger example, with reads, writes, chains of tasks and an overrun.
 
 | Call | What it does |
 |-|-|
 | `Queue<Work>.new(patience)` | Makes a queue. The default is `Patience { high: 2, normal: 15, low: 60 }`, in frames. |
 | `add(work, kind, urgency)` | Queues a task and returns its id. The urgency is `:high`, `:normal` (the default) or `:low`. |
 | `add_for_next_frame(work, kind, urgency)` | The same, but the task won't run in the frame that's under way. |
+| `add_after(ids, work, kind, urgency)` | Queues a task that waits until those tasks are done. |
+| `add_for_next_frame_after(ids, work, kind, urgency)` | The same, but the task won't run in the frame that's under way. |
 | `begin_frame(time_left)` | Begins a frame. |
 | `next_step()` | Returns a step for you to run, or none if no more can start in this frame. |
-| `finish_step(took, outcome)` | Ends that step with `:done`, `:more(work)` or `:next_frame(work)`. Call it even if your step failed. |
+| `finish_step(took, outcome)` | Ends that step with `:done`, `:more(work)`, `:next_frame(work)` or `:give_up`. Call it even if your step failed. |
 | `lower_time_left(time_left)` | Accounts for time that went outside the steps. It's optional. |
 | `end_frame()` | Ends the frame, and returns a report with its overruns. |
-| `cancel_where((id, work) => …)` | Drops the waiting tasks that match. |
+| `cancel_where((id, work) => …)` | Drops the tasks that match, apart from a running one, and all that wait for them. |
+| `status(id)` | Returns `:blocked`, `:held` for the next frame, `:in_line`, `:running` or `:not_in_queue`. |
 | `task_count()`, `predict(kind)` | Return how many tasks are unfinished, and how long a step should take. |
 
-A call that's out of order, or a negative `took`, fails with a `Misuse` and changes nothing in the
-queue. A refused `finish_step` doesn't give its outcome back, so time steps with a monotonic clock.
+A call that's out of order, a negative `took`, or a wait for an id that the queue hasn't given out
+fails with a `Misuse` and changes nothing in the queue. A refused call doesn't give its work or its
+outcome back, so time steps with a monotonic clock.
 
 A `Kind` has a `name`, an `access` (`:read`, `:write` or by default `:neither`) and a `first_guess`
 (1 ms by default). Use one kind for each sort of step, and not one for each task: kinds are never
 forgotten, and choosing a step takes time for each kind that's waiting. It doesn't look at each
 task, so with a million tasks of ten kinds, a step costs under a microsecond. `cancel_where` does
 look at each one, so cancel many tasks in one call.
+
+## Waiting for other tasks
+```stet
+decoded = queue.add(:decode(photo), decode, :low)
+measured = queue.add_after([decoded], :measure(photo), measure, :low)
+placed = queue.add_after([measured], :place(photo), place, :low)
+
+// Later, the photo scrolls into view. This hurries whatever is left of its chain.
+queue.add_after([placed], :show(photo), show, :high)
+```
+
+- **Blocked tasks.** Until all that it waits for are done, a task counts as unfinished, but it isn't
+  in line, can't be overdue and holds nothing back. Then it joins the back of the line, and may run
+  in that frame. Tasks that are freed together go in the order that they were added.
+- **Lending urgency.** A task joins the line with the highest of its own urgency and those of all
+  that wait for it, directly or through others. Every rule goes by that one, patience included. If
+  a new task lends more to one that's in line, that one moves to the back of the higher urgency's
+  line, and its wait starts again. If the lender is dropped, it falls back when it next joins.
+- **Dropping.** If a task is canceled, or its step ends with `:give_up`, every task that waits for
+  it is dropped too. What it waited for stays.
+
+**A task that has already left the queue is no wait at all, even if it was canceled or gave up.** If
+the photo above had failed to decode before it scrolled into view, `show` would still run. So add a
+whole chain at once, or keep your own note of what has failed. `status` can't tell you how a task
+left.
+
+Adding, raising and running 100,000 tasks that wait takes under half a second. Raising one task
+moves those of its kind between it and the nearer end of the line, which in the middle of 100,000
+takes about 0.2 ms. So to hurry thousands, have one task wait for them all.
 
 ## How it chooses
 - **Predictions.** A step is expected to take as long as the second slowest of its kind's last
