@@ -9,8 +9,8 @@ pub type Urgency = high | normal | low
 
 pub fn Urgency.is_above(self, other: Urgency) -> Bool { Int(self) < Int(other) }
 
-// Building a lane again costs about as much as moving each of its tasks this many times.
-const moves_per_rebuilt_task = 4
+// A pass over a lane costs about as much as moving each of its tasks this many times.
+const moves_per_pass = 4
 
 // A queue numbers its tasks from 0, in the order that they were added.
 pub type TaskId = distinct Int
@@ -176,11 +176,11 @@ fn Line.update_index(edit self) {
 }
 
 // Takes out the tasks that have these turns. Closing a gap moves the tasks between it and the
-// nearer end, so for many tasks far from the ends, it's quicker to build the lane again.
+// nearer end, so for many tasks far from the ends, one pass over the lane is quicker.
 fn Lane.take_turns(edit self, turns: Set<Int>) -> List<Place<Work>> {
   positions = turns.filter_map(turn => @position_of(turn))
   var taken = List<Place<Work>>()
-  if positions.sum(at => min(at, @waiters.size - at)) <= moves_per_rebuilt_task * @waiters.size {
+  if positions.sum(at => min(at, @waiters.size - at)) <= moves_per_pass * @waiters.size {
     for turn in turns {
       if @position_of(turn) is some(at) { taken.push(@remove(at)) }
     }
@@ -188,15 +188,10 @@ fn Lane.take_turns(edit self, turns: Set<Int>) -> List<Place<Work>> {
     return taken
   }
 
-  for waiter in take replace(edit @waiters, Deque()).into_list() {
-    if turns.has(waiter.turn) {
-      taken.push(waiter.into_place(@kind, @urgency))
-    } else {
-      @waiters.push_back(waiter)
-    }
+  for waiter in take @extract_where(waiter => turns.has(waiter.turn)) {
+    taken.push(waiter.into_place(@kind, @urgency))
   }
 
-  @midway_count = @waiters.count(waiter => waiter.is_midway)
   taken
 }
 
@@ -233,14 +228,19 @@ fn Lane.remove_where(edit self, matches: pure fn(TaskId, Work) -> Bool) -> List<
     @has(place) == ((old self).has(place) and not matches(place.task.id, place.task.work))
   }
 
-  removed =
-    @waiters.filter_map(waiter => if matches(waiter.id, waiter.work) { waiter.id } else { none })
+  @extract_where(waiter => matches(waiter.id, waiter.work)).map(waiter => waiter.id)
+}
 
-  // Closing the gaps and counting take more passes, which most lanes don't need.
-  if removed.is_empty() { return removed }
-  @waiters.retain(waiter => not matches(waiter.id, waiter.work))
-  if @midway_count > 0 { @midway_count = @waiters.count(waiter => waiter.is_midway) }
-  removed
+// Takes out the tasks that match, in one pass.
+fn Lane.extract_where(edit self, matches: pure fn(Waiter<Work>) -> Bool) -> List<Waiter<Work>> {
+  var taken = List<Waiter<Work>>()
+  for _ in 0..@waiters.size {
+    waiter = @waiters.pop_front() else panic("there's a task for each pass")
+    if matches(waiter) { taken.push(waiter) } else { @waiters.push_back(waiter) }
+  }
+
+  @midway_count -= taken.count(waiter => waiter.is_midway)
+  taken
 }
 
 // Returns the position of the lane whose front task is first in line, among those that qualify.

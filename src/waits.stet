@@ -51,6 +51,7 @@ pub fn Waits.block(edit self, take blocked: Blocked<Work>, awaited: [TaskId]) ->
 // Ends the waits for a task that's done, and returns the tasks that this frees, oldest first.
 pub fn Waits.finish(edit self, done: TaskId) -> List<Blocked<Work>> {
   var freed = List<Blocked<Work>>()
+  if @blocked.is_empty() { return freed }  // Most queues have no waits, and shouldn't pay for them.
   for id in @waiters_of(done).sorted() {
     @unlink(id, done)
     if @awaited.has_any(id) { continue }
