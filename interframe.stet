@@ -250,10 +250,7 @@ fn Queue.add_blocked(
   @unfinished_ids.add(id)
   task = Task { id, kind, urgency, own_urgency: urgency, work }
   borrowers = @waits.block(Blocked { task, first_frame }, awaited)
-  for raised in take @line.take_below(urgency, borrowers) {
-    line_up(take raised.task, edit @line, @waits, @frames_begun)
-  }
-
+  @line.raise(borrowers, urgency, @frames_begun)
   id
 }
 

@@ -62,9 +62,15 @@ pub type Line<Work: Owned> {
   turns: Map<TaskId, Int> = Map(),
   indexed_to: Int = 0,
 }
+  claim every lane in @lanes {
+    every waiter in lane.waiters { waiter.turn >= 0 }
+  }
+  claim @next_turn >= 0
   claim every lane in @lanes { lane.waiters.size > 0 }
   claim every lane in @lanes { lane.is_in_turn_before(@next_turn) }
   claim every lane in @lanes { lane.is_counted() }
+  claim @indexed_to <= @next_turn
+  claim every lane in @lanes { lane.is_indexed_in(@turns, @indexed_to) }
   claim every at, lane in @lanes {
     every other in 0..at {
       @lanes[other].urgency != lane.urgency or @lanes[other].kind != lane.kind
@@ -137,6 +143,10 @@ pub fn Line.pop(edit self, at: Int) -> Task<Work> {
 fn Lane.remove(edit self, at: Int) -> Place<Work> {
   require 0 <= at < @waiters.size
 
+  claim @is_part_of(old self)
+  claim identical(@waiters.items(), (old @waiters).items().without(at))
+  claim identical(result, @place_of((old @waiters).items()[at]))
+
   waiter = @waiters.remove(at)
   @midway_count -= Int(waiter.is_midway)
   waiter.into_place(@kind, @urgency)
@@ -147,27 +157,79 @@ fn Waiter.into_place(take self, take kind: Kind, urgency: Urgency) -> Place<Work
   Place { task: Task { id, kind, urgency, own_urgency, last_step, is_midway, work }, turn, since }
 }
 
-// Takes out those of these tasks that are in line below this urgency, in the order that they stood.
-pub fn Line.take_below(edit self, urgency: Urgency, ids: [TaskId]) -> List<Place<Work>> {
-  var taken = List<Place<Work>>()
-  if ids.is_empty() or not @lanes.any(lane => urgency.is_above(lane.urgency)) { return taken }
+// Moves those of these tasks that are in line below this urgency to the back of its line.
+pub fn Line.raise(edit self, ids: Set<TaskId>, urgency: Urgency, frame_number: Int) {
+  proved require every id: TaskId { @copies(id) <= 1 }
 
-  @update_index()
-  turns = Set.of(ids.filter_map(id => @turns.get(id)))
-  for edit lane in @lanes {
-    if urgency.is_above(lane.urgency) { taken.append(lane.take_turns(turns)) }
+  claim every id: TaskId { @copies(id) == (old self).copies(id) }
+  claim @next_turn >= old @next_turn
+  claim every place: Place<Work> {
+    if (old self).has(place) { @peers_ahead_of(place) <= (old self).peers_ahead_of(place) }
   }
 
-  @lanes.retain(lane => not lane.waiters.is_empty())
-  taken.sort_by(place => (Int(place.task.urgency), place.turn))
-  taken
+  claim if (old self).is_in_order_at(frame_number) { @is_in_order_at(frame_number) }
+
+  // The others keep their places, and a raised task keeps all but its urgency, turn and wait.
+  claim every place: Place<Work> {
+    if place.turn < old @next_turn {
+      @has(place) == ((old self).has(place) and not place.is_raised_by(ids, urgency))
+    } else if @has(place) {
+      place.since == frame_number and any former: Place<Work> {
+        (old self).has(former)
+          and former.is_raised_by(ids, urgency)
+          and identical(place.task, Task { ..former.task, urgency })
+      }
+    }
+  }
+
+  if ids.is_empty() or not @lanes.any(lane => urgency.is_above(lane.urgency)) { return }
+  @update_index()
+  raised = @take_below(urgency, ids)
+  spec all_raised = raised
+  spec before = self
+  for at, place in take raised {
+    invariant @has_added(
+      all_raised[..at].map(each => Task { ..each.task, urgency }),
+      before,
+      frame_number,
+    )
+    invariant every id: TaskId {
+      @copies(id) == before.copies(id) + all_raised[..at].count(each => each.task.id == id)
+    }
+
+    invariant every other: Place<Work> {
+      if (old self).has(other) { @peers_ahead_of(other) <= (old self).peers_ahead_of(other) }
+    }
+
+    var task = take place.task
+    task.urgency = urgency
+    @push(task, frame_number)
+  }
 }
 
 fn Line.update_index(edit self) {
+  proved require every id: TaskId { @copies(id) <= 1 }
+
+  claim identical(self, Line { ..old self, turns: @turns, indexed_to: @next_turn })
+
+  proof ids_tell_turns(self)
+
   // It starts over once it's mostly of tasks that have left.
   if @turns.size > 2 * @task_count() { (@turns, @indexed_to) = (Map(), 0) }
-  for lane in @lanes {
+  for lane_at, lane in @lanes {
+    invariant every i, each in @lanes {
+      each.is_indexed_in(@turns, if i < lane_at { @next_turn } else { @indexed_to })
+    }
+
     for at in lane.count_before(@indexed_to)..lane.waiters.size {
+      invariant every i, each in @lanes {
+        each.is_indexed_in(@turns, if i < lane_at { @next_turn } else { @indexed_to })
+      }
+
+      invariant every i, waiter in lane.waiters {
+        if i < at { @turns.get(waiter.id) == waiter.turn }
+      }
+
       @turns[lane.waiters[at].id] = lane.waiters[at].turn
     }
   }
@@ -175,34 +237,121 @@ fn Line.update_index(edit self) {
   @indexed_to = @next_turn
 }
 
-// Takes out the tasks that have these turns. Closing a gap moves the tasks between it and the
-// nearer end, so for many tasks far from the ends, one pass over the lane is quicker.
-fn Lane.take_turns(edit self, turns: Set<Int>) -> List<Place<Work>> {
-  positions = turns.filter_map(turn => @position_of(turn))
-  var taken = List<Place<Work>>()
-  if positions.sum(at => min(at, @waiters.size - at)) <= moves_per_pass * @waiters.size {
-    for turn in turns {
-      if @position_of(turn) is some(at) { taken.push(@remove(at)) }
-    }
+// Takes out those of these tasks that are in line below this urgency, in the order that they stood.
+fn Line.take_below(edit self, urgency: Urgency, ids: Set<TaskId>) -> List<Place<Work>> {
+  proved require @indexed_to == @next_turn
 
-    return taken
+  claim @next_turn == old @next_turn
+  claim every id: TaskId {
+    @copies(id) + result.count(place => place.task.id == id) == (old self).copies(id)
   }
 
-  for waiter in take @extract_where(waiter => turns.has(waiter.turn)) {
-    taken.push(waiter.into_place(@kind, @urgency))
+  claim every place: Place<Work> { @peers_ahead_of(place) <= (old self).peers_ahead_of(place) }
+  claim every place: Place<Work> {
+    @has(place) == ((old self).has(place) and not place.is_raised_by(ids, urgency))
+  }
+
+  claim every place in result { (old self).has(place) and place.is_raised_by(ids, urgency) }
+  claim every j in 0..result.size {
+    every i in 0..j { not result[j].is_ahead_of(result[i]) }
+  }
+
+  var taken = List<Place<Work>>()
+  for at, edit lane in @lanes {
+    invariant every i, each in @lanes {
+      every place: Place<Work> {
+        each.has(place)
+          == ((old @lanes)[i].has(place) and not (i < at and place.is_raised_by(ids, urgency)))
+      }
+    }
+
+    invariant every place in taken { (old self).has(place) and place.is_raised_by(ids, urgency) }
+    invariant every place: Place<Work> {
+      @lanes.sum(each => each.peers_ahead_of(place))
+        <= (old @lanes).sum(each => each.peers_ahead_of(place))
+    }
+
+    spec before = lane
+    prove every place: Place<Work> {
+      if before.has(place) {
+        (old self).has(place) and place.task.urgency == before.urgency
+      }
+    }
+
+    if urgency.is_above(lane.urgency) { taken.append(lane.take_out(ids, @turns)) }
+  }
+
+  @lanes.retain(lane => not lane.waiters.is_empty())
+  taken.sort_by(place => (Int(place.task.urgency), place.turn))
+  taken
+}
+
+// Takes out those of these tasks that it has. Closing a gap moves the tasks between it and the
+// nearer end, so for many tasks far from the ends, one pass over the lane is quicker.
+fn Lane.take_out(edit self, ids: Set<TaskId>, turns: Map<TaskId, Int>) -> List<Place<Work>> {
+  proved require @is_in_turn() and every waiter in @waiters { turns.get(waiter.id) == waiter.turn }
+
+  claim @is_part_of(old self)
+  claim every id: TaskId {
+    @copies(id) + result.count(place => place.task.id == id) == (old self).copies(id)
+  }
+
+  claim every place: Place<Work> {
+    @has(place) == ((old self).has(place) and not ids.has(place.task.id))
+  }
+
+  claim every place in result { (old self).has(place) and ids.has(place.task.id) }
+
+  positions = ids.filter_map(id => @position_of(id, turns))
+  if positions.sum(at => min(at, @waiters.size - at)) > moves_per_pass * @waiters.size {
+    var extracted = List<Place<Work>>()
+    waiters = @extract_where(waiter => ids.has(waiter.id))
+    spec all = waiters
+    for at, waiter in take waiters {
+      invariant identical(extracted, all[..at].map(each => @place_of(each)))
+
+      extracted.push(waiter.into_place(@kind, @urgency))
+    }
+
+    return extracted
+  }
+
+  var taken = List<Place<Work>>()
+  for id in ids {
+    invariant @is_part_of(old self) and @is_in_turn()
+    invariant every other: TaskId {
+      @copies(other) + taken.count(place => place.task.id == other) == (old self).copies(other)
+    }
+
+    invariant every place: Place<Work> {
+      @has(place)
+        == ((old self).has(place) and (not ids.has(place.task.id) or _rest.has(place.task.id)))
+    }
+
+    invariant every place in taken { (old self).has(place) and ids.has(place.task.id) }
+
+    if @position_of(id, turns) is some(at) { taken.push(@remove(at)) }
   }
 
   taken
 }
 
-fn Lane.position_of(self, turn: Int) -> Int? {
-  at = @count_before(turn)
-  if @waiters.get(at)?.turn == turn { at } else { none }
+fn Lane.position_of(self, id: TaskId, turns: Map<TaskId, Int>) -> Int? {
+  claim if result is some(at) { 0 <= at < @waiters.size and @waiters[at].id == id }
+  claim every at, waiter in @waiters {
+    if @is_in_turn() and waiter.id == id and turns.get(id) == waiter.turn { result == at }
+  }
+
+  at = @count_before(try turns.get(id))
+  if @waiters.get(at)?.id == id { at } else { none }
 }
 
 // Drops the tasks that match, and returns their ids.
 pub fn Line.remove_where(edit self, matches: pure fn(TaskId, Work) -> Bool) -> List<TaskId> {
-  claim every id: TaskId { @copies(id) <= (old self).copies(id) }
+  claim every id: TaskId {
+    @copies(id) + result.count(each => each == id) == (old self).copies(id)
+  }
+
   claim @next_turn == old @next_turn
   claim every place: Place<Work> { @peers_ahead_of(place) <= (old self).peers_ahead_of(place) }
   claim every place: Place<Work> {
@@ -216,25 +365,43 @@ pub fn Line.remove_where(edit self, matches: pure fn(TaskId, Work) -> Bool) -> L
 }
 
 fn Lane.remove_where(edit self, matches: pure fn(TaskId, Work) -> Bool) -> List<TaskId> {
-  claim @kind == old @kind and @urgency == old @urgency
-  claim if (old self).is_counted() { @is_counted() }
-  claim every turn: Int {
-    if (old self).is_in_turn_before(turn) { @is_in_turn_before(turn) }
+  claim @is_part_of(old self)
+  claim every id: TaskId {
+    @copies(id) + result.count(each => each == id) == (old self).copies(id)
   }
 
-  claim every id: TaskId { @copies(id) <= (old self).copies(id) }
-  claim every place: Place<Work> { @peers_ahead_of(place) <= (old self).peers_ahead_of(place) }
   claim every place: Place<Work> {
     @has(place) == ((old self).has(place) and not matches(place.task.id, place.task.work))
   }
 
-  @extract_where(waiter => matches(waiter.id, waiter.work)).map(waiter => waiter.id)
+  removed = @extract_where(waiter => matches(waiter.id, waiter.work))
+  prove every id: TaskId {
+    removed.map(waiter => waiter.id).count(each => each == id)
+      == removed.count(waiter => waiter.id == id)
+  }
+
+  removed.map(waiter => waiter.id)
 }
 
 // Takes out the tasks that match, in one pass.
 fn Lane.extract_where(edit self, matches: pure fn(Waiter<Work>) -> Bool) -> List<Waiter<Work>> {
+  spec all = (old @waiters).items()
+
+  claim @is_part_of(old self)
+  claim identical(@waiters.items(), all.filter(waiter => not matches(waiter)))
+  claim identical(result, all.filter(waiter => matches(waiter)))
+  claim every id: TaskId {
+    @copies(id) + result.count(waiter => waiter.id == id) == (old self).copies(id)
+  }
+
   var taken = List<Waiter<Work>>()
-  for _ in 0..@waiters.size {
+  for at in 0..@waiters.size {
+    invariant identical(@waiters.items(), all[at..] + all[..at].filter(each => not matches(each)))
+    invariant identical(taken, all[..at].filter(each => matches(each)))
+    invariant every id: TaskId {
+      @copies(id) + taken.count(each => each.id == id) == (old self).copies(id)
+    }
+
     waiter = @waiters.pop_front() else panic("there's a task for each pass")
     if matches(waiter) { taken.push(waiter) } else { @waiters.push_back(waiter) }
   }
@@ -286,6 +453,11 @@ pub fn Lane.count_ahead_of(self, other: Lane<Work>) -> Int {
 
 // Returns how many of this lane's tasks have earlier turns.
 fn Lane.count_before(self, turn: Int) -> Int {
+  claim 0 <= result <= @waiters.size
+  claim if @is_in_turn() {
+    every at, waiter in @waiters { (waiter.turn < turn) == (at < result) }
+  }
+
   // A lane is in order of turns, so this is a binary search.
   var low = 0, high = @waiters.size
   while low < high {
@@ -329,6 +501,10 @@ spec fn Lane.place_of(self, waiter: Waiter<Work>) -> Place<Work> {
 pub spec fn Place.is_ahead_of(self, other: Place<Work>) -> Bool {
   if @task.urgency == other.task.urgency { return @turn < other.turn }
   @task.urgency == :high or other.task.urgency == :low
+}
+
+pub spec fn Place.is_raised_by(self, ids: Set<TaskId>, urgency: Urgency) -> Bool {
+  ids.has(@task.id) and urgency.is_above(@task.urgency)
 }
 
 // Whether this task has started a step since that turn was given out.
@@ -401,6 +577,24 @@ pub spec fn Lane.tasks_ahead_of(self, place: Place<Work>) -> Int {
   @waiters.items().count(waiter => @place_of(waiter).is_ahead_of(place))
 }
 
+// Whether this lane is `before` with none or some of its tasks taken out.
+spec fn Lane.is_part_of(self, before: Lane<Work>) -> Bool {
+  @kind == before.kind
+    and @urgency == before.urgency
+    and (if before.is_counted() { @is_counted() } else { true })
+    and (if before.is_in_turn() { @is_in_turn() } else { true })
+    and (every waiter in @waiters {
+      any other in before.waiters { identical(other, waiter) }
+    })
+    and every place: Place<Work> { @peers_ahead_of(place) <= before.peers_ahead_of(place) }
+}
+
+spec fn Lane.is_indexed_in(self, turns: Map<TaskId, Int>, indexed_to: Int) -> Bool {
+  every waiter in @waiters {
+    if waiter.turn < indexed_to { turns.get(waiter.id) == waiter.turn }
+  }
+}
+
 spec fn Lane.is_counted(self) -> Bool {
   @midway_count == @waiters.items().count(waiter => waiter.is_midway)
 }
@@ -430,6 +624,45 @@ pub proof fn counted_tasks_have_places<Work: Owned>(line: Line<Work>) {
 
   prove every lane in line.lanes {
     every waiter in lane.waiters { line.has(lane.place_of(waiter)) }
+  }
+}
+
+// If no task is in line twice, each id has just one turn.
+proof fn ids_tell_turns<Work: Owned>(line: Line<Work>) {
+  require every id: TaskId { line.copies(id) <= 1 }
+
+  claim every lane in line.lanes {
+    every other_lane in line.lanes {
+      every waiter in lane.waiters {
+        every other in other_lane.waiters {
+          if waiter.id == other.id { waiter.turn == other.turn }
+        }
+      }
+    }
+  }
+
+  prove every i, lane in line.lanes {
+    every j, other_lane in line.lanes {
+      every id: TaskId {
+        if i != j { lane.copies(id) + other_lane.copies(id) <= line.copies(id) }
+      }
+    }
+  }
+
+  prove every lane in line.lanes {
+    every id: TaskId { lane.copies(id) <= 1 }
+  }
+
+  prove every lane in line.lanes {
+    every waiter in lane.waiters { lane.copies(waiter.id) > 0 }
+  }
+
+  prove every lane in line.lanes {
+    every i, waiter in lane.waiters {
+      every j, other in lane.waiters {
+        if waiter.id == other.id { i == j }
+      }
+    }
   }
 }
 

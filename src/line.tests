@@ -32,14 +32,13 @@ test "a task that's passed over keeps its place" {
   expect drain(edit line) == "a1 a2"
 }
 
-test "tasks are taken out in the order that they stood, if they're less urgent" {
+test "less urgent tasks are raised in the order that they stood" {
   var line = line_of([("a1", :low), ("b1", :high), ("b2", :normal), ("c1", :low), ("a2", :low)])
-  taken = line.take_below(:high, [4, 3, 1, 2, 3, 9].map(id => TaskId(id)))
-  expect taken.map(place => place.task.work) == ["b2", "c1", "a2"]
-  expect drain(edit line) == "b1 a1"
+  line.raise(Set.of([4, 3, 1, 2, 9].map(id => TaskId(id))), :high, 0)
+  expect drain(edit line) == "b1 b2 c1 a2 a1"
 }
 
-test "a lane keeps its order and its count of midway tasks, however many are taken out" {
+test "a lane keeps its order and its count of midway tasks, however many are raised" {
   var line = Line<Int>.new()
   for id in 0..200 {
     task = Task {
@@ -56,8 +55,8 @@ test "a lane keeps its order and its count of midway tasks, however many are tak
 
   gap = each(2, 70)
   ids = List.filled_by(200, id => id)
-  taken = line.take_below(:high, ids.filter(id => id % gap == 0).reversed().map(id => TaskId(id)))
-  expect taken.map(place => place.task.work) == ids.filter(id => id % gap == 0)
+  line.raise(Set.of(ids.filter(id => id % gap == 0).reversed().map(id => TaskId(id))), :high, 0)
+  expect line.lanes[1].waiters.map(waiter => waiter.work) == ids.filter(id => id % gap == 0)
   expect line.lanes[0].waiters.map(waiter => waiter.work) == ids.filter(id => id % gap != 0)
   expect line.lanes[0].midway_count == ids.count(id => id % gap != 0 and id % 3 == 0)
 }
@@ -67,6 +66,7 @@ test "the index forgets tasks that have left" {
   for id in 1..100 {
     kind = Kind { name: "b" }
     line.push(Task { id: TaskId(id), kind, urgency: :low, own_urgency: :low, work: "b" }, 0)
-    expect line.take_below(:high, [TaskId(id)]).size == 1 and line.turns.size <= 5
+    line.raise(Set.of([TaskId(id)]), :high, 0)
+    expect line.pop(1).id == TaskId(id) and line.turns.size <= 5
   }
 }

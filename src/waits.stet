@@ -36,7 +36,7 @@ pub fn Waits.urgency_for(self, id: TaskId, own_urgency: Urgency) -> Urgency {
 
 // Blocks a new task until these unfinished ones are done, and lends its urgency down their chains.
 // Returns the tasks at the ends that it reached, which aren't blocked, for the caller to raise.
-pub fn Waits.block(edit self, take blocked: Blocked<Work>, awaited: [TaskId]) -> List<TaskId> {
+pub fn Waits.block(edit self, take blocked: Blocked<Work>, awaited: [TaskId]) -> Set<TaskId> {
   id = blocked.task.id
   urgency = blocked.task.urgency
   _ = @blocked.put(id, blocked)
@@ -89,11 +89,11 @@ pub fn Waits.remove(edit self, ids: [TaskId]) {
 // Works out the urgency of each of these tasks again, and if it has changed, of those that it waits
 // for. Returns the tasks that it reached that aren't blocked. In one call, urgencies only rise or
 // only fall, so none changes more than twice.
-fn Waits.settle(edit self, take pending: List<TaskId>) -> List<TaskId> {
-  var reached = List<TaskId>()
+fn Waits.settle(edit self, take pending: List<TaskId>) -> Set<TaskId> {
+  var reached = Set<TaskId>()
   while pending.pop() is some(id) {
     blocked = @blocked.get(id) else {
-      reached.push(id)
+      reached.add(id)
       continue
     }
 
