@@ -9,6 +9,7 @@ part terms
 
 import ./src/choice { choose }
 import ./src/frame { Frame }
+import ./src/held { Held }
 import ./src/id_set { IdSet }
 import ./src/kinds { Estimates }
 import ./src/line {
@@ -74,12 +75,10 @@ type Running { task: TaskId, kind: Kind, urgency: Urgency, own_urgency: Urgency,
 // `Work` is the caller's own description of what a task still has to do.
 pub type Queue<Work: Owned> {
   line: Line<Work>,
-  // Work for the next frame, which joins the line when this one ends.
-  held: List<Task<Work>> = [],
+  held: Held<Work>,
   waits: Waits<Work>,
-  // These say where a task is without a search.
+  // This says whether a task is in the queue without a search.
   unfinished_ids: IdSet,
-  held_ids: IdSet,
   estimates: Estimates,
   patience: Patience,
   // The urgency of the last overdue task that was forced through.
@@ -122,9 +121,9 @@ pub fn Queue.new(patience: Patience = Patience {}) -> Queue<Work> {
 
   Queue {
     line: Line.new(),
+    held: Held.new(),
     waits: Waits.new(),
     unfinished_ids: IdSet.new(),
-    held_ids: IdSet.new(),
     estimates: Estimates.new(),
     patience,
   }
@@ -132,7 +131,7 @@ pub fn Queue.new(patience: Patience = Patience {}) -> Queue<Work> {
 
 // Returns how many tasks aren't done yet, including those that are running or blocked.
 pub fn Queue.task_count(self) -> Int {
-  @line.task_count() + @held.size + @waits.task_count() + Int(@running is not none)
+  @line.task_count() + @held.tasks.size + @waits.task_count() + Int(@running is not none)
 }
 
 // Returns where a task is now. The queue doesn't remember how one left.
@@ -140,7 +139,7 @@ pub fn Queue.status(self, id: TaskId) -> Status {
   if not @unfinished_ids.has(id) { return :not_in_queue }
   if @running?.task == id { return :running }
   if @waits.is_blocked(id) { return :blocked }
-  if @held_ids.has(id) { :held } else { :in_line }
+  if @held.has(id) { :held } else { :in_line }
 }
 
 // Returns how long the next step of this kind is expected to take.
@@ -193,14 +192,12 @@ pub fn Queue.add_for_next_frame(
     line: @line,
     held: @held,
     unfinished_ids: @unfinished_ids,
-    held_ids: @held_ids,
     tasks_added: @tasks_added,
   })
 
   if @frame is none { return @add(work, kind, urgency) }
   id = @new_id()
   @unfinished_ids.add(id)
-  @held_ids.add(id)
   @held.push(Task { id, kind, urgency, own_urgency: urgency, work })
   id
 }
@@ -278,28 +275,20 @@ pub fn Queue.cancel_where(edit self, matches: pure fn(TaskId, Work) -> Bool) -> 
     @line.has(place) == ((old @line).has(place) and not matches(place.task.id, place.task.work))
   }
 
-  claim identical(@held, (old @held).filter(task => not matches(task.id, task.work)))
+  claim identical(@held.tasks, (old @held.tasks).filter(task => not matches(task.id, task.work)))
   claim identical(self, Queue {
     ..old self,
     line: @line,
     held: @held,
     waits: @waits,
     unfinished_ids: @unfinished_ids,
-    held_ids: @held_ids,
   })
 
   claim result == (old self).task_count() - @task_count()
 
   count_before = @task_count()
   var canceled = @line.remove_where(matches)
-  canceled.append(@held.filter_map(task => if matches(task.id, task.work) {
-    task.id
-  } else {
-    none
-  }))
-
-  @held.retain(task => not matches(task.id, task.work))
-  for id in canceled { @held_ids.remove(id) }
+  canceled.append(@held.remove_where(matches))
   canceled.append(@waits.ids_where(matches))
   drop_with_waiters(canceled, edit @waits, edit @unfinished_ids)
   count_before - @task_count()
@@ -545,7 +534,6 @@ pub fn Queue.finish_step(edit self, took: Duration, take outcome: Outcome<Work>)
         if freed.first_frame <= @frames_begun {
           line_up(take freed.task, edit @line, @waits, @frames_begun)
         } else {
-          @held_ids.add(freed.task.id)
           @held.push(take freed.task)
         }
       }
@@ -554,10 +542,7 @@ pub fn Queue.finish_step(edit self, took: Duration, take outcome: Outcome<Work>)
       rest = Task { id, kind, urgency, own_urgency, last_step: start, is_midway: true, work }
       line_up(rest, edit @line, @waits, @frames_begun)
     }
-    :next_frame(work) => {
-      @held_ids.add(id)
-      @held.push(Task { id, kind, urgency, own_urgency, last_step: start, work })
-    }
+    :next_frame(work) => @held.push(Task { id, kind, urgency, own_urgency, last_step: start, work })
     :give_up => drop_with_waiters([id], edit @waits, edit @unfinished_ids)
   }
 }
@@ -583,15 +568,9 @@ pub fn Queue.lower_time_left(edit self, time_left: Duration) fails Misuse {
 pub fn Queue.end_frame(edit self) -> Report fails Misuse {
   claim fails == (old @frame is none or old @running is not none)
   claim every id: TaskId { @has(id) == (old self).has(id) }
-  claim if succeeds { @frame is none and @held.is_empty() } else { identical(self, old self) }
-  claim if succeeds { @has_lined_up(old @held, old self) }
-  claim identical(self, Queue {
-    ..old self,
-    line: @line,
-    held: @held,
-    held_ids: @held_ids,
-    frame: @frame,
-  })
+  claim if succeeds { @frame is none and @held.tasks.is_empty() } else { identical(self, old self) }
+  claim if succeeds { @has_lined_up(old @held.tasks, old self) }
+  claim identical(self, Queue { ..old self, line: @line, held: @held, frame: @frame })
 
   claim if succeeds { result.overruns == (old self).overruns() }
   claim if succeeds {
@@ -600,8 +579,7 @@ pub fn Queue.end_frame(edit self) -> Report fails Misuse {
 
   if @running is not none { fail :step_not_finished }
   frame = @frame.take() else fail :no_frame
-  released = replace(edit @held, [])
-  @held_ids.clear()
+  released = @held.take_all()
   spec all_released = released
   for at, task in take released {
     invariant @line.has_added(

@@ -3,17 +3,14 @@
 part of interframe
 
 spec fn Queue.copies(self, id: TaskId) -> Int {
-  @line.copies(id)
-    + @held.count(task => task.id == id)
-    + Int(@is_running(id))
-    + Int(@waits.is_blocked(id))
+  @line.copies(id) + @held.copies(id) + Int(@is_running(id)) + Int(@waits.is_blocked(id))
 }
 
 pub spec fn Queue.has(self, id: TaskId) -> Bool { @copies(id) > 0 }
 
 internal spec fn Queue.is_waiting(self, place: Place<Work>) -> Bool { @line.has(place) }
 
-pub spec fn Queue.is_held(self, id: TaskId) -> Bool { @held.count(task => task.id == id) > 0 }
+pub spec fn Queue.is_held(self, id: TaskId) -> Bool { @held.copies(id) > 0 }
 
 pub spec fn Queue.is_running(self, id: TaskId) -> Bool { @running?.task == id }
 
@@ -29,7 +26,7 @@ internal spec fn Queue.next_turn(self) -> Int { @line.next_turn }
 internal spec fn Queue.is_behind(self, id: TaskId, turn: Int) -> Bool {
   Int(id) < @tasks_added
     and (if @running is some(ran) and ran.task == id { ran.start.next_turn > turn } else { true })
-    and (every task in @held {
+    and (every task in @held.tasks {
       if task.id == id { task.has_run_since(turn) }
     })
     and every place: Place<Work> {
@@ -50,7 +47,7 @@ spec fn Queue.has_lined_up(self, tasks: [Task<Work>], before: Queue<Work>) -> Bo
 
 spec fn Queue.has_queued(self, task: Task<Work>, before: Queue<Work>, is_held: Bool) -> Bool {
   if is_held {
-    identical(@held, before.held + [task]) and identical(@line, before.line)
+    identical(@held.tasks, before.held.tasks + [task]) and identical(@line, before.line)
   } else {
     identical(@held, before.held) and @has_lined_up([task], before)
   }
