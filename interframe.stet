@@ -17,7 +17,7 @@ import ./src/line {
 }
 import ./src/overdue { find_overdue, has_waited_too_long, is_served_before, urgencies_before }
 import ./src/report { explains_debt }
-import ./src/waits { Blocked, Waits }
+import ./src/waits { Blocked, Waits, held_in, is_oldest_first }
 
 pub type Access = kinds.Access
 pub type Cause = report.Cause
@@ -97,6 +97,13 @@ pub type Queue<Work: Owned> {
   claim @line.is_in_order_at(@frames_begun)
   // No task is in two places, and an id isn't in use before it's given out.
   claim every id: TaskId { @copies(id) <= Int(Int(id) < @tasks_added) }
+  claim every id: TaskId { @unfinished_ids.has(id) == @has(id) }
+  claim @waits.is_settled() and @awaits_only_unfinished_tasks()
+  // A task in line is at least as urgent as it was added, and as each task that waits for it.
+  claim @is_line_urgent_enough()
+  // A blocked task keeps its work, and only `finish_step` ends a wait without dropping the waiter.
+  claim every pub method { @has_kept_blocked_tasks(old self) }
+  claim every pub method except [finish_step] { @has_kept_waits(old self) }
   // Only a new frame makes a wait longer, and nothing changes how long is too long.
   claim every pub method except [begin_frame] { @frames_begun == old @frames_begun }
   claim every pub method { @patience == old @patience }
@@ -110,6 +117,9 @@ pub type Queue<Work: Owned> {
   }
   // No task gets in line ahead of an equally urgent one.
   claim every pub method { @has_set_no_task_back(old self) }
+  claim every pub method { @has_kept_tasks_behind(old self) }
+  // Work for the next frame stays that until this one ends, whether or not it's freed meanwhile.
+  claim every pub method except [end_frame] { @has_kept_work_for_next_frame(old self) }
   // Only starting a write shuts out a frame's reads.
   claim every pub method except [next_step] {
     if @is_done_reading() { (old self).is_done_reading() }
@@ -136,6 +146,11 @@ pub fn Queue.task_count(self) -> Int {
 
 // Returns where a task is now. The queue doesn't remember how one left.
 pub fn Queue.status(self, id: TaskId) -> Status {
+  claim (result == :not_in_queue) == not @has(id)
+  claim (result == :running) == @is_running(id)
+  claim (result == :blocked) == @is_blocked(id)
+  claim (result == :held) == @is_held(id)
+
   if not @unfinished_ids.has(id) { return :not_in_queue }
   if @running?.task == id { return :running }
   if @waits.is_blocked(id) { return :blocked }
@@ -207,12 +222,33 @@ pub fn Queue.add_for_next_frame(
 // canceled or gave up.
 pub fn Queue.add_after(
   edit self,
-  waits_for: [TaskId],
+  ids: [TaskId],
   take work: Work,
   take kind: Kind,
   urgency: Urgency = :normal,
 ) -> ignorable TaskId fails Misuse {
-  awaited = @unfinished_among(waits_for)
+  claim fails == any id in ids { Int(id) < 0 or Int(id) >= old @tasks_added }
+  claim if fails { identical(self, old self) }
+  claim if succeeds { @has_added_after(ids, result, old self) }
+  claim if succeeds {
+    task = Task { id: result, kind: old kind, urgency, own_urgency: urgency, work: old work }
+    if @is_blocked(result) {
+      @has_blocked(Blocked { task, first_frame: @frames_begun }, old self)
+    } else {
+      @has_queued(task, old self, is_held: false)
+    }
+  }
+
+  claim identical(self, Queue {
+    ..old self,
+    line: @line,
+    held: @held,
+    waits: @waits,
+    unfinished_ids: @unfinished_ids,
+    tasks_added: @tasks_added,
+  })
+
+  awaited = @unfinished_among(ids)
   if awaited.is_empty() { return @add(work, kind, urgency) }
   @add_blocked(awaited, work, kind, urgency, first_frame: @frames_begun)
 }
@@ -220,17 +256,43 @@ pub fn Queue.add_after(
 // The same, but the task won't run in the frame that's under way, even if it's freed in it.
 pub fn Queue.add_for_next_frame_after(
   edit self,
-  waits_for: [TaskId],
+  ids: [TaskId],
   take work: Work,
   take kind: Kind,
   urgency: Urgency = :normal,
 ) -> ignorable TaskId fails Misuse {
-  awaited = @unfinished_among(waits_for)
+  claim fails == any id in ids { Int(id) < 0 or Int(id) >= old @tasks_added }
+  claim if fails { identical(self, old self) }
+  claim if succeeds { @has_added_after(ids, result, old self) }
+  claim if succeeds {
+    task = Task { id: result, kind: old kind, urgency, own_urgency: urgency, work: old work }
+    if @is_blocked(result) {
+      @has_blocked(Blocked { task, first_frame: @frames_begun + 1 }, old self)
+    } else {
+      @has_queued(task, old self, is_held: @frame is not none)
+    }
+  }
+
+  claim identical(self, Queue {
+    ..old self,
+    line: @line,
+    held: @held,
+    waits: @waits,
+    unfinished_ids: @unfinished_ids,
+    tasks_added: @tasks_added,
+  })
+
+  awaited = @unfinished_among(ids)
   if awaited.is_empty() { return @add_for_next_frame(work, kind, urgency) }
   @add_blocked(awaited, work, kind, urgency, first_frame: @frames_begun + 1)
 }
 
 fn Queue.unfinished_among(self, ids: [TaskId]) -> List<TaskId> fails Misuse {
+  claim fails == any id in ids { Int(id) < 0 or Int(id) >= @tasks_added }
+  claim if succeeds {
+    every id: TaskId { result.has(id) == (ids.has(id) and @has(id)) }
+  }
+
   if not ids.all(id => 0 <= Int(id) < @tasks_added) { fail :unknown_task }
   ids.filter(id => @unfinished_ids.has(id))
 }
@@ -243,10 +305,51 @@ fn Queue.add_blocked(
   urgency: Urgency,
   first_frame: Int,
 ) -> TaskId {
+  proved require awaited.size > 0 and every id in awaited { @has(id) }
+
+  claim @has_added_after(awaited, result, old self)
+  claim @has_blocked(
+    Blocked {
+      task: Task { id: result, kind: old kind, urgency, own_urgency: urgency, work: old work },
+      first_frame,
+    },
+    old self,
+  )
+  claim @has_kept_tasks_behind(old self) and @has_kept_work_for_next_frame(old self)
+  claim @has_set_no_task_back(old self)
+    and @has_kept_waits(old self)
+    and @has_kept_blocked_tasks(old self)
+  claim identical(self, Queue {
+    ..old self,
+    line: @line,
+    waits: @waits,
+    unfinished_ids: @unfinished_ids,
+    tasks_added: @tasks_added,
+  })
+
   id = @new_id()
   @unfinished_ids.add(id)
   task = Task { id, kind, urgency, own_urgency: urgency, work }
   borrowers = @waits.block(Blocked { task, first_frame }, awaited)
+  prove every place: Place<Work> {
+    if @line.has(place) {
+      not @waits.is_blocked(place.task.id)
+        and not (old @waits).urgency_for(place.task).is_above(place.task.urgency)
+    }
+  } by {
+    counted_tasks_have_places(@line)
+  }
+
+  prove every place: Place<Work> {
+    if @line.has(place) {
+      place.is_raised_by(borrowers, urgency)
+          == @waits.lent_to(place.task.id).is_above(place.task.urgency)
+        and not @waits.urgency_for(place.task).is_above(
+          if place.is_raised_by(borrowers, urgency) { urgency } else { place.task.urgency }
+        )
+    }
+  }
+
   @line.raise(borrowers, urgency, @frames_begun)
   id
 }
@@ -258,7 +361,7 @@ fn line_up<Work: Owned>(
   waits: Waits<Work>,
   frame_number: Int,
 ) {
-  task.urgency = waits.urgency_for(task.id, task.own_urgency)
+  task.urgency = waits.urgency_for(task)
   line.push(task, frame_number)
 }
 
@@ -270,12 +373,22 @@ fn Queue.new_id(edit self) -> TaskId {
 // Drops the tasks that match and all that wait for them, and returns how many there were. It looks
 // at every task but a running one, which is dropped by finishing its step with `:give_up`.
 pub fn Queue.cancel_where(edit self, matches: pure fn(TaskId, Work) -> Bool) -> ignorable Int {
-  // Just the tasks that match are dropped, and the others keep their places.
+  // Of the tasks that aren't blocked, just those that match are dropped, and the others keep their
+  // places.
   claim every place: Place<Work> {
     @line.has(place) == ((old @line).has(place) and not matches(place.task.id, place.task.work))
   }
 
   claim identical(@held.tasks, (old @held.tasks).filter(task => not matches(task.id, task.work)))
+
+  // A blocked task is dropped just if it matches, or if one that it waits for is dropped.
+  claim every id: TaskId {
+    @is_blocked(id)
+      == ((old @waits).as_added(id) is some(blocked)
+        and not matches(id, blocked.task.work)
+        and not @has_lost_an_awaited_task(id, old self))
+  }
+
   claim identical(self, Queue {
     ..old self,
     line: @line,
@@ -290,7 +403,19 @@ pub fn Queue.cancel_where(edit self, matches: pure fn(TaskId, Work) -> Bool) -> 
   var canceled = @line.remove_where(matches)
   canceled.append(@held.remove_where(matches))
   canceled.append(@waits.ids_where(matches))
+  prove every id: TaskId {
+    canceled.has(id)
+      == (@line.copies(id) < (old @line).copies(id)
+        or @held.copies(id) < (old @held).copies(id)
+        or ((old @waits).as_added(id) is some(blocked) and matches(id, blocked.task.work)))
+  }
+
+  spec matched = canceled
   drop_with_waiters(canceled, edit @waits, edit @unfinished_ids)
+  prove every id: TaskId {
+    @has(id) == ((old self).has(id) and not @waits.has_dropped(id, matched, old @waits))
+  }
+
   count_before - @task_count()
 }
 
@@ -299,9 +424,46 @@ fn drop_with_waiters<Work: Owned>(
   edit waits: Waits<Work>,
   edit unfinished_ids: IdSet,
 ) {
+  proved require waits.is_settled()
+
+  claim waits.is_settled()
+  claim every id: TaskId {
+    unfinished_ids.has(id)
+      == ((old unfinished_ids).has(id) and not waits.has_dropped(id, old ids, old waits))
+  }
+
+  claim every id: TaskId {
+    waits.has_dropped(id, old ids, old waits)
+      == ((old ids).has(id) or any other: TaskId {
+        (old waits).waits_for(id, other) and waits.has_dropped(other, old ids, old waits)
+      })
+  }
+
+  claim every id: TaskId {
+    identical(
+      waits.as_added(id),
+      if waits.has_dropped(id, old ids, old waits) { none } else { (old waits).as_added(id) },
+    )
+  }
+
+  claim every waiter: TaskId {
+    every other: TaskId {
+      waits.waits_for(waiter, other)
+        == ((old waits).waits_for(waiter, other) and waits.is_blocked(waiter))
+    }
+  }
+
+  claim every id: TaskId { not waits.lent_to(id).is_above((old waits).lent_to(id)) }
+
   ids.append(waits.all_waiting_for(ids))
   waits.remove(ids)
-  for id in ids { unfinished_ids.remove(id) }
+  for at, id in ids {
+    invariant every each: TaskId {
+      unfinished_ids.has(each) == ((old unfinished_ids).has(each) and not ids[..at].has(each))
+    }
+
+    unfinished_ids.remove(id)
+  }
 }
 
 // Begins a frame that has this much time for steps, which is negative if it's already late.
@@ -377,7 +539,10 @@ pub fn Queue.next_step(edit self) -> Step<Work>? fails Misuse {
   }
 
   claim if succeeds and result is some(step) {
-    (old self).has(step.task) and not (old self).is_held(step.task) and @is_running(step.task)
+    (old self).has(step.task)
+      and not (old self).is_held(step.task)
+      and not (old self).is_blocked(step.task)
+      and @is_running(step.task)
   }
 
   claim if succeeds and result is some(step) {
@@ -492,49 +657,76 @@ pub fn Queue.finish_step(edit self, took: Duration, take outcome: Outcome<Work>)
     )
   }
 
-  // What's left of the task keeps its id, kind and own urgency, and is midway just after `:more`.
-  claim if succeeds and old @running is some(ran) {
-    match old outcome {
-      :done => if (old @waits).task_count() == 0 {
-        identical(@line, old @line) and identical(@held, old @held)
-      }
-      :more(work) => @has_queued(ran.rest(work, is_midway: true), old self, is_held: false)
-      :next_frame(work) => @has_queued(ran.rest(work, is_midway: false), old self, is_held: true)
-      :give_up => identical(@line, old @line) and identical(@held, old @held)
-    }
-  }
-
-  // Unless the step gives up, only a task that's done leaves the queue.
-  claim every id: TaskId {
-    if old outcome is not :give_up {
-      @has(id)
-        == ((old self).has(id)
-          and not (succeeds and (old self).is_running(id) and old outcome is :done))
-    }
-  }
-
+  claim if succeeds and old @running is some(ran) { @has_followed(old outcome, ran, old self) }
+  claim if succeeds { @has_lost_just_what_ended(old outcome, old self) }
+  claim if old outcome is not :done { @has_kept_waits(old self) }
   claim if succeeds and old outcome is :next_frame(_) and old @running is some(ran) {
     @is_held(ran.task)
   }
 
+  claim @put_off_in == old @put_off_in
+    and @last_served == old @last_served
+    and @is_done_forcing() == (old self).is_done_forcing()
+
   edit frame = @frame else fail :no_frame
   if took < 0s { fail :negative_time }
-  Running { task: id, kind, urgency, own_urgency, start } = @running.take() else fail :no_step
+  running = @running else fail :no_step
+  kind = running.kind
 
-  step = TimedStep { task: id, kind, predicted: @estimates.predict(kind), took }
+  step = TimedStep { task: running.task, kind, predicted: @estimates.predict(kind), took }
 
   // A kind that doesn't fit is only timed when it's forced, so its slow times would last too long.
   was_forced_but_fit = took <= frame.time_left < step.predicted
   frame.finish_step(step, was_guess: not @estimates.has_timed(kind))
   @estimates.learn(kind, took, starts_over: was_forced_but_fit)
+  @follow(outcome)
+}
+
+// Sends the running task, and those that wait for it, where its step's outcome says.
+fn Queue.follow(edit self, take outcome: Outcome<Work>) {
+  proved require @running is not none
+
+  claim old @running is some(ran) and @has_followed(old outcome, ran, old self)
+  claim @has_lost_just_what_ended(old outcome, old self)
+  claim if old outcome is not :done { @has_kept_waits(old self) }
+  claim @has_kept_blocked_tasks(old self) and @has_kept_work_for_next_frame(old self)
+  claim @has_set_no_task_back(old self) and @has_kept_tasks_behind(old self)
+  claim identical(self, Queue {
+    ..old self,
+    line: @line,
+    held: @held,
+    waits: @waits,
+    unfinished_ids: @unfinished_ids,
+    running: none,
+  })
+
+  Running { task: id, kind, urgency, own_urgency, start } =
+    @running.take() else panic("a step is running")
   match take outcome {
     :done => {
       @unfinished_ids.remove(id)
-      for freed in take @waits.finish(id) {
-        if freed.first_frame <= @frames_begun {
-          line_up(take freed.task, edit @line, @waits, @frames_begun)
-        } else {
-          @held.push(take freed.task)
+      freed = @waits.finish(id)
+      spec all_freed = freed
+      prove every task in held_in(@frames_begun, freed) { (old self).is_blocked(task.id) }
+      prove every task in @waits.joining_in(@frames_begun, freed) { (old self).is_blocked(task.id) }
+      release(freed, edit @line, edit @held, @waits, @frames_begun)
+      prove every other: TaskId {
+        if (old self).is_blocked(other) and not @is_blocked(other) {
+          any each in all_freed { each.task.id == other }
+        }
+      }
+
+      prove every other: TaskId {
+        if (old self).is_for_next_frame(other) { @is_for_next_frame(other) }
+      }
+
+      prove every task in @held.tasks {
+        (old self).is_blocked(task.id) or any other in old @held.tasks { identical(other, task) }
+      }
+
+      prove every place: Place<Work> {
+        if @is_waiting(place) {
+          (old self).is_waiting(place) or (old self).is_blocked(place.task.id)
         }
       }
     }
@@ -544,6 +736,63 @@ pub fn Queue.finish_step(edit self, took: Duration, take outcome: Outcome<Work>)
     }
     :next_frame(work) => @held.push(Task { id, kind, urgency, own_urgency, last_step: start, work })
     :give_up => drop_with_waiters([id], edit @waits, edit @unfinished_ids)
+  }
+}
+
+// Puts tasks that are no longer blocked in line, or holds those that are for the next frame.
+fn release<Work: Owned>(
+  take freed: List<Blocked<Work>>,
+  edit line: Line<Work>,
+  edit held: Held<Work>,
+  waits: Waits<Work>,
+  frame_number: Int,
+) {
+  spec all = old freed
+
+  claim line.has_added(waits.joining_in(frame_number, all), old line, frame_number)
+  claim identical(held.tasks, (old held).tasks + held_in(frame_number, all))
+  claim every id: TaskId {
+    line.copies(id) + held.copies(id)
+      == (old line).copies(id) + (old held).copies(id) + all.count(each => each.task.id == id)
+  }
+
+  claim every each in all {
+    if each.first_frame > frame_number { held.copies(each.task.id) > 0 }
+  }
+
+  claim every id: TaskId { held.copies(id) >= (old held).copies(id) }
+  claim every place: Place<Work> {
+    if (old line).has(place) {
+      line.peers_ahead_of(place) <= (old line).peers_ahead_of(place)
+    }
+  }
+
+  for at, blocked in take freed {
+    invariant line.has_added(waits.joining_in(frame_number, all[..at]), old line, frame_number)
+    invariant identical(held.tasks, (old held).tasks + held_in(frame_number, all[..at]))
+    invariant every id: TaskId {
+      line.copies(id) + held.copies(id)
+        == (old line).copies(id)
+          + (old held).copies(id)
+          + all[..at].count(each => each.task.id == id)
+    }
+
+    invariant every each in all[..at] {
+      if each.first_frame > frame_number { held.copies(each.task.id) > 0 }
+    }
+
+    invariant every id: TaskId { held.copies(id) >= (old held).copies(id) }
+    invariant every place: Place<Work> {
+      if (old line).has(place) {
+        line.peers_ahead_of(place) <= (old line).peers_ahead_of(place)
+      }
+    }
+
+    if blocked.first_frame <= frame_number {
+      line_up(take blocked.task, edit line, waits, frame_number)
+    } else {
+      held.push(take blocked.task)
+    }
   }
 }
 
@@ -583,7 +832,7 @@ pub fn Queue.end_frame(edit self) -> Report fails Misuse {
   spec all_released = released
   for at, task in take released {
     invariant @line.has_added(
-      all_released[..at].map(each => @waits.lent_to(each)),
+      all_released[..at].map(each => @waits.as_joining(each)),
       old @line,
       @frames_begun,
     )

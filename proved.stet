@@ -4,6 +4,7 @@ import ./interframe { Kind, Outcome, Queue, Step, TaskId, TimedStep, Urgency }
 import ./src/line { Place }
 
 pub data NewTask { work: Int, kind: Kind, urgency: Urgency }
+pub data NewWaiter { ids: List<TaskId>, task: NewTask }
 pub data Finish { took: Duration, outcome: Outcome<Int> }
 
 // Every call that can change a queue, apart from `end_frame`. So a list of these is anything that
@@ -11,6 +12,8 @@ pub data Finish { took: Duration, outcome: Outcome<Int> }
 pub type Call =
   | add(NewTask)
   | add_for_next_frame(NewTask)
+  | add_after(NewWaiter)
+  | add_for_next_frame_after(NewWaiter)
   // No two tasks have the same id, so a list of ids can stand for any test that a caller passes.
   | cancel(List<TaskId>)
   | begin_frame(Duration)
@@ -23,9 +26,25 @@ pub type Event = call(Call) | end_frame
 
 // Makes a call, and returns the step that it started, if any.
 fn make(edit queue: Queue<Int>, call: Call) -> Step<Int>? {
+  claim if result is some(step) {
+    (old queue).has(step.task)
+      and not (old queue).is_held(step.task)
+      and not (old queue).is_blocked(step.task)
+  }
+
+  claim queue.has_kept_tasks_behind(old queue)
+
   match call {
     :add(task) => queue.add(task.work, task.kind, task.urgency)
     :add_for_next_frame(task) => queue.add_for_next_frame(task.work, task.kind, task.urgency)
+    :add_after(NewWaiter { ids, task }) => {
+      _ = queue.add_after(ids, task.work, task.kind, task.urgency) catch _ { return none }
+    }
+    :add_for_next_frame_after(NewWaiter { ids, task }) => {
+      _ = queue.add_for_next_frame_after(ids, task.work, task.kind, task.urgency) catch _ {
+        return none
+      }
+    }
     :cancel(canceled) => queue.cancel_where((id, _) => canceled.has(id))
     :begin_frame(time_left) => queue.begin_frame(time_left) catch _ {}
     :next_step => return queue.next_step() catch _ { none }
@@ -37,6 +56,14 @@ fn make(edit queue: Queue<Int>, call: Call) -> Step<Int>? {
 }
 
 fn play(edit queue: Queue<Int>, event: Event) -> Step<Int>? {
+  claim if result is some(step) {
+    (old queue).has(step.task)
+      and not (old queue).is_held(step.task)
+      and not (old queue).is_blocked(step.task)
+  }
+
+  claim queue.has_kept_tasks_behind(old queue)
+
   if event is :call(call) { return make(edit queue, call) }
   _ = queue.end_frame() catch _ { return none }
   none
@@ -72,14 +99,15 @@ pub fn starts_no_read_after_a_write(edit queue: Queue<Int>, calls: [Call]) -> Bo
   true
 }
 
-// `add_for_next_frame` and `finish_step` claim that work for the next frame is held.
+// `add_for_next_frame` and `finish_step` claim that work for the next frame is held, and
+// `add_for_next_frame_after` that it's either held or blocked with a later first frame.
 pub fn never_starts_held_work(edit queue: Queue<Int>, held: TaskId, calls: [Call]) -> Bool {
-  proved require queue.is_held(held)
+  proved require queue.is_for_next_frame(held)
 
   claim result
 
   for call in calls {
-    invariant queue.is_held(held) or queue.is_gone(held)
+    invariant queue.is_for_next_frame(held) or queue.is_gone(held)
 
     if make(edit queue, call)?.task == held { return false }
   }
@@ -109,6 +137,53 @@ pub fn never_starts_finished_work(
   }
 
   true
+}
+
+// A task doesn't start until one that it waits for has had a step that ended with `:done`. So if
+// that one is dropped, it never starts. `add_after` claims which tasks a new one waits for.
+pub fn never_starts_before_its_wait_ends(
+  edit queue: Queue<Int>,
+  waiter: TaskId,
+  awaited: TaskId,
+  events: [Event],
+) -> Bool {
+  proved require queue.waits_for(waiter, awaited)
+
+  claim result
+
+  for event in events {
+    invariant queue.waits_for(waiter, awaited) or queue.is_gone(waiter)
+
+    if event is :call(:finish_step(finish))
+        and finish.outcome is :done
+        and finish.took >= 0s
+        and queue.status(awaited) == :running {
+      return true
+    }
+
+    if play(edit queue, event)?.task == waiter { return false }
+  }
+
+  true
+}
+
+// A task in line is at least as urgent as any that waits for it, through however many others.
+pub proof fn is_as_urgent_as_its_waiters(queue: Queue<Int>, chain: [TaskId], place: Place<Int>) {
+  require chain.size >= 2 and queue.has_chain(chain)
+  require queue.is_waiting(place) and place.task.id == chain[chain.size - 1]
+
+  claim queue.own_urgency_of(chain[0]) is some(urgency) and Int(place.task.urgency) <= Int(urgency)
+
+  interframe.urgency_is_lent_down_a_chain(queue, chain)
+}
+
+// A blocked task always waits for an earlier one that's still in the queue. So its waits lead to a
+// task that's running, held or in line, and never round in a circle or to one that has gone.
+pub proof fn is_never_blocked_for_nothing(queue: Queue<Int>, id: TaskId) {
+  claim queue.is_blocked(id) == any other: TaskId { queue.waits_for(id, other) }
+  claim every other: TaskId {
+    if queue.waits_for(id, other) { queue.has(other) and Int(other) < Int(id) }
+  }
 }
 
 // A step that ends past the deadline is blamed in the terms in which it was handed out, whatever is
@@ -198,7 +273,12 @@ pub fn holds_reads_back(
 
 pub fn cancels_just_these(edit queue: Queue<Int>, canceled: [TaskId]) {
   claim every id: TaskId {
-    queue.has(id) == ((old queue).has(id) and (queue.is_running(id) or not canceled.has(id)))
+    queue.has(id)
+      == ((old queue).has(id)
+        and (queue.is_running(id) or not canceled.has(id))
+        and every other: TaskId {
+          if (old queue).waits_for(id, other) { queue.has(other) }
+        })
   }
 
   proof interframe.tasks_in_line_have_places(queue)

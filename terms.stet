@@ -14,6 +14,26 @@ pub spec fn Queue.is_held(self, id: TaskId) -> Bool { @held.copies(id) > 0 }
 
 pub spec fn Queue.is_running(self, id: TaskId) -> Bool { @running?.task == id }
 
+pub spec fn Queue.is_blocked(self, id: TaskId) -> Bool { @waits.is_blocked(id) }
+
+// Whether `waiter` named `other`, and is still waiting for it.
+pub spec fn Queue.waits_for(self, waiter: TaskId, other: TaskId) -> Bool {
+  @waits.waits_for(waiter, other)
+}
+
+// Whether this task is held, or would be if it were freed now.
+internal spec fn Queue.is_for_next_frame(self, id: TaskId) -> Bool {
+  @is_held(id)
+    or (@frame is not none
+      and @waits.as_added(id) is some(blocked)
+      and blocked.first_frame > @frames_begun)
+}
+
+// The urgency that a blocked task was added with.
+internal spec fn Queue.own_urgency_of(self, id: TaskId) -> Urgency? {
+  @waits.as_added(id)?.task.own_urgency
+}
+
 internal spec fn Queue.running_kind(self) -> Kind? { @running?.kind }
 
 internal spec fn Queue.running_urgency(self) -> Urgency? { @running?.urgency }
@@ -24,7 +44,10 @@ internal spec fn Queue.next_turn(self) -> Int { @line.next_turn }
 
 // Whether a task, wherever it is now, comes after this turn, and has had a step since it was given.
 internal spec fn Queue.is_behind(self, id: TaskId, turn: Int) -> Bool {
+  opaque
+
   Int(id) < @tasks_added
+    and not @is_blocked(id)
     and (if @running is some(ran) and ran.task == id { ran.start.next_turn > turn } else { true })
     and (every task in @held.tasks {
       if task.id == id { task.has_run_since(turn) }
@@ -36,13 +59,27 @@ internal spec fn Queue.is_behind(self, id: TaskId, turn: Int) -> Bool {
     }
 }
 
-// Whether this task was added, and has since been done or canceled.
+internal spec fn Queue.has_kept_tasks_behind(self, before: Queue<Work>) -> Bool {
+  every id: TaskId {
+    every turn: Int {
+      if turn < before.next_turn() and before.is_behind(id, turn) { @is_behind(id, turn) }
+    }
+  }
+}
+
+internal spec fn Queue.has_kept_work_for_next_frame(self, before: Queue<Work>) -> Bool {
+  every id: TaskId {
+    if before.is_for_next_frame(id) { @is_for_next_frame(id) or @is_gone(id) }
+  }
+}
+
+// Whether this task was added, and has since been done or dropped.
 pub spec fn Queue.is_gone(self, id: TaskId) -> Bool { Int(id) < @tasks_added and not @has(id) }
 
 // Whether these tasks have joined the back of the line, with what's lent to them and with their
 // waits counted from the latest frame, and the others have kept their places.
 spec fn Queue.has_lined_up(self, tasks: [Task<Work>], before: Queue<Work>) -> Bool {
-  @line.has_added(tasks.map(task => @waits.lent_to(task)), before.line, @frames_begun)
+  @line.has_added(tasks.map(task => @waits.as_joining(task)), before.line, @frames_begun)
 }
 
 spec fn Queue.has_queued(self, task: Task<Work>, before: Queue<Work>, is_held: Bool) -> Bool {
@@ -51,6 +88,128 @@ spec fn Queue.has_queued(self, task: Task<Work>, before: Queue<Work>, is_held: B
   } else {
     identical(@held, before.held) and @has_lined_up([task], before)
   }
+}
+
+spec fn Queue.awaits_only_unfinished_tasks(self) -> Bool {
+  opaque
+
+  every waiter: TaskId {
+    every other: TaskId {
+      if @waits_for(waiter, other) { @unfinished_ids.has(other) }
+    }
+  }
+}
+
+spec fn Queue.is_line_urgent_enough(self) -> Bool {
+  opaque
+
+  every place: Place<Work> {
+    if @is_waiting(place) {
+      not @waits.urgency_for(place.task).is_above(place.task.urgency)
+    }
+  }
+}
+
+// Whether each task that's blocked is either new, or the same as it was.
+spec fn Queue.has_kept_blocked_tasks(self, before: Queue<Work>) -> Bool {
+  opaque
+
+  every id: TaskId {
+    if @is_blocked(id) and Int(id) < before.tasks_added {
+      identical(@waits.as_added(id), before.waits.as_added(id))
+    }
+  }
+}
+
+// Whether each earlier task that's still in the queue waits for just what it did.
+internal spec fn Queue.has_kept_waits(self, before: Queue<Work>) -> Bool {
+  every waiter: TaskId {
+    every other: TaskId {
+      if before.has(waiter) and @has(waiter) {
+        @waits_for(waiter, other) == before.waits_for(waiter, other)
+      }
+    }
+  }
+}
+
+spec fn Queue.has_lost_an_awaited_task(self, id: TaskId, before: Queue<Work>) -> Bool {
+  any other: TaskId { before.waits_for(id, other) and not @has(other) }
+}
+
+// Whether there's one new task, which waits for just those of `ids` that were in the queue.
+spec fn Queue.has_added_after(self, ids: [TaskId], added: TaskId, before: Queue<Work>) -> Bool {
+  Int(added) == before.tasks_added and @tasks_added == before.tasks_added + 1 and every id: TaskId {
+    @has(id) == (before.has(id) or id == added)
+      and @waits_for(added, id) == (ids.has(id) and before.has(id))
+  }
+}
+
+// Whether this task is blocked, and just those in line that are now lent more than they had are
+// raised. They're at the back with new waits, and are otherwise as they were.
+spec fn Queue.has_blocked(self, blocked: Blocked<Work>, before: Queue<Work>) -> Bool {
+  urgency = blocked.task.urgency
+  identical(@waits.as_added(blocked.task.id), some(blocked))
+    and identical(@held, before.held)
+    and @next_turn() >= before.next_turn()
+    and every place: Place<Work> {
+      if place.turn < before.next_turn() {
+        @is_waiting(place)
+          == (before.is_waiting(place)
+            and not @waits.lent_to(place.task.id).is_above(place.task.urgency))
+      } else if @is_waiting(place) {
+        place.since == @frames_begun and any former: Place<Work> {
+          before.is_waiting(former)
+            and urgency.is_above(former.task.urgency)
+            and identical(place.task, Task { ..former.task, urgency })
+        }
+      }
+    }
+}
+
+// Whether the task that ran has gone where its outcome says. What's left of it keeps its id, kind
+// and own urgency, and is midway just after `:more`.
+spec fn Queue.has_followed(
+  self,
+  outcome: Outcome<Work>,
+  ran: Running,
+  before: Queue<Work>,
+) -> Bool {
+  match outcome {
+    :done => @has_freed_waiters_of(ran.task, before)
+    :more(work) => @has_queued(ran.rest(work, is_midway: true), before, is_held: false)
+    :next_frame(work) => @has_queued(ran.rest(work, is_midway: false), before, is_held: true)
+    :give_up => identical(@line, before.line) and identical(@held, before.held)
+  }
+}
+
+// Whether a task has left the queue just if it's done or gave up, or waited for one that was
+// dropped.
+spec fn Queue.has_lost_just_what_ended(self, outcome: Outcome<Work>, before: Queue<Work>) -> Bool {
+  every id: TaskId {
+    has_ended = match outcome {
+      :done => before.is_running(id)
+      :give_up => before.is_running(id) or @has_lost_an_awaited_task(id, before)
+      :more(_) | :next_frame(_) => false
+    }
+
+    @has(id) == (before.has(id) and not has_ended)
+  }
+}
+
+// Whether the waits for this task have ended, and the tasks that had no others have joined the line
+// or the held work, oldest first.
+spec fn Queue.has_freed_waiters_of(self, done: TaskId, before: Queue<Work>) -> Bool {
+  (every waiter: TaskId {
+    every other: TaskId {
+      @waits_for(waiter, other) == (before.waits_for(waiter, other) and other != done)
+    }
+  })
+    and any freed: List<Blocked<Work>> {
+      @waits.has_freed(freed, before.waits)
+        and is_oldest_first(freed)
+        and @line.has_added(@waits.joining_in(@frames_begun, freed), before.line, @frames_begun)
+        and identical(@held.tasks, before.held.tasks + held_in(@frames_begun, freed))
+    }
 }
 
 spec fn Queue.has_started(self, step: Step<Work>, place: Place<Work>, before: Queue<Work>) -> Bool {
@@ -186,9 +345,26 @@ pub spec fn Queue.is_done_reading(self) -> Bool { @frame is some(frame) and fram
 
 internal proof fn tasks_in_line_have_places<Work: Owned>(queue: Queue<Work>) {
   claim every id: TaskId {
-    (queue.has(id) and not queue.is_held(id) and not queue.is_running(id))
+    (queue.has(id)
+        and not queue.is_held(id)
+        and not queue.is_running(id)
+        and not queue.is_blocked(id))
       == any place: Place<Work> { queue.is_waiting(place) and place.task.id == id }
   }
 
   counted_tasks_have_places(queue.line)
+}
+
+// Whether each task of this chain waits for the next.
+internal spec fn Queue.has_chain(self, chain: [TaskId]) -> Bool {
+  every at in 1..chain.size { @waits_for(chain[at - 1], chain[at]) }
+}
+
+internal proof fn urgency_is_lent_down_a_chain<Work: Owned>(queue: Queue<Work>, chain: [TaskId]) {
+  require chain.size >= 2 and queue.has_chain(chain)
+
+  claim queue.own_urgency_of(chain[0]) is some(urgency)
+    and not urgency.is_above(queue.waits.lent_to(chain[chain.size - 1]))
+
+  if chain.size > 2 { urgency_is_lent_down_a_chain(queue, chain[..chain.size - 1]) }
 }

@@ -9,6 +9,10 @@ pub type Urgency = high | normal | low
 
 pub fn Urgency.is_above(self, other: Urgency) -> Bool { Int(self) < Int(other) }
 
+pub fn Urgency.at_least(self, other: Urgency) -> Urgency {
+  if other.is_above(self) { other } else { self }
+}
+
 // A pass over a lane costs about as much as moving each of its tasks this many times.
 const moves_per_pass = 4
 
@@ -402,11 +406,15 @@ fn Lane.extract_where(edit self, matches: pure fn(Waiter<Work>) -> Bool) -> List
       @copies(id) + taken.count(each => each.id == id) == (old self).copies(id)
     }
 
+    invariant @waiters.items().count(each => each.is_midway) + taken.count(each => each.is_midway)
+      == all.count(each => each.is_midway)
+
     waiter = @waiters.pop_front() else panic("there's a task for each pass")
     if matches(waiter) { taken.push(waiter) } else { @waiters.push_back(waiter) }
   }
 
   @midway_count -= taken.count(waiter => waiter.is_midway)
+  proof filtering_keeps_the_rest(old self, self, each => not matches(each))
   taken
 }
 
@@ -625,6 +633,18 @@ pub proof fn counted_tasks_have_places<Work: Owned>(line: Line<Work>) {
   prove every lane in line.lanes {
     every waiter in lane.waiters { line.has(lane.place_of(waiter)) }
   }
+}
+
+proof fn filtering_keeps_the_rest<Work: Owned>(
+  before: Lane<Work>,
+  lane: Lane<Work>,
+  keeps: fn(Waiter<Work>) -> Bool,
+) {
+  require lane.kind == before.kind and lane.urgency == before.urgency
+  require identical(lane.waiters.items(), before.waiters.items().filter(keeps))
+  require if before.is_counted() { lane.is_counted() }
+
+  claim lane.is_part_of(before)
 }
 
 // If no task is in line twice, each id has just one turn.
