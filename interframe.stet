@@ -664,6 +664,7 @@ pub fn Queue.finish_step(edit self, took: Duration, take outcome: Outcome<Work>)
     @is_held(ran.task)
   }
 
+  claim if succeeds { @frame is not none and @running is none }
   claim @put_off_in == old @put_off_in
     and @last_served == old @last_served
     and @is_done_forcing() == (old self).is_done_forcing()

@@ -33,6 +33,7 @@ fn make(edit queue: Queue<Int>, call: Call) -> Step<Int>? {
   }
 
   claim queue.has_kept_tasks_behind(old queue)
+  claim if call is not :next_step { queue.has_served_nothing(old queue) }
 
   match call {
     :add(task) => queue.add(task.work, task.kind, task.urgency)
@@ -63,6 +64,7 @@ fn play(edit queue: Queue<Int>, event: Event) -> Step<Int>? {
   }
 
   claim queue.has_kept_tasks_behind(old queue)
+  claim if event is not :call(:next_step) { queue.has_served_nothing(old queue) }
 
   if event is :call(call) { return make(edit queue, call) }
   _ = queue.end_frame() catch _ { return none }
@@ -200,14 +202,25 @@ pub fn blames_the_step_that_overran(edit queue: Queue<Int>, calls: [Call], finis
     if call is not :finish_step(_) { _ = make(edit queue, call) }
   }
 
+  spec time_left = queue.time_left()
   queue.finish_step(finish.took, finish.outcome) catch _ { return finish.took < 0s }
   report = queue.end_frame() catch _ { return false }
+  prove report.time_left == time_left - finish.took
 
   // A debt stops growing at the least Duration, which is some 36,000 years.
   is_at_limit = report.time_left - 1us == report.time_left
   if finish.took == 0s or report.time_left >= 0s or is_at_limit { return true }
 
   ran = TimedStep { task: step.task, kind: step.kind, predicted: step.predicted, took: finish.took }
+  prove report.overruns.last() is some(last)
+    and last.excess == min(time_left, 0s) - report.time_left
+  prove report.overruns.last() is some(last)
+    and if ran.predicted > time_left {
+      last.cause == :forced(ran)
+    } else {
+      last.cause == :underestimated(ran) or last.cause == :wrong_guess(ran)
+    }
+
   overrun = report.overruns.last() else return false
   overrun.excess == min(finish.took, -report.time_left) and match overrun.cause {
     :forced(blamed) => blamed == ran and step.is_forced

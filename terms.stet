@@ -286,6 +286,21 @@ spec fn Queue.has_set_no_task_back(self, before: Queue<Work>) -> Bool {
   }
 }
 
+// Whether no overdue task has been served or put off, and none has lost ground.
+internal spec fn Queue.has_served_nothing(self, before: Queue<Work>) -> Bool {
+  @put_off_in == before.put_off_in
+    and @last_served == before.last_served
+    and @patience == before.patience
+    and @frames_begun >= before.frames_begun
+    and @next_turn() >= before.next_turn()
+    and ((before.has_faced_overdue() and @frames_begun == before.frames_begun)
+      or not @has_faced_overdue())
+    and @has_set_no_task_back(before)
+    and every place: Place<Work> {
+      if @is_waiting(place) and place.turn < before.next_turn() { before.is_waiting(place) }
+    }
+}
+
 // The most tasks that can be forced through before this one, once it's overdue.
 internal spec fn Queue.served_before(self, place: Place<Work>) -> Int {
   3 * @peers_ahead_of(place) + urgencies_before(place.task.urgency, @last_served)
