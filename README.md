@@ -100,9 +100,10 @@ the photo above had failed to decode before it scrolled into view, `show` would 
 whole chain at once, or keep your own note of what has failed. `status` can't tell you how a task
 left.
 
-Adding, raising and running 100,000 tasks that wait takes under half a second. Raising one task
-moves those of its kind between it and the nearer end of the line, which in the middle of 100,000
-takes about 0.2 ms. So to hurry thousands, have one task wait for them all.
+Adding, raising and running 100,000 tasks that wait takes under a second. Raising one task moves
+those of its kind between it and the nearer end of the line, which in the middle of 100,000 takes
+about half a millisecond. So to hurry thousands, have one task wait for them all. The first raise
+also indexes the line, which for 100,000 tasks takes about 5 ms.
 
 ## How it chooses
 - **Predictions.** A step is expected to take as long as the second slowest of its kind's last
@@ -148,7 +149,8 @@ in a frame that has started a write.
 - **Predictions.** A kind's is its first guess, then its only time, and then the second slowest of
   its last eight. Its times are counted from its latest forced step that took no more than the time
   that was left, and nothing else makes it forget one early.
-- **The next frame.** Work that's queued for it doesn't start before this frame ends.
+- **The next frame.** Work that's queued for it doesn't start before this frame ends, even if it was
+  blocked and is freed in this one.
 - **Reads and writes.** No read starts after a write in the same frame.
 - **Order.** No task starts while one that can start is more urgent, or is as urgent and joined the
   line earlier. There are two exceptions. The frame's overdue task may pass more urgent ones. A read
@@ -159,24 +161,36 @@ in a frame that has started a write.
   frame's overdue task, no read starts while a more urgent task is midway and can start.
 - **Turns.** While a task waits, over any number of frames, an equally urgent one gets no second
   step at a moment when the first can start.
-- **Waits.** A wait is counted from when the task joined the line, which for work that's held is
-  the end of its frame. Until it starts or is canceled, a task keeps its wait, turn, kind, urgency
-  and work, and stays midway if it was.
-- **No starvation.** Say that a task joins the line behind n equally urgent ones. Once it's overdue,
-  it misses at most 3n + 2 frames in which you go on until `next_step` returns none. However early
-  you end them, it misses at most 6n + 5 in which you call `next_step` at all.
-- **No loss.** A task leaves the queue only by being done, or by matching in `cancel_where`, which
-  drops every task that matches and isn't running. One that has left never runs again.
+- **Waits.** A wait is counted from when the task joined the line or was raised, which for work
+  that's held is the end of its frame. Until it starts, is canceled or is raised, a task keeps its
+  wait, turn, kind, urgency and work, and stays midway if it was.
+- **No starvation.** Say that a task joins the line, or is raised, behind n equally urgent ones.
+  Once it's overdue, it misses at most 3n + 2 frames in which you go on until `next_step` returns
+  none. However early you end them, it misses at most 6n + 5 in which you call `next_step` at all.
+  If it's raised, the count starts again, as it does for turns.
+- **Blocked tasks.** A new task waits for just those that it named and that are still in the queue.
+  It doesn't start until each of them is done, and never starts if one is dropped. When the last is
+  done, it joins the back of the line or of the held work, and tasks that are freed together go in
+  the order that they were added. A blocked task always waits for an earlier one that's still in
+  the queue, so its waits lead to a task that isn't blocked.
+- **Lending.** A task in line is at least as urgent as every task that waits for it, directly or
+  through others. It joins the line with the highest of those urgencies and its own. It's raised
+  just if a new task lends it more than it has, and then goes to the back and keeps all but its
+  urgency, turn and wait.
+- **No loss.** A task leaves the queue just if it's done, it gives up, it matches in `cancel_where`
+  and isn't running, or one that it waits for is dropped. One that has left never runs again.
+- **Status.** `status` says where a task really is.
 - **Overruns.** A report's time left is what the frame began with, less the times that you reported,
   and if it's negative, the overruns add up to it exactly. Each is blamed on the call that spent its
   time. A step is `:forced` just if it was handed out as forced, and otherwise a `:wrong_guess` just
   if its kind had never been timed.
-- **Refusals.** A call is refused only if it's out of order or `took` is negative, and then changes
-  nothing in the queue.
+- **Refusals.** A call is refused only if it's out of order, `took` is negative, or it waits for an
+  id that hasn't been given out, and then changes nothing in the queue.
 
 ### Where the proofs stop
 - They're about calls that return. That none panics or runs forever isn't proved.
-- They're for work that's an `Int` or the demo's `Job`, though the queue never looks inside it.
+- They're for work that's an `Int` or one of the types in demo/ and test/, though the queue never
+  looks inside it.
 - They all hold for a caller that cancels. `cancel_where` is proved for the closures that this
   package passes it, and one of those matches any list of ids. No two tasks share an id, so that
   covers every set of tasks that your closure could pick.
@@ -188,12 +202,15 @@ in a frame that has started a write.
   much time it's given.
 - The numbers of steps in the table on choosing urgencies.
 - That an overdue write does wait for its frame's reads and more urgent work.
+- The order of tasks that are raised together.
 - The numbers that `task_count` and `cancel_where` return, a report's `frame` and `step_count`,
   which `Misuse` a refusal gives, the defaults, and the wording of the messages that tests cover.
-- That a million tasks can be run, and many canceled, without looking at each one for every step.
+- That a million tasks can be run, and many canceled, without looking at each one for every step,
+  and that 100,000 in a chain, waiting for one or awaited by one can be added, raised, run or
+  dropped within seconds.
 
 Besides examples, there are long random sessions. tests/rules.tests watches them from the caller's
 side for a broken rule, and tests/model.tests compares each step with what a plain list would give.
 
 ## What's checked at run time
-The overflow of counters, some indexes, and that a `first_guess` isn't negative.
+The overflow of counters, some indexes and lookups by id, and that a `first_guess` isn't negative.

@@ -10,6 +10,8 @@ pub type Urgency = high | normal | low
 pub fn Urgency.is_above(self, other: Urgency) -> Bool { Int(self) < Int(other) }
 
 pub fn Urgency.at_least(self, other: Urgency) -> Urgency {
+  claim Int(result) == min(Int(self), Int(other))
+
   if other.is_above(self) { other } else { self }
 }
 
