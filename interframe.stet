@@ -769,8 +769,6 @@ fn release<Work: Owned>(
   }
 
   for at, blocked in take freed {
-    invariant line.has_added(waits.joining_in(frame_number, all[..at]), old line, frame_number)
-    invariant identical(held.tasks, (old held).tasks + held_in(frame_number, all[..at]))
     invariant every id: TaskId {
       line.copies(id) + held.copies(id)
         == (old line).copies(id)
@@ -780,13 +778,6 @@ fn release<Work: Owned>(
 
     invariant every each in all[..at] {
       if each.first_frame > frame_number { held.copies(each.task.id) > 0 }
-    }
-
-    invariant every id: TaskId { held.copies(id) >= (old held).copies(id) }
-    invariant every place: Place<Work> {
-      if (old line).has(place) {
-        line.peers_ahead_of(place) <= (old line).peers_ahead_of(place)
-      }
     }
 
     if blocked.first_frame <= frame_number {

@@ -130,8 +130,6 @@ pub fn never_starts_finished_work(
     invariant queue.is_gone(gone)
 
     for call in calls {
-      invariant queue.is_gone(gone)
-
       if make(edit queue, call)?.task == gone { return false }
     }
 
@@ -205,6 +203,8 @@ pub fn blames_the_step_that_overran(edit queue: Queue<Int>, calls: [Call], finis
   spec time_left = queue.time_left()
   queue.finish_step(finish.took, finish.outcome) catch _ { return finish.took < 0s }
   report = queue.end_frame() catch _ { return false }
+
+  // The step's time is the last that the frame spent.
   prove report.time_left == time_left - finish.took
 
   // A debt stops growing at the least Duration, which is some 36,000 years.
@@ -212,8 +212,12 @@ pub fn blames_the_step_that_overran(edit queue: Queue<Int>, calls: [Call], finis
   if finish.took == 0s or report.time_left >= 0s or is_at_limit { return true }
 
   ran = TimedStep { task: step.task, kind: step.kind, predicted: step.predicted, took: finish.took }
+
+  // So the last overrun has the excess that it caused.
   prove report.overruns.last() is some(last)
     and last.excess == min(time_left, 0s) - report.time_left
+
+  // And that overrun names it.
   prove report.overruns.last() is some(last)
     and if ran.predicted > time_left {
       last.cause == :forced(ran)
@@ -317,10 +321,26 @@ pub fn takes_turns(
     invariant is_fair and waiting.turn < queue.next_turn()
     invariant if has_rival_run { queue.is_behind(rival, waiting.turn) }
 
+    spec before = queue
     spec did_fit = queue.fits(waiting)
     step = play(edit queue, event) else continue
     if step.task != rival { continue }
     proof interframe.tasks_in_line_have_places(queue)
+
+    // A rival that has had a step is behind the waiting task, and can't pass it even as a read.
+    prove every place: Place<Int> {
+      if has_rival_run and before.is_waiting(place) and place.task.id == rival {
+        place.turn > waiting.turn and place.task.has_run_since(waiting.turn)
+      }
+    }
+
+    // The step that has just started is from such a place.
+    prove any place: Place<Int> {
+      before.is_waiting(place)
+        and not queue.is_waiting(place)
+        and place.task.id == rival
+        and queue.running_urgency() == place.task.urgency
+    }
 
     spec is_out_of_turn =
       has_rival_run and did_fit and queue.running_urgency() == waiting.task.urgency

@@ -34,7 +34,6 @@ pub fn Held.remove_where(edit self, matches: pure fn(TaskId, Work) -> Bool) -> L
   spec all = @tasks
   var removed = List<TaskId>()
   for at, task in take @take_all() {
-    invariant identical(@tasks, all[..at].filter(each => not matches(each.id, each.work)))
     invariant every id: TaskId {
       @copies(id) + removed.count(each => each == id) == all[..at].count(each => each.id == id)
     }

@@ -381,10 +381,6 @@ fn Lane.remove_where(edit self, matches: pure fn(TaskId, Work) -> Bool) -> List<
   }
 
   removed = @extract_where(waiter => matches(waiter.id, waiter.work))
-  prove every id: TaskId {
-    removed.map(waiter => waiter.id).count(each => each == id)
-      == removed.count(waiter => waiter.id == id)
-  }
 
   removed.map(waiter => waiter.id)
 }
@@ -677,14 +673,6 @@ proof fn ids_tell_turns<Work: Owned>(line: Line<Work>) {
 
   prove every lane in line.lanes {
     every waiter in lane.waiters { lane.copies(waiter.id) > 0 }
-  }
-
-  prove every lane in line.lanes {
-    every i, waiter in lane.waiters {
-      every j, other in lane.waiters {
-        if waiter.id == other.id { i == j }
-      }
-    }
   }
 }
 

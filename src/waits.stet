@@ -98,7 +98,6 @@ pub fn Waits.block(edit self, take blocked: Blocked<Work>, awaited: [TaskId]) ->
   urgency = blocked.task.urgency
   _ = @blocked.put(id, blocked)
   for at, other in awaited {
-    invariant @is_filed()
     invariant every waiter: TaskId {
       every each: TaskId {
         @waits_for(waiter, each)
@@ -273,8 +272,6 @@ pub fn Waits.remove(edit self, ids: [TaskId]) {
           == ((old self).waits_for(waiter, other) and not ids[..at].has(waiter))
       }
     }
-
-    invariant every each: TaskId { not @lent_to(each).is_above((old self).lent_to(each)) }
 
     if not @is_blocked(id) { continue }
     borrowers.append(@awaited.members(id))
