@@ -1,9 +1,14 @@
 # Notes
 
 ## Open questions about the spec
-- **Where does work for the next frame stand if it's freed in the frame in which it was added?** We
-  take it that it goes behind the work that's held by then, as a freed task goes to the back of the
-  line. The alternative is that it goes ahead of held work that was added after it.
+- **May a task starve if its urgency keeps changing?** Each move starts its wait again, so a loop
+  that lowers every photo and then raises those on screen would keep a slow one from ever being
+  overdue. That breaks rule 5, so we keep the rule: once a task has lost its wait in 100 frames with
+  no step between, it isn't moved down until it has had one. The number is ours. The alternative is
+  to move it every time, and to give rule 5 an exception.
+- **If a blocked task is lowered, does one in line that it lent to fall at once?** We take it that
+  it falls back when it next joins the line, as it does if the lender is dropped. So it has one more
+  step at the old urgency. The alternative is to move it down at once.
 
 ### Decided by the owner
 - A group is one frame's reads or writes, and a frame has no second group of reads. It isn't a
@@ -20,6 +25,8 @@
   overdue write of 2 ms, a read may pass again until 4 ms are left.
 - A read whose steps are all reported as 0 may keep passing. If it's endless, the write that it
   passes waits until the caller uses `lower_time_left` or `end_frame`.
+- Work for the next frame that's freed in the frame in which it was added goes behind the work
+  that's held by then.
 
 ## Rules that must always hold
 1. A step that isn't expected to fit never starts, unless its task is overdue, and a frame starts
@@ -38,7 +45,10 @@
 10. A task never starts until every task that it waits for is done, and never starts if one of them
     is dropped. One that had already left the queue when it was named is no wait at all.
 11. A task in line is at least as urgent as every task that waits for it, directly or through
-    others, and never loses urgency while it's in line.
+    others. While it's in line, it only loses urgency if I set that task's own.
+12. Changing an urgency never drops a task, frees a blocked one, or lets work for the next frame run
+    in this one.
+13. Setting the urgency that I last gave a task changes nothing.
 
 ## Other rules that a user would notice
 - A step that's predicted to take exactly the time left fits.
@@ -73,6 +83,14 @@
   together keep the order in which they stood, more urgent first.
 - A task that's running, held or blocked takes what's lent to it at the moment when it joins the
   line, so a lender that has been dropped by then counts for nothing.
+- The urgency that I set is the task's own. One in line then has the higher of that and what's lent
+  to it now, and if that's the one that it had, it keeps its place and its wait.
+- The urgency that a task was added with counts as the first that I gave it.
+- A blocked task lends its new urgency at once.
+- A held task keeps its place among the held work when its urgency is set.
+- A task loses its wait if it's raised or lowered in line, and a frame has begun since that wait
+  started. After 100 of those with no step between, it can still be raised, but a lower urgency only
+  takes effect when it next joins the line.
 - A step that gives up is spent, learned and blamed like any other.
 - Canceling can't drop a running task, so the tasks that wait for it stay unless they match too.
 - A negative id is one that the queue hasn't given out.
