@@ -64,7 +64,7 @@ Misuse is Shown {
       :no_step => "no step is running: call next_step first"
       :step_not_finished => "a step is still running: call finish_step first"
       :negative_time => "a step can't take a negative time"
-      :unknown_task => "a task can only wait for ids that this queue has given out"
+      :unknown_task => "this queue hasn't given out that task's id"
     }
   }
 }
@@ -293,9 +293,11 @@ fn Queue.unfinished_among(self, ids: [TaskId]) -> List<TaskId> fails Misuse {
     every id: TaskId { result.has(id) == (ids.has(id) and @has(id)) }
   }
 
-  if not ids.all(id => 0 <= Int(id) < @tasks_added) { fail :unknown_task }
+  if not ids.all(id => @has_given_out(id)) { fail :unknown_task }
   ids.filter(id => @unfinished_ids.has(id))
 }
+
+fn Queue.has_given_out(self, id: TaskId) -> Bool { 0 <= Int(id) < @tasks_added }
 
 fn Queue.add_blocked(
   edit self,
@@ -368,6 +370,25 @@ fn line_up<Work: Owned>(
 fn Queue.new_id(edit self) -> TaskId {
   @tasks_added += 1
   TaskId(@tasks_added - 1)
+}
+
+// Sets a task's own urgency, at any time, and returns whether it's still in the queue. It keeps any
+// higher one that's lent to it. If it's in line and its urgency changes, it goes to the back and
+// its wait starts again. Setting the urgency that it was last given changes nothing.
+pub fn Queue.set_urgency(edit self, id: TaskId, urgency: Urgency) -> ignorable Bool fails Misuse {
+  if not @has_given_out(id) { fail :unknown_task }
+  match @status(id) {
+    :not_in_queue => return false
+    :running => if edit @running is some(running) { running.own_urgency = urgency }
+    :held => @held.set_own_urgency(id, urgency)
+    :in_line => @line.set_own_urgency(id, urgency, @waits.lent_to(id), @frames_begun)
+    :blocked => {
+      borrowers = @waits.set_own_urgency(id, urgency)
+      @line.raise(borrowers, urgency, @frames_begun)
+    }
+  }
+
+  true
 }
 
 // Drops the tasks that match and all that wait for them, and returns how many there were. It looks

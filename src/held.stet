@@ -1,7 +1,7 @@
 // Work for the next frame, which joins the line when this one ends.
 
 import ./id_set { IdSet }
-import ./line { Task, TaskId }
+import ./line { Task, TaskId, Urgency }
 
 pub type Held<Work: Owned> { pub readonly tasks: List<Task<Work>>, ids: IdSet }
   claim every id: TaskId { @ids.has(id) == (@copies(id) > 0) }
@@ -22,6 +22,11 @@ pub fn Held.take_all(edit self) -> List<Task<Work>> {
 
   @ids.clear()
   @tasks.take()
+}
+
+pub fn Held.set_own_urgency(edit self, id: TaskId, own_urgency: Urgency) {
+  at = @tasks.find_where(task => task.id == id) else panic("the task is held")
+  @tasks[at].own_urgency = own_urgency
 }
 
 // Drops the tasks that match, and returns their ids.

@@ -140,10 +140,15 @@ pub fn Line.pop(edit self, at: Int) -> Task<Work> {
     @copies(other) == (old self).copies(other) - Int(other == result.id)
   }
 
-  edit lane = @lanes[at]
-  Place { task, .. } = lane.remove(0)
-  if lane.waiters.is_empty() { _ = @lanes.swap_remove(at) }
+  Place { task, .. } = @remove(at, 0)
   task
+}
+
+fn Line.remove(edit self, lane_at: Int, at: Int) -> Place<Work> {
+  edit lane = @lanes[lane_at]
+  place = lane.remove(at)
+  if lane.waiters.is_empty() { _ = @lanes.swap_remove(lane_at) }
+  place
 }
 
 fn Lane.remove(edit self, at: Int) -> Place<Work> {
@@ -207,10 +212,44 @@ pub fn Line.raise(edit self, ids: Set<TaskId>, urgency: Urgency, frame_number: I
       if (old self).has(other) { @peers_ahead_of(other) <= (old self).peers_ahead_of(other) }
     }
 
-    var task = take place.task
-    task.urgency = urgency
-    @push(task, frame_number)
+    @push(place.into_moved(urgency), frame_number)
   }
+}
+
+// Returns a task that has been taken out of line, as it goes back in with another urgency.
+fn Place.into_moved(take self, urgency: Urgency) -> Task<Work> {
+  var task = take @task
+  task.urgency = urgency
+  task
+}
+
+// Sets the own urgency of a task that's in line. If that and what's lent to it now come to another
+// urgency than it has, it moves to the back of that one's line.
+pub fn Line.set_own_urgency(
+  edit self,
+  id: TaskId,
+  own_urgency: Urgency,
+  lent: Urgency,
+  frame_number: Int,
+) {
+  @update_index()
+  (lane_at, at) = @position_of(id) else panic("the task is in line")
+  if @lanes[lane_at].waiters[at].own_urgency == own_urgency { return }
+  @lanes[lane_at].waiters[at].own_urgency = own_urgency
+
+  urgency = own_urgency.at_least(lent)
+  if urgency == @lanes[lane_at].urgency { return }
+  place = @remove(lane_at, at)
+  @push(place.into_moved(urgency), frame_number)
+}
+
+// Returns the position of a task's lane, and its position in that lane.
+fn Line.position_of(self, id: TaskId) -> (Int, Int)? {
+  for lane_at, lane in @lanes {
+    if lane.position_of(id, @turns) is some(at) { return (lane_at, at) }
+  }
+
+  none
 }
 
 fn Line.update_index(edit self) {

@@ -155,6 +155,19 @@ fn Waits.lend(edit self, take pending: List<TaskId>, urgency: Urgency) -> Set<Ta
   reached
 }
 
+// Sets a blocked task's own urgency, and passes the change down its chains. If it now lends more,
+// this returns the tasks at the ends that it reached, for the caller to raise.
+pub fn Waits.set_own_urgency(edit self, id: TaskId, own_urgency: Urgency) -> Set<TaskId> {
+  @blocked[id].task.own_urgency = own_urgency
+  if not own_urgency.is_above(@blocked[id].task.urgency) {
+    @fall_back([id])
+    return Set()
+  }
+
+  @set_urgency(id, own_urgency)
+  @lend(@awaited.members(id), own_urgency)
+}
+
 // Ends the waits for a task that's done, and returns the tasks that this frees, oldest first.
 pub fn Waits.finish(edit self, done: TaskId) -> List<Blocked<Work>> {
   proved require @is_settled() and not @is_blocked(done)
@@ -281,8 +294,8 @@ pub fn Waits.remove(edit self, ids: [TaskId]) {
   @fall_back(borrowers)
 }
 
-// Lowers those of these tasks that have lost a lender, and then those that they lent to. An urgency
-// can only fall twice, so this follows no wait more than twice.
+// Lowers those of these tasks that are more urgent than they should be, and then those that they
+// lent to. An urgency can only fall twice, so this follows no wait more than twice.
 fn Waits.fall_back(edit self, take pending: List<TaskId>) {
   proved require @is_falling_back(pending)
 

@@ -85,6 +85,69 @@ test "a chain falls back to what its other lenders lend" {
   expect run_steps(edit queue) == "a n a n b n c n"
 }
 
+test "a task can't be set below what's lent to it, and keeps its place and its wait" {
+  var queue = Queue<Job>.new()
+  a = add_job(edit queue, "a", 9ms, urgency: :high)
+  add_job(edit queue, "other", 9ms, urgency: :high)
+  b = add_job(edit queue, "b", 1ms, urgency: :low, after: [a])
+  add_job(edit queue, "c", 1ms, urgency: :high, after: [b])
+  expect run_frames(edit queue, 8ms, count: 2) == "|"
+  expect queue.set_urgency(a, :low)
+  expect run_frames(edit queue, 8ms) == "a"
+}
+
+test "a lowered task stops at what's lent to it, and has the rest when the lender has gone" {
+  var queue = Queue<Job>.new()
+  a = add_job(edit queue, "a", 1ms, steps: 2, urgency: :high)
+  add_job(edit queue, "n", 1ms, steps: 3)
+  b = add_job(edit queue, "b", 1ms, after: [a])
+  queue.set_urgency(a, :low)
+  queue.cancel_where((id, _) => id == b)
+  expect run_frames(edit queue, 8ms) == "n a n n a"
+}
+
+test "a blocked task that's set higher lends that down its chain at once" {
+  var queue = Queue<Job>.new()
+  a = add_job(edit queue, "a", 1ms, steps: 2, urgency: :low)
+  b = add_job(edit queue, "b", 1ms, urgency: :low, after: [a])
+  c = add_job(edit queue, "c", 1ms, urgency: :low, after: [b])
+  add_job(edit queue, "n", 1ms)
+  add_job(edit queue, "h", 1ms, urgency: :high)
+  expect queue.set_urgency(c, :high) and queue.status(c) == :blocked
+  expect run_frames(edit queue, 8ms) == "h a a b c n"
+}
+
+test "if a lender is set lower, the task in line falls back when it next joins" {
+  var queue = Queue<Job>.new()
+  a = add_job(edit queue, "a", 1ms, steps: 2, urgency: :low)
+  b = add_job(edit queue, "b", 1ms, urgency: :low, after: [a])
+  c = add_job(edit queue, "c", 1ms, urgency: :high, after: [b])
+  add_job(edit queue, "n", 1ms, steps: 2)
+  queue.set_urgency(c, :low)
+  expect run_frames(edit queue, 8ms) == "a n n a b c"
+}
+
+test "a blocked task that's set lower still passes on what's lent to it" {
+  var queue = Queue<Job>.new()
+  a = add_job(edit queue, "a", 1ms, steps: 2, urgency: :low)
+  b = add_job(edit queue, "b", 1ms, urgency: :high, after: [a])
+  add_job(edit queue, "c", 1ms, urgency: :high, after: [b])
+  add_job(edit queue, "n", 1ms)
+  queue.set_urgency(b, :low)
+  expect run_frames(edit queue, 8ms) == "a a b c n"
+}
+
+test "a task whose lender has gone only moves if it's given a new urgency" {
+  var queue = Queue<Job>.new()
+  a = add_job(edit queue, "a", 1ms, urgency: :low)
+  add_job(edit queue, "n", 1ms)
+  b = add_job(edit queue, "b", 1ms, urgency: :high, after: [a])
+  queue.cancel_where((id, _) => id == b)
+  is_new = each(false, true)
+  queue.set_urgency(a, if is_new { :normal } else { :low })
+  expect run_frames(edit queue, 8ms) == if is_new { "n a" } else { "a n" }
+}
+
 test "a running task takes what's lent to it when it joins the line, now or after this frame" {
   var queue = Queue<Job>.new()
   a = add_job(edit queue, "a", 1ms, urgency: :low)
