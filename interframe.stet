@@ -375,6 +375,9 @@ fn Queue.new_id(edit self) -> TaskId {
 // Sets a task's own urgency, at any time, and returns whether it's still in the queue. It keeps any
 // higher one that's lent to it. If it's in line and its urgency changes, it goes to the back and
 // its wait starts again. Setting the urgency that it was last given changes nothing.
+//
+// So that it can't starve, a task that has lost its wait in 100 frames isn't moved down again until
+// it has had a step.
 pub fn Queue.set_urgency(edit self, id: TaskId, urgency: Urgency) -> ignorable Bool fails Misuse {
   if not @has_given_out(id) { fail :unknown_task }
   match @status(id) {

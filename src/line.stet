@@ -18,6 +18,10 @@ pub fn Urgency.at_least(self, other: Urgency) -> Urgency {
 // A pass over a lane costs about as much as moving each of its tasks this many times.
 const moves_per_pass = 4
 
+// Moving a task starts its wait again, so one that kept moving would never be overdue. Once it has
+// lost this many waits with no step between, it isn't moved down until it has had one.
+pub const max_waits_lost = 100
+
 // A queue numbers its tasks from 0, in the order that they were added.
 pub type TaskId = distinct Int
 
@@ -33,6 +37,8 @@ pub data Task<Work: Owned> {
   last_step: StepStart? = none,
   // Whether its latest step ended with `:more`.
   is_midway: Bool = false,
+  // In how many frames it has lost its wait by being moved, since its last step.
+  waits_lost: u8 = 0,
   work: Work,
 }
 
@@ -45,6 +51,7 @@ pub data Waiter<Work: Owned> {
   own_urgency: Urgency,
   last_step: StepStart?,
   is_midway: Bool,
+  waits_lost: u8,
   work: Work,
 }
 
@@ -98,7 +105,7 @@ pub fn Line.push(edit self, take task: Task<Work>, frame_number: Int) {
     @copies(other) == (old self).copies(other) + Int(other == old task.id)
   }
 
-  Task { id, kind, urgency, own_urgency, last_step, is_midway, work } = take task
+  Task { id, kind, urgency, own_urgency, last_step, is_midway, waits_lost, work } = take task
   waiter = Waiter {
     id,
     turn: @next_turn,
@@ -106,6 +113,7 @@ pub fn Line.push(edit self, take task: Task<Work>, frame_number: Int) {
     own_urgency,
     last_step,
     is_midway,
+    waits_lost,
     work,
   }
 
@@ -164,8 +172,12 @@ fn Lane.remove(edit self, at: Int) -> Place<Work> {
 }
 
 fn Waiter.into_place(take self, take kind: Kind, urgency: Urgency) -> Place<Work> {
-  Waiter { id, turn, since, own_urgency, last_step, is_midway, work } = take self
-  Place { task: Task { id, kind, urgency, own_urgency, last_step, is_midway, work }, turn, since }
+  Waiter { id, turn, since, own_urgency, last_step, is_midway, waits_lost, work } = take self
+  Place {
+    task: Task { id, kind, urgency, own_urgency, last_step, is_midway, waits_lost, work },
+    turn,
+    since,
+  }
 }
 
 // Moves those of these tasks that are in line below this urgency to the back of its line.
@@ -212,14 +224,15 @@ pub fn Line.raise(edit self, ids: Set<TaskId>, urgency: Urgency, frame_number: I
       if (old self).has(other) { @peers_ahead_of(other) <= (old self).peers_ahead_of(other) }
     }
 
-    @push(place.into_moved(urgency), frame_number)
+    @push(place.into_moved(urgency, frame_number), frame_number)
   }
 }
 
 // Returns a task that has been taken out of line, as it goes back in with another urgency.
-fn Place.into_moved(take self, urgency: Urgency) -> Task<Work> {
+fn Place.into_moved(take self, urgency: Urgency, frame_number: Int) -> Task<Work> {
   var task = take @task
   task.urgency = urgency
+  if @since < frame_number and task.waits_lost < max_waits_lost { task.waits_lost += 1 }
   task
 }
 
@@ -234,13 +247,15 @@ pub fn Line.set_own_urgency(
 ) {
   @update_index()
   (lane_at, at) = @position_of(id) else panic("the task is in line")
-  if @lanes[lane_at].waiters[at].own_urgency == own_urgency { return }
-  @lanes[lane_at].waiters[at].own_urgency = own_urgency
+  edit lane = @lanes[lane_at]
+  if lane.waiters[at].own_urgency == own_urgency { return }
+  lane.waiters[at].own_urgency = own_urgency
 
-  urgency = own_urgency.at_least(lent)
-  if urgency == @lanes[lane_at].urgency { return }
+  var urgency = own_urgency.at_least(lent)
+  if lane.waiters[at].waits_lost >= max_waits_lost { urgency = urgency.at_least(lane.urgency) }
+  if urgency == lane.urgency { return }
   place = @remove(lane_at, at)
-  @push(place.into_moved(urgency), frame_number)
+  @push(place.into_moved(urgency, frame_number), frame_number)
 }
 
 // Returns the position of a task's lane, and its position in that lane.
@@ -538,8 +553,18 @@ pub spec fn Lane.first_place(self) -> Place<Work> {
 }
 
 spec fn Lane.place_of(self, waiter: Waiter<Work>) -> Place<Work> {
-  Waiter { id, turn, since, own_urgency, last_step, is_midway, work } = waiter
-  task = Task { id, kind: @kind, urgency: @urgency, own_urgency, last_step, is_midway, work }
+  Waiter { id, turn, since, own_urgency, last_step, is_midway, waits_lost, work } = waiter
+  task = Task {
+    id,
+    kind: @kind,
+    urgency: @urgency,
+    own_urgency,
+    last_step,
+    is_midway,
+    waits_lost,
+    work,
+  }
+
   Place { task, turn, since }
 }
 

@@ -139,3 +139,59 @@ test "the photo on screen is decoded in frame 2 if the others are lowered, and e
 
   expect frames == if are_lowered { 2 } else { 32 }
 }
+
+test "a task doesn't starve if it's lowered and raised again before every frame" {
+  var queue = Queue<Job>.new()
+  a = add_job(edit queue, "a", 9ms, urgency: :high)
+
+  // It loses its wait before frames 2 to 101, and is raised for the last time before frame 101.
+  for frame in 1..=103 {
+    queue.set_urgency(a, :low)
+    queue.set_urgency(a, :high)
+    expect forced_in_frame(edit queue) == if frame == 103 { a } else { none }
+  }
+}
+
+test "nor if it's a lender that keeps raising it" {
+  var queue = Queue<Job>.new()
+  a = add_job(edit queue, "a", 9ms, urgency: :low)
+  b = add_job(edit queue, "b", 1ms, urgency: :low, after: [a])
+  for frame in 1..=103 {
+    queue.set_urgency(b, :high)
+    queue.set_urgency(b, :low)
+    queue.set_urgency(a, :normal)
+    queue.set_urgency(a, :low)
+    expect forced_in_frame(edit queue) == if frame == 103 { a } else { none }
+  }
+}
+
+test "a task that can't be moved down has its new urgency after its step, and can be moved again" {
+  var queue = Queue<Job>.new()
+  a = add_job(edit queue, "a", 1ms, steps: 3, urgency: :high)
+  add_job(edit queue, "n", 1ms, steps: 3)
+  for _ in 0..100 {
+    _ = run_frames(edit queue, 0s, max_steps: 0)
+    queue.set_urgency(a, :low)
+    queue.set_urgency(a, :high)
+  }
+
+  queue.set_urgency(a, :low)
+  expect run_frames(edit queue, 3ms) == "n a n"
+  queue.set_urgency(a, :high)
+  queue.set_urgency(a, :low)
+  expect run_frames(edit queue, 8ms) == "n a a"
+}
+
+test "any number of changes between two frames only loses one wait" {
+  var queue = Queue<Job>.new()
+  a = add_job(edit queue, "a", 1ms)
+  add_job(edit queue, "b", 1ms)
+  expect run_frames(edit queue, 0s) == ""
+  for _ in 0..1000 {
+    queue.set_urgency(a, :high)
+    queue.set_urgency(a, :low)
+  }
+
+  add_job(edit queue, "c", 1ms)
+  expect run_frames(edit queue, 8ms) == "b c a"
+}
