@@ -7,7 +7,7 @@ import random
 data Listed {
   id: TaskId,
   kind: Kind,
-  // What it last joined the line with, or was raised to.
+  // What it last joined the line with, or was moved to.
   urgency: Urgency,
   own_urgency: Urgency,
   work: Int,
@@ -17,6 +17,8 @@ data Listed {
   is_early: Bool = false,
   // How many frames have begun since it joined the line.
   age: Int = 0,
+  // How many times it has been moved at an age above 0, since its last step.
+  waits_lost: Int = 0,
   // The tasks that have had steps since it joined the line.
   waited_for: List<TaskId> = [],
   latest_outcome: Outcome<Int>? = none,
@@ -76,11 +78,24 @@ fn Model.all_waiting_for(self, id: TaskId) -> List<Listed> {
   found
 }
 
-fn Model.join(edit self, task: Listed) {
+fn Model.urgency_for(self, task: Listed) -> Urgency {
   lenders = @all_waiting_for(task.id) + [task]
-  urgency = Urgency.all.first_where(urgency => lenders.any(each => each.own_urgency == urgency))
+  Urgency.all.first_where(urgency => lenders.any(each => each.own_urgency == urgency))
     else panic("a task has an urgency of its own")
-  @line.push(Listed { ..task, urgency, age: 0, waited_for: [] })
+}
+
+fn Model.join(edit self, task: Listed) {
+  @line.push(Listed { ..task, urgency: @urgency_for(task), age: 0, waited_for: [] })
+}
+
+fn Model.move(edit self, task: Listed) {
+  @line.retain(other => other.id != task.id)
+  @join(Listed { ..task, waits_lost: task.waits_lost + Int(task.age > 0) })
+}
+
+fn Model.raise_borrowers(edit self) {
+  raised = @line.filter(task => Int(@urgency_for(task)) < Int(task.urgency))
+  for task in raised.sorted_by(task => Int(task.urgency)) { @move(task) }
 }
 
 fn Model.hold_or_join(edit self, task: Listed) {
@@ -93,14 +108,20 @@ fn Model.add(edit self, take task: Listed) {
   if task.waits_for.is_empty() { return @hold_or_join(task) }
 
   @blocked.push(task)
-  raised = @line.filter(other => {
-    Int(task.urgency) < Int(other.urgency) and @all_waiting_for(other.id).has(task)
-  })
+  @raise_borrowers()
+}
 
-  @line.retain(other => not raised.has(other))
-  for other in raised.sorted_by(other => Int(other.urgency)) {
-    @line.push(Listed { ..other, urgency: task.urgency, age: 0, waited_for: [] })
+fn Model.set_urgency(edit self, id: TaskId, urgency: Urgency) {
+  if edit @running is some(task) and task.id == id { task.own_urgency = urgency }
+  if edit @held.first_where(task => task.id == id) is some(task) { task.own_urgency = urgency }
+  if edit @blocked.first_where(task => task.id == id) is some(task) { task.own_urgency = urgency }
+  if @line.find_where(task => task.id == id and task.own_urgency != urgency) is some(at) {
+    @line[at].own_urgency = urgency
+    task = @line[at]
+    if Int(@urgency_for(task)) > Int(task.urgency) and task.waits_lost < 100 { @move(task) }
   }
+
+  @raise_borrowers()
 }
 
 fn Model.free_after(edit self, done: TaskId) {
@@ -184,7 +205,7 @@ fn Model.next_step(edit self) -> Step<Int>? {
   @frame = frame
   @line.retain(other => other != task)
   for edit other in @line { other.waited_for.push(task.id) }
-  @running = Listed { ..task, age: 0, waited_for: [] }
+  @running = Listed { ..task, age: 0, waits_lost: 0, waited_for: [] }
 
   predicted = @predict(task.kind)
   is_forced = predicted > frame.time_left
@@ -272,6 +293,24 @@ fn Session.cancel(edit self) {
     == count_before - @model.task_count()
 }
 
+// It names one of the latest ids or one that's in line, and now and then one that isn't given out.
+fn Session.set_urgency(edit self) {
+  recent = TaskId(@model.tasks_added - @rng.below(16))
+  id = if @rng.below(3) == 0 { @rng.choice(@model.line)?.id else recent } else { recent }
+  @set_urgency_of(id)
+}
+
+fn Session.set_urgency_of(edit self, id: TaskId) {
+  urgency = Urgency.all[@rng.below(3)]
+  if Int(id) < 0 or Int(id) == @model.tasks_added {
+    expect @queue.set_urgency(id, urgency) fails :unknown_task
+    return
+  }
+
+  expect @queue.set_urgency(id, urgency) == (@model.status(id) != :not_in_queue)
+  @model.set_urgency(id, urgency)
+}
+
 fn Session.begin_frame(edit self) {
   time_left = (@rng.below(16) - 1) * 1ms
   @queue.begin_frame(time_left)
@@ -325,17 +364,21 @@ fn Session.make_call(edit self, backlog: Int) {
 
 type FewFrames = Int where 0 <= it <= 9
 
-fn compare(seed: u64, frames: [FewFrames; 3], has_waits: Bool) {
+fn Session.new(seed: u64, frames: [FewFrames; 3], has_waits: Bool) -> Session {
   patience = Patience { high: frames[0], normal: frames[1], low: frames[2] }
-  var session = Session {
+  Session {
     queue: Queue.new(patience),
     model: Model { patience },
     rng: random.new(seed),
     has_waits,
   }
+}
 
+fn compare(seed: u64, frames: [FewFrames; 3], has_waits: Bool, has_changes: Bool = false) {
+  var session = Session.new(seed, frames, has_waits)
   for backlog in [4, 40, 10] {
     for _ in 0..400 {
+      if has_changes and session.rng.below(3) == 0 { session.set_urgency() }
       session.make_call(backlog)
       expect session.queue.task_count() == session.model.task_count()
       id = TaskId(session.model.tasks_added - session.rng.below(20))
@@ -350,4 +393,25 @@ test "the queue gives the steps that a plain list does" (seed: u64, frames: [Few
 
 test "it does so when tasks wait for others too" (seed: u64, frames: [FewFrames; 3]) {
   compare(seed, frames, has_waits: true)
+}
+
+test "it does so when urgencies change too" (seed: u64, frames: [FewFrames; 3], has_waits: Bool) {
+  compare(seed, frames, has_waits, has_changes: true)
+}
+
+test "it does so after tasks have lost many waits" (seed: u64, frames: [FewFrames; 3]) {
+  var session = Session.new(seed, frames, has_waits: true)
+  while session.queue.task_count() < 6 { session.add() }
+
+  // This leaves some tasks short of the limit, and takes others past it.
+  for _ in 0..150 {
+    session.begin_frame()
+    session.end_frame()
+    for id in 0..6 { session.set_urgency_of(TaskId(id)) }
+  }
+
+  for _ in 0..100 {
+    session.set_urgency()
+    session.make_call(backlog: 6)
+  }
 }

@@ -28,6 +28,7 @@ type Watcher {
   queue: Queue<Int>,
   patience: Patience,
   has_waits: Bool,
+  has_changes: Bool,
   // The unfinished tasks that aren't blocked, in the order that they joined the line.
   tasks: List<Watched> = [],
   blocked: List<Watched> = [],
@@ -57,8 +58,7 @@ fn Watcher.can_start(self, task: Watched) -> Bool {
 
 fn Watcher.fits(self, task: Watched) -> Bool { @queue.predict(task.kind) <= @time_left }
 
-// Once a task is overdue, its urgency is served at least every third frame.
-fn Watcher.enqueue(edit self, task: Watched) {
+fn Watcher.urgency_for(self, task: Watched) -> Urgency {
   var urgency = task.own_urgency
   for other in @blocked {
     if other.needs.has(task.id) and Int(other.own_urgency) < Int(urgency) {
@@ -66,6 +66,12 @@ fn Watcher.enqueue(edit self, task: Watched) {
     }
   }
 
+  urgency
+}
+
+// Once a task is overdue, its urgency is served at least every third frame.
+fn Watcher.enqueue(edit self, task: Watched) {
+  urgency = @urgency_for(task)
   ahead = @tasks.count(other => other.urgency == urgency)
   deadline = @frame + @patience_for(urgency) + 3 * (ahead + 1)
   @tasks.push(Watched { ..task, urgency, since: @frame, deadline, waited_for: [] })
@@ -109,11 +115,33 @@ fn Watcher.add_blocked(
   }
 
   @blocked.push(Watched { id, kind, urgency, own_urgency: urgency, needs, since: @frame, is_held })
+  @see_loan(needs, urgency)
+}
+
+fn Watcher.see_loan(edit self, needs: Set<TaskId>, urgency: Urgency) {
   raised = @tasks.filter(
     task => needs.has(task.id) and not task.is_held and Int(urgency) < Int(task.urgency)
   )
   @tasks.retain(task => not raised.has(task))
   for task in raised.sorted_by(task => Int(task.urgency)) { @enqueue(task) }
+}
+
+// The task isn't running. No session is long enough for one to lose 100 waits.
+fn Watcher.set_urgency(edit self, id: TaskId, urgency: Urgency) {
+  ids = (@tasks + @blocked).map(task => task.id)
+  statuses = ids.map(each => @queue.status(each))
+  expect @queue.set_urgency(id, urgency)
+  expect ids.map(each => @queue.status(each)) == statuses
+
+  if @blocked.find_where(task => task.id == id) is some(at) {
+    @blocked[at].own_urgency = urgency
+    return @see_loan(@blocked[at].needs, urgency)
+  }
+
+  at = @tasks.find_where(task => task.id == id and task.own_urgency != urgency) else return
+  @tasks[at].own_urgency = urgency
+  if @tasks[at].is_held or @urgency_for(@tasks[at]) == @tasks[at].urgency { return }
+  @enqueue(@tasks.remove(at))
 }
 
 fn Watcher.see_done(edit self, id: TaskId) {
@@ -230,6 +258,10 @@ fn Watcher.meddle(edit self, edit rng: random.Rng, running: TaskId?) {
     }
   }
 
+  if @has_changes and rng.below(2) == 0 and rng.choice(ids) is some(changed) {
+    @set_urgency(changed, Urgency.all[rng.below(3)])
+  }
+
   if rng.below(30) == 0 and rng.choice(ids) is some(canceled) {
     expect @queue.cancel_where((id, _) => id == canceled) == 1 + @see_drop(canceled)
   }
@@ -248,6 +280,10 @@ fn Watcher.run_frame(edit self, edit rng: random.Rng) {
   while @queue.next_step() is some(step) {
     var task = @see_step(step)
     @meddle(edit rng, running: step.task)
+    if @has_changes and rng.below(8) == 0 {
+      task.own_urgency = Urgency.all[rng.below(3)]
+      expect @queue.set_urgency(task.id, task.own_urgency) and @queue.status(task.id) == :running
+    }
 
     usual = if task.kind.name == "0" { 1ms } else { 3ms }
     took = [0s, usual, usual, usual, usual, usual, usual + 1ms, 12ms][rng.below(8)]
@@ -280,9 +316,9 @@ fn Watcher.run_frame(edit self, edit rng: random.Rng) {
 
 type FewFrames = Int where 0 <= it <= 9
 
-fn watch(seed: u64, patience: Patience, has_waits: Bool) {
+fn watch(seed: u64, patience: Patience, has_waits: Bool, has_changes: Bool = false) {
   var rng = random.new(seed)
-  var watcher = Watcher { queue: Queue.new(patience), patience, has_waits }
+  var watcher = Watcher { queue: Queue.new(patience), patience, has_waits, has_changes }
   for _ in 0..150 { watcher.run_frame(edit rng) }
 }
 
@@ -292,4 +328,9 @@ test "no session breaks a rule" (seed: u64, high: FewFrames, normal: FewFrames, 
 
 test "nor does one with waits" (seed: u64, high: FewFrames, normal: FewFrames, low: FewFrames) {
   watch(seed, Patience { high, normal, low }, has_waits: true)
+}
+
+test "nor does one in which urgencies change" (seed: u64, frames: [FewFrames; 3], has_waits: Bool) {
+  patience = Patience { high: frames[0], normal: frames[1], low: frames[2] }
+  watch(seed, patience, has_waits, has_changes: true)
 }
