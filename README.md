@@ -61,13 +61,14 @@ demo/main.stet is a larger example, with reads, writes, chains of tasks and an o
 | `finish_step(took, outcome)` | Ends that step with `:done`, `:more(work)`, `:next_frame(work)` or `:give_up`. Call it even if your step failed. |
 | `lower_time_left(time_left)` | Accounts for time that went outside the steps. It's optional. |
 | `end_frame()` | Ends the frame, and returns a report with its overruns. |
+| `set_urgency(id, urgency)` | Makes a task more or less urgent, and returns whether it's still in the queue. |
 | `cancel_where((id, work) => …)` | Drops the tasks that match, apart from a running one, and all that wait for them. |
 | `status(id)` | Returns `:blocked`, `:held` for the next frame, `:in_line`, `:running` or `:not_in_queue`. |
 | `task_count()`, `predict(kind)` | Return how many tasks are unfinished, and how long a step should take. |
 
-A call that's out of order, a negative `took`, or a wait for an id that the queue hasn't given out
-fails with a `Misuse` and changes nothing in the queue. A refused call doesn't give its work or its
-outcome back, so time steps with a monotonic clock.
+A call that's out of order, a negative `took`, or a wait or an urgency for an id that the queue
+hasn't given out fails with a `Misuse` and changes nothing in the queue. A refused call doesn't give
+its work or its outcome back, so time steps with a monotonic clock.
 
 A `Kind` has a `name`, an `access` (`:read`, `:write` or by default `:neither`) and a `first_guess`
 (1 ms by default). Use one kind for each sort of step, and not one for each task: kinds are never
@@ -104,6 +105,29 @@ Adding, raising and running 100,000 tasks that wait takes under a second. Raisin
 those of its kind between it and the nearer end of the line, which in the middle of 100,000 takes
 about half a millisecond. So to hurry thousands, have one task wait for them all. The first raise
 also indexes the line, which for 100,000 tasks takes about 5 ms.
+
+## Changing an urgency
+```stet
+// Before each frame. It costs a task nothing to be given the urgency that you last gave it.
+for photo in photos {
+  queue.set_urgency(photo.decoding, if photo.is_on_screen { :high } else { :low })
+}
+```
+
+You can call it at any time, even during a step. If the task has left, it returns false.
+- **A task in line** whose urgency changes moves at once to the back of its new urgency's line, and
+  its wait starts again. It stays midway if it was, and a step that it has had in this frame still
+  counts. One that's running, held or blocked stays so, and joins the line with its new urgency.
+- **Lending still applies.** A task doesn't fall below those that wait for it, so lower them too,
+  and do that first. A blocked task lends its new urgency at once. If that's lower, a task in line
+  that it lent to falls back when it next joins, as if the lender had been dropped.
+- **Set each task once a frame,** as above. If you lower them all and then raise some again, those
+  lose their places and their waits every time. So that such a task can't starve, once it has lost
+  its wait in 100 frames with no step between, it isn't moved down until it has had one.
+
+With 100,000 tasks, moving one costs what raising one does, and finding a held one takes up to a
+third of a millisecond. Giving a task in line the urgency that it has takes under a microsecond.
+Like `add`, the call also takes time for each kind that's waiting.
 
 ## How it chooses
 - **Predictions.** A step is expected to take as long as the second slowest of its kind's last
