@@ -14,6 +14,7 @@ import ./src/id_set { IdSet }
 import ./src/kinds { Estimates }
 import ./src/line {
   Lane, Line, Place, StepStart, Task, counted_tasks_have_places, fronts_stand_for_all,
+  ids_tell_places, peers_ignore_own_urgency,
 }
 import ./src/overdue { find_overdue, has_waited_too_long, is_served_before, urgencies_before }
 import ./src/report { explains_debt }
@@ -99,10 +100,10 @@ pub type Queue<Work: Owned> {
   claim every id: TaskId { @copies(id) <= Int(Int(id) < @tasks_added) }
   claim every id: TaskId { @unfinished_ids.has(id) == @has(id) }
   claim @waits.is_settled() and @awaits_only_unfinished_tasks()
-  // A task in line is at least as urgent as it was added, and as each task that waits for it.
+  // A task in line has at least its own urgency, and that of each task that waits for it.
   claim @is_line_urgent_enough()
   // A blocked task keeps its work, and only `finish_step` ends a wait without dropping the waiter.
-  claim every pub method { @has_kept_blocked_tasks(old self) }
+  claim every pub method except [set_urgency] { @has_kept_blocked_tasks(old self) }
   claim every pub method except [finish_step] { @has_kept_waits(old self) }
   // Only a new frame makes a wait longer, and nothing changes how long is too long.
   claim every pub method except [begin_frame] { @frames_begun == old @frames_begun }
@@ -379,7 +380,70 @@ fn Queue.new_id(edit self) -> TaskId {
 // So that it can't starve, a task that has lost its wait in 100 frames isn't moved down again until
 // it has had a step.
 pub fn Queue.set_urgency(edit self, id: TaskId, urgency: Urgency) -> ignorable Bool fails Misuse {
+  claim fails == (Int(id) < 0 or Int(id) >= old @tasks_added)
+  claim if succeeds { result == (old self).has(id) }
+  claim if fails or not (old self).has(id) { identical(self, old self) }
+
+  // No task is dropped, freed or let into this frame.
+  claim every other: TaskId {
+    @has(other) == (old self).has(other)
+      and @is_held(other) == (old self).is_held(other)
+      and @is_blocked(other) == (old self).is_blocked(other)
+  }
+
+  // A task that's running, held or blocked keeps all but its own urgency.
+  claim if succeeds and old @running is some(ran) and ran.task == id {
+    @running == Running { ..ran, own_urgency: urgency }
+  } else {
+    @running == old @running
+  }
+
+  claim if succeeds {
+    identical(@held.tasks, (old @held.tasks).map(task => {
+      if task.id == id { Task { ..task, own_urgency: urgency } } else { task }
+    }))
+  }
+
+  claim if succeeds { @waits.has_set_own_urgency(id, urgency, old @waits) }
+
+  // Only this task moves, or if it's blocked, those that it raises.
+  claim if succeeds and @is_blocked(id) {
+    @has_raised_to(urgency, old self)
+  } else if succeeds and @has(id) and not @is_held(id) and not @is_running(id) {
+    @has_set_in_line(id, urgency, old self)
+  } else {
+    identical(@line, old @line)
+  }
+
+  // A task that isn't moved loses no ground.
+  claim @has_served_nothing(old self)
+
+  // The urgency that it was last given changes nothing, apart from the line's index.
+  claim if (old self).was_last_given(id, urgency) {
+    identical(self, Queue { ..old self, line: @line, held: @held })
+      and identical(@held.tasks, old @held.tasks)
+      and every place: Place<Work> { @is_waiting(place) == (old self).is_waiting(place) }
+  }
+
+  claim identical(self, Queue {
+    ..old self,
+    line: @line,
+    held: @held,
+    waits: @waits,
+    running: @running,
+  })
+
   if not @has_given_out(id) { fail :unknown_task }
+  proof counted_tasks_have_places(@line)
+  prove if @line.copies(id) > 0 and @was_last_given(id, urgency) {
+    every place: Place<Work> {
+      if @is_waiting(place) and place.task.id == id { place.task.own_urgency == urgency }
+    }
+  } by {
+    ids_tell_places(@line, @frames_begun)
+  }
+
+  prove if @is_blocked(id) and @was_last_given(id, urgency) { @own_urgency_of(id) == urgency }
   match @status(id) {
     :not_in_queue => return false
     :running => if edit @running is some(running) { running.own_urgency = urgency }
@@ -387,8 +451,38 @@ pub fn Queue.set_urgency(edit self, id: TaskId, urgency: Urgency) -> ignorable B
     :in_line => @line.set_own_urgency(id, urgency, @waits.lent_to(id), @frames_begun)
     :blocked => {
       borrowers = @waits.set_own_urgency(id, urgency)
+      prove every place: Place<Work> {
+        if @line.has(place) {
+          not @waits.is_blocked(place.task.id)
+            and not (old @waits).urgency_for(place.task).is_above(place.task.urgency)
+        }
+      }
+
+      prove every place: Place<Work> {
+        if @line.has(place) {
+          place.is_raised_by(borrowers, urgency)
+              == @waits.lent_to(place.task.id).is_above(place.task.urgency)
+            and not @waits.urgency_for(place.task).is_above(
+              if place.is_raised_by(borrowers, urgency) { urgency } else { place.task.urgency }
+            )
+        }
+      }
+
       @line.raise(borrowers, urgency, @frames_begun)
     }
+  }
+
+  prove every place: Place<Work> {
+    if @is_waiting(place) and place.turn < (old self).next_turn() { (old self).is_still_at(place) }
+  }
+
+  prove @has_set_no_task_back(old self)
+  prove every place: Place<Work> {
+    if @is_still_at(place) and place.turn < (old self).next_turn() {
+      (old self).is_still_at(place) and @peers_ahead_of(place) <= (old self).peers_ahead_of(place)
+    }
+  } by {
+    places_are_kept(self, old self, place)
   }
 
   true

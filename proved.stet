@@ -5,6 +5,7 @@ import ./src/line { Place }
 
 pub data NewTask { work: Int, kind: Kind, urgency: Urgency }
 pub data NewWaiter { ids: List<TaskId>, task: NewTask }
+pub data Change { id: TaskId, urgency: Urgency }
 pub data Finish { took: Duration, outcome: Outcome<Int> }
 
 // Every call that can change a queue, apart from `end_frame`. So a list of these is anything that
@@ -14,6 +15,7 @@ pub type Call =
   | add_for_next_frame(NewTask)
   | add_after(NewWaiter)
   | add_for_next_frame_after(NewWaiter)
+  | set_urgency(Change)
   // No two tasks have the same id, so a list of ids can stand for any test that a caller passes.
   | cancel(List<TaskId>)
   | begin_frame(Duration)
@@ -46,6 +48,7 @@ fn make(edit queue: Queue<Int>, call: Call) -> Step<Int>? {
         return none
       }
     }
+    :set_urgency(change) => _ = queue.set_urgency(change.id, change.urgency) catch _ { false }
     :cancel(canceled) => queue.cancel_where((id, _) => canceled.has(id))
     :begin_frame(time_left) => queue.begin_frame(time_left) catch _ {}
     :next_step => return queue.next_step() catch _ { none }
@@ -277,7 +280,7 @@ pub fn holds_reads_back(
     spec before = queue
     step = make(edit queue, call) else continue
     spec is_passed = step.kind.access == :read
-      and before.fits(midway)
+      and before.fits(before.as_now(midway))
       and queue.running_urgency() is some(urgency)
       and Int(midway.task.urgency) < Int(urgency)
     spec is_held_back = is_held_back
@@ -322,7 +325,7 @@ pub fn takes_turns(
     invariant if has_rival_run { queue.is_behind(rival, waiting.turn) }
 
     spec before = queue
-    spec did_fit = queue.fits(waiting)
+    spec did_fit = queue.fits(queue.as_now(waiting))
     step = play(edit queue, event) else continue
     if step.task != rival { continue }
     proof interframe.tasks_in_line_have_places(queue)
@@ -368,18 +371,20 @@ pub fn never_starves(
   spec var is_missing_this_frame = false
   for event in events {
     invariant waiting.turn < queue.next_turn() and missed + Int(is_missing_this_frame) <= limit
-    invariant if queue.is_overdue_at(waiting) {
+    invariant if queue.is_still_overdue_at(waiting) {
       missed + Int(queue.is_done_forcing()) + queue.served_before(waiting) <= limit
         and (queue.is_done_forcing() or not is_missing_this_frame)
-    } else if queue.is_waiting(waiting) {
+    } else if queue.is_still_at(waiting) {
       missed == 0 and not is_missing_this_frame and 3 * queue.peers_ahead_of(waiting) + 2 <= limit
     }
 
     match event {
       :call(:next_step) => {
+        spec before = queue
         step = queue.next_step() catch _ { continue }
+        proof interframe.places_are_kept(queue, before, waiting)
         spec is_missing_this_frame =
-          is_missing_this_frame or (step is none and queue.is_overdue_at(waiting))
+          is_missing_this_frame or (step is none and queue.is_still_overdue_at(waiting))
       }
       :call(call) => _ = make(edit queue, call)
       :end_frame => {
@@ -409,10 +414,10 @@ pub fn never_starves_in_short_frames(
   spec var last_tried: Int? = none
   for event in events {
     invariant waiting.turn < queue.next_turn() and missed <= limit
-    invariant if queue.is_overdue_at(waiting) {
+    invariant if queue.is_still_overdue_at(waiting) {
       missed + 2 * queue.served_before(waiting) + Int(not queue.has_put_off_a_write()) <= limit
         and (last_tried == queue.frame_number() or not queue.has_faced_overdue())
-    } else if queue.is_waiting(waiting) {
+    } else if queue.is_still_at(waiting) {
       missed == 0 and 6 * queue.peers_ahead_of(waiting) + 5 <= limit
     }
 
@@ -421,8 +426,10 @@ pub fn never_starves_in_short_frames(
       continue
     }
 
+    spec before = queue
     _ = queue.next_step() catch _ { continue }
-    spec missed += Int(queue.is_overdue_at(waiting) and last_tried != queue.frame_number())
+    proof interframe.places_are_kept(queue, before, waiting)
+    spec missed += Int(queue.is_still_overdue_at(waiting) and last_tried != queue.frame_number())
     spec last_tried = queue.frame_number()
   }
 

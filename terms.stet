@@ -10,6 +10,24 @@ pub spec fn Queue.has(self, id: TaskId) -> Bool { @copies(id) > 0 }
 
 internal spec fn Queue.is_waiting(self, place: Place<Work>) -> Bool { @line.has(place) }
 
+// Whether this task is in that place, even if its own urgency has since been set without moving it.
+internal spec fn Queue.is_still_at(self, place: Place<Work>) -> Bool { @is_waiting(@as_now(place)) }
+
+// That place, with the own urgency that its task now has.
+internal spec fn Queue.as_now(self, place: Place<Work>) -> Place<Work> {
+  opaque
+
+  claim identical(result, place.with_own(result.task.own_urgency))
+  claim every own: Urgency {
+    if @is_waiting(place.with_own(own)) { identical(result, place.with_own(own)) }
+  }
+
+  claim if @is_waiting(place) { identical(result, place) }
+
+  if @is_waiting(place.with_own(:high)) { return place.with_own(:high) }
+  if @is_waiting(place.with_own(:normal)) { place.with_own(:normal) } else { place.with_own(:low) }
+}
+
 pub spec fn Queue.is_held(self, id: TaskId) -> Bool { @held.copies(id) > 0 }
 
 pub spec fn Queue.is_running(self, id: TaskId) -> Bool { @running?.task == id }
@@ -29,7 +47,7 @@ internal spec fn Queue.is_for_next_frame(self, id: TaskId) -> Bool {
       and blocked.first_frame > @frames_begun)
 }
 
-// The urgency that a blocked task was added with.
+// The urgency that a blocked task was added with or last set to.
 internal spec fn Queue.own_urgency_of(self, id: TaskId) -> Urgency? {
   @waits.as_added(id)?.task.own_urgency
 }
@@ -144,25 +162,46 @@ spec fn Queue.has_added_after(self, ids: [TaskId], added: TaskId, before: Queue<
   }
 }
 
-// Whether this task is blocked, and just those in line that are now lent more than they had are
-// raised. They're at the back with new waits, and are otherwise as they were.
 spec fn Queue.has_blocked(self, blocked: Blocked<Work>, before: Queue<Work>) -> Bool {
-  urgency = blocked.task.urgency
   identical(@waits.as_added(blocked.task.id), some(blocked))
     and identical(@held, before.held)
-    and @next_turn() >= before.next_turn()
-    and every place: Place<Work> {
-      if place.turn < before.next_turn() {
-        @is_waiting(place)
-          == (before.is_waiting(place)
-            and not @waits.lent_to(place.task.id).is_above(place.task.urgency))
-      } else if @is_waiting(place) {
-        place.since == @frames_begun and any former: Place<Work> {
-          before.is_waiting(former)
-            and urgency.is_above(former.task.urgency)
-            and identical(place.task, Task { ..former.task, urgency })
-        }
+    and @has_raised_to(blocked.task.urgency, before)
+}
+
+// Whether just those in line that are now lent more than they had are raised. They're at the back
+// with new waits, and are otherwise as they were.
+spec fn Queue.has_raised_to(self, urgency: Urgency, before: Queue<Work>) -> Bool {
+  @next_turn() >= before.next_turn() and every place: Place<Work> {
+    if place.turn < before.next_turn() {
+      @is_waiting(place)
+        == (before.is_waiting(place)
+          and not @waits.lent_to(place.task.id).is_above(place.task.urgency))
+    } else if @is_waiting(place) {
+      place.since == @frames_begun and any former: Place<Work> {
+        before.is_waiting(former)
+          and urgency.is_above(former.task.urgency)
+          and identical(place.task, former.as_moved(urgency, @frames_begun))
       }
+    }
+  }
+}
+
+// Whether this task, which was in line, is where that own urgency puts it, and the others have kept
+// their places.
+spec fn Queue.has_set_in_line(self, id: TaskId, urgency: Urgency, before: Queue<Work>) -> Bool {
+  any former: Place<Work> {
+    latter = former.as_set(urgency, @waits.lent_to(id), before.next_turn(), @frames_begun)
+    former.task.id == id and @line.has_replaced(former, latter, before.line)
+  }
+}
+
+// Whether this task is in the queue, and that's the urgency that it was added with or last set to.
+spec fn Queue.was_last_given(self, id: TaskId, urgency: Urgency) -> Bool {
+  (@running is some(ran) and ran.task == id and ran.own_urgency == urgency)
+    or @own_urgency_of(id) == urgency
+    or (any task in @held.tasks { task.id == id and task.own_urgency == urgency })
+    or any place: Place<Work> {
+      @is_waiting(place) and place.task.id == id and place.task.own_urgency == urgency
     }
 }
 
@@ -267,6 +306,10 @@ internal spec fn Queue.is_overdue_at(self, place: Place<Work>) -> Bool {
   @is_waiting(place) and has_waited_too_long(place, @patience, @frames_begun)
 }
 
+internal spec fn Queue.is_still_overdue_at(self, place: Place<Work>) -> Bool {
+  @is_still_at(place) and has_waited_too_long(place, @patience, @frames_begun)
+}
+
 // Whether this is the overdue task that the frame still has to force through.
 spec fn Queue.is_owed_a_step(self, place: Place<Work>) -> Bool {
   opaque
@@ -295,9 +338,10 @@ internal spec fn Queue.has_served_nothing(self, before: Queue<Work>) -> Bool {
     and @next_turn() >= before.next_turn()
     and ((before.has_faced_overdue() and @frames_begun == before.frames_begun)
       or not @has_faced_overdue())
-    and @has_set_no_task_back(before)
     and every place: Place<Work> {
-      if @is_waiting(place) and place.turn < before.next_turn() { before.is_waiting(place) }
+      if @is_still_at(place) and place.turn < before.next_turn() {
+        before.is_still_at(place) and @peers_ahead_of(place) <= before.peers_ahead_of(place)
+      }
     }
 }
 
@@ -368,6 +412,22 @@ internal proof fn tasks_in_line_have_places<Work: Owned>(queue: Queue<Work>) {
   }
 
   counted_tasks_have_places(queue.line)
+}
+
+// If a task is still in its place, it was there before, and no fewer tasks were ahead of it.
+internal proof fn places_are_kept<Work: Owned>(
+  queue: Queue<Work>,
+  before: Queue<Work>,
+  place: Place<Work>,
+) {
+  claim queue.peers_ahead_of(queue.as_now(place)) == queue.peers_ahead_of(place)
+  claim queue.peers_ahead_of(before.as_now(place)) == queue.peers_ahead_of(place)
+  claim before.peers_ahead_of(queue.as_now(place)) == before.peers_ahead_of(place)
+  claim before.peers_ahead_of(before.as_now(place)) == before.peers_ahead_of(place)
+  claim if before.is_still_at(queue.as_now(place)) { before.is_still_at(place) }
+
+  peers_ignore_own_urgency(queue.line, place)
+  peers_ignore_own_urgency(before.line, place)
 }
 
 // Whether each task of this chain waits for the next.

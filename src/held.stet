@@ -25,6 +25,16 @@ pub fn Held.take_all(edit self) -> List<Task<Work>> {
 }
 
 pub fn Held.set_own_urgency(edit self, id: TaskId, own_urgency: Urgency) {
+  proved require @copies(id) == 1
+
+  claim identical(@tasks, (old @tasks).map(task => if task.id == id {
+    Task { ..task, own_urgency }
+  } else {
+    task
+  }))
+
+  claim every other: TaskId { @copies(other) == (old self).copies(other) }
+
   at = @tasks.find_where(task => task.id == id) else panic("the task is held")
   @tasks[at].own_urgency = own_urgency
 }

@@ -98,7 +98,7 @@ pub fn Line.task_count(self) -> Int { @lanes.sum(lane => lane.waiters.size) }
 pub fn Line.push(edit self, take task: Task<Work>, frame_number: Int) {
   claim @has_added([old task], old self, frame_number)
   claim every place: Place<Work> {
-    if (old self).has(place) { @peers_ahead_of(place) == (old self).peers_ahead_of(place) }
+    if place.turn < old @next_turn { @peers_ahead_of(place) == (old self).peers_ahead_of(place) }
   }
 
   claim every other: TaskId {
@@ -153,6 +153,20 @@ pub fn Line.pop(edit self, at: Int) -> Task<Work> {
 }
 
 fn Line.remove(edit self, lane_at: Int, at: Int) -> Place<Work> {
+  require 0 <= lane_at < @lanes.size and 0 <= at < @lanes[lane_at].waiters.size
+
+  claim identical(result, (old self).place_at(lane_at, at))
+  claim @has_removed(result, old self)
+  claim every place: Place<Work> {
+    @peers_ahead_of(place)
+      == (old self).peers_ahead_of(place)
+        - Int(result.task.urgency == place.task.urgency and result.turn < place.turn)
+  }
+
+  claim every other: TaskId {
+    @copies(other) == (old self).copies(other) - Int(other == result.task.id)
+  }
+
   edit lane = @lanes[lane_at]
   place = lane.remove(at)
   if lane.waiters.is_empty() { _ = @lanes.swap_remove(lane_at) }
@@ -186,6 +200,7 @@ pub fn Line.raise(edit self, ids: Set<TaskId>, urgency: Urgency, frame_number: I
 
   claim every id: TaskId { @copies(id) == (old self).copies(id) }
   claim @next_turn >= old @next_turn
+  claim if ids.is_empty() { identical(self, old self) }
   claim every place: Place<Work> {
     if (old self).has(place) { @peers_ahead_of(place) <= (old self).peers_ahead_of(place) }
   }
@@ -200,7 +215,7 @@ pub fn Line.raise(edit self, ids: Set<TaskId>, urgency: Urgency, frame_number: I
       place.since == frame_number and any former: Place<Work> {
         (old self).has(former)
           and former.is_raised_by(ids, urgency)
-          and identical(place.task, Task { ..former.task, urgency })
+          and identical(place.task, former.as_moved(urgency, frame_number))
       }
     }
   }
@@ -212,7 +227,7 @@ pub fn Line.raise(edit self, ids: Set<TaskId>, urgency: Urgency, frame_number: I
   spec before = self
   for at, place in take raised {
     invariant @has_added(
-      all_raised[..at].map(each => Task { ..each.task, urgency }),
+      all_raised[..at].map(each => each.as_moved(urgency, frame_number)),
       before,
       frame_number,
     )
@@ -230,6 +245,8 @@ pub fn Line.raise(edit self, ids: Set<TaskId>, urgency: Urgency, frame_number: I
 
 // Returns a task that has been taken out of line, as it goes back in with another urgency.
 fn Place.into_moved(take self, urgency: Urgency, frame_number: Int) -> Task<Work> {
+  claim identical(result, (old self).as_moved(urgency, frame_number))
+
   var task = take @task
   task.urgency = urgency
   if @since < frame_number and task.waits_lost < max_waits_lost { task.waits_lost += 1 }
@@ -245,12 +262,32 @@ pub fn Line.set_own_urgency(
   lent: Urgency,
   frame_number: Int,
 ) {
+  proved require @copies(id) > 0 and every other: TaskId { @copies(other) <= 1 }
+  proved require @is_in_order_at(frame_number)
+
+  claim every other: TaskId { @copies(other) == (old self).copies(other) }
+  claim @next_turn >= old @next_turn and @is_in_order_at(frame_number)
+  claim every place: Place<Work> {
+    if place.turn < old @next_turn { @peers_ahead_of(place) <= (old self).peers_ahead_of(place) }
+  }
+
+  claim any former: Place<Work> {
+    former.task.id == id
+      and @has_replaced(
+        former,
+        former.as_set(own_urgency, lent, old @next_turn, frame_number),
+        old self,
+      )
+  }
+
   @update_index()
   (lane_at, at) = @position_of(id) else panic("the task is in line")
-  edit lane = @lanes[lane_at]
-  if lane.waiters[at].own_urgency == own_urgency { return }
-  lane.waiters[at].own_urgency = own_urgency
+  spec former = @place_at(lane_at, at)
+  prove (old self).has(former) and former.task.id == id
+  if @lanes[lane_at].waiters[at].own_urgency == own_urgency { return }
+  @set_in_place(lane_at, at, own_urgency)
 
+  lane = @lanes[lane_at]
   var urgency = own_urgency.at_least(lent)
   if lane.waiters[at].waits_lost >= max_waits_lost { urgency = urgency.at_least(lane.urgency) }
   if urgency == lane.urgency { return }
@@ -258,8 +295,29 @@ pub fn Line.set_own_urgency(
   @push(place.into_moved(urgency, frame_number), frame_number)
 }
 
+fn Line.set_in_place(edit self, lane_at: Int, at: Int, own_urgency: Urgency) {
+  require 0 <= lane_at < @lanes.size and 0 <= at < @lanes[lane_at].waiters.size
+
+  spec former = (old self).place_at(lane_at, at)
+
+  claim @next_turn == old @next_turn and @lanes.size == old @lanes.size
+  claim @lanes[lane_at].waiters.size == (old @lanes)[lane_at].waiters.size
+  claim identical(@place_at(lane_at, at), former.with_own(own_urgency))
+  claim @has_replaced(former, former.with_own(own_urgency), old self)
+  claim every other: TaskId { @copies(other) == (old self).copies(other) }
+  claim every place: Place<Work> { @peers_ahead_of(place) == (old self).peers_ahead_of(place) }
+
+  @lanes[lane_at].waiters[at].own_urgency = own_urgency
+}
+
 // Returns the position of a task's lane, and its position in that lane.
 fn Line.position_of(self, id: TaskId) -> (Int, Int)? {
+  claim if result is some((lane_at, at)) {
+    0 <= lane_at < @lanes.size
+      and 0 <= at < @lanes[lane_at].waiters.size
+      and @lanes[lane_at].waiters[at].id == id
+  }
+
   for lane_at, lane in @lanes {
     if lane.position_of(id, @turns) is some(at) { return (lane_at, at) }
   }
@@ -568,6 +626,38 @@ spec fn Lane.place_of(self, waiter: Waiter<Work>) -> Place<Work> {
   Place { task, turn, since }
 }
 
+spec fn Line.place_at(self, lane_at: Int, at: Int) -> Place<Work> {
+  require 0 <= lane_at < @lanes.size and 0 <= at < @lanes[lane_at].waiters.size
+
+  @lanes[lane_at].place_of(@lanes[lane_at].waiters.items()[at])
+}
+
+pub spec fn Place.with_own(self, own_urgency: Urgency) -> Place<Work> {
+  Place { ..self, task: Task { ..@task, own_urgency } }
+}
+
+// This task as it goes to the back of another urgency's line.
+pub spec fn Place.as_moved(self, urgency: Urgency, frame_number: Int) -> Task<Work> {
+  if @since >= frame_number or @task.waits_lost >= 100 { return Task { ..@task, urgency } }
+  Task { ..@task, urgency, waits_lost: @task.waits_lost + 1 }
+}
+
+// Where this task is once its own urgency has been set, if it's lent that much.
+pub spec fn Place.as_set(
+  self,
+  own_urgency: Urgency,
+  lent: Urgency,
+  next_turn: Int,
+  frame_number: Int,
+) -> Place<Work> {
+  if own_urgency == @task.own_urgency { return self }
+  urgency = if Int(lent) < Int(own_urgency) { lent } else { own_urgency }
+  is_kept_up = @task.waits_lost >= 100 and Int(urgency) > Int(@task.urgency)
+  if urgency == @task.urgency or is_kept_up { return @with_own(own_urgency) }
+  task = @with_own(own_urgency).as_moved(urgency, frame_number)
+  Place { task, turn: next_turn, since: frame_number }
+}
+
 pub spec fn Place.is_ahead_of(self, other: Place<Work>) -> Bool {
   if @task.urgency == other.task.urgency { return @turn < other.turn }
   @task.urgency == :high or other.task.urgency == :low
@@ -603,6 +693,19 @@ pub spec fn Line.has_added(
 pub spec fn Line.has_removed(self, removed: Place<Work>, before: Line<Work>) -> Bool {
   @next_turn == before.next_turn and before.has(removed) and every place: Place<Work> {
     @has(place) == (before.has(place) and not identical(place, removed))
+  }
+}
+
+// Whether this line is `before` with another place for one of its own.
+pub spec fn Line.has_replaced(
+  self,
+  former: Place<Work>,
+  latter: Place<Work>,
+  before: Line<Work>,
+) -> Bool {
+  before.has(former) and every place: Place<Work> {
+    @has(place)
+      == (identical(place, latter) or (before.has(place) and not identical(place, former)))
   }
 }
 
@@ -765,4 +868,25 @@ pub proof fn fronts_stand_for_all<Work: Owned>(line: Line<Work>) {
       }
     }
   }
+}
+
+// A task's own urgency has no part in who's ahead of it.
+pub proof fn peers_ignore_own_urgency<Work: Owned>(line: Line<Work>, place: Place<Work>) {
+  claim every own: Urgency {
+    line.peers_ahead_of(place.with_own(own)) == line.peers_ahead_of(place)
+  }
+}
+
+pub proof fn ids_tell_places<Work: Owned>(line: Line<Work>, frame_number: Int) {
+  require line.is_in_order_at(frame_number) and every id: TaskId { line.copies(id) <= 1 }
+
+  claim every place: Place<Work> {
+    every other: Place<Work> {
+      if line.has(place) and line.has(other) and place.task.id == other.task.id {
+        identical(place, other)
+      }
+    }
+  }
+
+  ids_tell_turns(line)
 }

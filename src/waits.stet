@@ -158,7 +158,30 @@ fn Waits.lend(edit self, take pending: List<TaskId>, urgency: Urgency) -> Set<Ta
 // Sets a blocked task's own urgency, and passes the change down its chains. If it now lends more,
 // this returns the tasks at the ends that it reached, for the caller to raise.
 pub fn Waits.set_own_urgency(edit self, id: TaskId, own_urgency: Urgency) -> Set<TaskId> {
+  proved require @is_settled() and @is_blocked(id)
+
+  claim @is_settled() and @has_set_own_urgency(id, own_urgency, old self)
+  claim every waiter: TaskId {
+    every other: TaskId {
+      @waits_for(waiter, other) == (old self).waits_for(waiter, other)
+    }
+  }
+
+  claim if (old self).as_added(id)?.task.own_urgency == own_urgency {
+    identical(self, old self) and result.is_empty()
+  }
+
+  claim every other: TaskId {
+    if result.has(other) and not @is_blocked(other) {
+      @lent_to(other) == (old self).lent_to(other).at_least(own_urgency)
+    } else if not @is_blocked(other) {
+      not @lent_to(other).is_above((old self).lent_to(other))
+    }
+  }
+
+  if @blocked[id].task.own_urgency == own_urgency { return Set() }
   @blocked[id].task.own_urgency = own_urgency
+  prove every other: TaskId { @lent_to(other) == (old self).lent_to(other) }
   if not own_urgency.is_above(@blocked[id].task.urgency) {
     @fall_back([id])
     return Set()
@@ -507,6 +530,23 @@ spec fn Waits.is_filed(self) -> Bool {
 spec fn Waits.has_the_waits_of(self, before: Waits<Work>) -> Bool {
   identical(@awaited, before.awaited)
     and every id: TaskId { identical(@as_added(id), before.as_added(id)) }
+}
+
+// Whether this task has that own urgency if it's blocked, and all else is as it was added.
+pub spec fn Waits.has_set_own_urgency(
+  self,
+  id: TaskId,
+  own_urgency: Urgency,
+  before: Waits<Work>,
+) -> Bool {
+  every other: TaskId {
+    if other == id and before.as_added(other) is some(blocked) {
+      task = Task { ..blocked.task, urgency: own_urgency, own_urgency }
+      identical(@as_added(other), some(Blocked { ..blocked, task }))
+    } else {
+      identical(@as_added(other), before.as_added(other))
+    }
+  }
 }
 
 spec fn Waits.has_lost_a_lender(self, id: TaskId, may_have: Bool, before: Waits<Work>) -> Bool {
