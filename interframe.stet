@@ -119,6 +119,8 @@ pub type Queue<Work: Owned> {
   // No task gets in line ahead of an equally urgent one.
   claim every pub method { @has_set_no_task_back(old self) }
   claim every pub method { @has_kept_tasks_behind(old self) }
+  // A task's wait can't be started again without end.
+  claim every pub method { @has_counted_restarts(old self) }
   // Work for the next frame stays that until this one ends, whether or not it's freed meanwhile.
   claim every pub method except [end_frame] { @has_kept_work_for_next_frame(old self) }
   // Only starting a write shuts out a frame's reads.
@@ -319,6 +321,7 @@ fn Queue.add_blocked(
     old self,
   )
   claim @has_kept_tasks_behind(old self) and @has_kept_work_for_next_frame(old self)
+  claim @has_counted_restarts(old self)
   claim @has_set_no_task_back(old self)
     and @has_kept_waits(old self)
     and @has_kept_blocked_tasks(old self)
@@ -810,6 +813,7 @@ fn Queue.follow(edit self, take outcome: Outcome<Work>) {
   claim if old outcome is not :done { @has_kept_waits(old self) }
   claim @has_kept_blocked_tasks(old self) and @has_kept_work_for_next_frame(old self)
   claim @has_set_no_task_back(old self) and @has_kept_tasks_behind(old self)
+  claim @has_counted_restarts(old self)
   claim identical(self, Queue {
     ..old self,
     line: @line,

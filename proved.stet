@@ -35,6 +35,7 @@ fn make(edit queue: Queue<Int>, call: Call) -> Step<Int>? {
   }
 
   claim queue.has_kept_tasks_behind(old queue)
+  claim queue.has_counted_restarts(old queue)
   claim if call is not :next_step { queue.has_served_nothing(old queue) }
 
   match call {
@@ -67,6 +68,7 @@ fn play(edit queue: Queue<Int>, event: Event) -> Step<Int>? {
   }
 
   claim queue.has_kept_tasks_behind(old queue)
+  claim queue.has_counted_restarts(old queue)
   claim if event is not :call(:next_step) { queue.has_served_nothing(old queue) }
 
   if event is :call(call) { return make(edit queue, call) }
@@ -434,4 +436,47 @@ pub fn never_starves_in_short_frames(
   }
 
   proof_only(missed <= limit)
+}
+
+// Those limits are counted again whenever a task is moved. But however its urgency is set or lent,
+// its wait starts from a later frame at most 102 times while it stays in line.
+pub fn never_restarts_a_wait_forever(
+  edit queue: Queue<Int>,
+  waiting: Place<Int>,
+  events: [Event],
+) -> ProofOnly<Bool> {
+  proved require queue.is_waiting(waiting)
+
+  claim result
+
+  spec var restarts = 0
+  for event in events {
+    invariant restarts <= 102 and any place: Place<Int> {
+      queue.is_waiting(place)
+        and place.task.id == waiting.task.id
+        and restarts + place.restarts_left() <= 102
+    }
+
+    spec before = queue
+    _ = play(edit queue, event)
+    if queue.status(waiting.task.id) != :in_line { break }
+
+    spec has_restarted = any former: Place<Int> {
+      any place: Place<Int> {
+        before.is_waiting(former)
+          and queue.is_waiting(place)
+          and former.task.id == waiting.task.id
+          and place.task.id == waiting.task.id
+          and place.since != former.since
+      }
+    }
+
+    proof interframe.tasks_in_line_have_places(before)
+    proof interframe.tasks_in_line_have_places(queue)
+    proof interframe.tasks_in_line_have_one_place(before)
+    proof interframe.tasks_in_line_have_one_place(queue)
+    spec restarts += Int(has_restarted)
+  }
+
+  proof_only(restarts <= 102)
 }

@@ -345,6 +345,23 @@ internal spec fn Queue.has_served_nothing(self, before: Queue<Work>) -> Bool {
     }
 }
 
+// Whether each task that has stayed in line has used up a restart, if its wait has started again.
+internal spec fn Queue.has_counted_restarts(self, before: Queue<Work>) -> Bool {
+  opaque
+
+  every place: Place<Work> {
+    if @is_waiting(place)
+        and not before.is_waiting(place)
+        and before.line.copies(place.task.id) > 0 {
+      any former: Place<Work> {
+        before.is_waiting(former)
+          and former.task.id == place.task.id
+          and place.restarts_left() + Int(place.since != former.since) <= former.restarts_left()
+      }
+    }
+  }
+}
+
 // The most tasks that can be forced through before this one, once it's overdue.
 internal spec fn Queue.served_before(self, place: Place<Work>) -> Int {
   3 * @peers_ahead_of(place) + urgencies_before(place.task.urgency, @last_served)
@@ -414,7 +431,19 @@ internal proof fn tasks_in_line_have_places<Work: Owned>(queue: Queue<Work>) {
   counted_tasks_have_places(queue.line)
 }
 
-// If a task is still in its place, it was there before, and no fewer tasks were ahead of it.
+internal proof fn tasks_in_line_have_one_place<Work: Owned>(queue: Queue<Work>) {
+  claim every place: Place<Work> {
+    every other: Place<Work> {
+      if queue.is_waiting(place) and queue.is_waiting(other) and place.task.id == other.task.id {
+        identical(place, other)
+      }
+    }
+  }
+
+  ids_tell_places(queue.line, queue.frames_begun)
+}
+
+// Ties the claims about the place that a task now has to those about the one that it had.
 internal proof fn places_are_kept<Work: Owned>(
   queue: Queue<Work>,
   before: Queue<Work>,

@@ -658,6 +658,12 @@ pub spec fn Place.as_set(
   Place { task, turn: next_turn, since: frame_number }
 }
 
+// The most times that this task's wait can start again before its next step. Once it can't be moved
+// down, it can only be raised twice.
+pub spec fn Place.restarts_left(self) -> Int {
+  if @task.waits_lost < 100 { 102 - Int(@task.waits_lost) } else { Int(@task.urgency) }
+}
+
 pub spec fn Place.is_ahead_of(self, other: Place<Work>) -> Bool {
   if @task.urgency == other.task.urgency { return @turn < other.turn }
   @task.urgency == :high or other.task.urgency == :low
