@@ -108,7 +108,7 @@ also indexes the line, which for 100,000 tasks takes about 5 ms.
 
 ## Changing an urgency
 ```stet
-// Before each frame. It costs a task nothing to be given the urgency that you last gave it.
+// Do this before each frame. Setting the urgency that you last gave a task changes nothing.
 for photo in photos {
   queue.set_urgency(photo.decoding, if photo.is_on_screen { :high } else { :low })
 }
@@ -125,9 +125,10 @@ You can call it at any time, even during a step. If the task has left, it return
   lose their places and their waits every time. So that such a task can't starve, once it has lost
   its wait in 100 frames with no step between, it isn't moved down until it has had one.
 
-With 100,000 tasks, moving one costs what raising one does, and finding a held one takes up to a
-third of a millisecond. Giving a task in line the urgency that it has takes under a microsecond.
-Like `add`, the call also takes time for each kind that's waiting.
+With 100,000 tasks, moving one costs what raising one does, index included, and finding a held one
+takes up to a third of a millisecond. Giving a task in line the urgency that it has takes under a
+microsecond, and like `add`, some time for each kind that's waiting. Changing a blocked task takes
+time for each wait that the change passes down, which for a chain of 100,000 is about 25 ms.
 
 ## How it chooses
 - **Predictions.** A step is expected to take as long as the second slowest of its kind's last
@@ -167,7 +168,7 @@ finish first the more urgent.
 ## What's proved
 The claims about one call are in interframe.stet and src/, and those about any run of calls are in
 proved.stet. Here a task *can start* if it's in line, it fits in the time left, and it isn't a read
-in a frame that has started a write.
+in a frame that has started a write. It's *moved* if its urgency changes while it's in line.
 - **Fitting.** A step that's predicted to exceed the time left starts only if its task is overdue,
   and a frame starts at most one. If any task can start, `next_step` returns a step.
 - **Predictions.** A kind's is its first guess, then its only time, and then the second slowest of
@@ -185,22 +186,29 @@ in a frame that has started a write.
   frame's overdue task, no read starts while a more urgent task is midway and can start.
 - **Turns.** While a task waits, over any number of frames, an equally urgent one gets no second
   step at a moment when the first can start.
-- **Waits.** A wait is counted from when the task joined the line or was raised, which for work
-  that's held is the end of its frame. Until it starts, is canceled or is raised, a task keeps its
+- **Waits.** A wait is counted from when the task joined the line or was moved, which for work
+  that's held is the end of its frame. Until it starts, is canceled or is moved, a task keeps its
   wait, turn, kind, urgency and work, and stays midway if it was.
-- **No starvation.** Say that a task joins the line, or is raised, behind n equally urgent ones.
+- **No starvation.** Say that a task joins the line, or is moved, behind n equally urgent ones.
   Once it's overdue, it misses at most 3n + 2 frames in which you go on until `next_step` returns
   none. However early you end them, it misses at most 6n + 5 in which you call `next_step` at all.
-  If it's raised, the count starts again, as it does for turns.
+  If it's moved, the count starts again, as it does for turns. But however its urgency is set or
+  lent, its wait starts from a later frame at most 102 times while it stays in line.
 - **Blocked tasks.** A new task waits for just those that it named and that are still in the queue.
   It doesn't start until each of them is done, and never starts if one is dropped. When the last is
   done, it joins the back of the line or of the held work, and tasks that are freed together go in
   the order that they were added. A blocked task always waits for an earlier one that's still in
   the queue, so its waits lead to a task that isn't blocked.
 - **Lending.** A task in line is at least as urgent as every task that waits for it, directly or
-  through others. It joins the line with the highest of those urgencies and its own. It's raised
-  just if a new task lends it more than it has, and then goes to the back and keeps all but its
-  urgency, turn and wait.
+  through others. It joins the line with the highest of those urgencies and its own. Another task
+  moves it just if that one is added or set, and so lends it more than it has. It then goes to the
+  back and keeps all but its urgency, turn and wait.
+- **Setting an urgency.** `set_urgency` says whether the task is in the queue, and changes nothing
+  if it isn't, or if that's the urgency that it was last given. Otherwise a task in line takes the
+  higher of that and what's lent to it, but doesn't go down if it has lost 100 waits. It moves just
+  if that's a change, and keeps all but its urgency, turn and wait. A task that's running, held or
+  blocked keeps all but its urgency. No task is dropped, freed or let into this frame, and nothing
+  else makes a task in line less urgent.
 - **No loss.** A task leaves the queue just if it's done, it gives up, it matches in `cancel_where`
   and isn't running, or one that it waits for is dropped. One that has left never runs again.
 - **Status.** `status` says where a task really is.
@@ -208,8 +216,8 @@ in a frame that has started a write.
   and if it's negative, the overruns add up to it exactly. Each is blamed on the call that spent its
   time. A step is `:forced` just if it was handed out as forced, and otherwise a `:wrong_guess` just
   if its kind had never been timed.
-- **Refusals.** A call is refused only if it's out of order, `took` is negative, or it waits for an
-  id that hasn't been given out, and then changes nothing in the queue.
+- **Refusals.** A call is refused only if it's out of order, `took` is negative, or it waits for or
+  sets an id that hasn't been given out, and then changes nothing in the queue.
 
 ### Where the proofs stop
 - They're about calls that return. That none panics or runs forever isn't proved.
@@ -231,7 +239,7 @@ in a frame that has started a write.
   which `Misuse` a refusal gives, the defaults, and the wording of the messages that tests cover.
 - That a million tasks can be run, and many canceled, without looking at each one for every step,
   and that 100,000 in a chain, waiting for one or awaited by one can be added, raised, run or
-  dropped within seconds.
+  dropped within seconds. The same goes for the cost of changing an urgency.
 
 Besides examples, there are long random sessions. tests/rules.tests watches them from the caller's
 side for a broken rule, and tests/model.tests compares each step with what a plain list would give.
