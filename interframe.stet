@@ -14,7 +14,7 @@ import ./src/id_set { IdSet }
 import ./src/kinds { Estimates }
 import ./src/line {
   Lane, Line, Place, StepStart, Task, counted_tasks_have_places, fronts_stand_for_all,
-  ids_tell_places, peers_ignore_own_urgency,
+  ids_tell_places,
 }
 import ./src/overdue { find_overdue, has_waited_too_long, is_served_before, urgencies_before }
 import ./src/report { explains_debt }

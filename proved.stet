@@ -385,6 +385,33 @@ pub fn never_starves(
         spec before = queue
         step = queue.next_step() catch _ { continue }
         proof interframe.places_are_kept(queue, before, waiting)
+
+        // Starting a step sets no urgency, so what `next_step` claims of a place holds of this
+        // task.
+        prove if queue.is_still_overdue_at(waiting) {
+          queue.is_overdue_at(queue.as_now(waiting))
+            and before.is_overdue_at(queue.as_now(waiting))
+            and before.is_still_overdue_at(waiting)
+        }
+
+        // So the task has lost no ground.
+        prove if queue.is_still_overdue_at(waiting) {
+          queue.served_before(waiting) + Int(queue.is_done_forcing())
+            <= before.served_before(waiting) + Int(before.is_done_forcing())
+        }
+
+        // Nor has it if it isn't overdue yet.
+        prove if queue.is_still_at(waiting) {
+          before.is_still_at(waiting)
+            and queue.peers_ahead_of(waiting) <= before.peers_ahead_of(waiting)
+            and queue.is_still_overdue_at(waiting) == before.is_still_overdue_at(waiting)
+        }
+
+        // A frame only runs out of steps for it after serving another overdue task.
+        prove if queue.is_still_overdue_at(waiting) and (step is none or before.is_done_forcing()) {
+          queue.is_done_forcing()
+        }
+
         spec is_missing_this_frame =
           is_missing_this_frame or (step is none and queue.is_still_overdue_at(waiting))
       }
@@ -474,7 +501,6 @@ pub fn never_restarts_a_wait_forever(
     proof interframe.tasks_in_line_have_places(before)
     proof interframe.tasks_in_line_have_places(queue)
     proof interframe.tasks_in_line_have_one_place(before)
-    proof interframe.tasks_in_line_have_one_place(queue)
     spec restarts += Int(has_restarted)
   }
 

@@ -454,9 +454,6 @@ internal proof fn places_are_kept<Work: Owned>(
   claim before.peers_ahead_of(queue.as_now(place)) == before.peers_ahead_of(place)
   claim before.peers_ahead_of(before.as_now(place)) == before.peers_ahead_of(place)
   claim if before.is_still_at(queue.as_now(place)) { before.is_still_at(place) }
-
-  peers_ignore_own_urgency(queue.line, place)
-  peers_ignore_own_urgency(before.line, place)
 }
 
 // Whether each task of this chain waits for the next.

@@ -235,10 +235,6 @@ pub fn Line.raise(edit self, ids: Set<TaskId>, urgency: Urgency, frame_number: I
       @copies(id) == before.copies(id) + all_raised[..at].count(each => each.task.id == id)
     }
 
-    invariant every other: Place<Work> {
-      if (old self).has(other) { @peers_ahead_of(other) <= (old self).peers_ahead_of(other) }
-    }
-
     @push(place.into_moved(urgency, frame_number), frame_number)
   }
 }
@@ -876,13 +872,7 @@ pub proof fn fronts_stand_for_all<Work: Owned>(line: Line<Work>) {
   }
 }
 
-// A task's own urgency has no part in who's ahead of it.
-pub proof fn peers_ignore_own_urgency<Work: Owned>(line: Line<Work>, place: Place<Work>) {
-  claim every own: Urgency {
-    line.peers_ahead_of(place.with_own(own)) == line.peers_ahead_of(place)
-  }
-}
-
+// If no task is in line twice, each id has just one place.
 pub proof fn ids_tell_places<Work: Owned>(line: Line<Work>, frame_number: Int) {
   require line.is_in_order_at(frame_number) and every id: TaskId { line.copies(id) <= 1 }
 
