@@ -37,6 +37,9 @@ fn make(edit queue: Queue<Int>, call: Call) -> Step<Int>? {
   claim queue.has_kept_tasks_behind(old queue)
   claim queue.has_counted_restarts(old queue)
   claim if call is not :next_step { queue.has_served_nothing(old queue) }
+  claim if result is none { queue.is_done_forcing() == (old queue).is_done_forcing() }
+  claim if result is not none { call is :next_step }
+  claim if (old queue).is_done_forcing() { queue.is_done_forcing() }
 
   match call {
     :add(task) => queue.add(task.work, task.kind, task.urgency)
@@ -285,6 +288,14 @@ pub fn holds_reads_back(
       and before.fits(before.as_now(midway))
       and queue.running_urgency() is some(urgency)
       and Int(midway.task.urgency) < Int(urgency)
+
+    // Such a read was the task that the frame owed a step, so the frame forces no other.
+    prove if is_passed {
+      any place: Place<Int> { place.task.id == step.task and before.is_overdue_at(place) }
+        and not before.is_done_forcing()
+        and queue.is_done_forcing()
+    }
+
     spec is_held_back = is_held_back
       and if is_passed { before.is_overdue(step.task) and not has_been_passed }
     spec has_been_passed = has_been_passed or is_passed
@@ -415,9 +426,30 @@ pub fn never_starves(
         spec is_missing_this_frame =
           is_missing_this_frame or (step is none and queue.is_still_overdue_at(waiting))
       }
-      :call(call) => _ = make(edit queue, call)
+      :call(call) => {
+        spec before = queue
+        _ = make(edit queue, call)
+
+        // No other call sets the task back.
+        prove queue.is_done_forcing() == before.is_done_forcing()
+          and if queue.is_still_at(waiting) {
+            before.is_still_at(waiting)
+              and queue.peers_ahead_of(waiting) <= before.peers_ahead_of(waiting)
+              and queue.served_before(waiting) <= before.served_before(waiting)
+              and (queue.is_still_overdue_at(waiting) or not before.is_still_overdue_at(waiting))
+          }
+      }
       :end_frame => {
+        spec before = queue
         _ = queue.end_frame() catch _ { continue }
+
+        // Nor does the end of a frame.
+        prove if queue.is_still_at(waiting) {
+          before.is_still_at(waiting)
+            and queue.peers_ahead_of(waiting) <= before.peers_ahead_of(waiting)
+            and queue.is_still_overdue_at(waiting) == before.is_still_overdue_at(waiting)
+        }
+
         spec missed += Int(is_missing_this_frame)
         spec is_missing_this_frame = false
       }
