@@ -168,7 +168,12 @@ finish first the more urgent.
 ## What's proved
 The claims about one call are in interframe.stet and src/, and those about any run of calls are in
 proved.stet. Here a task *can start* if it's in line, it fits in the time left, and it isn't a read
-in a frame that has started a write. It's *moved* if its urgency changes while it's in line.
+in a frame that has started a write.
+
+A task is *moved* if its urgency changes while it's in line, whether that's set or lent. It goes to
+the back of its new urgency's line, and its wait starts again. **So the rules on order, turns and
+starvation count from its latest move,** as if it had only then joined the line.
+
 - **Fitting.** A step that's predicted to exceed the time left starts only if its task is overdue,
   and a frame starts at most one. If any task can start, `next_step` returns a step.
 - **Predictions.** A kind's is its first guess, then its only time, and then the second slowest of
@@ -178,44 +183,46 @@ in a frame that has started a write. It's *moved* if its urgency changes while i
   blocked and is freed in this one.
 - **Reads and writes.** No read starts after a write in the same frame.
 - **Order.** No task starts while one that can start is more urgent, or is as urgent and joined the
-  line earlier. There are two exceptions. The frame's overdue task may pass more urgent ones. A read
-  may pass a write, or a task that leaves no time for an overdue write, and then also the tasks
-  behind that one, apart from reads that do leave it time. If that read has had a step in this
-  frame, its prediction leaves at least half of the time that the frame began with.
+  line earlier. There are two exceptions:
+  - The frame's overdue task may pass more urgent ones.
+  - A read may pass a write, or a task that leaves no time for an overdue write. It may then pass
+    the tasks behind that one too, but another read only if that leaves no time for an overdue
+    write. If it has already had a step in this frame, it only passes if it's predicted to leave at
+    least half of the time that the frame began with.
 - **Midway tasks.** A task is midway just if its latest step ended with `:more`. Unless it's the
   frame's overdue task, no read starts while a more urgent task is midway and can start.
 - **Turns.** While a task waits, over any number of frames, an equally urgent one gets no second
   step at a moment when the first can start.
-- **Waits.** A wait is counted from when the task joined the line or was moved, which for work
-  that's held is the end of its frame. Until it starts, is canceled or is moved, a task keeps its
-  wait, turn, kind, urgency and work, and stays midway if it was.
-- **No starvation.** Say that a task joins the line, or is moved, behind n equally urgent ones.
-  Once it's overdue, it misses at most 3n + 2 frames in which you go on until `next_step` returns
-  none. However early you end them, it misses at most 6n + 5 in which you call `next_step` at all.
-  If it's moved, the count starts again, as it does for turns. But however its urgency is set or
-  lent, its wait starts from a later frame at most 102 times while it stays in line.
+- **Waits.** A task's wait starts when it joins the line, which held work does at the end of its
+  frame. It keeps its place and its wait until it starts, is canceled or is moved. While it's in
+  line, it keeps its kind and work, and stays midway if it was.
+- **No starvation.** Say that a task joins the line behind n equally urgent ones. Once it's overdue,
+  it misses at most 3n + 2 frames in which you go on until `next_step` returns none. However early
+  you end them, it misses at most 6n + 5 in which you call `next_step` at all. Moves can restart its
+  wait from a later frame at most 102 times before it has a step.
 - **Blocked tasks.** A new task waits for just those that it named and that are still in the queue.
   It doesn't start until each of them is done, and never starts if one is dropped. When the last is
   done, it joins the back of the line or of the held work, and tasks that are freed together go in
   the order that they were added. A blocked task always waits for an earlier one that's still in
   the queue, so its waits lead to a task that isn't blocked.
 - **Lending.** A task in line is at least as urgent as every task that waits for it, directly or
-  through others. It joins the line with the highest of those urgencies and its own. Another task
-  moves it just if that one is added or set, and so lends it more than it has. It then goes to the
-  back and keeps all but its urgency, turn and wait.
-- **Setting an urgency.** `set_urgency` says whether the task is in the queue, and changes nothing
-  if it isn't, or if that's the urgency that it was last given. Otherwise a task in line takes the
-  higher of that and what's lent to it, but doesn't go down if it has lost 100 waits. It moves just
-  if that's a change, and keeps all but its urgency, turn and wait. A task that's running, held or
-  blocked keeps all but its urgency. No task is dropped, freed or let into this frame, and nothing
-  else makes a task in line less urgent.
+  through others. It joins the line with the highest of those urgencies and its own. If it's later
+  lent more than it has, it's moved up at once. It's never moved down because a lender was lowered
+  or dropped.
+- **Setting an urgency.** `set_urgency` says whether the task is in the queue. It never drops a
+  task, frees a blocked one, or lets work for the next frame run in this one.
+  - Nothing changes if the task has left, or if you give it the urgency that you last gave it.
+  - Otherwise, a task in line takes the higher of your urgency and what's lent to it, and is moved
+    only if that's a change. But it isn't moved down if it has lost its wait in 100 frames since its
+    last step. No other call moves a task down.
+  - A task that's running, held or blocked stays so, and only its urgency changes.
 - **No loss.** A task leaves the queue just if it's done, it gives up, it matches in `cancel_where`
   and isn't running, or one that it waits for is dropped. One that has left never runs again.
 - **Status.** `status` says where a task really is.
-- **Overruns.** A report's time left is what the frame began with, less the times that you reported,
-  and if it's negative, the overruns add up to it exactly. Each is blamed on the call that spent its
-  time. A step is `:forced` just if it was handed out as forced, and otherwise a `:wrong_guess` just
-  if its kind had never been timed.
+- **Overruns.** A report's time left is what the frame began with, less the steps' times and whatever
+  `lower_time_left` took off. If it's negative, the overruns add up to it exactly. Each is blamed on
+  the call that spent its time. A step is `:forced` just if it was handed out as forced, and
+  otherwise a `:wrong_guess` just if its kind had never been timed.
 - **Refusals.** A call is refused only if it's out of order, `took` is negative, or it waits for or
   sets an id that hasn't been given out, and then changes nothing in the queue.
 
