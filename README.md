@@ -186,9 +186,9 @@ starvation count from its latest move,** as if it had only then joined the line.
   line earlier. There are two exceptions:
   - The frame's overdue task may pass more urgent ones.
   - A read may pass a write, or a task that leaves no time for an overdue write. It may then pass
-    the tasks behind that one too, but another read only if that leaves no time for an overdue
-    write. If it has already had a step in this frame, it only passes if it's predicted to leave at
-    least half of the time that the frame began with.
+    the tasks behind that one too, except for reads that leave time for any overdue write. If it has
+    already had a step in this frame, it only passes if it's predicted to leave at least half of the
+    time that the frame began with.
 - **Midway tasks.** A task is midway just if its latest step ended with `:more`. Unless it's the
   frame's overdue task, no read starts while a more urgent task is midway and can start.
 - **Turns.** While a task waits, over any number of frames, an equally urgent one gets no second
@@ -207,8 +207,8 @@ starvation count from its latest move,** as if it had only then joined the line.
   the queue, so its waits lead to a task that isn't blocked.
 - **Lending.** A task in line is at least as urgent as every task that waits for it, directly or
   through others. It joins the line with the highest of those urgencies and its own. If it's later
-  lent more than it has, it's moved up at once. It's never moved down because a lender was lowered
-  or dropped.
+  lent more than it has, it's moved up at once. If a lender is lowered or dropped, it keeps its
+  urgency until it next joins the line, unless you change its own.
 - **Setting an urgency.** `set_urgency` says whether the task is in the queue. It never drops a
   task, frees a blocked one, or lets work for the next frame run in this one.
   - Nothing changes if the task has left, or if you give it the urgency that you last gave it.
@@ -219,7 +219,7 @@ starvation count from its latest move,** as if it had only then joined the line.
 - **No loss.** A task leaves the queue just if it's done, it gives up, it matches in `cancel_where`
   and isn't running, or one that it waits for is dropped. One that has left never runs again.
 - **Status.** `status` says where a task really is.
-- **Overruns.** A report's time left is what the frame began with, less the steps' times and whatever
+- **Overruns.** A report's time left is what the frame began with, less the steps' times and what
   `lower_time_left` took off. If it's negative, the overruns add up to it exactly. Each is blamed on
   the call that spent its time. A step is `:forced` just if it was handed out as forced, and
   otherwise a `:wrong_guess` just if its kind had never been timed.
