@@ -52,3 +52,57 @@ README.md or NOTES.md names each of these, so I don't count them as bugs. Each c
      `:high` for a step each. The photo on screen is again decoded in frame 12.
 5. **Should a wait for a task that has failed count as met?** If a decode gives up, a `show` that's
    then added after it still runs, and `status` can't tell the caller that the decode failed.
+
+## 2027-01-07, a second look at the same code
+No new bug. The one above is still open, and I found a second way to it.
+
+### What I tried
+I read the code, and looked where the review above didn't, from separate programs that import it.
+- Adopting the package: `stet add`, and then `stet release` and `stet prove deps` of the README's
+  first example. All passed.
+- A queue in a web page's state, and builds for JavaScript and Wasm. In 2,000 random sessions, both
+  builds gave exactly the native one's answers, and ran 100,000 tasks in about a second or less.
+- A Python model of the rules in README.md and NOTES.md, against 20,000 random sessions with 2.3
+  million steps. They had late frames, early ends, wrong predictions, waits, cancels and changes of
+  urgency. The steps, predictions and counts agreed, but for 36 steps of the sort described below.
+- Steps whose times vary, on a simulated clock and a real one, and recovering from hiccups.
+- Eight shapes of waits with 100,000 and 400,000 tasks, such as ladders, trees, random graphs and
+  repeated ids. Only raising from the middle of the line was slow, which is question 1 above.
+- Up to 1,000 kinds, and kinds whose names are empty or have newlines, escapes or other scripts.
+
+### The bug above, with nothing canceled or lowered
+Patience is `{ normal: 2 }`. Each task has one step and a kind of its own, as above.
+1. Add W, a normal write of 2 ms. Run two frames of 1 ms, which have no step.
+2. Add R0, a normal read of 1 ms. Begin a frame of 3 ms, which starts R0. During that step, add a
+   `:high` X of 1 ms that waits for W. Finish R0 in 1.5 ms, get none from `next_step`, and end it.
+3. Run two frames of 1 ms, which have no step.
+4. Add R, a `:high` read of 1 ms. Run two frames of 8 ms.
+
+**The right answer** is R, W, X in the first of those frames, since it isn't "the next frame" after
+step 2. **The program** runs W, X, and R waits for the second.
+
+The write also goes first in a later frame if those between never call `next_step`, which was 35 of
+the model's 36 differences. That looks right, since the same write is still waiting, but NOTES.md
+only says "the next frame".
+
+### For the owner to decide
+These follow from rules in README.md or NOTES.md, so I don't count them as bugs. Frames have 8 ms.
+1. **Should reads leave a margin for a more urgent write that they pass?** They leave just its
+   predicted time, so `:low` reads can make a `:high` animation skip frames. Take a write of 2 ms
+   that ends each step with `:next_frame`, and a backlog of low reads with one step each.
+   - If the reads take 50 to 150 µs, the README's loop on a real clock skips the write in 18 to 26
+     frames of 600. If those tasks are `:neither`, it skips none. A skip isn't reported.
+   - If they take exactly 1,190 µs, and `lower_time_left` takes off 11 µs more after each step, the
+     write skips two frames in three, and is forced into an overrun in the third.
+2. **Should an overdue step that fits make its kind forget, as a forced one does?** As it is, mild
+   hiccups cost more than bad ones. Take a low task of 100 steps of 1 ms, beside a high one that has
+   a 1 ms step in each frame. It takes 15 frames. If its third and fourth steps take 100 ms, it
+   takes 76. If they take 7.5 ms, it takes **441**, since it has to be overdue seven times.
+3. **Should a report name a slow step that used up an overdue write's time?** An overdue write of
+   2 ms waits for a read that's predicted to take 1 ms, and takes 8 ms. The only overrun is "2ms
+   over, because an overdue step was forced: W (task 0) took 2ms, predicted 2ms". The read, which
+   is what the user would have to mend, isn't mentioned.
+4. **Should setting an unchanged urgency be cheaper with several kinds?** The README's loop over
+   10,000 tasks in line, of ten kinds and all three urgencies, takes 18 ms before each frame, and
+   over 100,000 it takes 345 ms. With one kind, that's 3 ms and 45 ms. README.md says that kinds
+   cost time here "like `add`", but adding those 100,000 takes 10 ms.
