@@ -1,0 +1,84 @@
+// A read that passes a more urgent write leaves a margin of an eighth of the frame.
+import interframe { Patience, Queue, Urgency }
+import ./jobs { Job, add_job, endless, groups, run_frames, run_steps }
+
+// A high write that has one step in each frame, and 100 reads of one step each.
+fn reads_beside_animation(
+  read_time: Duration = 1ms,
+  write_time: Duration = 2ms,
+  read_urgency: Urgency = :low,
+) -> Queue<Job> {
+  var queue = Queue<Job>.new()
+  add_job(edit queue, "write", write_time, steps: endless, urgency: :high, is_animation: true)
+  for _ in 0..100 {
+    add_job(edit queue, "read", read_time, urgency: read_urgency)
+  }
+
+  queue
+}
+
+test "low reads leave an animation its time and an eighth of the frame, and no more" {
+  for (write_time, reads) in [(2ms, 5), (2001us, 4)] {
+    var queue = reads_beside_animation(write_time: write_time)
+    for _ in 1..=10 {
+      expect run_frames(edit queue, 8ms) == groups(reads, writes: 1)
+    }
+  }
+}
+
+test "equally urgent reads leave no margin" {
+  var queue = reads_beside_animation(read_urgency: :high)
+  expect run_frames(edit queue, 8ms) == groups(reads: 6, writes: 1)
+}
+
+test "an animation skips no frames beside reads that run a little over" {
+  var queue = reads_beside_animation(read_time: 1190us)
+  for _ in 1..=10 {
+    var names = List<Text>(), time_left = 8ms
+    queue.begin_frame(time_left)
+    loop {
+      name = run_steps(edit queue, max_steps: 1)
+      if name == "" { break }
+      names.push(name)
+      time_left -= 11us + if name == "read" { 1190us } else { 2ms }
+      queue.lower_time_left(time_left)
+    }
+
+    expect names.join(" ") == groups(reads: 4, writes: 1) and queue.end_frame().overruns == []
+  }
+}
+
+test "an eighth of an odd number of microseconds isn't rounded down" {
+  var queue = reads_beside_animation(read_time: 1us, write_time: 1us)
+  expect run_frames(edit queue, 9us) == groups(reads: 6, writes: 1)
+}
+
+test "the margin is of the time that the frame began with, even if that's then lowered" {
+  var queue = reads_beside_animation()
+  queue.begin_frame(16ms)
+  queue.lower_time_left(8ms)
+  expect run_steps(edit queue) == groups(reads: 4, writes: 1)
+}
+
+test "the margin comes on top of the time for an overdue write, and for each task that's passed" {
+  var queue = Queue<Job>.new(Patience { high: 0 })
+  add_job(edit queue, "write", 2ms, urgency: :high)
+  add_job(edit queue, "sum", 1ms)
+  for _ in 0..5 { add_job(edit queue, "read", 1ms, urgency: :low) }
+  expect run_frames(edit queue, 8ms) == groups(reads: 4, writes: 1) + " sum"
+}
+
+test "a more urgent write only calls for a margin while it fits" {
+  var queue = Queue<Job>.new()
+  add_job(edit queue, "write_large", 9ms, urgency: :high)
+  add_job(edit queue, "write", 2ms)
+  for _ in 0..9 { add_job(edit queue, "read", 1ms) }
+  expect run_frames(edit queue, 8ms) == groups(reads: 6, writes: 1)
+}
+
+test "an overdue read has its step without leaving the margin" {
+  var queue = Queue<Job>.new(Patience { low: 1 })
+  add_job(edit queue, "write", 500us, steps: endless, urgency: :high, is_animation: true)
+  add_job(edit queue, "read", 7500us, urgency: :low)
+  expect run_frames(edit queue, 8ms, count: 2) == "write|read write"
+}
