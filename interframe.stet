@@ -698,6 +698,20 @@ pub fn Queue.next_step(edit self) -> Step<Work>? fails Misuse {
     }
   }
 
+  // Any read but the overdue one leaves an eighth of the frame, if a more urgent write could start.
+  claim every place: Place<Work> {
+    every other: Place<Work> {
+      if succeeds
+          and @has_taken(place, old self)
+          and place.task.kind.access == :read
+          and (old self).fits(other)
+          and other.task.kind.access == :write
+          and other.task.urgency.is_above(place.task.urgency) {
+        (old self).is_owed_a_step(place) or (old self).leaves_an_eighth(place)
+      }
+    }
+  }
+
   // There's a step whenever one fits.
   claim if succeeds and result is none {
     every place: Place<Work> { not (old self).fits(place) }

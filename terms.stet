@@ -394,6 +394,10 @@ spec fn Queue.leaves_half(self, place: Place<Work>) -> Bool {
   2 * (@time_left().micros() - @predict(place.task.kind).micros()) >= @time_at_start().micros()
 }
 
+spec fn Queue.leaves_an_eighth(self, place: Place<Work>) -> Bool {
+  8 * (@time_left().micros() - @predict(place.task.kind).micros()) >= @time_at_start().micros()
+}
+
 // Whether `passer` is a read that may go before `passed` to stay ahead of the frame's writes. It
 // leaves half of the frame if it has had a step in it, it hasn't had one while an equally urgent
 // `passed` has waited, and if it kept its turn, a write would start first.

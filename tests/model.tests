@@ -185,7 +185,14 @@ fn Model.choose(self, frame: ModelFrame, overdue: Listed?) -> Listed? {
         and @predict(task.kind) <= frame.time_left
     })
 
-    if spare >= 0s and not has_had_its_turn and not is_held_back { return reader }
+    needs_margin = @line.any(task => {
+      Int(task.urgency) < Int(reader.urgency)
+        and task.kind.access == :write
+        and @predict(task.kind) <= frame.time_left
+    })
+
+    leaves_time = spare * 8 >= if needs_margin { frame.began_with } else { 0s }
+    if leaves_time and not has_had_its_turn and not is_held_back { return reader }
   }
 
   overdue else first

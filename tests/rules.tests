@@ -173,7 +173,8 @@ fn Watcher.see_step(edit self, step: Step<Int>) -> Watched {
   // A task only goes out of order if it's a read that's having its first step of the frame or
   // leaves half of it, and only passes another read that could be too slow to precede an overdue
   // write. Even a read gets no second step while an equally urgent task waits, and has to be
-  // overdue to go before a more urgent one that's midway.
+  // overdue to go before a more urgent one that's midway, or to leave a more urgent write less than
+  // an eighth of the frame.
   is_first_step = @steps.all(earlier => earlier.task != task.id)
   leaves_half = (@time_left - step.predicted) * 2 >= @began_with
   may_pass = task.kind.access == :read and (is_first_step or leaves_half)
@@ -181,6 +182,10 @@ fn Watcher.see_step(edit self, step: Step<Int>) -> Watched {
     if not @can_start(other) or not @fits(other) { continue }
     if other.urgency == task.urgency { expect not other.waited_for.has(task.id) }
     if other.is_midway and Int(other.urgency) < Int(task.urgency) { expect @is_overdue(task) }
+    if other.kind.access == :write and Int(other.urgency) < Int(task.urgency) {
+      expect @is_overdue(task) or (@time_left - step.predicted) * 8 >= @began_with
+    }
+
     if may_pass and (other.kind.access != :read or @may_be_squeezed_out(other)) { continue }
     if other.urgency == task.urgency { expect other_at >= at }
     if Int(other.urgency) < Int(task.urgency) { expect @is_overdue(task) }
