@@ -9,6 +9,9 @@
 - **If a blocked task is lowered, does one in line that it lent to fall at once?** We take it that
   it falls back when it next joins the line, as it does if the lender is dropped. So it has one more
   step at the old urgency. The alternative is to move it down at once.
+- **Does a read's margin come on top of the half too?** We take it that it's on top of the time for
+  the tasks that the read passes and for an overdue write, and that the half is a separate test. So
+  a long read still has four steps of eight beside an animation. The alternative gives it three.
 
 ### Decided by the owner
 - A group is one frame's reads or writes, and a frame has no second group of reads. It isn't a
@@ -49,15 +52,18 @@
 12. Changing an urgency never drops a task, frees a blocked one, or lets work for the next frame run
     in this one.
 13. Setting the urgency that I last gave a task changes nothing.
+14. Unless it's the frame's overdue task, a read that starts ahead of a more urgent write that fits
+    is predicted to leave at least an eighth of the frame.
 
 ## Other rules that a user would notice
 - A step that's predicted to take exactly the time left fits.
 - A kind that has forgotten its earlier times still counts as timed, so its next overrun isn't a
   `:wrong_guess`.
 - A read that has had a step in this frame may pass again if its predicted time would leave at least
-  half of the time that `begin_frame` was given. `lower_time_left` doesn't change that half.
-- Only the first read in line that fits may pass. If the half stops it, the reads behind it wait
-  too, even those that have had no step in this frame.
+  half of the time that `begin_frame` was given. `lower_time_left` changes neither that half nor the
+  margin, and exactly a half or an eighth is enough.
+- Only the first read in line that fits may pass. If the half or the margin stops it, the reads
+  behind it wait too, even those that have had no step in this frame.
 - A midway task holds less urgent reads back wherever it is in the line, and even if it needs the
   time that's set aside for an overdue write.
 - The overdue task goes first in its frame. If it's a write, it's the first of the writes, and the

@@ -138,7 +138,8 @@ time for each wait that the change passes down, which for a chain of 100,000 is 
   that are as urgent. A task that doesn't fit keeps its place.
 - **Reads and writes.** Once a frame has started a write, reads wait for the next frame. Before
   that, the first read in line that fits may pass a write, if all of these hold:
-  - It leaves time for a step of each task that it passes.
+  - It leaves time for a step of each task that it passes. While a more urgent write fits, it also
+    leaves a *margin* beyond that, of an eighth of the time that the frame began with.
   - It hasn't had a step in this frame, or it leaves at least half of the time that the frame began
     with.
   - It wouldn't be having a second step while an equally urgent task that fits has waited.
@@ -164,6 +165,10 @@ this, give them different urgencies. In frames of eight steps:
 
 So make an animation's write more urgent than the read. Beside a long write, make whichever should
 finish first the more urgent.
+
+**A read can still outrun the margin.** If it runs over its prediction by more than an eighth of the
+frame, counting time that goes outside the steps, the animation may skip that frame, and no report
+says so. An overdue read has its step without leaving any margin. So keep a read's steps short.
 
 ## What's proved
 The claims about one call are in interframe.stet and src/, and those about any run of calls are in
@@ -191,6 +196,8 @@ starvation count from its latest move,** as if it had only then joined the line.
     time that the frame began with.
 - **Midway tasks.** A task is midway just if its latest step ended with `:more`. Unless it's the
   frame's overdue task, no read starts while a more urgent task is midway and can start.
+- **The margin.** Unless it's the frame's overdue task, a read that starts while a more urgent write
+  can start is predicted to leave at least an eighth of the time that the frame began with.
 - **Turns.** While a task waits, over any number of frames, an equally urgent one gets no second
   step at a moment when the first can start.
 - **Waits.** A task's wait starts when it joins the line, which held work does at the end of its
@@ -237,8 +244,8 @@ starvation count from its latest move,** as if it had only then joined the line.
 
 ## What's only tested
 - That a read does pass a write when it may, for the first time or again, and leaves time for the
-  tasks that it passes. The function that decides this is proved, but not when it's asked or how
-  much time it's given.
+  tasks that it passes, with the margin on top. The function that decides this is proved, but not
+  when it's asked or how much time it's given.
 - The numbers of steps in the table on choosing urgencies.
 - That an overdue write does wait for its frame's reads and more urgent work.
 - The order of tasks that are raised together.

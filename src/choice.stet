@@ -48,7 +48,7 @@ fn fits<Work: Owned>(lane: Lane<Work>, estimates: Estimates, room: Duration) -> 
 // crowd out writes, it has to leave time for a step of each task that it passes, and half of the
 // frame if it has already had a step in it. They may not get that time, so it also can't have a
 // second step while an equally urgent task waits. Nor can it hold up a more urgent one that's
-// midway.
+// midway. It may run over, so it leaves a margin too if it passes a more urgent write.
 fn read_before_writes<Work: Owned>(
   line: Line<Work>,
   estimates: Estimates,
@@ -66,7 +66,7 @@ fn read_before_writes<Work: Owned>(
   }
 
   // It leaves time for those that it passes, and the first read that fits is returned if it does.
-  claim if result is some(at) { leaves_time(line, estimates, at, overdue_at, room) }
+  claim if result is some(at) { leaves_time(line, estimates, frame, at, overdue_at, room) }
   claim if result is none and not frame.has_written and any lane in line.lanes {
     lane.kind.access == :read and estimates.predict(lane.kind) <= room
   } {
@@ -74,7 +74,7 @@ fn read_before_writes<Work: Owned>(
       is_first_read(line, estimates, lane, room)
         and (has_had_its_turn(line, estimates, frame, lane)
           or would_hold_up_urgent_work(line, estimates, frame, lane)
-          or not leaves_time(line, estimates, at, overdue_at, room))
+          or not leaves_time(line, estimates, frame, at, overdue_at, room))
     }
   }
 
@@ -96,7 +96,30 @@ fn read_before_writes<Work: Owned>(
     if fits(lane, estimates, room) { needed += estimates.predict(lane.kind) * passed }
   }
 
-  if needed <= room { read_at } else { none }
+  if needed > room { return none }
+  if frame.covers_margin(room - needed) { return read_at }
+  if passes_an_urgent_write(line, estimates, frame, reads) { none } else { read_at }
+}
+
+fn passes_an_urgent_write<Work: Owned>(
+  line: Line<Work>,
+  estimates: Estimates,
+  frame: Frame,
+  reads: Lane<Work>,
+) -> Bool {
+  claim result == any place: Place<Work> {
+    line.has(place)
+      and place.task.kind.access == :write
+      and Int(place.task.urgency) < Int(reads.urgency)
+      and estimates.predict(place.task.kind) <= frame.time_left
+  }
+
+  proof fronts_stand_for_all(line)
+  line.lanes.any(lane => {
+    lane.kind.access == :write
+      and lane.urgency.is_above(reads.urgency)
+      and fits(lane, estimates, frame.time_left)
+  })
 }
 
 fn has_had_its_turn<Work: Owned>(
@@ -173,12 +196,18 @@ spec fn is_first_read<Work: Owned>(
 spec fn leaves_time<Work: Owned>(
   line: Line<Work>,
   estimates: Estimates,
+  frame: Frame,
   read_at: Int,
   overdue_at: Int?,
   room: Duration,
 ) -> Bool {
-  line.lanes.get(read_at) is some(reads)
-    and min(micros_needed(line.lanes, estimates, reads, overdue_at, room), 1 << 60) <= room.micros()
+  reads = line.lanes.get(read_at) else return false
+  needed = min(micros_needed(line.lanes, estimates, reads, overdue_at, room), 1 << 60)
+  spare = room.micros() - needed
+  spare >= 0
+    and if passes_an_urgent_write(line, estimates, frame, reads) {
+      8 * spare >= frame.time_at_start.micros()
+    }
 }
 
 // The time for a read, and for each task in these lanes that's ahead of it and fits, apart from the

@@ -35,6 +35,9 @@ pub fn Frame.keeps_half_after(self, step_time: Duration) -> Bool {
   left >= @time_at_start - left
 }
 
+// Whether this much spare time is at least an eighth of the time that the frame began with.
+pub fn Frame.covers_margin(self, spare: Duration) -> Bool { spare * 8 >= @time_at_start }
+
 pub fn Frame.start_step(edit self, access: Access) {
   if access == :write { @has_written = true }
 }

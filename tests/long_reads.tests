@@ -17,8 +17,8 @@ test "a long read has up to half of each frame beside an animation" {
   }
 }
 
-test "a read that passes again still has to leave the write its time" {
-  var queue = read_beside_animation(write_time: 6ms)
+test "a read that passes again still has to leave the write its time and the margin" {
+  var queue = read_beside_animation(write_time: 5ms)
   expect run_frames(edit queue, 8ms) == "read read write"
 }
 
@@ -60,7 +60,7 @@ test "half of an odd number of microseconds isn't rounded down" {
 }
 
 test "the half doesn't limit a read's first step of a frame" {
-  var queue = read_beside_animation(read_time: 7ms)
+  var queue = read_beside_animation(read_time: 6ms)
   expect run_frames(edit queue, 8ms, count: 2) == "read write|read write"
 }
 

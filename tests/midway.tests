@@ -6,9 +6,9 @@ test "a backlog of low reads lets a high write finish once it has begun" {
   var queue = Queue<Job>.new()
   add_job(edit queue, "write", 1ms, steps: 16, urgency: :high)
   for _ in 0..200 { add_job(edit queue, "read", 1ms, urgency: :low) }
-  expect run_frames(edit queue, 8ms) == groups(reads: 7, writes: 1)
+  expect run_frames(edit queue, 8ms) == groups(reads: 6, writes: 2)
   expect run_frames(edit queue, 8ms) == groups(writes: 8)
-  expect run_frames(edit queue, 8ms) == groups(writes: 7)
+  expect run_frames(edit queue, 8ms) == groups(writes: 6)
   expect run_frames(edit queue, 8ms) == groups(reads: 8)
 }
 
@@ -23,7 +23,7 @@ test "a task is no longer midway once a step has ended with :next_frame" {
 
   _ = queue.end_frame()
   add_job(edit queue, "read", 1ms)
-  expect run_frames(edit queue, 2ms, max_steps: 2) == "read write"
+  expect run_frames(edit queue, 3ms, max_steps: 2) == "read write"
 }
 
 test "a midway task of any access holds a read back, even from a step in this frame" {
@@ -42,9 +42,9 @@ test "a midway task holds a read back only if it fits the time left" {
   expect run_frames(edit queue, 5ms) == "sum"
   add_job(edit queue, "write", 0s, urgency: :high)
   add_job(edit queue, "read", 0s, urgency: :low)
-  time_left = each(5ms, 4999us)
+  time_left = each(8ms, 5ms, 4999us)
   expect run_frames(edit queue, time_left)
-    == if time_left == 5ms { "write sum" } else { "read write" }
+    == if time_left >= 5ms { "write sum" } else { "read write" }
 }
 
 test "a midway task holds a read back even if it needs an overdue write's time" {
@@ -62,7 +62,7 @@ test "a midway task that's no more urgent doesn't hold a read back" {
   expect run_frames(edit queue, 1ms) == "write_long"
   add_job(edit queue, "write", 1ms, urgency: :high)
   add_job(edit queue, "read", 1ms)
-  expect run_frames(edit queue, 3ms) == "read write write_long"
+  expect run_frames(edit queue, 3500us) == "read write write_long"
 }
 
 test "a midway task holds a read back from behind others of its kind, until it's canceled" {
@@ -74,7 +74,8 @@ test "a midway task holds a read back from behind others of its kind, until it's
 
   is_canceled = each(false, true)
   queue.cancel_where((_, job) => is_canceled and job.steps_left > 1)
-  expect run_frames(edit queue, 3ms) == if is_canceled { "read write" } else { "write write write" }
+  expect run_frames(edit queue, 3500us)
+    == if is_canceled { "read write" } else { "write write write" }
 }
 
 test "an overdue read still has its step" {

@@ -28,12 +28,12 @@ test "a read that arrives after a write waits for the next frame, and other work
   expect run_frames(edit queue, 9ms) == "read"
 }
 
-test "a read goes before more urgent writes only if it leaves them time" {
+test "a read goes before more urgent writes only if it leaves them time and the margin" {
   var queue = Queue<Job>.new()
   for _ in 0..2 { add_job(edit queue, "write", 2ms, urgency: :high) }
   add_job(edit queue, "read", 2ms, urgency: :low)
-  time_left = each(6ms, 5999us)
-  expected = if time_left == 6ms { "read write write|" } else { "write write|read" }
+  time_left = each(6858us, 6857us)
+  expected = if time_left == 6858us { "read write write|" } else { "write write|read" }
   expect run_frames(edit queue, time_left, count: 2) == expected
 }
 
@@ -65,7 +65,7 @@ test "the groups can give one side most of a frame, whatever the urgencies" {
   queue = Queue<Job>.new()
   add_job(edit queue, "write", 1ms, steps: endless, urgency: :high)
   for _ in 0..20 { add_job(edit queue, "read", 1ms, urgency: :low) }
-  expect run_frames(edit queue, 8ms) == "read ".repeat(7) + "write"
+  expect run_frames(edit queue, 8ms) == "read ".repeat(6) + "write write"
 }
 
 test "a read that has passed an equally urgent write doesn't pass it again in the next frame" {
@@ -82,7 +82,7 @@ test "a read doesn't use an urgent write to get more turns than an equally urgen
   var frames = List<Text>()
   for steps in [2, 3, 3, 1] {
     add_job(edit queue, "write", 1ms, steps: steps, urgency: :high)
-    frames.push(run_frames(edit queue, 3ms))
+    frames.push(run_frames(edit queue, 3500us))
   }
 
   expect frames.join("|") == "read write write|write write write|write write write|sum read write"
@@ -124,9 +124,14 @@ test "an overdue write's time is set aside only once" {
 test "a read passes a lone overdue write if there's just time for both" {
   var queue = Queue<Job>.new(Patience { normal: 0 })
   add_job(edit queue, "write", 1ms)
-  add_job(edit queue, "read", 2ms, urgency: each(:normal, :low))
-  time_left = each(3ms, 2999us)
-  expect run_frames(edit queue, time_left) == if time_left == 3ms { "read write" } else { "write" }
+  is_less_urgent = each(false, true)
+  add_job(edit queue, "read", 2ms, urgency: if is_less_urgent { :low } else { :normal })
+
+  // A less urgent read has to leave the margin too.
+  enough = if is_less_urgent { 3429us } else { 3ms }
+  time_left = each(enough, enough - 1us)
+  expect run_frames(edit queue, time_left)
+    == if time_left == enough { "read write" } else { "write" }
 }
 
 test "a read that passes an overdue write leaves time for the writes behind that one too" {
