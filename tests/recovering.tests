@@ -58,11 +58,54 @@ test "a step that wasn't forced forgets nothing" {
   expect queue.predict(decode) == 6ms
 }
 
-test "a step that's overdue but predicted to fit forgets nothing" {
-  var queue = Queue<Times>.new(Patience { normal: 0 })
-  queue.add([8ms, 8ms, 1ms], decode)
+test "an overdue step that's predicted to fit forgets nothing if its kind ran in the last frame" {
+  var queue = Queue<Times>.new(Patience { high: 0 })
+  slow = each(6ms, 8ms)
+  queue.add([slow, slow, 1ms], decode, :high)
   expect run_frames(edit queue, count: 3) == "s|s|s"
-  expect queue.predict(decode) == 8ms
+  expect queue.predict(decode) == slow
+}
+
+test "if its kind has missed a frame, it forgets so long as it takes no more than the time left" {
+  took = each(1ms, 8ms, 8001us)
+  var queue = queue_of([6ms, 6ms, took], steps: 3)
+  expect run_frames(edit queue, count: 2) == "s|s"
+  expect run_frames(edit queue, count: 2, time_left: 1ms) == "|"
+  expect run_frames(edit queue) == "s"
+  expect queue.predict(decode) == if took <= 8ms { took } else { 6ms }
+}
+
+test "a step of another task of that kind counts, from when the previous frame began" {
+  var queue = Queue<Times>.new(Patience { low: 3 })
+  queue.add([1ms], decode, :low)
+  queue.add([6ms, 6ms], decode, :high)
+  is_recent = each(false, true)
+  for time_left in if is_recent { [8ms, 0s, 8ms] } else { [8ms, 8ms, 0s] } {
+    _ = run_frames(edit queue, time_left: time_left)
+  }
+
+  expect run_frames(edit queue) == "s" and queue.task_count() == 0
+  expect queue.predict(decode) == if is_recent { 6ms } else { 1ms }
+}
+
+test "a step that isn't overdue forgets nothing, however long its kind has been idle" {
+  var queue = queue_of([6ms, 6ms], steps: 2)
+  expect run_frames(edit queue, count: 5) == "s|s|||"
+  queue.add([1ms], decode)
+  expect run_frames(edit queue) == "s" and queue.predict(decode) == 6ms
+}
+
+test "two mild hiccups cost a low task no more than two bad ones" {
+  hiccup = each(7500us, 100ms)
+  var queue = queue_of([1ms, 1ms, hiccup, hiccup], steps: 100, urgency: :low)
+  var counts = List<Int>()
+  while queue.task_count() > 0 {
+    // This stands for an animation's step.
+    queue.add([1ms], Kind { name: "animate" }, :high)
+    counts.push(run_frames(edit queue).size - 1)
+  }
+
+  expect counts == [3, 1] + List.filled(60, 0) + List.filled(13, 7) + [5]
 }
 
 test "two slow steps cost a low task two waits" {
