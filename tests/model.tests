@@ -31,6 +31,9 @@ type ModelFrame {
   has_served_overdue: Bool = false,
   // Whether its latest step went ahead of an overdue task.
   is_putting_off: Bool = false,
+  // Whether its latest step is its overdue one, and its kind's first since the previous frame
+  // began.
+  is_timing_anew: Bool = false,
 }
 
 type Model {
@@ -46,6 +49,7 @@ type Model {
   last_served: Urgency = :low,
   // Whether the last frame that had any steps was ended while it was putting one off.
   was_cut_short: Bool = false,
+  started_in_previous_frame: List<Listed> = [],
   times: Map<Kind, List<Duration>> = Map(),
 }
 
@@ -208,6 +212,8 @@ fn Model.next_step(edit self) -> Step<Int>? {
   }
 
   frame.is_putting_off = overdue is not none and task != overdue
+  frame.is_timing_anew = task == overdue
+    and (@started_in_previous_frame + frame.started).all(other => other.kind != task.kind)
   frame.started.push(task)
   @frame = frame
   @line.retain(other => other != task)
@@ -223,7 +229,8 @@ fn Model.finish_step(edit self, took: Duration, outcome: Outcome<Int>) {
   task = @running.take() else panic("no step is running")
   predicted = @predict(task.kind)
   edit frame = @frame else panic("no frame is under way")
-  if predicted > frame.time_left and took <= frame.time_left { @times[task.kind] = [] }
+  may_forget = predicted > frame.time_left or frame.is_timing_anew
+  if may_forget and took <= frame.time_left { @times[task.kind] = [] }
   frame.time_left -= took
   @times.get_or_insert(task.kind, []).push(took)
   match outcome {
@@ -355,6 +362,7 @@ fn Session.end_frame(edit self) {
   frame = @model.frame.take() else panic("no frame is under way")
   expect @queue.end_frame().time_left == frame.time_left
   if not frame.started.is_empty() { @model.was_cut_short = frame.is_putting_off }
+  @model.started_in_previous_frame = frame.started
   for task in replace(edit @model.held, []) { @model.join(task) }
   for edit task in @model.blocked { task.is_early = false }
 }
