@@ -41,8 +41,9 @@
    it waits for never ends.
 6. No task is lost, and none runs again after it's done or dropped.
 7. Whenever a frame overruns, I'm told what caused it.
-8. A kind's prediction comes from its last eight times, counting from its latest forced step that
-   turned out to fit. That's one that took no more than the time that was left when it started.
+8. A kind's prediction comes from its last eight times, counting from its latest step that made it
+   forget. That's one that took no more than the time that was left when it started, and was either
+   forced, or the frame's overdue step and its kind's first since the previous frame began.
 9. Unless it's the frame's overdue task, a read never starts while a more urgent task is midway and
    could start. A task of any access is midway if its latest step ended with `:more`.
 10. A task never starts until every task that it waits for is done, and never starts if one of them

@@ -134,6 +134,8 @@ time for each wait that the change passes down, which for a chain of 100,000 is 
 - **Predictions.** A step is expected to take as long as the second slowest of its kind's last
   eight. So one hiccup is ignored, unless it's the kind's only time, and two are believed.
   If a forced step takes no more than the time that was left, its kind forgets its earlier times.
+  The same goes for the frame's overdue step, if its kind has had no step since the previous frame
+  began.
 - **The line.** The most urgent task that fits goes next. After a step, it goes behind the others
   that are as urgent. A task that doesn't fit keeps its place.
 - **Reads and writes.** Once a frame has started a write, reads wait for the next frame. Before
@@ -182,8 +184,9 @@ starvation count from its latest move,** as if it had only then joined the line.
 - **Fitting.** A step that's predicted to exceed the time left starts only if its task is overdue,
   and a frame starts at most one. If any task can start, `next_step` returns a step.
 - **Predictions.** A kind's is its first guess, then its only time, and then the second slowest of
-  its last eight. Its times are counted from its latest forced step that took no more than the time
-  that was left, and nothing else makes it forget one early.
+  its last eight. It forgets its earlier times just if a step takes no more than the time that was
+  left, and was either forced, or the frame's overdue step and its kind's first since the previous
+  frame began.
 - **The next frame.** Work that's queued for it doesn't start before this frame ends, even if it was
   blocked and is freed in this one.
 - **Reads and writes.** No read starts after a write in the same frame.

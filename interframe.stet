@@ -71,7 +71,15 @@ Misuse is Shown {
 }
 
 // The task whose work the caller is holding.
-type Running { task: TaskId, kind: Kind, urgency: Urgency, own_urgency: Urgency, start: StepStart }
+type Running {
+  task: TaskId,
+  kind: Kind,
+  urgency: Urgency,
+  own_urgency: Urgency,
+  start: StepStart,
+  // Whether this is the frame's one overdue step.
+  is_overdue: Bool,
+}
 
 // `Work` is the caller's own description of what a task still has to do.
 pub type Queue<Work: Owned> {
@@ -763,7 +771,7 @@ pub fn Queue.next_step(edit self) -> Step<Work>? fails Misuse {
 
   predicted = @estimates.predict(kind)
   start = StepStart { frame: frame.number, next_turn: @line.next_turn }
-  @running = Running { task: id, kind, urgency, own_urgency, start }
+  @running = Running { task: id, kind, urgency, own_urgency, start, is_overdue: overdue_at == at }
   Step { task: id, kind, work, predicted, is_forced: predicted > frame.time_left }
 }
 
@@ -781,14 +789,17 @@ pub fn Queue.finish_step(edit self, took: Duration, take outcome: Outcome<Work>)
     @blames((old self).cause_for(ran, took), old self)
   }
 
-  // The kind starts over just if the step was forced and turned out to fit.
+  // The kind starts over just if the step turned out to fit, and was either forced, or the frame's
+  // overdue step and its kind's first since the previous frame began.
   claim if succeeds and old @running is some(ran) {
     @estimates.has_learned(
       ran.kind,
       took,
+      @frames_begun,
       old @estimates,
-      starts_over: (old self).predict(ran.kind) > (old self).time_left()
-        and took <= (old self).time_left(),
+      starts_over: took <= (old self).time_left()
+        and ((old self).predict(ran.kind) > (old self).time_left()
+          or (ran.is_overdue and (old self).has_been_idle(ran.kind))),
     )
   }
 
@@ -811,10 +822,12 @@ pub fn Queue.finish_step(edit self, took: Duration, take outcome: Outcome<Work>)
 
   step = TimedStep { task: running.task, kind, predicted: @estimates.predict(kind), took }
 
-  // A kind that doesn't fit is only timed when it's forced, so its slow times would last too long.
-  was_forced_but_fit = took <= frame.time_left < step.predicted
+  // A kind that's shut out is only timed when it's overdue, so its slow times would last too long.
+  was_shut_out = step.predicted > frame.time_left
+    or (running.is_overdue and not @estimates.has_run_since(kind, frame.number - 1))
+  starts_over = was_shut_out and took <= frame.time_left
   frame.finish_step(step, was_guess: not @estimates.has_timed(kind))
-  @estimates.learn(kind, took, starts_over: was_forced_but_fit)
+  @estimates.learn(kind, took, frame.number, starts_over)
   @follow(outcome)
 }
 
@@ -837,7 +850,7 @@ fn Queue.follow(edit self, take outcome: Outcome<Work>) {
     running: none,
   })
 
-  Running { task: id, kind, urgency, own_urgency, start } =
+  Running { task: id, kind, urgency, own_urgency, start, .. } =
     @running.take() else panic("a step is running")
   match take outcome {
     :done => {

@@ -257,7 +257,14 @@ spec fn Queue.has_started(self, step: Step<Work>, place: Place<Work>, before: Qu
   step.task == id
     and step.kind == kind
     and identical(step.work, work)
-    and @running == Running { task: id, kind, urgency, own_urgency, start }
+    and @running == Running {
+      task: id,
+      kind,
+      urgency,
+      own_urgency,
+      start,
+      is_overdue: before.is_owed_a_step(place),
+    }
     and @line.has_removed(place, before.line)
 }
 
@@ -280,6 +287,11 @@ spec fn Running.rest<Work: Owned>(self, work: Work, is_midway: Bool) -> Task<Wor
 pub spec fn Queue.time_left(self) -> Duration { @frame?.time_left else 0s }
 
 spec fn Queue.time_at_start(self) -> Duration { @frame?.time_at_start else 0s }
+
+// Whether this kind has had no step since the previous frame began.
+internal spec fn Queue.has_been_idle(self, kind: Kind) -> Bool {
+  if @estimates.last_frame(kind) is some(number) { @frames_begun - number >= 2 } else { true }
+}
 
 spec fn Queue.overruns(self) -> [Overrun] {
   if @frame is some(frame) { frame.overruns } else { [] }

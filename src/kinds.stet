@@ -18,7 +18,7 @@ pub data Kind {
 
 type StepTime = Duration where it >= 0s
 
-type History { recent: List<StepTime> = [], predicted: StepTime = 0s }
+type History { recent: List<StepTime> = [], predicted: StepTime = 0s, last_frame: Int = 0 }
 
 pub type Estimates { histories: Map<Kind, History> }
   claim every _, history in @histories {
@@ -43,15 +43,27 @@ pub fn Estimates.predict(self, kind: Kind) -> StepTime {
   @histories.get(kind)?.predicted else kind.first_guess
 }
 
+// Whether this kind has had a step since that frame began.
+pub fn Estimates.has_run_since(self, kind: Kind, frame_number: Int) -> Bool {
+  @histories.get(kind) is some(history) and history.last_frame >= frame_number
+}
+
 // With `starts_over`, the kind forgets its earlier times.
-pub fn Estimates.learn(edit self, kind: Kind, took: StepTime, starts_over: Bool = false) {
-  claim @has_learned(kind, took, old self, starts_over)
+pub fn Estimates.learn(
+  edit self,
+  kind: Kind,
+  took: StepTime,
+  frame_number: Int,
+  starts_over: Bool = false,
+) {
+  claim @has_learned(kind, took, frame_number, old self, starts_over)
 
   edit history = @histories.get_or_insert(kind, History {})
   if starts_over { history.recent.clear() }
   if history.recent.size == remembered_steps { history.recent.remove(0) }
   history.recent.push(took)
   history.predicted = second_slowest(history.recent)
+  history.last_frame = frame_number
 }
 
 // An average would be too low for about half of all steps. The slowest would let a single hiccup
@@ -68,18 +80,27 @@ spec fn Estimates.recent(self, kind: Kind) -> [StepTime] {
   if @histories.get(kind) is some(history) { history.recent } else { [] }
 }
 
-// Whether this kind's last eight times now end with `took`, which is its only one if it has started
-// over, and no other kind's have changed.
+// The number of the frame in which this kind last had a step.
+pub spec fn Estimates.last_frame(self, kind: Kind) -> Int? { @histories.get(kind)?.last_frame }
+
+// Whether this kind's last eight times now end with `took` in this frame, which is its only one if
+// it has started over, and no other kind's have changed.
 pub spec fn Estimates.has_learned(
   self,
   kind: Kind,
   took: StepTime,
+  frame_number: Int,
   before: Estimates,
   starts_over: Bool,
 ) -> Bool {
   times = before.recent(kind) + [took]
   @recent(kind) == times[max(times.size - if starts_over { 1 } else { 8 }, 0)..]
-    and every other: Kind { other == kind or @recent(other) == before.recent(other) }
+    and @last_frame(kind) == frame_number
+    and every other: Kind {
+      other == kind
+        or (@recent(other) == before.recent(other)
+          and @last_frame(other) == before.last_frame(other))
+    }
 }
 
 // A lone time counts as its own second slowest.

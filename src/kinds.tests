@@ -2,7 +2,7 @@ const layout = Kind { name: "layout" }
 
 fn predicted_after(times: [Duration]) -> Duration {
   var estimates = Estimates.new()
-  for took in times { estimates.learn(layout, took) }
+  for took in times { estimates.learn(layout, took, frame_number: 1) }
   estimates.predict(layout)
 }
 
@@ -26,7 +26,7 @@ test "only the last eight steps count" {
 
 test "each kind is learned separately" {
   var estimates = Estimates.new()
-  estimates.learn(layout, 7ms)
+  estimates.learn(layout, 7ms, frame_number: 1)
   expect estimates.predict(Kind { name: "decode" }) == 1ms
 }
 
