@@ -117,14 +117,14 @@ test "a blocked task that's set higher lends that down its chain at once" {
   expect run_frames(edit queue, 8ms) == "h a a b c n"
 }
 
-test "if a lender is set lower, the task in line falls back when it next joins" {
+test "if a lender is set lower, the task at the end of its chain falls at once" {
   var queue = Queue<Job>.new()
   a = add_job(edit queue, "a", 1ms, steps: 2, urgency: :low)
   b = add_job(edit queue, "b", 1ms, urgency: :low, after: [a])
   c = add_job(edit queue, "c", 1ms, urgency: :high, after: [b])
   add_job(edit queue, "n", 1ms, steps: 2)
   queue.set_urgency(c, :low)
-  expect run_frames(edit queue, 8ms) == "a n n a b c"
+  expect run_frames(edit queue, 8ms) == "n n a a b c"
 }
 
 test "a blocked task that's set lower still passes on what's lent to it" {

@@ -1,0 +1,107 @@
+// Setting a lender lower takes back the urgency that it lent.
+import interframe { Queue, TaskId }
+import ./jobs { Job, add_job, run_frames }
+
+// Adds a low A, N, a low C, and a high B that waits for A. Returns the ids of A and B.
+fn lend_to_first(edit queue: Queue<Job>) -> (TaskId, TaskId) {
+  a = add_job(edit queue, "a", 1ms, urgency: :low)
+  add_job(edit queue, "n", 1ms)
+  add_job(edit queue, "c", 1ms, urgency: :low)
+  (a, add_job(edit queue, "b", 1ms, urgency: :high, after: [a]))
+}
+
+test "a task that's lent less goes at once to the back of its own urgency's line" {
+  var queue = Queue<Job>.new()
+  (_, b) = lend_to_first(edit queue)
+  queue.set_urgency(b, :low)
+  expect run_frames(edit queue, 8ms) == "n c a b"
+}
+
+test "it stops at what's still lent" {
+  var queue = Queue<Job>.new()
+  (a, b) = lend_to_first(edit queue)
+  add_job(edit queue, "d", 1ms, after: [a])
+  queue.set_urgency(b, :low)
+  expect run_frames(edit queue, 8ms) == "n a d c b"
+}
+
+test "it doesn't fall at once if its lender is canceled" {
+  var queue = Queue<Job>.new()
+  (_, b) = lend_to_first(edit queue)
+  queue.cancel_where((id, _) => id == b)
+  expect run_frames(edit queue, 8ms) == "a n c"
+}
+
+test "what a canceled lender lent is only given up if what's still lent is then lessened" {
+  var queue = Queue<Job>.new()
+  (a, b) = lend_to_first(edit queue)
+  d = add_job(edit queue, "d", 1ms, after: [a])
+  e = add_job(edit queue, "e", 1ms, after: [a])
+  queue.cancel_where((id, _) => id == b)
+  queue.set_urgency(d, :low)
+  is_lessened = each(false, true)
+  if is_lessened { queue.set_urgency(e, :low) }
+  expect run_frames(edit queue, 8ms) == if is_lessened { "n c a d e" } else { "a n e c d" }
+}
+
+test "a task that falls loses its wait, and one whose own urgency holds it up keeps it" {
+  var queue = Queue<Job>.new()
+  is_high = each(false, true)
+  a = add_job(edit queue, "a", 9ms, urgency: if is_high { :high } else { :normal })
+  b = add_job(edit queue, "b", 1ms, urgency: :high, after: [a])
+  expect run_frames(edit queue, 8ms, count: 2) == "|"
+  queue.set_urgency(b, :low)
+  missed = if is_high { 0 } else { 15 }
+  expect run_frames(edit queue, 8ms, count: missed + 1) == "|".repeat(missed) + "a"
+}
+
+test "tasks that fall together keep the order in which they stood" {
+  var queue = Queue<Job>.new()
+  a = add_job(edit queue, "a", 1ms, steps: 2, urgency: :low)
+  b = add_job(edit queue, "b", 1ms, urgency: :low)
+  c = add_job(edit queue, "c", 1ms)
+  last = add_job(edit queue, "last", 1ms, urgency: :high, after: [a, b, c])
+  expect run_frames(edit queue, 2ms) == "c a"
+  d = add_job(edit queue, "d", 1ms)
+  add_job(edit queue, "other", 1ms, urgency: :low)
+  end = add_job(edit queue, "end", 1ms, urgency: :high, after: [d, last])
+  for id in [last, end] { queue.set_urgency(id, :low) }
+  expect run_frames(edit queue, 8ms) == "d other b a last end"
+}
+
+test "the more urgent of them go first" {
+  var queue = Queue<Job>.new()
+  a = add_job(edit queue, "a", 1ms, urgency: :low)
+  b = add_job(edit queue, "b", 1ms, urgency: :low)
+  last = add_job(edit queue, "last", 1ms, after: [a, b])
+  doomed = add_job(edit queue, "doomed", 1ms, urgency: :high, after: [b])
+  queue.cancel_where((id, _) => id == doomed)
+  queue.set_urgency(last, :low)
+  expect run_frames(edit queue, 8ms) == "b a last"
+}
+
+test "a task doesn't starve if its lender is lowered and raised again before every frame" {
+  var queue = Queue<Job>.new()
+  a = add_job(edit queue, "a", 9ms, urgency: :low)
+  b = add_job(edit queue, "b", 1ms, urgency: :high, after: [a])
+
+  // It loses its wait before frames 2 to 101, and is raised for the last time before frame 101.
+  for frame in 1..=103 {
+    queue.set_urgency(b, :low)
+    queue.set_urgency(b, :high)
+    expect run_frames(edit queue, 8ms) == if frame == 103 { "a" } else { "" }
+  }
+}
+
+test "the photo on screen is shown in frame 2 once the others' tasks are lowered" {
+  var queue = Queue<Job>.new()
+  urgency = each(interframe.Urgency.low, :high)
+  decodes = List.filled_by(21, _ => add_job(edit queue, "decode", 3ms, steps: 3, urgency: urgency))
+  shows = decodes.map(id => add_job(edit queue, "show", 1ms, urgency: :high, after: [id]))
+  for id in each(shows[..20] + decodes[..20], decodes[..20] + shows[..20]) {
+    queue.set_urgency(id, :low)
+  }
+
+  expect run_frames(edit queue, 8ms, count: 2) == "decode decode|decode show decode"
+  expect queue.status(shows[20]) == :not_in_queue
+}
