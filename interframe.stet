@@ -426,6 +426,15 @@ pub fn Queue.set_urgency(edit self, id: TaskId, urgency: Urgency) -> ignorable B
     identical(@line, old @line)
   }
 
+  // A task in line that's now lent less keeps none of the rest, unless it has lost 100 waits.
+  claim every place: Place<Work> {
+    if @is_waiting(place)
+        and @is_lent_less(place.task.id, old self)
+        and place.task.waits_lost < 100 {
+      place.task.urgency == @waits.urgency_for(place.task)
+    }
+  }
+
   // A task that isn't moved loses no ground.
   claim @has_served_nothing(old self)
 

@@ -186,6 +186,10 @@ spec fn Queue.has_raised_to(self, urgency: Urgency, before: Queue<Work>) -> Bool
   }
 }
 
+spec fn Queue.is_lent_less(self, id: TaskId, before: Queue<Work>) -> Bool {
+  before.waits.lent_to(id).is_above(@waits.lent_to(id))
+}
+
 // Whether this task, which was in line, is where that own urgency puts it, and the others have kept
 // their places.
 spec fn Queue.has_set_in_line(self, id: TaskId, urgency: Urgency, before: Queue<Work>) -> Bool {

@@ -82,10 +82,14 @@ fn Model.all_waiting_for(self, id: TaskId) -> List<Listed> {
   found
 }
 
+fn highest_of(tasks: [Listed]) -> Urgency {
+  Urgency.all.first_where(urgency => tasks.any(task => task.own_urgency == urgency)) else :low
+}
+
+fn Model.lent_to(self, id: TaskId) -> Urgency { highest_of(@all_waiting_for(id)) }
+
 fn Model.urgency_for(self, task: Listed) -> Urgency {
-  lenders = @all_waiting_for(task.id) + [task]
-  Urgency.all.first_where(urgency => lenders.any(each => each.own_urgency == urgency))
-    else panic("a task has an urgency of its own")
+  highest_of(@all_waiting_for(task.id) + [task])
 }
 
 fn Model.join(edit self, task: Listed) {
@@ -95,6 +99,10 @@ fn Model.join(edit self, task: Listed) {
 fn Model.move(edit self, task: Listed) {
   @line.retain(other => other.id != task.id)
   @join(Listed { ..task, waits_lost: task.waits_lost + Int(task.age > 0) })
+}
+
+fn Model.lower(edit self, task: Listed) {
+  if Int(@urgency_for(task)) > Int(task.urgency) and task.waits_lost < 100 { @move(task) }
 }
 
 fn Model.raise_borrowers(edit self) {
@@ -116,15 +124,17 @@ fn Model.add(edit self, take task: Listed) {
 }
 
 fn Model.set_urgency(edit self, id: TaskId, urgency: Urgency) {
+  was_lent = Map.of(@line, task => (task.id, @lent_to(task.id)))
   if edit @running is some(task) and task.id == id { task.own_urgency = urgency }
   if edit @held.first_where(task => task.id == id) is some(task) { task.own_urgency = urgency }
   if edit @blocked.first_where(task => task.id == id) is some(task) { task.own_urgency = urgency }
   if @line.find_where(task => task.id == id and task.own_urgency != urgency) is some(at) {
     @line[at].own_urgency = urgency
-    task = @line[at]
-    if Int(@urgency_for(task)) > Int(task.urgency) and task.waits_lost < 100 { @move(task) }
+    @lower(copy @line[at])
   }
 
+  lent_less = @line.filter(task => Int(@lent_to(task.id)) > Int(was_lent[task.id]))
+  for task in lent_less.sorted_by(task => Int(task.urgency)) { @lower(task) }
   @raise_borrowers()
 }
 

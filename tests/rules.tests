@@ -58,15 +58,17 @@ fn Watcher.can_start(self, task: Watched) -> Bool {
 
 fn Watcher.fits(self, task: Watched) -> Bool { @queue.predict(task.kind) <= @time_left }
 
-fn Watcher.urgency_for(self, task: Watched) -> Urgency {
-  var urgency = task.own_urgency
+fn Watcher.lent_to(self, id: TaskId) -> Urgency {
+  var urgency = Urgency.low
   for other in @blocked {
-    if other.needs.has(task.id) and Int(other.own_urgency) < Int(urgency) {
-      urgency = other.own_urgency
-    }
+    if other.needs.has(id) and Int(other.own_urgency) < Int(urgency) { urgency = other.own_urgency }
   }
 
   urgency
+}
+
+fn Watcher.urgency_for(self, task: Watched) -> Urgency {
+  Urgency.all[min(Int(task.own_urgency), Int(@lent_to(task.id)))]
 }
 
 // Once a task is overdue, its urgency is served at least every third frame.
@@ -119,11 +121,14 @@ fn Watcher.add_blocked(
 }
 
 fn Watcher.see_loan(edit self, needs: Set<TaskId>, urgency: Urgency) {
-  raised = @tasks.filter(
-    task => needs.has(task.id) and not task.is_held and Int(urgency) < Int(task.urgency)
-  )
-  @tasks.retain(task => not raised.has(task))
-  for task in raised.sorted_by(task => Int(task.urgency)) { @enqueue(task) }
+  @see_moves(@tasks.filter(task => needs.has(task.id) and Int(urgency) < Int(task.urgency)))
+}
+
+// Moves those of these tasks that are in line, if their urgencies change.
+fn Watcher.see_moves(edit self, tasks: [Watched]) {
+  moved = tasks.filter(task => not task.is_held and @urgency_for(task) != task.urgency)
+  @tasks.retain(task => not moved.has(task))
+  for task in moved.sorted_by(task => Int(task.urgency)) { @enqueue(task) }
 }
 
 // The task isn't running. No session is long enough for one to lose 100 waits.
@@ -134,14 +139,15 @@ fn Watcher.set_urgency(edit self, id: TaskId, urgency: Urgency) {
   expect ids.map(each => @queue.status(each)) == statuses
 
   if @blocked.find_where(task => task.id == id) is some(at) {
+    was_lent = Map.of(@tasks, task => (task.id, @lent_to(task.id)))
     @blocked[at].own_urgency = urgency
+    @see_moves(@tasks.filter(task => Int(@lent_to(task.id)) > Int(was_lent[task.id])))
     return @see_loan(@blocked[at].needs, urgency)
   }
 
   at = @tasks.find_where(task => task.id == id and task.own_urgency != urgency) else return
   @tasks[at].own_urgency = urgency
-  if @tasks[at].is_held or @urgency_for(@tasks[at]) == @tasks[at].urgency { return }
-  @enqueue(@tasks.remove(at))
+  @see_moves([@tasks[at]])
 }
 
 fn Watcher.see_done(edit self, id: TaskId) {
