@@ -1,14 +1,6 @@
 # Notes
 
 ## Open questions about the spec
-- **May a task starve if its urgency keeps changing?** Each move starts its wait again, so a loop
-  that lowers every photo and then raises those on screen would keep a slow one from ever being
-  overdue. That breaks rule 5, so we keep the rule: once a task has lost its wait in 100 frames with
-  no step between, it isn't moved down until it has had one. The number is ours. The alternative is
-  to move it every time, and to give rule 5 an exception.
-- **If a blocked task is lowered, does one in line that it lent to fall at once?** We take it that
-  it falls back when it next joins the line, as it does if the lender is dropped. So it has one more
-  step at the old urgency. The alternative is to move it down at once.
 - **Does a read's margin come on top of the half too?** We take it that it's on top of the time for
   the tasks that the read passes and for an overdue write, and that the half is a separate test. So
   a long read still has four steps of eight beside an animation. The alternative gives it three.
@@ -30,6 +22,9 @@
   passes waits until the caller uses `lower_time_left` or `end_frame`.
 - Work for the next frame that's freed in the frame in which it was added goes behind the work
   that's held by then.
+- The limit of 100 lost waits stays. Once a task has lost its wait in 100 frames with no step
+  between, it isn't moved down until it has had one, so that it can't starve.
+- A task that has left the queue is no wait at all, even if it failed.
 
 ## Rules that must always hold
 1. A step that isn't expected to fit never starts, unless its task is overdue, and a frame starts
@@ -37,8 +32,8 @@
 2. Work that I queue for the next frame never runs in this one.
 3. Equally urgent tasks that fit take turns.
 4. Once a frame has started a write, it starts no more reads.
-5. No task waits forever, however slow its steps are and however busy the queue is, unless one that
-   it waits for never ends.
+5. No task waits forever, however slow its steps are, however busy the queue is, however early I end
+   frames and however often I change urgencies, unless one that it waits for never ends.
 6. No task is lost, and none runs again after it's done or dropped.
 7. Whenever a frame overruns, I'm told what caused it.
 8. A kind's prediction comes from its last eight times, counting from its latest step that made it
@@ -49,7 +44,8 @@
 10. A task never starts until every task that it waits for is done, and never starts if one of them
     is dropped. One that had already left the queue when it was named is no wait at all.
 11. A task in line is at least as urgent as every task that waits for it, directly or through
-    others. While it's in line, it only loses urgency if I set that task's own.
+    others. While it's in line, it only loses urgency if I set that task's own, or set one that
+    lessens what's lent to it.
 12. Changing an urgency never drops a task, frees a blocked one, or lets work for the next frame run
     in this one.
 13. Setting the urgency that I last gave a task changes nothing.
@@ -93,7 +89,8 @@
 - The urgency that I set is the task's own. One in line then has the higher of that and what's lent
   to it now, and if that's the one that it had, it keeps its place and its wait.
 - The urgency that a task was added with counts as the first that I gave it.
-- A blocked task lends its new urgency at once.
+- A blocked task lends its new urgency at once. A task in line only falls if the highest urgency
+  that's lent to it is then lower than before. It then also gives up what a dropped lender had lent.
 - A held task keeps its place among the held work when its urgency is set.
 - A task loses its wait if it's raised or lowered in line, and a frame has begun since that wait
   started. After 100 of those with no step between, it can still be raised, but a lower urgency only

@@ -119,8 +119,9 @@ You can call it at any time, even during a step. If the task has left, it return
   its wait starts again. It stays midway if it was, and a step that it has had in this frame still
   counts. One that's running, held or blocked stays so, and joins the line with its new urgency.
 - **Lending still applies.** A task doesn't fall below those that wait for it, so lower them too,
-  and do that first. A blocked task lends its new urgency at once. If that's lower, a task in line
-  that it lent to falls back when it next joins, as if the lender had been dropped.
+  in any order. A blocked task lends its new urgency at once. If a task in line is then lent less,
+  it takes the higher of its own urgency and what's still lent, and moves if that's a change. Tasks
+  that fall together keep the order in which they stood, more urgent first.
 - **Set each task once a frame,** as above. If you lower them all and then raise some again, those
   lose their places and their waits every time. So that such a task can't starve, once it has lost
   its wait in 100 frames with no step between, it isn't moved down until it has had one.
@@ -129,6 +130,7 @@ With 100,000 tasks, moving one costs what raising one does, index included, and 
 takes up to a third of a millisecond. Giving a task in line the urgency that it has takes under a
 microsecond, and like `add`, some time for each kind that's waiting. Changing a blocked task takes
 time for each wait that the change passes down, which for a chain of 100,000 is about 25 ms.
+Lowering thousands through one lender costs about what raising them does.
 
 ## How it chooses
 - **Predictions.** A step is expected to take as long as the second slowest of its kind's last
@@ -217,15 +219,18 @@ starvation count from its latest move,** as if it had only then joined the line.
   the queue, so its waits lead to a task that isn't blocked.
 - **Lending.** A task in line is at least as urgent as every task that waits for it, directly or
   through others. It joins the line with the highest of those urgencies and its own. If it's later
-  lent more than it has, it's moved up at once. If a lender is lowered or dropped, it keeps its
-  urgency until it next joins the line, unless you change its own.
+  lent more than it has, it's moved up at once. If a lender is dropped, it keeps its urgency
+  until it next joins the line, unless `set_urgency` changes its own or lessens what's lent to it.
 - **Setting an urgency.** `set_urgency` says whether the task is in the queue. It never drops a
   task, frees a blocked one, or lets work for the next frame run in this one.
   - Nothing changes if the task has left, or if you give it the urgency that you last gave it.
   - Otherwise, a task in line takes the higher of your urgency and what's lent to it, and is moved
-    only if that's a change. But it isn't moved down if it has lost its wait in 100 frames since its
-    last step. No other call moves a task down.
-  - A task that's running, held or blocked stays so, and only its urgency changes.
+    only if that's a change.
+  - A task that's running, held or blocked stays so, and only its urgency changes. If that lessens
+    what's lent to a task in line, that one at once takes the higher of its own urgency and what's
+    still lent, and is moved only if that's a change.
+  - But no task is moved down if it has lost its wait in 100 frames since its last step. No other
+    call moves a task down.
 - **No loss.** A task leaves the queue just if it's done, it gives up, it matches in `cancel_where`
   and isn't running, or one that it waits for is dropped. One that has left never runs again.
 - **Status.** `status` says where a task really is.
@@ -251,7 +256,7 @@ starvation count from its latest move,** as if it had only then joined the line.
   when it's asked or how much time it's given.
 - The numbers of steps in the table on choosing urgencies.
 - That an overdue write does wait for its frame's reads and more urgent work.
-- The order of tasks that are raised together.
+- The order of tasks that are raised together, or fall together.
 - The numbers that `task_count` and `cancel_where` return, a report's `frame` and `step_count`,
   which `Misuse` a refusal gives, the defaults, and the wording of the messages that tests cover.
 - That a million tasks can be run, and many canceled, without looking at each one for every step,

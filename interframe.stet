@@ -387,6 +387,7 @@ fn Queue.new_id(edit self) -> TaskId {
 // Sets a task's own urgency, at any time, and returns whether it's still in the queue. It keeps any
 // higher one that's lent to it. If it's in line and its urgency changes, it goes to the back and
 // its wait starts again. Setting the urgency that it was last given changes nothing.
+// If it's blocked, the tasks in line that it lends to rise or fall at once.
 //
 // So that it can't starve, a task that has lost its wait in 100 frames isn't moved down again until
 // it has had a step.
@@ -417,9 +418,13 @@ pub fn Queue.set_urgency(edit self, id: TaskId, urgency: Urgency) -> ignorable B
 
   claim if succeeds { @waits.has_set_own_urgency(id, urgency, old @waits) }
 
-  // Only this task moves, or if it's blocked, those that it raises.
+  // Only this task moves, or if it's blocked, those that it raises or lowers.
   claim if succeeds and @is_blocked(id) {
-    @has_raised_to(urgency, old self)
+    if (old @waits).urgency_of(id) is some(former) and urgency.is_above(former) {
+      @has_raised_to(urgency, old self)
+    } else {
+      @has_lowered(old self)
+    }
   } else if succeeds and @has(id) and not @is_held(id) and not @is_running(id) {
     @has_set_in_line(id, urgency, old self)
   } else {
@@ -469,26 +474,9 @@ pub fn Queue.set_urgency(edit self, id: TaskId, urgency: Urgency) -> ignorable B
     :running => if edit @running is some(running) { running.own_urgency = urgency }
     :held => @held.set_own_urgency(id, urgency)
     :in_line => @line.set_own_urgency(id, urgency, @waits.lent_to(id), @frames_begun)
-    :blocked => {
-      borrowers = @waits.set_own_urgency(id, urgency)
-      prove every place: Place<Work> {
-        if @line.has(place) {
-          not @waits.is_blocked(place.task.id)
-            and not (old @waits).urgency_for(place.task).is_above(place.task.urgency)
-        }
-      }
-
-      prove every place: Place<Work> {
-        if @line.has(place) {
-          place.is_raised_by(borrowers, urgency)
-              == @waits.lent_to(place.task.id).is_above(place.task.urgency)
-            and not @waits.urgency_for(place.task).is_above(
-              if place.is_raised_by(borrowers, urgency) { urgency } else { place.task.urgency }
-            )
-        }
-      }
-
-      @line.raise(borrowers, urgency, @frames_begun)
+    :blocked => match @waits.set_own_urgency(id, urgency) {
+      :lent_more(borrowers) => @line.raise(borrowers, urgency, @frames_begun)
+      :lent_less(still_lent) => @line.lower(still_lent, @frames_begun)
     }
   }
 

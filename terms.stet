@@ -186,6 +186,28 @@ spec fn Queue.has_raised_to(self, urgency: Urgency, before: Queue<Work>) -> Bool
   }
 }
 
+// Whether just those in line that are now lent less have fallen, unless they couldn't. They're at
+// the back with new waits, and are otherwise as they were.
+spec fn Queue.has_lowered(self, before: Queue<Work>) -> Bool {
+  @next_turn() >= before.next_turn() and every place: Place<Work> {
+    if place.turn < before.next_turn() {
+      @is_waiting(place) == (before.is_waiting(place) and not @has_to_fall(place, before))
+    } else if @is_waiting(place) {
+      place.since == @frames_begun and any former: Place<Work> {
+        before.is_waiting(former)
+          and @has_to_fall(former, before)
+          and identical(place.task, former.as_moved(@waits.urgency_for(former.task), @frames_begun))
+      }
+    }
+  }
+}
+
+spec fn Queue.has_to_fall(self, place: Place<Work>, before: Queue<Work>) -> Bool {
+  @is_lent_less(place.task.id, before)
+    and place.task.urgency.is_above(@waits.urgency_for(place.task))
+    and place.task.waits_lost < 100
+}
+
 spec fn Queue.is_lent_less(self, id: TaskId, before: Queue<Work>) -> Bool {
   before.waits.lent_to(id).is_above(@waits.lent_to(id))
 }

@@ -222,7 +222,7 @@ pub fn Line.raise(edit self, ids: Set<TaskId>, urgency: Urgency, frame_number: I
 
   if ids.is_empty() or not @lanes.any(lane => urgency.is_above(lane.urgency)) { return }
   @update_index()
-  raised = @take_below(urgency, ids)
+  raised = @take_out(ids, each => urgency.is_above(each))
   spec all_raised = raised
   spec before = self
   for at, place in take raised {
@@ -237,6 +237,34 @@ pub fn Line.raise(edit self, ids: Set<TaskId>, urgency: Urgency, frame_number: I
 
     @push(place.into_moved(urgency, frame_number), frame_number)
   }
+}
+
+// Moves down those of these tasks that are in line above both their own urgencies and what they're
+// still lent.
+pub fn Line.lower(edit self, still_lent: Map<TaskId, Urgency>, frame_number: Int) {
+  proved require every id: TaskId { @copies(id) <= 1 }
+
+  if still_lent.is_empty() { return }
+  @update_index()
+  falling = still_lent.filter_map((id, lent) => if @would_fall(id, lent) { id } else { none })
+  for place in take @take_out(Set.of(falling), each => each != :low) {
+    urgency = place.task.own_urgency.at_least(still_lent[place.task.id])
+    @push(place.into_moved(urgency, frame_number), frame_number)
+  }
+}
+
+fn Line.would_fall(self, id: TaskId, lent: Urgency) -> Bool {
+  (lane_at, at) = @position_of(id) else return false
+  lane = @lanes[lane_at]
+  lane.urgency.is_above(lane.urgency_for(at, lent))
+}
+
+// Returns the urgency that the task at this position should have, if it's lent that much.
+fn Lane.urgency_for(self, at: Int, lent: Urgency) -> Urgency {
+  require 0 <= at < @waiters.size
+
+  urgency = @waiters[at].own_urgency.at_least(lent)
+  if @waiters[at].waits_lost >= max_waits_lost { urgency.at_least(@urgency) } else { urgency }
 }
 
 // Returns a task that has been taken out of line, as it goes back in with another urgency.
@@ -283,10 +311,8 @@ pub fn Line.set_own_urgency(
   if @lanes[lane_at].waiters[at].own_urgency == own_urgency { return }
   @set_in_place(lane_at, at, own_urgency)
 
-  lane = @lanes[lane_at]
-  var urgency = own_urgency.at_least(lent)
-  if lane.waiters[at].waits_lost >= max_waits_lost { urgency = urgency.at_least(lane.urgency) }
-  if urgency == lane.urgency { return }
+  urgency = @lanes[lane_at].urgency_for(at, lent)
+  if urgency == @lanes[lane_at].urgency { return }
   place = @remove(lane_at, at)
   @push(place.into_moved(urgency, frame_number), frame_number)
 }
@@ -351,8 +377,13 @@ fn Line.update_index(edit self) {
   @indexed_to = @next_turn
 }
 
-// Takes out those of these tasks that are in line below this urgency, in the order that they stood.
-fn Line.take_below(edit self, urgency: Urgency, ids: Set<TaskId>) -> List<Place<Work>> {
+// Takes out those of these tasks that are in line with an urgency that qualifies, in the order that
+// they stood.
+fn Line.take_out(
+  edit self,
+  ids: Set<TaskId>,
+  qualifies: pure fn(Urgency) -> Bool,
+) -> List<Place<Work>> {
   proved require @indexed_to == @next_turn
 
   claim @next_turn == old @next_turn
@@ -362,10 +393,14 @@ fn Line.take_below(edit self, urgency: Urgency, ids: Set<TaskId>) -> List<Place<
 
   claim every place: Place<Work> { @peers_ahead_of(place) <= (old self).peers_ahead_of(place) }
   claim every place: Place<Work> {
-    @has(place) == ((old self).has(place) and not place.is_raised_by(ids, urgency))
+    @has(place)
+      == ((old self).has(place) and not (ids.has(place.task.id) and qualifies(place.task.urgency)))
   }
 
-  claim every place in result { (old self).has(place) and place.is_raised_by(ids, urgency) }
+  claim every place in result {
+    (old self).has(place) and ids.has(place.task.id) and qualifies(place.task.urgency)
+  }
+
   claim every j in 0..result.size {
     every i in 0..j { not result[j].is_ahead_of(result[i]) }
   }
@@ -375,11 +410,15 @@ fn Line.take_below(edit self, urgency: Urgency, ids: Set<TaskId>) -> List<Place<
     invariant every i, each in @lanes {
       every place: Place<Work> {
         each.has(place)
-          == ((old @lanes)[i].has(place) and not (i < at and place.is_raised_by(ids, urgency)))
+          == ((old @lanes)[i].has(place)
+            and not (i < at and ids.has(place.task.id) and qualifies(place.task.urgency)))
       }
     }
 
-    invariant every place in taken { (old self).has(place) and place.is_raised_by(ids, urgency) }
+    invariant every place in taken {
+      (old self).has(place) and ids.has(place.task.id) and qualifies(place.task.urgency)
+    }
+
     invariant every place: Place<Work> {
       @lanes.sum(each => each.peers_ahead_of(place))
         <= (old @lanes).sum(each => each.peers_ahead_of(place))
@@ -392,7 +431,7 @@ fn Line.take_below(edit self, urgency: Urgency, ids: Set<TaskId>) -> List<Place<
       }
     }
 
-    if urgency.is_above(lane.urgency) { taken.append(lane.take_out(ids, @turns)) }
+    if qualifies(lane.urgency) { taken.append(lane.take_out(ids, @turns)) }
   }
 
   @lanes.retain(lane => not lane.waiters.is_empty())

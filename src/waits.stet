@@ -8,6 +8,10 @@ import ./line { Task, TaskId, Urgency }
 // It can't run in a frame whose number is below `first_frame`.
 pub data Blocked<Work: Owned> { task: Task<Work>, first_frame: Int }
 
+// The tasks at the ends of a blocked task's chains that are now lent more or less, for the caller
+// to move. Each that's lent less comes with what it's still lent.
+pub type Borrowers = lent_more(Set<TaskId>) | lent_less(Map<TaskId, Urgency>)
+
 // Each wait is kept under both of its tasks, until one of them leaves the queue.
 pub type Waits<Work: Owned> {
   blocked: Map<TaskId, Blocked<Work>>,
@@ -155,9 +159,8 @@ fn Waits.lend(edit self, take pending: List<TaskId>, urgency: Urgency) -> Set<Ta
   reached
 }
 
-// Sets a blocked task's own urgency, and passes the change down its chains. If it now lends more,
-// this returns the tasks at the ends that it reached, for the caller to raise.
-pub fn Waits.set_own_urgency(edit self, id: TaskId, own_urgency: Urgency) -> Set<TaskId> {
+// Sets a blocked task's own urgency, and passes the change down its chains.
+pub fn Waits.set_own_urgency(edit self, id: TaskId, own_urgency: Urgency) -> Borrowers {
   proved require @is_settled() and @is_blocked(id)
 
   claim @is_settled() and @has_set_own_urgency(id, own_urgency, old self)
@@ -168,27 +171,27 @@ pub fn Waits.set_own_urgency(edit self, id: TaskId, own_urgency: Urgency) -> Set
   }
 
   claim if (old self).as_added(id)?.task.own_urgency == own_urgency {
-    identical(self, old self) and result.is_empty()
+    identical(self, old self) and result is :lent_more(ids) and ids.is_empty()
   }
 
-  claim every other: TaskId {
-    if result.has(other) and not @is_blocked(other) {
-      @lent_to(other) == (old self).lent_to(other).at_least(own_urgency)
-    } else if not @is_blocked(other) {
-      not @lent_to(other).is_above((old self).lent_to(other))
+  claim if result is :lent_more(ids) {
+    every other: TaskId {
+      if not @is_blocked(other) {
+        @lent_to(other)
+          == (old self).lent_to(other).at_least(if ids.has(other) { own_urgency } else { :low })
+      }
     }
   }
 
-  if @blocked[id].task.own_urgency == own_urgency { return Set() }
+  claim if result is :lent_less(still_lent) { @has_lent_less(still_lent, old self) }
+
+  if @blocked[id].task.own_urgency == own_urgency { return :lent_more(Set()) }
   @blocked[id].task.own_urgency = own_urgency
   prove every other: TaskId { @lent_to(other) == (old self).lent_to(other) }
-  if not own_urgency.is_above(@blocked[id].task.urgency) {
-    @fall_back([id])
-    return Set()
-  }
+  if not own_urgency.is_above(@blocked[id].task.urgency) { return :lent_less(@fall_back([id])) }
 
   @set_urgency(id, own_urgency)
-  @lend(@awaited.members(id), own_urgency)
+  :lent_more(@lend(@awaited.members(id), own_urgency))
 }
 
 // Ends the waits for a task that's done, and returns the tasks that this frees, oldest first.
@@ -314,27 +317,39 @@ pub fn Waits.remove(edit self, ids: [TaskId]) {
     _ = @take_out(id)
   }
 
-  @fall_back(borrowers)
+  _ = @fall_back(borrowers)
 }
 
 // Lowers those of these tasks that are more urgent than they should be, and then those that they
-// lent to. An urgency can only fall twice, so this follows no wait more than twice.
-fn Waits.fall_back(edit self, take pending: List<TaskId>) {
+// lent to. An urgency can only fall twice, so this follows no wait more than twice. Returns what's
+// still lent to each task that isn't blocked and is now lent less.
+fn Waits.fall_back(edit self, take pending: List<TaskId>) -> Map<TaskId, Urgency> {
   proved require @is_falling_back(pending)
 
   claim @is_settled() and @has_the_waits_of(old self)
-  claim every id: TaskId { not @lent_to(id).is_above((old self).lent_to(id)) }
+  claim @has_lent_less(result, old self)
 
+  var still_lent = Map<TaskId, Urgency>()
   while pending.pop() is some(id) {
     invariant @is_falling_back(pending) and @has_the_waits_of(old self)
-    invariant every each: TaskId { not @lent_to(each).is_above((old self).lent_to(each)) }
+    invariant @has_lent_less(still_lent, old self)
 
     blocked = @blocked.get(id) else continue
+    former = blocked.task.urgency
     urgency = @urgency_for(blocked.task)
-    if urgency == blocked.task.urgency { continue }
+    if urgency == former { continue }
     @set_urgency(id, urgency)
-    pending.append(@awaited.members(id))
+    awaited = @awaited.members(id)
+    for other in awaited {
+      if @is_blocked(other) { continue }
+      lent = @lent_to(other)
+      if former.is_above(lent) { still_lent[other] = lent }
+    }
+
+    pending.append(awaited)
   }
+
+  still_lent
 }
 
 fn Waits.set_urgency(edit self, id: TaskId, urgency: Urgency) {
@@ -546,6 +561,24 @@ pub spec fn Waits.has_set_own_urgency(
     } else {
       identical(@as_added(other), before.as_added(other))
     }
+  }
+}
+
+// Whether no task is lent more, and `still_lent` has just those that are lent less and aren't
+// blocked.
+pub spec fn Waits.has_lent_less(
+  self,
+  still_lent: Map<TaskId, Urgency>,
+  before: Waits<Work>,
+) -> Bool {
+  every id: TaskId {
+    not @lent_to(id).is_above(before.lent_to(id))
+      and still_lent.get(id)
+        == if @lent_to(id) != before.lent_to(id) and not @is_blocked(id) {
+          some(@lent_to(id))
+        } else {
+          none
+        }
   }
 }
 

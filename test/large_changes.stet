@@ -70,6 +70,29 @@ fn check(case: Case) {
   if case != :end_of_chain and order[..ids.size] != ids { fail Wrong { what: "the order" } }
 }
 
+fn time_to_set(edit queue: Queue<Int>, id: TaskId, urgency: Urgency) -> Duration {
+  started = Clock.monotonic()
+  queue.set_urgency(id, urgency)
+  Clock.monotonic() - started
+}
+
+// One lender raises every task, and then lets every second one fall, from all along the line.
+// Moving those one at a time would take seconds.
+fn check_falling_together() {
+  var queue = Queue<Int>.new()
+  ids = List.filled_by(size, i => queue.add(i, step_kind, :low))
+  lender = queue.add_after(ids, size, step_kind, :low)
+  rise = time_to_set(edit queue, lender, :high)
+  for i in 0..size by 2 { queue.set_urgency(TaskId(i), :high) }
+  fall = time_to_set(edit queue, lender, :low)
+
+  Console.print("together: raising took {rise}, and lowering {fall}")
+  if fall > rise * 10 + 1s { fail Wrong { what: "the time" } }
+  in_order = List.filled_by(size, i => i).sorted_by(i => i % 2)
+  if run_all(edit queue) != in_order + [size] { fail Wrong { what: "the order" } }
+}
+
 fn main() {
   for case in Case.all { check(case) }
+  check_falling_together()
 }
