@@ -66,7 +66,7 @@ test "a slow read that takes an overdue write's time is blamed along with it" {
   queue.add(job(7ms), Kind { name: "measure", access: :read })
   expect overruns_of_frame(edit queue, 5ms) == [
     "2ms over, because the first step of a kind was slower than guessed: measure (task 1) took 7ms, predicted 1ms",
-    "2ms over, because an overdue step was forced: write (task 0) took 2ms, predicted 2ms",
+    "2ms over, because an overdue step was forced: write (task 0) took 2ms, predicted 2ms. It was crowded out by a step: measure (task 1) took 7ms, predicted 1ms",
   ]
 }
 

@@ -1,0 +1,88 @@
+// A forced write's overrun names what first left it too little time, if steps went ahead of it.
+import interframe { Kind, Queue }
+import ./jobs { Job, add_job, run_frames, run_steps }
+
+const read_kind = Kind { name: "read", access: :read }
+
+const forced = "over, because an overdue step was forced: write (task 0) took 2ms, predicted 2ms"
+
+// A write of 2 ms that's overdue in the next frame, and reads of one kind that take these times.
+fn write_and_reads(read_times: [Duration]) -> Queue<Job> {
+  var queue = Queue<Job>.new()
+  add_job(edit queue, "write", 2ms, urgency: :high)
+  expect run_frames(edit queue, 1ms, count: 2) == "|"
+  for takes in read_times {
+    queue.add(Job { name: "read", takes, steps_left: 1 }, read_kind, :high)
+  }
+
+  queue
+}
+
+fn end_with_messages(edit queue: Queue<Job>) -> List<Text> {
+  queue.end_frame().overruns.map(overrun => "{overrun}")
+}
+
+test "a read that uses up an overdue write's time is named" {
+  var queue = write_and_reads([8ms])
+  queue.begin_frame(8ms)
+  expect run_steps(edit queue) == "read write"
+  expect end_with_messages(edit queue)
+    == ["2ms {forced}. It was crowded out by a step: read (task 1) took 8ms, predicted 1ms"]
+}
+
+test "so is work outside the steps" {
+  var queue = write_and_reads([1ms])
+  queue.begin_frame(8ms)
+  expect run_steps(edit queue, max_steps: 1) == "read"
+  queue.lower_time_left(500us)
+  expect run_steps(edit queue) == "write"
+  expect end_with_messages(edit queue)
+    == ["1.5ms {forced}. It was crowded out by work outside the queue's steps"]
+}
+
+test "nothing is named if no step went ahead of the write" {
+  var queue = write_and_reads([1ms])
+  queue.begin_frame(each(1ms, 8ms))
+  queue.lower_time_left(1ms)
+  expect run_steps(edit queue) == "write"
+  expect end_with_messages(edit queue) == ["1ms {forced}"]
+}
+
+test "what's named is the first that left too little, and exactly enough isn't too little" {
+  is_too_slow = each(false, true)
+  var queue = write_and_reads([1ms, if is_too_slow { 5001us } else { 5ms }])
+  queue.begin_frame(8ms)
+  expect run_steps(edit queue, max_steps: 2) == "read read"
+  queue.lower_time_left(0s)
+  expect run_steps(edit queue) == "write"
+  named = if is_too_slow {
+    "a step: read (task 2) took 5.001ms, predicted 1ms"
+  } else {
+    "work outside the queue's steps"
+  }
+
+  expect end_with_messages(edit queue) == ["2ms {forced}. It was crowded out by {named}"]
+}
+
+test "a step from an earlier frame isn't named" {
+  var queue = write_and_reads([8ms])
+  expect run_frames(edit queue, 8ms, max_steps: 1) == "read"
+  queue.begin_frame(1ms)
+  expect run_steps(edit queue) == "write"
+  expect end_with_messages(edit queue) == ["1ms {forced}"]
+}
+
+test "if the write is canceled, the next overdue task names the step if it's a write that had fit" {
+  var queue = Queue<Job>.new()
+  write = add_job(edit queue, "write", 2ms, urgency: :high)
+  (name, takes, is_named) = each(("write2", 3ms, true), ("write2", 9ms, false), ("sum", 3ms, false))
+  add_job(edit queue, name, takes, urgency: :high)
+  expect run_frames(edit queue, 1ms, count: 2) == "|"
+  queue.add(Job { name: "read", takes: 7ms, steps_left: 1 }, read_kind, :high)
+  queue.begin_frame(8ms)
+  expect run_steps(edit queue, max_steps: 1) == "read"
+  queue.cancel_where((id, _) => id == write)
+  expect run_steps(edit queue) == name
+  expect end_with_messages(edit queue) is [message]
+    and message.contains("read (task 2)") == is_named
+}
