@@ -26,6 +26,7 @@ pub type Kind = kinds.Kind
 pub type Overrun = report.Overrun
 pub type Patience = overdue.Patience
 pub type Report = report.Report
+pub type Spender = report.Spender
 pub type TaskId = line.TaskId
 pub type TimedStep = report.TimedStep
 pub type Urgency = line.Urgency

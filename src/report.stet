@@ -17,8 +17,16 @@ pub type Cause =
   // The time went outside any step, as reported to `lower_time_left`.
   | other_work
 
-// `excess` is the time past the deadline that this cause used.
-pub data Overrun { cause: Cause, excess: Duration }
+// What took some of a frame's time.
+pub type Spender = step(TimedStep) | other_work
+
+pub data Overrun {
+  cause: Cause,
+  // The time past the deadline that this cause used.
+  excess: Duration,
+  // For a forced write that other steps went ahead of, this is what first left it too little time.
+  crowded_out_by: Spender? = none,
+}
 
 // If the frame overran, `time_left` is negative, and the overruns' excesses add up to that debt.
 pub data Report { frame: Int, step_count: Int, time_left: Duration, overruns: List<Overrun> }

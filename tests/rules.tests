@@ -1,7 +1,8 @@
 // Runs long random sessions, and watches from outside for a breach of any rule in NOTES.md. The
 // watcher knows nothing of how the queue chooses, and only sees what a caller would.
 import interframe {
-  Access, Cause, Kind, Outcome, Overrun, Patience, Queue, Report, Step, TaskId, TimedStep, Urgency,
+  Access, Cause, Kind, Outcome, Overrun, Patience, Queue, Report, Spender, Step, TaskId, TimedStep,
+  Urgency,
 }
 import random
 
@@ -37,6 +38,8 @@ type Watcher {
   time_left: Duration = 0s,
   // This frame's steps so far.
   steps: List<Step<Int>> = [],
+  // All that has taken time from this frame, with the time left before and after it.
+  spent: List<(Spender, Duration, Duration)> = [],
   // What this frame's report should list so far.
   overruns: List<Overrun> = [],
   timed_kinds: Set<Kind> = Set(),
@@ -212,10 +215,22 @@ fn Watcher.may_be_squeezed_out(self, task: Watched) -> Bool {
 }
 
 // Takes time from the frame, and blames `cause` for the part that's past the deadline.
-fn Watcher.spend(edit self, time: Duration, cause: Cause) {
+fn Watcher.spend(edit self, time: Duration, spender: Spender, cause: Cause) {
+  var crowded_out_by: Spender? = none
+  if cause is :forced(step) and step.kind.access == :write and @steps.size > 1 {
+    crowded_out_by = @spent.first_where(((_, before, after)) => before >= step.predicted > after)?.0
+  }
+
+  @spent.push((spender, @time_left, @time_left - time))
   @time_left -= time
   excess = min(time, -@time_left)
-  if excess > 0s { @overruns.push(Overrun { cause, excess }) }
+  if excess > 0s { @overruns.push(Overrun { cause, excess, crowded_out_by }) }
+}
+
+fn Watcher.maybe_do_other_work(edit self, edit rng: random.Rng) {
+  if rng.below(10) > 0 { return }
+  @spend(1ms, :other_work, :other_work)
+  @queue.lower_time_left(@time_left)
 }
 
 fn Watcher.see_finish(edit self, step: Step<Int>, took: Duration) {
@@ -228,7 +243,7 @@ fn Watcher.see_finish(edit self, step: Step<Int>, took: Duration) {
     :wrong_guess(timed)
   }
 
-  @spend(took, cause)
+  @spend(took, :step(timed), cause)
   @timed_kinds.add(step.kind)
 }
 
@@ -248,6 +263,7 @@ fn Watcher.see_report(edit self, report: Report) {
   for task in held { @enqueue(Watched { ..task, is_held: false }) }
   for edit task in @blocked { task.is_held = false }
   @steps.clear()
+  @spent.clear()
   @overruns.clear()
 }
 
@@ -288,6 +304,7 @@ fn Watcher.run_frame(edit self, edit rng: random.Rng) {
     @overruns.push(Overrun { cause: :late_start, excess: -@time_left })
   }
 
+  @maybe_do_other_work(edit rng)
   while @queue.next_step() is some(step) {
     var task = @see_step(step)
     @meddle(edit rng, running: step.task)
@@ -315,11 +332,7 @@ fn Watcher.run_frame(edit self, edit rng: random.Rng) {
     }
 
     expect @queue.task_count() == @tasks.size + @blocked.size
-
-    if rng.below(10) == 0 {
-      @spend(1ms, :other_work)
-      @queue.lower_time_left(@time_left)
-    }
+    @maybe_do_other_work(edit rng)
   }
 
   @see_report(@queue.end_frame())
