@@ -76,6 +76,9 @@
   `lower_time_left` or `end_frame` stops it from running on in that frame.
 - `lower_time_left` never adds time.
 - A step that's slower than predicted isn't an overrun unless it ends past the deadline.
+- If the frame's overdue write is canceled or moved, and another write is forced in its place, the
+  steps so far count as having gone ahead of that one. If it wouldn't have fit even when the frame
+  began, nothing is named as having crowded it out.
 - Two kinds share what's learned only if their name, access and first guess are all equal.
 - A blocked task can't be overdue and holds nothing back. Its wait starts when it joins the line.
 - Tasks that are freed together go in the order that they were added.

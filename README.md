@@ -155,7 +155,9 @@ Lowering thousands through one lender costs about what raising them does.
   task in line that fits would need that time.
 - **Overruns.** Each has an `excess` and a `cause`. That's a step that was `:forced`,
   `:underestimated` or a `:wrong_guess` (with its task, kind, prediction and real time), or else a
-  `:late_start` or `:other_work`.
+  `:late_start` or `:other_work`. If steps went ahead of an overdue write that's then forced, its
+  overrun's `crowded_out_by` and its message also name what first left it too little time. That's a
+  `:step` (with the same four details) or `:other_work`.
 
 ### Choosing urgencies for a long read
 **A long read gets only one step a frame beside an equally urgent write,** which is what happens if
@@ -237,7 +239,8 @@ starvation count from its latest move,** as if it had only then joined the line.
 - **Overruns.** A report's time left is what the frame began with, less the steps' times and what
   `lower_time_left` took off. If it's negative, the overruns add up to it exactly. Each is blamed on
   the call that spent its time. A step is `:forced` just if it was handed out as forced, and
-  otherwise a `:wrong_guess` just if its kind had never been timed.
+  otherwise a `:wrong_guess` just if its kind had never been timed. Only a forced write's overrun has
+  a `crowded_out_by`.
 - **Refusals.** A call is refused only if it's out of order, `took` is negative, or it waits for or
   sets an id that hasn't been given out, and then changes nothing in the queue.
 
@@ -256,6 +259,7 @@ starvation count from its latest move,** as if it had only then joined the line.
   when it's asked or how much time it's given.
 - The numbers of steps in the table on choosing urgencies.
 - That an overdue write does wait for its frame's reads and more urgent work.
+- When a forced write's overrun has a `crowded_out_by`, and what that names.
 - The order of tasks that are raised together, or fall together.
 - The numbers that `task_count` and `cancel_where` return, a report's `frame` and `step_count`,
   which `Misuse` a refusal gives, the defaults, and the wording of the messages that tests cover.

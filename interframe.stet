@@ -600,7 +600,7 @@ pub fn Queue.begin_frame(edit self, time_left: Duration) fails Misuse {
   claim if succeeds { @time_left() == time_left } else { identical(self, old self) }
   claim if succeeds { @time_at_start() == time_left }
   claim if succeeds {
-    @frames_begun == old @frames_begun + 1 and @blames(:late_start, old self)
+    @frames_begun == old @frames_begun + 1 and @blames(:late_start, old self, none)
   }
 
   claim identical(self, Queue { ..old self, frame: @frame, frames_begun: @frames_begun })
@@ -783,8 +783,15 @@ pub fn Queue.finish_step(edit self, took: Duration, take outcome: Outcome<Work>)
     identical(self, old self)
   }
 
-  claim if succeeds and old @running is some(ran) {
-    @blames((old self).cause_for(ran, took), old self)
+  claim if succeeds and old @running is some(ran) and old @frame is some(frame) {
+    step = TimedStep {
+      task: ran.task,
+      kind: ran.kind,
+      predicted: (old self).predict(ran.kind),
+      took,
+    }
+
+    @blames((old self).cause_for(step), old self, frame.what_crowded_out(step))
   }
 
   // The kind starts over just if the step turned out to fit, and was either forced, or the frame's
@@ -824,7 +831,11 @@ pub fn Queue.finish_step(edit self, took: Duration, take outcome: Outcome<Work>)
   was_shut_out = step.predicted > frame.time_left
     or (running.is_overdue and not @estimates.has_run_since(kind, frame.number - 1))
   starts_over = was_shut_out and took <= frame.time_left
-  frame.finish_step(step, was_guess: not @estimates.has_timed(kind))
+  frame.finish_step(
+    step,
+    was_guess: not @estimates.has_timed(kind),
+    is_ahead_of_write: @put_off_in == frame.number,
+  )
   @estimates.learn(kind, took, frame.number, starts_over)
   @follow(outcome)
 }
@@ -940,7 +951,7 @@ fn release<Work: Owned>(
 pub fn Queue.lower_time_left(edit self, time_left: Duration) fails Misuse {
   claim fails == (old @frame is none or old @running is not none)
   claim if succeeds {
-    @time_left() == min((old self).time_left(), time_left) and @blames(:other_work, old self)
+    @time_left() == min((old self).time_left(), time_left) and @blames(:other_work, old self, none)
   } else {
     identical(self, old self)
   }

@@ -325,15 +325,16 @@ spec fn Queue.overruns(self) -> [Overrun] {
 
 // Whether the overruns are those of `before`, and then one with this cause if more time has since
 // gone past the deadline.
-spec fn Queue.blames(self, cause: Cause, before: Queue<Work>) -> Bool {
+spec fn Queue.blames(self, cause: Cause, before: Queue<Work>, crowded_out_by: Spender?) -> Bool {
   excess = min(before.time_left(), 0s) - @time_left()
-  @overruns() == before.overruns() + if excess > 0s { [Overrun { cause, excess }] } else { [] }
+  @overruns()
+    == before.overruns()
+      + if excess > 0s { [Overrun { cause, excess, crowded_out_by }] } else { [] }
 }
 
-spec fn Queue.cause_for(self, ran: Running, took: Duration) -> Cause {
-  step = TimedStep { task: ran.task, kind: ran.kind, predicted: @predict(ran.kind), took }
+spec fn Queue.cause_for(self, step: TimedStep) -> Cause {
   if step.predicted > @time_left() { return :forced(step) }
-  if @estimates.has_timed(ran.kind) { :underestimated(step) } else { :wrong_guess(step) }
+  if @estimates.has_timed(step.kind) { :underestimated(step) } else { :wrong_guess(step) }
 }
 
 pub spec fn Queue.is_overdue(self, id: TaskId) -> Bool {

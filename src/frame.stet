@@ -1,7 +1,10 @@
 // The state of the frame that's under way.
 
 import ./kinds { Access }
-import ./report { Cause, Overrun, Report, TimedStep, explains_debt }
+import ./report { Cause, Overrun, Report, Spender, TimedStep, explains_debt }
+
+// A step, and the time that was left when it started.
+type StepAhead { step: TimedStep, time_left: Duration }
 
 pub type Frame {
   // Frames are numbered from 1.
@@ -13,6 +16,9 @@ pub type Frame {
   has_served_overdue: Bool = false,
   pub readonly has_written: Bool = false,
   step_count: Int = 0,
+  // The steps that took time ahead of an overdue write. They're all kept, since that write may be
+  // canceled or moved, and another forced in its place.
+  steps_ahead: List<StepAhead> = [],
   pub readonly overruns: List<Overrun> = [],
 }
   claim explains_debt(@overruns, @time_left)
@@ -44,7 +50,17 @@ pub fn Frame.start_step(edit self, access: Access) {
 
 pub fn Frame.serve_overdue(edit self) { @has_served_overdue = true }
 
-pub fn Frame.finish_step(edit self, take step: TimedStep, was_guess: Bool) {
+pub fn Frame.finish_step(
+  edit self,
+  take step: TimedStep,
+  was_guess: Bool,
+  is_ahead_of_write: Bool,
+) {
+  crowded_out_by = @what_crowded_out(step)
+  if is_ahead_of_write and step.took > 0s {
+    @steps_ahead.push(StepAhead { step, time_left: @time_left })
+  }
+
   @step_count += 1
   time_left = @time_left - step.took
   cause: Cause = if step.predicted > @time_left {
@@ -55,13 +71,33 @@ pub fn Frame.finish_step(edit self, take step: TimedStep, was_guess: Bool) {
     :underestimated(step)
   }
 
-  @lower_time_left(time_left, cause)
+  @lower_time_left(time_left, cause, crowded_out_by)
+}
+
+// If the running step is a forced write that others went ahead of, this returns what first left it
+// too little time. Nothing did if the frame never had enough.
+pub fn Frame.what_crowded_out(self, step: TimedStep) -> Spender? {
+  claim if result is not none { step.kind.access == :write and step.predicted > @time_left }
+
+  if step.kind.access != :write or @step_count == 0 { return none }
+  if step.predicted <= @time_left or step.predicted > @time_at_start { return none }
+  for ahead in @steps_ahead {
+    time_after = ahead.time_left - ahead.step.took
+    if time_after < step.predicted <= ahead.time_left { return :step(ahead.step) }
+  }
+
+  :other_work
 }
 
 // All time is spent through here, so that whatever is spent past the deadline has a cause.
-pub fn Frame.lower_time_left(edit self, time_left: Duration, take cause: Cause) {
+pub fn Frame.lower_time_left(
+  edit self,
+  time_left: Duration,
+  take cause: Cause,
+  take crowded_out_by: Spender? = none,
+) {
   excess = min(@time_left, 0s) - time_left
-  if excess > 0s { @overruns.push(Overrun { cause, excess }) }
+  if excess > 0s { @overruns.push(Overrun { cause, excess, crowded_out_by }) }
   @time_left = min(@time_left, time_left)
 }
 

@@ -52,6 +52,12 @@ Overrun is Shown {
       :other_work => "time was spent outside the queue's steps"
     }
 
-    "{@excess} over, because {reason}"
+    crowding = match @crowded_out_by {
+      some(:step(step)) => ". It was crowded out by a step: {step}"
+      some(:other_work) => ". It was crowded out by work outside the queue's steps"
+      none => ""
+    }
+
+    "{@excess} over, because {reason}{crowding}"
   }
 }

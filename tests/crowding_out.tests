@@ -1,6 +1,6 @@
 // A forced write's overrun names what first left it too little time, if steps went ahead of it.
-import interframe { Kind, Queue }
-import ./jobs { Job, add_job, run_frames, run_steps }
+import interframe { Kind, Overrun, Queue, TaskId, TimedStep }
+import ./jobs { Job, add_job, report_of_frame, run_frames, run_steps }
 
 const read_kind = Kind { name: "read", access: :read }
 
@@ -30,7 +30,16 @@ test "a read that uses up an overdue write's time is named" {
     == ["2ms {forced}. It was crowded out by a step: read (task 1) took 8ms, predicted 1ms"]
 }
 
-test "so is work outside the steps" {
+test "the overrun has that step as data, and keeps its own cause and amount" {
+  var queue = write_and_reads([8ms])
+  write_kind = Kind { name: "write", access: :write, first_guess: 2ms }
+  write = TimedStep { task: TaskId(0), kind: write_kind, predicted: 2ms, took: 2ms }
+  slow = TimedStep { task: TaskId(1), kind: read_kind, predicted: 1ms, took: 8ms }
+  expect report_of_frame(edit queue, 8ms).overruns
+    == [Overrun { cause: :forced(write), excess: 2ms, crowded_out_by: :step(slow) }]
+}
+
+test "work outside the steps can be named too" {
   var queue = write_and_reads([1ms])
   queue.begin_frame(8ms)
   expect run_steps(edit queue, max_steps: 1) == "read"
