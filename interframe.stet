@@ -650,6 +650,11 @@ pub fn Queue.next_step(edit self) -> Step<Work>? fails Misuse {
     }
   }
 
+  // A write only counts as put off if this call's step went ahead of it.
+  claim if succeeds and @put_off_in is not none {
+    result is not none and any owed: Place<Work> { (old self).is_owed_a_step(owed) and @is_waiting(owed) }
+  }
+
   // An overdue task that's left waiting never loses ground, and gains some when another is served.
   claim every late: Place<Work> {
     if @is_overdue_at(late) {

@@ -29,8 +29,6 @@ type ModelFrame {
   time_left: Duration,
   started: List<Listed> = [],
   has_served_overdue: Bool = false,
-  // Whether its latest step went ahead of an overdue task.
-  is_putting_off: Bool = false,
   // Whether its latest step is its overdue one, and its kind's first since the previous frame
   // began.
   is_timing_anew: Bool = false,
@@ -47,7 +45,9 @@ type Model {
   running: Listed? = none,
   frame: ModelFrame? = none,
   last_served: Urgency = :low,
-  // Whether the last frame that had any steps was ended while it was putting one off.
+  // Whether the last call of `next_step` gave a step that went ahead of an overdue write.
+  is_putting_off: Bool = false,
+  // What that was when the last frame ended.
   was_cut_short: Bool = false,
   started_in_previous_frame: List<Listed> = [],
   times: Map<Kind, List<Duration>> = Map(),
@@ -215,13 +215,14 @@ fn Model.choose(self, frame: ModelFrame, overdue: Listed?) -> Listed? {
 fn Model.next_step(edit self) -> Step<Int>? {
   var frame = @frame else panic("no frame is under way")
   overdue = if frame.has_served_overdue { none } else { @overdue_task() }
-  task = try @choose(frame, overdue)
+  chosen = @choose(frame, overdue)
+  @is_putting_off = chosen is not none and overdue?.kind.access == :write and chosen != overdue
+  task = try chosen
   if task == overdue {
     frame.has_served_overdue = true
     @last_served = task.urgency
   }
 
-  frame.is_putting_off = overdue is not none and task != overdue
   frame.is_timing_anew = task == overdue
     and (@started_in_previous_frame + frame.started).all(other => other.kind != task.kind)
   frame.started.push(task)
@@ -371,7 +372,7 @@ fn Session.lower_time_left(edit self) {
 fn Session.end_frame(edit self) {
   frame = @model.frame.take() else panic("no frame is under way")
   expect @queue.end_frame().time_left == frame.time_left
-  if not frame.started.is_empty() { @model.was_cut_short = frame.is_putting_off }
+  @model.was_cut_short = @model.is_putting_off
   @model.started_in_previous_frame = frame.started
   for task in replace(edit @model.held, []) { @model.join(task) }
   for edit task in @model.blocked { task.is_early = false }
@@ -422,6 +423,18 @@ test "it does so when tasks wait for others too" (seed: u64, frames: [FewFrames;
 
 test "it does so when urgencies change too" (seed: u64, frames: [FewFrames; 3], has_waits: Bool) {
   compare(seed, frames, has_waits, has_changes: true)
+}
+
+// A busy queue seldom runs out of steps just after its overdue write has been canceled or moved.
+test "it does so when the queue is often empty" (seed: u64) {
+  var session = Session.new(seed, [0, 0, 1], has_waits: true)
+  for _ in 0..2000 {
+    if session.model.is_putting_off and session.rng.below(2) == 0 {
+      if session.rng.below(2) == 0 { session.cancel() } else { session.set_urgency() }
+    }
+
+    session.make_call(backlog: 3)
+  }
 }
 
 test "it does so after tasks have lost many waits" (seed: u64, frames: [FewFrames; 3]) {
