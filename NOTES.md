@@ -65,8 +65,9 @@
   time that's set aside for an overdue write.
 - The overdue task goes first in its frame. If it's a write, it's the first of the writes, and the
   steps before it have to fit in the time that it leaves.
-- If a frame is ended after some of those steps but before that write, the next frame's overdue task
-  goes first even if it's a write, and then that frame has no reads.
+- An overdue write only skips that wait if my last `next_step` in an earlier frame gave one of those
+  steps, even if the write that it went ahead of has left since. Then its frame has no reads. A call
+  that's refused doesn't count, and one that returns none does.
 - A frame forces its overdue task through even if it has no time at all, or began late.
 - A task's wait starts again after each of its steps. So a task whose steps never fit has one step
   each time that its patience runs out.

@@ -152,7 +152,8 @@ Lowering thousands through one lender costs about what raising them does.
   urgency's patience. Each frame gives one overdue task a step, whether or not that fits. The
   urgencies take turns at this, each sending the task that has waited longest. If that's a write,
   its time is set aside while reads and more urgent work go first. It stops waiting when the first
-  task in line that fits would need that time.
+  task in line that fits would need that time. So that ending frames early can't starve it, it
+  doesn't wait if your last `next_step` in an earlier frame gave a step ahead of an overdue write.
 - **Overruns.** Each has an `excess` and a `cause`. That's a step that was `:forced`,
   `:underestimated` or a `:wrong_guess` (with its task, kind, prediction and real time), or else a
   `:late_start` or `:other_work`. If steps went ahead of an overdue write that's then forced, its

@@ -93,8 +93,8 @@ pub type Queue<Work: Owned> {
   patience: Patience,
   // The urgency of the last overdue task that was forced through.
   last_served: Urgency = :low,
-  // The frame that gave other tasks their steps ahead of an overdue write, which hasn't had its own
-  // since. The caller may end every frame early, so no later frame can put it off again.
+  // The frame of the latest `next_step`, if that gave a step ahead of an overdue write. The caller
+  // may end every frame early, so a later frame can't then put its own overdue write off.
   put_off_in: Int? = none,
   frame: Frame? = none,
   running: Running? = none,
@@ -652,7 +652,8 @@ pub fn Queue.next_step(edit self) -> Step<Work>? fails Misuse {
 
   // A write only counts as put off if this call's step went ahead of it.
   claim if succeeds and @put_off_in is not none {
-    result is not none and any owed: Place<Work> { (old self).is_owed_a_step(owed) and @is_waiting(owed) }
+    result is not none
+      and any owed: Place<Work> { (old self).is_owed_a_step(owed) and @is_waiting(owed) }
   }
 
   // An overdue task that's left waiting never loses ground, and gains some when another is served.
@@ -734,7 +735,7 @@ pub fn Queue.next_step(edit self) -> Step<Work>? fails Misuse {
   claim if succeeds and result is some(step) {
     any lane in old @line.lanes { @has_started(step, lane.first_place(), old self) }
   } else {
-    identical(self, old self)
+    identical(self, Queue { ..old self, put_off_in: @put_off_in })
   }
 
   claim identical(self, Queue {
@@ -762,15 +763,15 @@ pub fn Queue.next_step(edit self) -> Step<Work>? fails Misuse {
   }
 
   can_put_off = @put_off_in is none or @put_off_in == frame.number
-  at = try choose(@line, @estimates, frame, overdue_at, can_put_off)
+  chosen = choose(@line, @estimates, frame, overdue_at, can_put_off)
+  @put_off_in = if overdue_at is none or overdue_at == chosen { none } else { frame.number }
+  at = try chosen
   Task { id, kind, urgency, own_urgency, work, .. } = @line.pop(at)
   frame.start_step(kind.access)
   if overdue_at == at {
     frame.serve_overdue()
     @last_served = urgency
   }
-
-  @put_off_in = if overdue_at is none or overdue_at == at { none } else { frame.number }
 
   predicted = @estimates.predict(kind)
   start = StepStart { frame: frame.number, next_turn: @line.next_turn }
