@@ -421,11 +421,7 @@ pub fn Queue.set_urgency(edit self, id: TaskId, urgency: Urgency) -> ignorable B
 
   // Only this task moves, or if it's blocked, those that it raises or lowers.
   claim if succeeds and @is_blocked(id) {
-    if (old @waits).urgency_of(id) is some(former) and urgency.is_above(former) {
-      @has_raised_to(urgency, old self)
-    } else {
-      @has_lowered(old self)
-    }
+    @has_passed_on(id, urgency, old self)
   } else if succeeds and @has(id) and not @is_held(id) and not @is_running(id) {
     @has_set_in_line(id, urgency, old self)
   } else {
@@ -475,10 +471,7 @@ pub fn Queue.set_urgency(edit self, id: TaskId, urgency: Urgency) -> ignorable B
     :running => if edit @running is some(running) { running.own_urgency = urgency }
     :held => @held.set_own_urgency(id, urgency)
     :in_line => @line.set_own_urgency(id, urgency, @waits.lent_to(id), @frames_begun)
-    :blocked => match @waits.set_own_urgency(id, urgency) {
-      :lent_more(borrowers) => @line.raise(borrowers, urgency, @frames_begun)
-      :lent_less(still_lent) => @line.lower(still_lent, @frames_begun)
-    }
+    :blocked => @set_blocked_urgency(id, urgency)
   }
 
   prove every place: Place<Work> {
@@ -486,15 +479,54 @@ pub fn Queue.set_urgency(edit self, id: TaskId, urgency: Urgency) -> ignorable B
   }
 
   prove @has_set_no_task_back(old self)
-  prove every place: Place<Work> {
-    if @is_still_at(place) and place.turn < (old self).next_turn() {
-      (old self).is_still_at(place) and @peers_ahead_of(place) <= (old self).peers_ahead_of(place)
+  proof no_ground_is_lost(self, old self)
+  true
+}
+
+// Sets a blocked task's own urgency, and moves the tasks in line that are then lent more or less.
+fn Queue.set_blocked_urgency(edit self, id: TaskId, urgency: Urgency) {
+  proved require @is_blocked(id)
+
+  claim @waits.has_set_own_urgency(id, urgency, old @waits) and @has_kept_waits(old self)
+  claim every other: TaskId { @line.copies(other) == (old @line).copies(other) }
+  claim @has_passed_on(id, urgency, old self)
+  claim every place: Place<Work> {
+    if @is_waiting(place)
+        and @is_lent_less(place.task.id, old self)
+        and place.task.waits_lost < 100 {
+      place.task.urgency == @waits.urgency_for(place.task)
     }
-  } by {
-    places_are_kept(self, old self, place)
   }
 
-  true
+  claim if (old self).own_urgency_of(id) == urgency { identical(self, old self) }
+  claim @has_kept_tasks_behind(old self) and @has_set_no_task_back(old self)
+  claim @has_counted_restarts(old self)
+  claim identical(self, Queue { ..old self, line: @line, waits: @waits })
+
+  proof counted_tasks_have_places(@line)
+  borrowers = @waits.set_own_urgency(id, urgency)
+  prove every place: Place<Work> {
+    if @line.has(place) {
+      not @waits.is_blocked(place.task.id)
+        and not (old @waits).urgency_for(place.task).is_above(place.task.urgency)
+    }
+  }
+
+  match borrowers {
+    :lent_more(ids) => {
+      prove every place: Place<Work> {
+        if @line.has(place) {
+          place.is_raised_by(ids, urgency)
+              == @waits.lent_to(place.task.id).is_above(place.task.urgency)
+            and not @waits.urgency_for(place.task)
+              .is_above(if place.is_raised_by(ids, urgency) { urgency } else { place.task.urgency })
+        }
+      }
+
+      @line.raise(ids, urgency, @frames_begun)
+    }
+    :lent_less(still_lent) => @line.lower(still_lent, @frames_begun)
+  }
 }
 
 // Drops the tasks that match and all that wait for them, and returns how many there were. It looks

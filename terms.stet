@@ -202,6 +202,15 @@ spec fn Queue.has_lowered(self, before: Queue<Work>) -> Bool {
   }
 }
 
+// Whether the line has followed a blocked task's new own urgency.
+spec fn Queue.has_passed_on(self, id: TaskId, urgency: Urgency, before: Queue<Work>) -> Bool {
+  if before.waits.urgency_of(id) is some(former) and urgency.is_above(former) {
+    @has_raised_to(urgency, before)
+  } else {
+    @has_lowered(before)
+  }
+}
+
 spec fn Queue.has_to_fall(self, place: Place<Work>, before: Queue<Work>) -> Bool {
   @is_lent_less(place.task.id, before)
     and place.task.urgency.is_above(@waits.urgency_for(place.task))
@@ -497,6 +506,21 @@ internal proof fn places_are_kept<Work: Owned>(
   claim before.peers_ahead_of(queue.as_now(place)) == before.peers_ahead_of(place)
   claim before.peers_ahead_of(before.as_now(place)) == before.peers_ahead_of(place)
   claim if before.is_still_at(queue.as_now(place)) { before.is_still_at(place) }
+}
+
+proof fn no_ground_is_lost<Work: Owned>(queue: Queue<Work>, before: Queue<Work>) {
+  require queue.has_set_no_task_back(before)
+  require every place: Place<Work> {
+    if queue.is_waiting(place) and place.turn < before.next_turn() { before.is_still_at(place) }
+  }
+
+  claim every place: Place<Work> {
+    if queue.is_still_at(place) and place.turn < before.next_turn() {
+      before.is_still_at(place) and queue.peers_ahead_of(place) <= before.peers_ahead_of(place)
+    }
+  } by {
+    places_are_kept(queue, before, place)
+  }
 }
 
 // Whether each task of this chain waits for the next.

@@ -219,6 +219,8 @@ spec fn micros_needed<Work: Owned>(
   overdue_at: Int?,
   room: Duration,
 ) -> Int {
+  claim result >= estimates.predict(reads.kind).micros()
+
   lane = lanes.last() else return estimates.predict(reads.kind).micros()
   at = lanes.size - 1
   earlier = micros_needed(lanes[..at], estimates, reads, overdue_at, room)

@@ -242,19 +242,73 @@ pub fn Line.raise(edit self, ids: Set<TaskId>, urgency: Urgency, frame_number: I
 // Moves down those of these tasks that are in line above both their own urgencies and what they're
 // still lent.
 pub fn Line.lower(edit self, still_lent: Map<TaskId, Urgency>, frame_number: Int) {
-  proved require every id: TaskId { @copies(id) <= 1 }
+  proved require @is_in_order_at(frame_number) and every id: TaskId { @copies(id) <= 1 }
+
+  claim every id: TaskId { @copies(id) == (old self).copies(id) }
+  claim @next_turn >= old @next_turn and @is_in_order_at(frame_number)
+  claim if still_lent.is_empty() { identical(self, old self) }
+  claim every place: Place<Work> {
+    if (old self).has(place) { @peers_ahead_of(place) <= (old self).peers_ahead_of(place) }
+  }
+
+  // The others keep their places, and a lowered task keeps all but its urgency, turn and wait.
+  claim every place: Place<Work> {
+    if place.turn < old @next_turn {
+      @has(place) == ((old self).has(place) and not place.is_lowered_by(still_lent))
+    } else if @has(place) {
+      place.since == frame_number and any former: Place<Work> {
+        (old self).has(former)
+          and former.is_lowered_by(still_lent)
+          and identical(place.task, former.as_lowered(still_lent, frame_number))
+      }
+    }
+  }
 
   if still_lent.is_empty() { return }
   @update_index()
-  falling = still_lent.filter_map((id, lent) => if @would_fall(id, lent) { id } else { none })
-  for place in take @take_out(Set.of(falling), each => each != :low) {
+  proof ids_tell_places(self, frame_number)
+  proof counted_tasks_have_places(self)
+  falling =
+    Set.of(still_lent.filter_map((id, lent) => if @would_fall(id, lent) { id } else { none }))
+  prove every place: Place<Work> {
+    if @has(place) {
+      falling.has(place.task.id) == place.is_lowered_by(still_lent)
+    }
+  }
+
+  lowered = @take_out(falling, each => each != :low)
+  spec all_lowered = lowered
+  spec before = self
+  for at, place in take lowered {
+    invariant @has_added(
+      all_lowered[..at].map(each => each.as_lowered(still_lent, frame_number)),
+      before,
+      frame_number,
+    )
+    invariant every id: TaskId {
+      @copies(id) == before.copies(id) + all_lowered[..at].count(each => each.task.id == id)
+    }
+
     urgency = place.task.own_urgency.at_least(still_lent[place.task.id])
     @push(place.into_moved(urgency, frame_number), frame_number)
   }
 }
 
 fn Line.would_fall(self, id: TaskId, lent: Urgency) -> Bool {
+  claim if result {
+    any place: Place<Work> {
+      @has(place) and place.task.id == id and place.falls_if_lent(lent)
+    }
+  }
+
+  claim if not result and @indexed_to == @next_turn and @copies(id) > 0 {
+    any place: Place<Work> {
+      @has(place) and place.task.id == id and not place.falls_if_lent(lent)
+    }
+  }
+
   (lane_at, at) = @position_of(id) else return false
+  prove @has(@place_at(lane_at, at))
   lane = @lanes[lane_at]
   lane.urgency.is_above(lane.urgency_for(at, lent))
 }
@@ -706,6 +760,24 @@ pub spec fn Place.is_ahead_of(self, other: Place<Work>) -> Bool {
 
 pub spec fn Place.is_raised_by(self, ids: Set<TaskId>, urgency: Urgency) -> Bool {
   ids.has(@task.id) and urgency.is_above(@task.urgency)
+}
+
+pub spec fn Place.falls_if_lent(self, lent: Urgency) -> Bool {
+  @task.urgency.is_above(@task.own_urgency)
+    and @task.urgency.is_above(lent)
+    and @task.waits_lost < 100
+}
+
+pub spec fn Place.is_lowered_by(self, still_lent: Map<TaskId, Urgency>) -> Bool {
+  still_lent.get(@task.id) is some(lent) and @falls_if_lent(lent)
+}
+
+pub spec fn Place.as_lowered(
+  self,
+  still_lent: Map<TaskId, Urgency>,
+  frame_number: Int,
+) -> Task<Work> {
+  @as_moved(@task.own_urgency.at_least(still_lent.get(@task.id) else :low), frame_number)
 }
 
 // Whether this task has started a step since that turn was given out.

@@ -171,9 +171,11 @@ pub fn Waits.set_own_urgency(edit self, id: TaskId, own_urgency: Urgency) -> Bor
   }
 
   claim if (old self).as_added(id)?.task.own_urgency == own_urgency {
-    identical(self, old self) and result is :lent_more(ids) and ids.is_empty()
+    identical(self, old self) and result is :lent_less(still_lent) and still_lent.is_empty()
   }
 
+  claim (result is :lent_more(_))
+    == ((old self).urgency_of(id) is some(former) and own_urgency.is_above(former))
   claim if result is :lent_more(ids) {
     every other: TaskId {
       if not @is_blocked(other) {
@@ -185,7 +187,7 @@ pub fn Waits.set_own_urgency(edit self, id: TaskId, own_urgency: Urgency) -> Bor
 
   claim if result is :lent_less(still_lent) { @has_lent_less(still_lent, old self) }
 
-  if @blocked[id].task.own_urgency == own_urgency { return :lent_more(Set()) }
+  if @blocked[id].task.own_urgency == own_urgency { return :lent_less(Map()) }
   @blocked[id].task.own_urgency = own_urgency
   prove every other: TaskId { @lent_to(other) == (old self).lent_to(other) }
   if not own_urgency.is_above(@blocked[id].task.urgency) { return :lent_less(@fall_back([id])) }
@@ -338,9 +340,27 @@ fn Waits.fall_back(edit self, take pending: List<TaskId>) -> Map<TaskId, Urgency
     former = blocked.task.urgency
     urgency = @urgency_for(blocked.task)
     if urgency == former { continue }
+    spec before = self
     @set_urgency(id, urgency)
+    prove every each: TaskId {
+      (@lent_to(each) != before.lent_to(each))
+        == (@waits_for(id, each) and former.is_above(@lent_to(each)))
+    }
+
     awaited = @awaited.members(id)
-    for other in awaited {
+    spec lent_before = still_lent
+    for at, other in awaited {
+      invariant every each: TaskId {
+        still_lent.get(each)
+          == if awaited[..at].has(each)
+              and not @is_blocked(each)
+              and former.is_above(@lent_to(each)) {
+                some(@lent_to(each))
+              } else {
+                lent_before.get(each)
+              }
+      }
+
       if @is_blocked(other) { continue }
       lent = @lent_to(other)
       if former.is_above(lent) { still_lent[other] = lent }
