@@ -266,6 +266,34 @@ pub fn recovers_after_a_forced_step(
   proof_only(if step.is_forced and finish.took <= time_left { prediction == finish.took })
 }
 
+// So does the frame's overdue step, if its kind has had none since the previous frame began.
+pub fn recovers_after_an_overdue_step(
+  edit queue: Queue<Int>,
+  owed: Place<Int>,
+  calls: [Call],
+  finish: Finish,
+) -> ProofOnly<Bool> {
+  proved require queue.is_owed_a_step(owed) and queue.has_been_idle(owed.task.kind)
+
+  claim result
+
+  spec time_left = queue.time_left()
+  step = (queue.next_step() catch _ { none }) else return proof_only(true)
+  spec has_started = not queue.is_waiting(owed)
+  for call in calls {
+    invariant queue.running_kind() == step.kind and queue.time_left() == time_left
+    invariant if has_started {
+      step.kind == owed.task.kind and queue.is_running_overdue() and queue.has_been_idle(step.kind)
+    }
+
+    if call is not :finish_step(_) { _ = make(edit queue, call) }
+  }
+
+  queue.finish_step(finish.took, finish.outcome) catch _ { return proof_only(finish.took < 0s) }
+  prediction = queue.predict(step.kind)
+  proof_only(if has_started and finish.took <= time_left { prediction == finish.took })
+}
+
 // While a task is midway and could start, a less urgent read has to be overdue to have a step, and
 // a frame gives at most one. `finish_step` claims that a task is midway after `:more`.
 pub fn holds_reads_back(

@@ -56,6 +56,8 @@ internal spec fn Queue.running_kind(self) -> Kind? { @running?.kind }
 
 internal spec fn Queue.running_urgency(self) -> Urgency? { @running?.urgency }
 
+internal spec fn Queue.is_running_overdue(self) -> Bool { @running is some(ran) and ran.is_overdue }
+
 internal spec fn Queue.frame_number(self) -> Int { @frames_begun }
 
 internal spec fn Queue.next_turn(self) -> Int { @line.next_turn }
@@ -359,7 +361,7 @@ internal spec fn Queue.is_still_overdue_at(self, place: Place<Work>) -> Bool {
 }
 
 // Whether this is the overdue task that the frame still has to force through.
-spec fn Queue.is_owed_a_step(self, place: Place<Work>) -> Bool {
+internal spec fn Queue.is_owed_a_step(self, place: Place<Work>) -> Bool {
   opaque
 
   not @is_done_forcing() and @is_overdue_at(place) and every other: Place<Work> {
