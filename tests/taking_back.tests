@@ -1,6 +1,6 @@
 // Setting a lender lower takes back the urgency that it lent.
 import interframe { Queue, TaskId }
-import ./jobs { Job, add_job, run_frames }
+import ./jobs { Job, add_job, endless, run_frames }
 
 // Adds a low A, N, a low C, and a high B that waits for A. Returns the ids of A and B.
 fn lend_to_first(edit queue: Queue<Job>) -> (TaskId, TaskId) {
@@ -91,6 +91,23 @@ test "a task doesn't starve if its lender is lowered and raised again before eve
     queue.set_urgency(b, :high)
     expect run_frames(edit queue, 8ms) == if frame == 103 { "a" } else { "" }
   }
+}
+
+test "nor does a write, if every frame is also ended after one step" {
+  var queue = Queue<Job>.new()
+  add_job(edit queue, "read", 1ms, steps: endless, urgency: :high)
+  write = add_job(edit queue, "write", 1ms, urgency: :low)
+  lender = add_job(edit queue, "lender", 1ms, urgency: :high, after: [write])
+  var frames = 0
+  while frames < 1000 and queue.status(write) == :in_line {
+    queue.set_urgency(lender, :low)
+    queue.set_urgency(lender, :high)
+    _ = run_frames(edit queue, 8ms, max_steps: 1)
+    frames += 1
+  }
+
+  // It's last moved before frame 101, when the read goes first, and then it's the write's turn.
+  expect frames == 102
 }
 
 test "the photo on screen is shown in frame 2 once the others' tasks are lowered" {
