@@ -520,8 +520,6 @@ proof fn no_ground_is_lost<Work: Owned>(queue: Queue<Work>, before: Queue<Work>)
     if queue.is_still_at(place) and place.turn < before.next_turn() {
       before.is_still_at(place) and queue.peers_ahead_of(place) <= before.peers_ahead_of(place)
     }
-  } by {
-    places_are_kept(queue, before, place)
   }
 }
 
