@@ -240,8 +240,8 @@ starvation count from its latest move,** as if it had only then joined the line.
 - **Overruns.** A report's time left is what the frame began with, less the steps' times and what
   `lower_time_left` took off. If it's negative, the overruns add up to it exactly. Each is blamed on
   the call that spent its time. A step is `:forced` just if it was handed out as forced, and
-  otherwise a `:wrong_guess` just if its kind had never been timed. Only a forced write's overrun has
-  a `crowded_out_by`.
+  otherwise a `:wrong_guess` just if its kind had never been timed. Only a forced write's overrun
+  has a `crowded_out_by`.
 - **Refusals.** A call is refused only if it's out of order, `took` is negative, or it waits for or
   sets an id that hasn't been given out, and then changes nothing in the queue.
 
