@@ -104,6 +104,20 @@ test "so does a held task" {
   expect run_frames(edit queue, 8ms) == "b a"
 }
 
+test "a held task keeps its place among the held work when its urgency is set" {
+  var queue = Queue<Job>.new()
+  queue.begin_frame(8ms)
+  a = queue.add_for_next_frame(job("a"), Kind { name: "a" }, :low)
+  b = queue.add_for_next_frame(job("b"), Kind { name: "b" }, :low)
+  queue.add_for_next_frame(job("c"), Kind { name: "c" }, :low)
+  queue.set_urgency(b, :high)
+  queue.set_urgency(b, :normal)
+  queue.set_urgency(a, :normal)
+  expect run_steps(edit queue) == ""
+  _ = queue.end_frame()
+  expect run_frames(edit queue, 8ms) == "a b c"
+}
+
 test "so does a blocked task" {
   var queue = Queue<Job>.new()
   a = add_job(edit queue, "a", 1ms)

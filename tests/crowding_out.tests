@@ -73,6 +73,34 @@ test "what's named is the first that left too little, and exactly enough isn't t
   expect end_with_messages(edit queue) == ["2ms {forced}. It was crowded out by {named}"]
 }
 
+test "a read that was predicted at 0 is named, unless the write then fits after all" {
+  var queue = write_and_reads([])
+  instant = Kind { name: "read", access: :read, first_guess: 0s }
+  read = queue.add(Job { name: "read", takes: 500us, steps_left: 1 }, instant, :high)
+  queue.begin_frame(2ms)
+  expect run_steps(edit queue, max_steps: 1) == "read"
+  step = queue.next_step() else panic("the write should have a step")
+  expect step.work.name == "write" and step.is_forced
+
+  took = each(2ms, 1500us)
+  queue.finish_step(took, :done)
+  write = TimedStep { task: step.task, kind: step.kind, predicted: 2ms, took }
+  slow = TimedStep { task: read, kind: instant, predicted: 0s, took: 500us }
+  overrun = Overrun { cause: :forced(write), excess: 500us, crowded_out_by: :step(slow) }
+  expect queue.end_frame().overruns == if took == 2ms { [overrun] } else { [] }
+  expect queue.predict(step.kind) == took
+}
+
+test "a read that took no time still counts as having gone ahead of the write" {
+  var queue = write_and_reads([0s])
+  queue.begin_frame(8ms)
+  expect run_steps(edit queue, max_steps: 1) == "read"
+  queue.lower_time_left(1ms)
+  expect run_steps(edit queue) == "write"
+  expect end_with_messages(edit queue)
+    == ["1ms {forced}. It was crowded out by work outside the queue's steps"]
+}
+
 test "a step from an earlier frame isn't named" {
   var queue = write_and_reads([8ms])
   expect run_frames(edit queue, 8ms, max_steps: 1) == "read"

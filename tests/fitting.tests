@@ -1,4 +1,4 @@
-import interframe { Kind, Queue }
+import interframe { Kind, Queue, TaskId }
 import ./jobs { Job, add_job, endless, report_of_frame, run_frames, run_steps }
 
 test "a long task is spread over frames" {
@@ -82,8 +82,30 @@ test "calls that are out of order are refused, and lose nothing" {
   expect queue.end_frame().time_left == 4ms and queue.task_count() == 0
 }
 
-test "a refusal says what to call" {
-  expect "{interframe.Misuse.no_frame}" == "no frame is under way: call begin_frame first"
+// Returns the message with which a call is refused.
+fn refusal_of(call: fn() fails interframe.Misuse) -> Text {
+  call() catch misuse { return "{misuse}" }
+  "it wasn't refused"
+}
+
+test "a refusal says what was wrong, and what to call" {
+  var queue = Queue<Text>.new()
+  id = queue.add("a", Kind { name: "a" })
+  expect refusal_of(() => queue.lower_time_left(0s))
+    == "no frame is under way: call begin_frame first"
+
+  queue.begin_frame(8ms)
+  expect refusal_of(() => queue.begin_frame(8ms))
+    == "a frame is still under way: call end_frame first"
+  expect refusal_of(() => queue.finish_step(1ms, :done))
+    == "no step is running: call next_step first"
+
+  expect queue.next_step()?.task == id
+  expect refusal_of(() => { _ = queue.end_frame() })
+    == "a step is still running: call finish_step first"
+  expect refusal_of(() => queue.finish_step(-1us, :done)) == "a step can't take a negative time"
+  expect refusal_of(() => { queue.set_urgency(TaskId(1), :high) })
+    == "this queue hasn't given out that task's id"
 }
 
 unique type Upload { name: Text }

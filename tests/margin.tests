@@ -1,5 +1,5 @@
 // A read that passes a more urgent write leaves a margin of an eighth of the frame.
-import interframe { Patience, Queue, Urgency }
+import interframe { Overrun, Patience, Queue, Urgency }
 import ./jobs { Job, add_job, endless, groups, run_frames, run_steps }
 
 // A high write that has one step in each frame, and 100 reads of one step each.
@@ -66,6 +66,25 @@ test "the margin comes on top of the time for an overdue write, and for each tas
   add_job(edit queue, "sum", 1ms)
   for _ in 0..5 { add_job(edit queue, "read", 1ms, urgency: :low) }
   expect run_frames(edit queue, 8ms) == groups(reads: 4, writes: 1) + " sum"
+}
+
+test "the margin doesn't come on top of the half, and a read may leave exactly both" {
+  var queue = Queue<Job>.new()
+  (write_time, reads) = each((3ms, 4), (3001us, 3))
+  add_job(edit queue, "write", write_time, urgency: :high)
+  add_job(edit queue, "read", 1ms, steps: 100)
+  expect run_frames(edit queue, 8ms) == groups(reads, writes: 1)
+}
+
+test "a frame with no time left has no margin, and one that's late has no step" {
+  var queue = Queue<Job>.new()
+  add_job(edit queue, "write", 0s, urgency: :high)
+  add_job(edit queue, "read", 0s, urgency: :low)
+  is_late = each(false, true)
+  queue.begin_frame(if is_late { -1us } else { 0s })
+  expect run_steps(edit queue) == if is_late { "" } else { "read write" }
+  expect queue.end_frame().overruns
+    == if is_late { [Overrun { cause: :late_start, excess: 1us }] } else { [] }
 }
 
 test "a more urgent write only calls for a margin while it fits" {

@@ -147,3 +147,12 @@ test "a kind that has started over still counts as timed, and other kinds keep t
   expect queue.end_frame().overruns is [overrun] and overrun.cause is :underestimated(_)
   expect queue.predict(other) == 30ms
 }
+
+test "kinds with one name only share their times if their access and first guess are equal too" {
+  var queue = Queue<Times>.new()
+  queue.add([5ms], Kind { name: "k" })
+  expect run_frames(edit queue) == "s"
+  expect queue.predict(Kind { name: "k" }) == 5ms
+  expect queue.predict(Kind { name: "k", access: :read }) == 1ms
+  expect queue.predict(Kind { name: "k", first_guess: 2ms }) == 2ms
+}

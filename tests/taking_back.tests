@@ -1,6 +1,6 @@
 // Setting a lender lower takes back the urgency that it lent.
 import interframe { Queue, TaskId }
-import ./jobs { Job, add_job, endless, run_frames }
+import ./jobs { Job, add_job, endless, run_frames, run_steps }
 
 // Adds a low A, N, a low C, and a high B that waits for A. Returns the ids of A and B.
 fn lend_to_first(edit queue: Queue<Job>) -> (TaskId, TaskId) {
@@ -23,6 +23,34 @@ test "it stops at what's still lent" {
   add_job(edit queue, "d", 1ms, after: [a])
   queue.set_urgency(b, :low)
   expect run_frames(edit queue, 8ms) == "n a d c b"
+}
+
+test "a task doesn't fall until the last of its most urgent lenders is lowered" {
+  var queue = Queue<Job>.new()
+  a = add_job(edit queue, "a", 1ms, urgency: :low)
+  add_job(edit queue, "l", 1ms, urgency: :low)
+  b = add_job(edit queue, "b", 1ms, urgency: :high, after: [a])
+  c = add_job(edit queue, "c", 1ms, urgency: :high, after: [a])
+  add_job(edit queue, "h", 1ms, urgency: :high)
+  add_job(edit queue, "n", 1ms)
+  queue.set_urgency(b, :low)
+  are_both_lowered = each(false, true)
+  if are_both_lowered { queue.set_urgency(c, :low) }
+  expect run_frames(edit queue, 8ms) == if are_both_lowered { "h n l a b c" } else { "a h c n l b" }
+}
+
+test "a held task whose lender is lowered stays held, and joins the line with what's still lent" {
+  var queue = Queue<Job>.new()
+  a = add_job(edit queue, "a", 1ms, steps: 2, urgency: :low, is_animation: true)
+  b = add_job(edit queue, "b", 1ms, urgency: :high, after: [a])
+  add_job(edit queue, "n", 1ms)
+  queue.begin_frame(1ms)
+  expect run_steps(edit queue) == "a"
+  is_lowered = each(false, true)
+  if is_lowered { queue.set_urgency(b, :low) }
+  expect queue.status(a) == :held
+  _ = queue.end_frame()
+  expect run_frames(edit queue, 8ms) == if is_lowered { "n a b" } else { "a b n" }
 }
 
 test "it doesn't fall at once if its lender is canceled" {
