@@ -16,7 +16,9 @@ import ./src/line {
   Lane, Line, Place, StepStart, Task, counted_tasks_have_places, fronts_stand_for_all,
   ids_tell_places,
 }
-import ./src/overdue { find_overdue, has_waited_too_long, is_served_before, urgencies_before }
+import ./src/overdue {
+  OverdueStep, find_overdue, has_waited_too_long, is_served_before, urgencies_before,
+}
 import ./src/report { explains_debt }
 import ./src/waits { Blocked, Waits, held_in, is_oldest_first }
 
@@ -78,8 +80,9 @@ type Running {
   urgency: Urgency,
   own_urgency: Urgency,
   start: StepStart,
-  // Whether this is the frame's one overdue step.
-  is_overdue: Bool,
+  // These are what the step was handed out with.
+  predicted: Duration,
+  is_forced: Bool,
 }
 
 // `Work` is the caller's own description of what a task still has to do.
@@ -91,11 +94,7 @@ pub type Queue<Work: Owned> {
   unfinished_ids: IdSet,
   estimates: Estimates,
   patience: Patience,
-  // The urgency of the last overdue task that was forced through.
-  last_served: Urgency = :low,
-  // The frame of the latest `next_step`, if that gave a step ahead of an overdue write. The caller
-  // may end every frame early, so a later frame can't then put its own overdue write off.
-  put_off_in: Int? = none,
+  overdue: OverdueStep,
   frame: Frame? = none,
   running: Running? = none,
   frames_begun: Int = 0,
@@ -103,7 +102,10 @@ pub type Queue<Work: Owned> {
 }
   claim if @frame is some(frame) { frame.number == @frames_begun }
   claim if @running is not none { @frame is not none }
-  claim if @put_off_in is some(number) { number <= @frames_begun and not @is_done_forcing() }
+  claim if @running is some(ran) {
+    ran.predicted == @predict(ran.kind) and ran.is_forced == (ran.predicted > @time_left())
+  }
+  claim if @has_put_off_a_write() { not @is_done_with_overdue() }
   claim @line.is_in_order_at(@frames_begun)
   // No task is in two places, and an id isn't in use before it's given out.
   claim every id: TaskId { @copies(id) <= Int(Int(id) < @tasks_added) }
@@ -148,6 +150,7 @@ pub fn Queue.new(patience: Patience = Patience {}) -> Queue<Work> {
     unfinished_ids: IdSet.new(),
     estimates: Estimates.new(),
     patience,
+    overdue: OverdueStep.new(),
   }
 }
 
@@ -635,11 +638,21 @@ pub fn Queue.begin_frame(edit self, time_left: Duration) fails Misuse {
     @frames_begun == old @frames_begun + 1 and @blames(:late_start, old self, none)
   }
 
-  claim identical(self, Queue { ..old self, frame: @frame, frames_begun: @frames_begun })
+  // A write that was put off stays so, and the urgencies keep their turns.
+  claim @has_put_off_a_write() == (old self).has_put_off_a_write()
+    and @last_served() == (old self).last_served()
+  claim if succeeds { not @has_faced_overdue() }
+  claim identical(self, Queue {
+    ..old self,
+    overdue: @overdue,
+    frame: @frame,
+    frames_begun: @frames_begun,
+  })
 
   if @frame is not none { fail :frame_not_ended }
   @frames_begun += 1
   @frame = Frame.new(@frames_begun, time_left)
+  @overdue.begin_frame()
 }
 
 // Starts a step, or returns none if no task can have one in what's left of this frame.
@@ -660,11 +673,11 @@ pub fn Queue.next_step(edit self) -> Step<Work>? fails Misuse {
   claim every place: Place<Work> {
     if succeeds and result is some(step) and @has_taken(place, old self) {
       if (old self).is_owed_a_step(place) {
-        @is_done_forcing() and @last_served == place.task.urgency
+        @is_done_with_overdue() and @last_served() == place.task.urgency
       } else {
         not step.is_forced
           and (old self).fits_beside_overdue(place)
-          and @last_served == old @last_served
+          and @last_served() == (old self).last_served()
       }
     }
   }
@@ -676,14 +689,14 @@ pub fn Queue.next_step(edit self) -> Step<Work>? fails Misuse {
       owed.task.kind.access == :write
         and result is some(step)
         and step.kind.access != :write
-        and not @is_done_forcing()
-        and @put_off_in == @frames_begun
-        and (old @put_off_in is none or old @put_off_in == @frames_begun)
+        and not @is_done_with_overdue()
+        and @overdue.stage == :put_off
+        and old @overdue.stage != :carried_over
     }
   }
 
   // A write only counts as put off if this call's step went ahead of it.
-  claim if succeeds and @put_off_in is not none {
+  claim if succeeds and @has_put_off_a_write() {
     result is not none
       and any owed: Place<Work> { (old self).is_owed_a_step(owed) and @is_waiting(owed) }
   }
@@ -691,14 +704,14 @@ pub fn Queue.next_step(edit self) -> Step<Work>? fails Misuse {
   // An overdue task that's left waiting never loses ground, and gains some when another is served.
   claim every late: Place<Work> {
     if @is_overdue_at(late) {
-      @served_before(late) + Int(@is_done_forcing())
-        <= (old self).served_before(late) + Int((old self).is_done_forcing())
+      @served_before(late) + Int(@is_done_with_overdue())
+        <= (old self).served_before(late) + Int((old self).is_done_with_overdue())
     }
   }
 
   // If any task is overdue, one of them is owed a step.
   claim every late: Place<Work> {
-    if succeeds and (old self).is_overdue_at(late) and not (old self).is_done_forcing() {
+    if succeeds and (old self).is_overdue_at(late) and not (old self).is_done_with_overdue() {
       any owed: Place<Work> { (old self).is_owed_a_step(owed) }
     }
   }
@@ -767,7 +780,9 @@ pub fn Queue.next_step(edit self) -> Step<Work>? fails Misuse {
   claim if succeeds and result is some(step) {
     any lane in old @line.lanes { @has_started(step, lane.first_place(), old self) }
   } else {
-    identical(self, Queue { ..old self, put_off_in: @put_off_in })
+    identical(self, Queue { ..old self, overdue: @overdue })
+      and @overdue.differs_only_in_stage(old @overdue)
+      and @is_done_with_overdue() == (old self).is_done_with_overdue()
   }
 
   claim identical(self, Queue {
@@ -775,16 +790,15 @@ pub fn Queue.next_step(edit self) -> Step<Work>? fails Misuse {
     line: @line,
     frame: @frame,
     running: @running,
-    last_served: @last_served,
-    put_off_in: @put_off_in,
+    overdue: @overdue,
   })
 
   edit frame = @frame else fail :no_frame
   if @running is not none { fail :step_not_finished }
 
   proof fronts_stand_for_all(@line)
-  overdue_at = if frame.can_serve_overdue() {
-    find_overdue(@line, @patience, frame.number, @last_served)
+  overdue_at = if @overdue.can_come_in(frame) {
+    find_overdue(@line, @patience, frame.number, @overdue.last_served)
   } else {
     none
   }
@@ -794,21 +808,20 @@ pub fn Queue.next_step(edit self) -> Step<Work>? fails Misuse {
       == (overdue_at is some(owed_at) and identical(place, @line.lanes[owed_at].first_place()))
   }
 
-  can_put_off = @put_off_in is none or @put_off_in == frame.number
-  chosen = choose(@line, @estimates, frame, overdue_at, can_put_off)
-  @put_off_in = if overdue_at is none or overdue_at == chosen { none } else { frame.number }
-  at = try chosen
-  Task { id, kind, urgency, own_urgency, work, .. } = @line.pop(at)
-  frame.start_step(kind.access)
-  if overdue_at == at {
-    frame.serve_overdue()
-    @last_served = urgency
+  chosen = choose(@line, @estimates, frame, overdue_at, @overdue.can_be_put_off())
+  match overdue_at {
+    none => @overdue.skip()
+    some(owed_at) if owed_at == chosen => @overdue.give(@line.lanes[owed_at].urgency)
+    some(_) => @overdue.put_off()
   }
 
+  Task { id, kind, urgency, own_urgency, work, .. } = @line.pop(try chosen)
+  frame.start_step(kind.access)
   predicted = @estimates.predict(kind)
+  is_forced = predicted > frame.time_left
   start = StepStart { frame: frame.number, next_turn: @line.next_turn }
-  @running = Running { task: id, kind, urgency, own_urgency, start, is_overdue: overdue_at == at }
-  Step { task: id, kind, work, predicted, is_forced: predicted > frame.time_left }
+  @running = Running { task: id, kind, urgency, own_urgency, start, predicted, is_forced }
+  Step { task: id, kind, work, predicted, is_forced }
 }
 
 // Reports how long the running step took. If its task has more to do, it goes to the back of the
@@ -829,7 +842,8 @@ pub fn Queue.finish_step(edit self, took: Duration, take outcome: Outcome<Work>)
       took,
     }
 
-    @blames((old self).cause_for(step), old self, frame.what_crowded_out(step))
+    crowded_out_by = (old @overdue).what_crowded_out(step, step.predicted > frame.time_left, frame)
+    @blames((old self).cause_for(step), old self, crowded_out_by)
   }
 
   // The kind starts over just if the step turned out to fit, and was either forced, or the frame's
@@ -842,7 +856,7 @@ pub fn Queue.finish_step(edit self, took: Duration, take outcome: Outcome<Work>)
       old @estimates,
       starts_over: took <= (old self).time_left()
         and ((old self).predict(ran.kind) > (old self).time_left()
-          or (ran.is_overdue and (old self).has_been_idle(ran.kind))),
+          or ((old self).is_running_overdue() and (old self).has_been_idle(ran.kind))),
     )
   }
 
@@ -854,28 +868,26 @@ pub fn Queue.finish_step(edit self, took: Duration, take outcome: Outcome<Work>)
   }
 
   claim if succeeds { @frame is not none and @running is none }
-  claim @put_off_in == old @put_off_in
-    and @last_served == old @last_served
-    and @is_done_forcing() == (old self).is_done_forcing()
+  claim @overdue.stage == old @overdue.stage
+    and @last_served() == (old self).last_served()
+    and @is_done_with_overdue() == (old self).is_done_with_overdue()
 
-  edit frame = @frame else fail :no_frame
+  if @frame is none { fail :no_frame }
   if took < 0s { fail :negative_time }
-  running = @running else fail :no_step
-  kind = running.kind
-
-  step = TimedStep { task: running.task, kind, predicted: @estimates.predict(kind), took }
-
-  // A kind that's shut out is only timed when it's overdue, so its slow times would last too long.
-  was_shut_out = step.predicted > frame.time_left
-    or (running.is_overdue and not @estimates.has_run_since(kind, frame.number - 1))
-  starts_over = was_shut_out and took <= frame.time_left
-  frame.finish_step(
-    step,
-    was_guess: not @estimates.has_timed(kind),
-    is_ahead_of_write: @put_off_in == frame.number,
-  )
-  @estimates.learn(kind, took, frame.number, starts_over)
+  ran = @running else fail :no_step
+  step = TimedStep { task: ran.task, kind: ran.kind, predicted: ran.predicted, took }
+  is_forced = ran.is_forced
   @follow(outcome)
+
+  // Each of these looks at the frame and the estimates as they were when the step started.
+  edit frame = @frame else panic("the frame is still under way")
+  was_guess = not @estimates.has_timed(step.kind)
+  starts_over = @overdue.makes_kind_forget(step, is_forced, frame, @estimates)
+  crowded_out_by = @overdue.what_crowded_out(step, is_forced, frame)
+  @overdue.finish_step(step, frame.time_left)
+
+  @estimates.learn(step.kind, took, frame.number, starts_over)
+  frame.finish_step(step, is_forced, was_guess, crowded_out_by)
 }
 
 // Sends the running task, and those that wait for it, where its step's outcome says.

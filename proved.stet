@@ -37,9 +37,12 @@ fn make(edit queue: Queue<Int>, call: Call) -> Step<Int>? {
   claim queue.has_kept_tasks_behind(old queue)
   claim queue.has_counted_restarts(old queue)
   claim if call is not :next_step { queue.has_served_nothing(old queue) }
-  claim if result is none { queue.is_done_forcing() == (old queue).is_done_forcing() }
+  claim if result is none {
+    queue.is_done_with_overdue() == (old queue).is_done_with_overdue()
+  }
+
   claim if result is not none { call is :next_step }
-  claim if (old queue).is_done_forcing() { queue.is_done_forcing() }
+  claim if (old queue).is_done_with_overdue() { queue.is_done_with_overdue() }
 
   match call {
     :add(task) => queue.add(task.work, task.kind, task.urgency)
@@ -84,7 +87,7 @@ pub fn forces_at_most_one_step(edit queue: Queue<Int>, calls: [Call]) -> Bool {
 
   var has_forced = false
   for call in calls {
-    invariant if has_forced { queue.is_done_forcing() }
+    invariant if has_forced { queue.is_done_with_overdue() }
 
     step = make(edit queue, call) else continue
     if step.is_forced and has_forced { return false }
@@ -308,7 +311,7 @@ pub fn holds_reads_back(
   spec var has_been_passed = false
   spec var is_held_back = true
   for call in calls {
-    invariant is_held_back and if has_been_passed { queue.is_done_forcing() }
+    invariant is_held_back and if has_been_passed { queue.is_done_with_overdue() }
 
     spec before = queue
     step = make(edit queue, call) else continue
@@ -317,11 +320,11 @@ pub fn holds_reads_back(
       and queue.running_urgency() is some(urgency)
       and Int(midway.task.urgency) < Int(urgency)
 
-    // Such a read was the task that the frame owed a step, so the frame forces no other.
+    // Such a read was the task that the frame owed a step, so it has no other overdue step.
     prove if is_passed {
       any place: Place<Int> { place.task.id == step.task and before.is_overdue_at(place) }
-        and not before.is_done_forcing()
-        and queue.is_done_forcing()
+        and not before.is_done_with_overdue()
+        and queue.is_done_with_overdue()
     }
 
     spec is_held_back = is_held_back
@@ -413,8 +416,8 @@ pub fn never_starves(
   for event in events {
     invariant waiting.turn < queue.next_turn() and missed + Int(is_missing_this_frame) <= limit
     invariant if queue.is_still_overdue_at(waiting) {
-      missed + Int(queue.is_done_forcing()) + queue.served_before(waiting) <= limit
-        and (queue.is_done_forcing() or not is_missing_this_frame)
+      missed + Int(queue.is_done_with_overdue()) + queue.served_before(waiting) <= limit
+        and (queue.is_done_with_overdue() or not is_missing_this_frame)
     } else if queue.is_still_at(waiting) {
       missed == 0 and not is_missing_this_frame and 3 * queue.peers_ahead_of(waiting) + 2 <= limit
     }
@@ -435,8 +438,8 @@ pub fn never_starves(
 
         // So the task has lost no ground.
         prove if queue.is_still_overdue_at(waiting) {
-          queue.served_before(waiting) + Int(queue.is_done_forcing())
-            <= before.served_before(waiting) + Int(before.is_done_forcing())
+          queue.served_before(waiting) + Int(queue.is_done_with_overdue())
+            <= before.served_before(waiting) + Int(before.is_done_with_overdue())
         }
 
         // Nor has it if it isn't overdue yet.
@@ -447,8 +450,9 @@ pub fn never_starves(
         }
 
         // A frame only runs out of steps for it after serving another overdue task.
-        prove if queue.is_still_overdue_at(waiting) and (step is none or before.is_done_forcing()) {
-          queue.is_done_forcing()
+        prove if queue.is_still_overdue_at(waiting)
+            and (step is none or before.is_done_with_overdue()) {
+          queue.is_done_with_overdue()
         }
 
         spec is_missing_this_frame =
@@ -459,7 +463,7 @@ pub fn never_starves(
         _ = make(edit queue, call)
 
         // No other call sets the task back.
-        prove queue.is_done_forcing() == before.is_done_forcing()
+        prove queue.is_done_with_overdue() == before.is_done_with_overdue()
           and if queue.is_still_at(waiting) {
             before.is_still_at(waiting)
               and queue.peers_ahead_of(waiting) <= before.peers_ahead_of(waiting)

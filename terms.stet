@@ -56,7 +56,11 @@ internal spec fn Queue.running_kind(self) -> Kind? { @running?.kind }
 
 internal spec fn Queue.running_urgency(self) -> Urgency? { @running?.urgency }
 
-internal spec fn Queue.is_running_overdue(self) -> Bool { @running is some(ran) and ran.is_overdue }
+internal spec fn Queue.is_running_overdue(self) -> Bool {
+  @running is not none and @overdue.stage == :given
+}
+
+internal spec fn Queue.last_served(self) -> Urgency { @overdue.last_served }
 
 internal spec fn Queue.frame_number(self) -> Int { @frames_begun }
 
@@ -300,8 +304,10 @@ spec fn Queue.has_started(self, step: Step<Work>, place: Place<Work>, before: Qu
       urgency,
       own_urgency,
       start,
-      is_overdue: before.is_owed_a_step(place),
+      predicted: step.predicted,
+      is_forced: step.is_forced,
     }
+    and @is_running_overdue() == before.is_owed_a_step(place)
     and @line.has_removed(place, before.line)
 }
 
@@ -360,12 +366,12 @@ internal spec fn Queue.is_still_overdue_at(self, place: Place<Work>) -> Bool {
   @is_still_at(place) and has_waited_too_long(place, @patience, @frames_begun)
 }
 
-// Whether this is the overdue task that the frame still has to force through.
+// Whether this is the overdue task that's still owed the frame's overdue step.
 internal spec fn Queue.is_owed_a_step(self, place: Place<Work>) -> Bool {
   opaque
 
-  not @is_done_forcing() and @is_overdue_at(place) and every other: Place<Work> {
-    if @is_overdue_at(other) { not is_served_before(other, place, @last_served) }
+  not @is_done_with_overdue() and @is_overdue_at(place) and every other: Place<Work> {
+    if @is_overdue_at(other) { not is_served_before(other, place, @last_served()) }
   }
 }
 
@@ -381,8 +387,9 @@ spec fn Queue.has_set_no_task_back(self, before: Queue<Work>) -> Bool {
 
 // Whether no overdue task has been served or put off, and none has lost ground.
 internal spec fn Queue.has_served_nothing(self, before: Queue<Work>) -> Bool {
-  @put_off_in == before.put_off_in
-    and @last_served == before.last_served
+  @has_put_off_a_write() == before.has_put_off_a_write()
+    and (@overdue.stage == before.overdue.stage or @frames_begun > before.frames_begun)
+    and @last_served() == before.last_served()
     and @patience == before.patience
     and @frames_begun >= before.frames_begun
     and @next_turn() >= before.next_turn()
@@ -412,9 +419,9 @@ internal spec fn Queue.has_counted_restarts(self, before: Queue<Work>) -> Bool {
   }
 }
 
-// The most tasks that can be forced through before this one, once it's overdue.
+// The most tasks that can have overdue steps before this one, once it's overdue.
 internal spec fn Queue.served_before(self, place: Place<Work>) -> Int {
-  3 * @peers_ahead_of(place) + urgencies_before(place.task.urgency, @last_served)
+  3 * @peers_ahead_of(place) + urgencies_before(place.task.urgency, @last_served())
 }
 
 // Whether this task is in line, fits in the time left, and isn't a read that has missed its group.
@@ -459,16 +466,18 @@ spec fn Queue.may_pass(self, passer: Place<Work>, passed: Place<Work>) -> Bool {
     and any first: Place<Work> { @brings_on_writes(first) and not passed.is_ahead_of(first) }
 }
 
-// Whether a frame is under way that has used its one chance to force a step.
-pub spec fn Queue.is_done_forcing(self) -> Bool {
-  @frame is some(frame) and not frame.can_serve_overdue()
+// Whether a frame is under way that has used its one chance of an overdue step.
+pub spec fn Queue.is_done_with_overdue(self) -> Bool {
+  @frame is some(frame) and not @overdue.can_come_in(frame)
 }
 
-internal spec fn Queue.has_put_off_a_write(self) -> Bool { @put_off_in is not none }
+internal spec fn Queue.has_put_off_a_write(self) -> Bool {
+  @overdue.stage is :put_off | :carried_over
+}
 
 // Whether the latest frame has either used that chance, or put it off.
 internal spec fn Queue.has_faced_overdue(self) -> Bool {
-  @is_done_forcing() or @put_off_in == @frames_begun
+  @is_done_with_overdue() or @overdue.stage == :put_off
 }
 
 pub spec fn Queue.is_done_reading(self) -> Bool { @frame is some(frame) and frame.has_written }

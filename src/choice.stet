@@ -5,7 +5,7 @@ import ./kinds { Estimates }
 import ./line { Lane, Line, Place, fronts_stand_for_all, midway_tasks_are_counted }
 
 // Returns the position of the lane whose front task goes next. `overdue_at` is the lane of the task
-// that this frame still has to force through, and only if `can_put_off` may others go before it.
+// that's owed the frame's overdue step, and only if `can_put_off` may others go before it.
 pub fn choose<Work: Owned>(
   line: Line<Work>,
   estimates: Estimates,
