@@ -13,7 +13,7 @@ import ./src/held { Held }
 import ./src/id_set { IdSet }
 import ./src/kinds { Estimates }
 import ./src/line {
-  Lane, Line, Place, StepStart, Task, counted_tasks_have_places, fronts_stand_for_all,
+  Borrowers, Lane, Line, Place, StepStart, Task, counted_tasks_have_places, fronts_stand_for_all,
   ids_tell_places,
 }
 import ./src/overdue {
@@ -349,26 +349,8 @@ fn Queue.add_blocked(
   @unfinished_ids.add(id)
   task = Task { id, kind, urgency, own_urgency: urgency, work }
   borrowers = @waits.block(Blocked { task, first_frame }, awaited)
-  prove every place: Place<Work> {
-    if @line.has(place) {
-      not @waits.is_blocked(place.task.id)
-        and not (old @waits).urgency_for(place.task).is_above(place.task.urgency)
-    }
-  } by {
-    counted_tasks_have_places(@line)
-  }
-
-  prove every place: Place<Work> {
-    if @line.has(place) {
-      place.is_raised_by(borrowers, urgency)
-          == @waits.lent_to(place.task.id).is_above(place.task.urgency)
-        and not @waits.urgency_for(place.task).is_above(
-          if place.is_raised_by(borrowers, urgency) { urgency } else { place.task.urgency }
-        )
-    }
-  }
-
-  @line.raise(borrowers, urgency, @frames_begun)
+  proof borrowers_are_those_that_move(old self, @waits, borrowers, urgency)
+  @line.move_borrowers(borrowers, @frames_begun)
   id
 }
 
@@ -431,14 +413,9 @@ pub fn Queue.set_urgency(edit self, id: TaskId, urgency: Urgency) -> ignorable B
     identical(@line, old @line)
   }
 
-  // A task in line that's now lent less keeps none of the rest, unless it has lost 100 waits.
-  claim every place: Place<Work> {
-    if @is_waiting(place)
-        and @is_lent_less(place.task.id, old self)
-        and place.task.waits_lost < 100 {
-      place.task.urgency == @waits.urgency_for(place.task)
-    }
-  }
+  // The claim above only speaks of a lessened loan if a blocked task was lowered. This one holds
+  // whichever task was set, and whichever way.
+  claim @has_taken_back_loans(old self)
 
   // A task that isn't moved loses no ground.
   claim @has_served_nothing(old self)
@@ -492,44 +469,15 @@ fn Queue.set_blocked_urgency(edit self, id: TaskId, urgency: Urgency) {
 
   claim @waits.has_set_own_urgency(id, urgency, old @waits) and @has_kept_waits(old self)
   claim every other: TaskId { @line.copies(other) == (old @line).copies(other) }
-  claim @has_passed_on(id, urgency, old self)
-  claim every place: Place<Work> {
-    if @is_waiting(place)
-        and @is_lent_less(place.task.id, old self)
-        and place.task.waits_lost < 100 {
-      place.task.urgency == @waits.urgency_for(place.task)
-    }
-  }
-
+  claim @has_passed_on(id, urgency, old self) and @has_taken_back_loans(old self)
   claim if (old self).own_urgency_of(id) == urgency { identical(self, old self) }
   claim @has_kept_tasks_behind(old self) and @has_set_no_task_back(old self)
   claim @has_counted_restarts(old self)
   claim identical(self, Queue { ..old self, line: @line, waits: @waits })
 
-  proof counted_tasks_have_places(@line)
   borrowers = @waits.set_own_urgency(id, urgency)
-  prove every place: Place<Work> {
-    if @line.has(place) {
-      not @waits.is_blocked(place.task.id)
-        and not (old @waits).urgency_for(place.task).is_above(place.task.urgency)
-    }
-  }
-
-  match borrowers {
-    :lent_more(ids) => {
-      prove every place: Place<Work> {
-        if @line.has(place) {
-          place.is_raised_by(ids, urgency)
-              == @waits.lent_to(place.task.id).is_above(place.task.urgency)
-            and not @waits.urgency_for(place.task)
-              .is_above(if place.is_raised_by(ids, urgency) { urgency } else { place.task.urgency })
-        }
-      }
-
-      @line.raise(ids, urgency, @frames_begun)
-    }
-    :lent_less(still_lent) => @line.lower(still_lent, @frames_begun)
-  }
+  proof borrowers_are_those_that_move(old self, @waits, borrowers, urgency)
+  @line.move_borrowers(borrowers, @frames_begun)
 }
 
 // Drops the tasks that match and all that wait for them, and returns how many there were. It looks

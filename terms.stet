@@ -217,6 +217,16 @@ spec fn Queue.has_passed_on(self, id: TaskId, urgency: Urgency, before: Queue<Wo
   }
 }
 
+// Whether each task in line that's now lent less has kept none of the rest, unless it has lost 100
+// waits.
+spec fn Queue.has_taken_back_loans(self, before: Queue<Work>) -> Bool {
+  every place: Place<Work> {
+    if @is_waiting(place) and @is_lent_less(place.task.id, before) and place.task.waits_lost < 100 {
+      place.task.urgency == @waits.urgency_for(place.task)
+    }
+  }
+}
+
 spec fn Queue.has_to_fall(self, place: Place<Work>, before: Queue<Work>) -> Bool {
   @is_lent_less(place.task.id, before)
     and place.task.urgency.is_above(@waits.urgency_for(place.task))
@@ -517,6 +527,39 @@ internal proof fn places_are_kept<Work: Owned>(
   claim before.peers_ahead_of(queue.as_now(place)) == before.peers_ahead_of(place)
   claim before.peers_ahead_of(before.as_now(place)) == before.peers_ahead_of(place)
   claim if before.is_still_at(queue.as_now(place)) { before.is_still_at(place) }
+}
+
+// Ties what the waits claim of their borrowers to what the line claims of moving them.
+proof fn borrowers_are_those_that_move<Work: Owned>(
+  before: Queue<Work>,
+  waits: Waits<Work>,
+  borrowers: Borrowers,
+  urgency: Urgency,
+) {
+  require waits.has_lent_more(borrowers, urgency, before.waits)
+    or waits.has_lent_less(borrowers, before.waits)
+  require every id: TaskId {
+    if before.line.copies(id) > 0 { not waits.is_blocked(id) }
+  }
+
+  claim every place: Place<Work> {
+    if before.is_waiting(place) {
+      due = waits.urgency_for(place.task)
+      rises = waits.lent_to(place.task.id).is_above(place.task.urgency)
+      falls = before.waits.lent_to(place.task.id).is_above(waits.lent_to(place.task.id))
+        and place.task.urgency.is_above(due)
+        and place.task.waits_lost < 100
+      place.is_moved_by(borrowers) == (rises or falls)
+        and (not rises or due == urgency)
+        and if rises or falls {
+          place.as_moved_by(borrowers, before.frames_begun).urgency == due
+        } else {
+          not due.is_above(place.task.urgency)
+        }
+    }
+  }
+
+  counted_tasks_have_places(before.line)
 }
 
 proof fn no_ground_is_lost<Work: Owned>(queue: Queue<Work>, before: Queue<Work>) {

@@ -3,6 +3,7 @@
 // Tasks of one kind and urgency either all fit or all don't, so they share a lane, and choosing a
 // step only looks at the front of each lane, however many tasks are waiting.
 
+import arrays
 import ./kinds { Kind }
 
 pub type Urgency = high | normal | low
@@ -40,6 +41,19 @@ pub data Task<Work: Owned> {
   // In how many frames it has lost its wait by being moved, since its last step.
   waits_lost: u8 = 0,
   work: Work,
+}
+
+// A change in what's lent to a task. Either this urgency is now lent to it too, or if the loan is
+// lessened, this is the most that's still lent.
+pub data Loan { urgency: Urgency, is_lessened: Bool = false }
+
+// The tasks that a lender's new urgency has reached, at the ends of its chains.
+pub type Borrowers = Map<TaskId, Loan>
+
+// Whether this loan points away from that urgency. A new loan never lowers a task, and a lessened
+// one never raises it.
+fn Loan.can_move(self, from: Urgency) -> Bool {
+  if @is_lessened { from.is_above(@urgency) } else { @urgency.is_above(from) }
 }
 
 pub data Waiter<Work: Owned> {
@@ -194,103 +208,61 @@ fn Waiter.into_place(take self, take kind: Kind, urgency: Urgency) -> Place<Work
   }
 }
 
-// Moves those of these tasks that are in line below this urgency to the back of its line.
-pub fn Line.raise(edit self, ids: Set<TaskId>, urgency: Urgency, frame_number: Int) {
-  proved require every id: TaskId { @copies(id) <= 1 }
-
-  claim every id: TaskId { @copies(id) == (old self).copies(id) }
-  claim @next_turn >= old @next_turn
-  claim if ids.is_empty() { identical(self, old self) }
-  claim every place: Place<Work> {
-    if (old self).has(place) { @peers_ahead_of(place) <= (old self).peers_ahead_of(place) }
-  }
-
-  claim if (old self).is_in_order_at(frame_number) { @is_in_order_at(frame_number) }
-
-  // The others keep their places, and a raised task keeps all but its urgency, turn and wait.
-  claim every place: Place<Work> {
-    if place.turn < old @next_turn {
-      @has(place) == ((old self).has(place) and not place.is_raised_by(ids, urgency))
-    } else if @has(place) {
-      place.since == frame_number and any former: Place<Work> {
-        (old self).has(former)
-          and former.is_raised_by(ids, urgency)
-          and identical(place.task, former.as_moved(urgency, frame_number))
-      }
-    }
-  }
-
-  if ids.is_empty() or not @lanes.any(lane => urgency.is_above(lane.urgency)) { return }
-  @update_index()
-  raised = @take_out(ids, each => urgency.is_above(each))
-  spec all_raised = raised
-  spec before = self
-  for at, place in take raised {
-    invariant @has_added(
-      all_raised[..at].map(each => each.as_moved(urgency, frame_number)),
-      before,
-      frame_number,
-    )
-    invariant every id: TaskId {
-      @copies(id) == before.copies(id) + all_raised[..at].count(each => each.task.id == id)
-    }
-
-    @push(place.into_moved(urgency, frame_number), frame_number)
-  }
-}
-
-// Moves down those of these tasks that are in line above both their own urgencies and what they're
-// still lent.
-pub fn Line.lower(edit self, still_lent: Map<TaskId, Urgency>, frame_number: Int) {
+// Moves those of these tasks that are in line, if their loans raise them or let them fall.
+pub fn Line.move_borrowers(edit self, take borrowers: Borrowers, frame_number: Int) {
   proved require @is_in_order_at(frame_number) and every id: TaskId { @copies(id) <= 1 }
 
   claim every id: TaskId { @copies(id) == (old self).copies(id) }
   claim @next_turn >= old @next_turn and @is_in_order_at(frame_number)
-  claim if still_lent.is_empty() { identical(self, old self) }
+  claim if (old borrowers).is_empty() { identical(self, old self) }
   claim every place: Place<Work> {
     if (old self).has(place) { @peers_ahead_of(place) <= (old self).peers_ahead_of(place) }
   }
 
-  // The others keep their places, and a lowered task keeps all but its urgency, turn and wait.
+  // The others keep their places, and a moved task keeps all but its urgency, turn and wait.
   claim every place: Place<Work> {
     if place.turn < old @next_turn {
-      @has(place) == ((old self).has(place) and not place.is_lowered_by(still_lent))
+      @has(place) == ((old self).has(place) and not place.is_moved_by(old borrowers))
     } else if @has(place) {
       place.since == frame_number and any former: Place<Work> {
         (old self).has(former)
-          and former.is_lowered_by(still_lent)
-          and identical(place.task, former.as_lowered(still_lent, frame_number))
+          and former.is_moved_by(old borrowers)
+          and identical(place.task, former.as_moved_by(old borrowers, frame_number))
       }
     }
   }
 
-  if still_lent.is_empty() { return }
+  // Only the lanes that some loan can move a task from are searched, and if there are none, the
+  // line needn't be indexed.
+  is_movable = arrays.map(Urgency.all, from => borrowers.any((_, loan) => loan.can_move(from)))
+  if not @lanes.any(lane => is_movable[Int(lane.urgency)]) { return }
   @update_index()
   proof ids_tell_places(self, frame_number)
   proof counted_tasks_have_places(self)
-  falling =
-    Set.of(still_lent.filter_map((id, lent) => if @would_fall(id, lent) { id } else { none }))
+
+  // Its lane is enough to tell whether a task rises, but not whether it falls.
+  borrowers.retain((id, loan) => not loan.is_lessened or @would_fall(id, loan.urgency))
   prove every place: Place<Work> {
     if @has(place) {
-      falling.has(place.task.id) == place.is_lowered_by(still_lent)
+      place.is_reached_by(borrowers) == place.is_moved_by(old borrowers)
     }
   }
 
-  lowered = @take_out(falling, each => each != :low)
-  spec all_lowered = lowered
+  moved = @take_out(borrowers, is_movable)
+  spec all_moved = moved
   spec before = self
-  for at, place in take lowered {
+  for at, place in take moved {
     invariant @has_added(
-      all_lowered[..at].map(each => each.as_lowered(still_lent, frame_number)),
+      all_moved[..at].map(each => each.as_moved_by(old borrowers, frame_number)),
       before,
       frame_number,
     )
     invariant every id: TaskId {
-      @copies(id) == before.copies(id) + all_lowered[..at].count(each => each.task.id == id)
+      @copies(id) == before.copies(id) + all_moved[..at].count(each => each.task.id == id)
     }
 
-    urgency = place.task.own_urgency.at_least(still_lent[place.task.id])
-    @push(place.into_moved(urgency, frame_number), frame_number)
+    lent = borrowers[place.task.id].urgency
+    @put_back(place, lent, frame_number)
   }
 }
 
@@ -321,14 +293,13 @@ fn Lane.urgency_for(self, at: Int, lent: Urgency) -> Urgency {
   if @waiters[at].waits_lost >= max_waits_lost { urgency.at_least(@urgency) } else { urgency }
 }
 
-// Returns a task that has been taken out of line, as it goes back in with another urgency.
-fn Place.into_moved(take self, urgency: Urgency, frame_number: Int) -> Task<Work> {
-  claim identical(result, (old self).as_moved(urgency, frame_number))
-
-  var task = take @task
-  task.urgency = urgency
-  if @since < frame_number and task.waits_lost < max_waits_lost { task.waits_lost += 1 }
-  task
+// Every move ends here. A task that has been taken out of line goes to the back, with the higher of
+// its own urgency and what's lent to it.
+fn Line.put_back(edit self, take place: Place<Work>, lent: Urgency, frame_number: Int) {
+  var task = take place.task
+  task.urgency = task.own_urgency.at_least(lent)
+  if place.since < frame_number and task.waits_lost < max_waits_lost { task.waits_lost += 1 }
+  @push(task, frame_number)
 }
 
 // Sets the own urgency of a task that's in line. If that and what's lent to it now come to another
@@ -365,10 +336,9 @@ pub fn Line.set_own_urgency(
   if @lanes[lane_at].waiters[at].own_urgency == own_urgency { return }
   @set_in_place(lane_at, at, own_urgency)
 
-  urgency = @lanes[lane_at].urgency_for(at, lent)
-  if urgency == @lanes[lane_at].urgency { return }
+  if @lanes[lane_at].urgency_for(at, lent) == @lanes[lane_at].urgency { return }
   place = @remove(lane_at, at)
-  @push(place.into_moved(urgency, frame_number), frame_number)
+  @put_back(place, lent, frame_number)
 }
 
 fn Line.set_in_place(edit self, lane_at: Int, at: Int, own_urgency: Urgency) {
@@ -431,14 +401,12 @@ fn Line.update_index(edit self) {
   @indexed_to = @next_turn
 }
 
-// Takes out those of these tasks that are in line with an urgency that qualifies, in the order that
-// they stood.
-fn Line.take_out(
-  edit self,
-  ids: Set<TaskId>,
-  qualifies: pure fn(Urgency) -> Bool,
-) -> List<Place<Work>> {
+// Takes out those of these tasks whose loans can move them, in the order that they stood.
+fn Line.take_out(edit self, borrowers: Borrowers, is_movable: [Bool; 3]) -> List<Place<Work>> {
   proved require @indexed_to == @next_turn
+  proved require every place: Place<Work> {
+    if place.is_reached_by(borrowers) { is_movable[Int(place.task.urgency)] }
+  }
 
   claim @next_turn == old @next_turn
   claim every id: TaskId {
@@ -447,13 +415,10 @@ fn Line.take_out(
 
   claim every place: Place<Work> { @peers_ahead_of(place) <= (old self).peers_ahead_of(place) }
   claim every place: Place<Work> {
-    @has(place)
-      == ((old self).has(place) and not (ids.has(place.task.id) and qualifies(place.task.urgency)))
+    @has(place) == ((old self).has(place) and not place.is_reached_by(borrowers))
   }
 
-  claim every place in result {
-    (old self).has(place) and ids.has(place.task.id) and qualifies(place.task.urgency)
-  }
+  claim every place in result { (old self).has(place) and place.is_reached_by(borrowers) }
 
   claim every j in 0..result.size {
     every i in 0..j { not result[j].is_ahead_of(result[i]) }
@@ -464,14 +429,11 @@ fn Line.take_out(
     invariant every i, each in @lanes {
       every place: Place<Work> {
         each.has(place)
-          == ((old @lanes)[i].has(place)
-            and not (i < at and ids.has(place.task.id) and qualifies(place.task.urgency)))
+          == ((old @lanes)[i].has(place) and not (i < at and place.is_reached_by(borrowers)))
       }
     }
 
-    invariant every place in taken {
-      (old self).has(place) and ids.has(place.task.id) and qualifies(place.task.urgency)
-    }
+    invariant every place in taken { (old self).has(place) and place.is_reached_by(borrowers) }
 
     invariant every place: Place<Work> {
       @lanes.sum(each => each.peers_ahead_of(place))
@@ -485,7 +447,7 @@ fn Line.take_out(
       }
     }
 
-    if qualifies(lane.urgency) { taken.append(lane.take_out(ids, @turns)) }
+    if is_movable[Int(lane.urgency)] { taken.append(lane.take_out(borrowers, @turns)) }
   }
 
   @lanes.retain(lane => not lane.waiters.is_empty())
@@ -493,9 +455,9 @@ fn Line.take_out(
   taken
 }
 
-// Takes out those of these tasks that it has. Closing a gap moves the tasks between it and the
-// nearer end, so for many tasks far from the ends, one pass over the lane is quicker.
-fn Lane.take_out(edit self, ids: Set<TaskId>, turns: Map<TaskId, Int>) -> List<Place<Work>> {
+// The same, for one lane. Closing a gap moves the tasks between it and the nearer end, so for many
+// tasks far from the ends, one pass over the lane is quicker.
+fn Lane.take_out(edit self, borrowers: Borrowers, turns: Map<TaskId, Int>) -> List<Place<Work>> {
   proved require @is_in_turn() and every waiter in @waiters { turns.get(waiter.id) == waiter.turn }
 
   claim @is_part_of(old self)
@@ -504,15 +466,21 @@ fn Lane.take_out(edit self, ids: Set<TaskId>, turns: Map<TaskId, Int>) -> List<P
   }
 
   claim every place: Place<Work> {
-    @has(place) == ((old self).has(place) and not ids.has(place.task.id))
+    @has(place) == ((old self).has(place) and not place.is_reached_by(borrowers))
   }
 
-  claim every place in result { (old self).has(place) and ids.has(place.task.id) }
+  claim every place in result { (old self).has(place) and place.is_reached_by(borrowers) }
 
-  positions = ids.filter_map(id => @position_of(id, turns))
+  urgency = @urgency
+  positions = borrowers.filter_map((id, loan) => {
+    if loan.can_move(urgency) { @position_of(id, turns) } else { none }
+  })
+
+  if positions.is_empty() { return [] }
   if positions.sum(at => min(at, @waiters.size - at)) > moves_per_pass * @waiters.size {
     var extracted = List<Place<Work>>()
-    waiters = @extract_where(waiter => ids.has(waiter.id))
+    waiters =
+      @extract_where(waiter => borrowers.get(waiter.id) is some(loan) and loan.can_move(urgency))
     spec all = waiters
     for at, waiter in take waiters {
       invariant identical(extracted, all[..at].map(each => @place_of(each)))
@@ -524,7 +492,7 @@ fn Lane.take_out(edit self, ids: Set<TaskId>, turns: Map<TaskId, Int>) -> List<P
   }
 
   var taken = List<Place<Work>>()
-  for id in ids {
+  for id, loan in borrowers {
     invariant @is_part_of(old self) and @is_in_turn()
     invariant every other: TaskId {
       @copies(other) + taken.count(place => place.task.id == other) == (old self).copies(other)
@@ -532,12 +500,13 @@ fn Lane.take_out(edit self, ids: Set<TaskId>, turns: Map<TaskId, Int>) -> List<P
 
     invariant every place: Place<Work> {
       @has(place)
-        == ((old self).has(place) and (not ids.has(place.task.id) or _rest.has(place.task.id)))
+        == ((old self).has(place)
+          and (not place.is_reached_by(borrowers) or _rest.has(place.task.id)))
     }
 
-    invariant every place in taken { (old self).has(place) and ids.has(place.task.id) }
+    invariant every place in taken { (old self).has(place) and place.is_reached_by(borrowers) }
 
-    if @position_of(id, turns) is some(at) { taken.push(@remove(at)) }
+    if loan.can_move(urgency) and @position_of(id, turns) is some(at) { taken.push(@remove(at)) }
   }
 
   taken
@@ -758,8 +727,9 @@ pub spec fn Place.is_ahead_of(self, other: Place<Work>) -> Bool {
   @task.urgency == :high or other.task.urgency == :low
 }
 
-pub spec fn Place.is_raised_by(self, ids: Set<TaskId>, urgency: Urgency) -> Bool {
-  ids.has(@task.id) and urgency.is_above(@task.urgency)
+// Whether this task has a loan that points away from its urgency.
+spec fn Place.is_reached_by(self, borrowers: Borrowers) -> Bool {
+  borrowers.get(@task.id) is some(loan) and loan.can_move(@task.urgency)
 }
 
 pub spec fn Place.falls_if_lent(self, lent: Urgency) -> Bool {
@@ -768,16 +738,13 @@ pub spec fn Place.falls_if_lent(self, lent: Urgency) -> Bool {
     and @task.waits_lost < 100
 }
 
-pub spec fn Place.is_lowered_by(self, still_lent: Map<TaskId, Urgency>) -> Bool {
-  still_lent.get(@task.id) is some(lent) and @falls_if_lent(lent)
+pub spec fn Place.is_moved_by(self, borrowers: Borrowers) -> Bool {
+  loan = borrowers.get(@task.id) else return false
+  if loan.is_lessened { @falls_if_lent(loan.urgency) } else { loan.urgency.is_above(@task.urgency) }
 }
 
-pub spec fn Place.as_lowered(
-  self,
-  still_lent: Map<TaskId, Urgency>,
-  frame_number: Int,
-) -> Task<Work> {
-  @as_moved(@task.own_urgency.at_least(still_lent.get(@task.id) else :low), frame_number)
+pub spec fn Place.as_moved_by(self, borrowers: Borrowers, frame_number: Int) -> Task<Work> {
+  @as_moved(@task.own_urgency.at_least(borrowers.get(@task.id)?.urgency else :low), frame_number)
 }
 
 // Whether this task has started a step since that turn was given out.

@@ -18,6 +18,10 @@ fn drain(edit line: Line<Text>, skipped_kind: Str = "") -> Text {
   names.join(" ")
 }
 
+fn lend_high<Work: Owned>(edit line: Line<Work>, ids: [Int]) {
+  line.move_borrowers(Map.of(ids, id => (TaskId(id), Loan { urgency: :high })), 0)
+}
+
 test "tasks leave by urgency and then by arrival, whatever their kinds" {
   var line =
     line_of([("a1", :low), ("b1", :normal), ("a2", :normal), ("b2", :normal), ("a3", :high)])
@@ -34,7 +38,7 @@ test "a task that's passed over keeps its place" {
 
 test "less urgent tasks are raised in the order that they stood" {
   var line = line_of([("a1", :low), ("b1", :high), ("b2", :normal), ("c1", :low), ("a2", :low)])
-  line.raise(Set.of([4, 3, 1, 2, 9].map(id => TaskId(id))), :high, 0)
+  lend_high(edit line, [4, 3, 1, 2, 9])
   expect drain(edit line) == "b1 b2 c1 a2 a1"
 }
 
@@ -55,7 +59,7 @@ test "a lane keeps its order and its count of midway tasks, however many are rai
 
   gap = each(2, 70)
   ids = List.filled_by(200, id => id)
-  line.raise(Set.of(ids.filter(id => id % gap == 0).reversed().map(id => TaskId(id))), :high, 0)
+  lend_high(edit line, ids.filter(id => id % gap == 0).reversed())
   expect line.lanes[1].waiters.map(waiter => waiter.work) == ids.filter(id => id % gap == 0)
   expect line.lanes[0].waiters.map(waiter => waiter.work) == ids.filter(id => id % gap != 0)
   expect line.lanes[0].midway_count == ids.count(id => id % gap != 0 and id % 3 == 0)
@@ -66,7 +70,7 @@ test "the index forgets tasks that have left" {
   for id in 1..100 {
     kind = Kind { name: "b" }
     line.push(Task { id: TaskId(id), kind, urgency: :low, own_urgency: :low, work: "b" }, 0)
-    line.raise(Set.of([TaskId(id)]), :high, 0)
+    lend_high(edit line, [id])
     expect line.pop(1).id == TaskId(id) and line.turns.size <= 5
   }
 }

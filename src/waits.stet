@@ -3,14 +3,10 @@
 // A chain can be as long as the queue, so nothing here recurses.
 
 import ./groups { Groups }
-import ./line { Task, TaskId, Urgency }
+import ./line { Borrowers, Loan, Task, TaskId, Urgency }
 
 // It can't run in a frame whose number is below `first_frame`.
 pub data Blocked<Work: Owned> { task: Task<Work>, first_frame: Int }
-
-// The tasks at the ends of a blocked task's chains that are now lent more or less, for the caller
-// to move. Each that's lent less comes with what it's still lent.
-pub type Borrowers = lent_more(Set<TaskId>) | lent_less(Map<TaskId, Urgency>)
 
 // Each wait is kept under both of its tasks, until one of them leaves the queue.
 pub type Waits<Work: Owned> {
@@ -67,8 +63,8 @@ pub fn Waits.urgency_for(self, task: Task<Work>) -> Urgency {
 }
 
 // Blocks a new task until these unfinished ones are done, and lends its urgency down their chains.
-// Returns the tasks at the ends that it reached, which aren't blocked, for the caller to raise.
-pub fn Waits.block(edit self, take blocked: Blocked<Work>, awaited: [TaskId]) -> Set<TaskId> {
+// Returns the tasks at the ends that it reached, which aren't blocked, for the caller to move.
+pub fn Waits.block(edit self, take blocked: Blocked<Work>, awaited: [TaskId]) -> Borrowers {
   spec added = (old blocked).task
 
   proved require @is_settled() and not @is_blocked(blocked.task.id)
@@ -91,12 +87,7 @@ pub fn Waits.block(edit self, take blocked: Blocked<Work>, awaited: [TaskId]) ->
     }
   }
 
-  claim every id: TaskId {
-    if not @is_blocked(id) {
-      @lent_to(id)
-        == (old self).lent_to(id).at_least(if result.has(id) { added.urgency } else { :low })
-    }
-  }
+  claim @has_lent_more(result, added.urgency, old self)
 
   id = blocked.task.id
   urgency = blocked.task.urgency
@@ -122,21 +113,18 @@ pub fn Waits.block(edit self, take blocked: Blocked<Work>, awaited: [TaskId]) ->
 
 // Passes an urgency that has just been lent to these tasks on to all that they wait for. Returns
 // the tasks that it reached that aren't blocked.
-fn Waits.lend(edit self, take pending: List<TaskId>, urgency: Urgency) -> Set<TaskId> {
+fn Waits.lend(edit self, take pending: List<TaskId>, urgency: Urgency) -> Borrowers {
   proved require @is_lending(pending, urgency)
 
   claim @has_the_waits_of(old self)
   claim @is_lending([], urgency)
   claim every id in old pending { @is_blocked(id) or result.has(id) }
-  claim every id: TaskId {
-    if not @is_blocked(id) {
-      @lent_to(id) == (old self).lent_to(id).at_least(if result.has(id) { urgency } else { :low })
-    }
-  }
+  claim @has_lent_more(result, urgency, old self)
 
-  var reached = Set<TaskId>()
+  var reached: Borrowers = Map()
   while pending.pop() is some(id) {
     invariant @has_the_waits_of(old self) and @is_lending(pending, urgency)
+    invariant every _, loan in reached { loan == Loan { urgency } }
     invariant every each in old pending {
       @is_blocked(each) or reached.has(each) or pending.has(each)
     }
@@ -149,9 +137,9 @@ fn Waits.lend(edit self, take pending: List<TaskId>, urgency: Urgency) -> Set<Ta
     }
 
     if not @is_blocked(id) {
-      reached.add(id)
+      reached[id] = Loan { urgency }
     } else if urgency.is_above(@blocked[id].task.urgency) {
-      @set_urgency(id, urgency)
+      @refile(id, urgency)
       pending.append(@awaited.members(id))
     }
   }
@@ -159,7 +147,8 @@ fn Waits.lend(edit self, take pending: List<TaskId>, urgency: Urgency) -> Set<Ta
   reached
 }
 
-// Sets a blocked task's own urgency, and passes the change down its chains.
+// Sets a blocked task's own urgency, and passes the change down its chains. Returns the tasks at
+// the ends that it reached, for the caller to move.
 pub fn Waits.set_own_urgency(edit self, id: TaskId, own_urgency: Urgency) -> Borrowers {
   proved require @is_settled() and @is_blocked(id)
 
@@ -171,29 +160,22 @@ pub fn Waits.set_own_urgency(edit self, id: TaskId, own_urgency: Urgency) -> Bor
   }
 
   claim if (old self).as_added(id)?.task.own_urgency == own_urgency {
-    identical(self, old self) and result is :lent_less(still_lent) and still_lent.is_empty()
+    identical(self, old self) and result.is_empty()
   }
 
-  claim (result is :lent_more(_))
-    == ((old self).urgency_of(id) is some(former) and own_urgency.is_above(former))
-  claim if result is :lent_more(ids) {
-    every other: TaskId {
-      if not @is_blocked(other) {
-        @lent_to(other)
-          == (old self).lent_to(other).at_least(if ids.has(other) { own_urgency } else { :low })
-      }
-    }
+  claim if (old self).urgency_of(id) is some(former) and own_urgency.is_above(former) {
+    @has_lent_more(result, own_urgency, old self)
+  } else {
+    @has_lent_less(result, old self)
   }
 
-  claim if result is :lent_less(still_lent) { @has_lent_less(still_lent, old self) }
-
-  if @blocked[id].task.own_urgency == own_urgency { return :lent_less(Map()) }
+  if @blocked[id].task.own_urgency == own_urgency { return Map() }
   @blocked[id].task.own_urgency = own_urgency
   prove every other: TaskId { @lent_to(other) == (old self).lent_to(other) }
-  if not own_urgency.is_above(@blocked[id].task.urgency) { return :lent_less(@fall_back([id])) }
+  if not own_urgency.is_above(@blocked[id].task.urgency) { return @fall_back([id]) }
 
-  @set_urgency(id, own_urgency)
-  :lent_more(@lend(@awaited.members(id), own_urgency))
+  @refile(id, own_urgency)
+  @lend(@awaited.members(id), own_urgency)
 }
 
 // Ends the waits for a task that's done, and returns the tasks that this frees, oldest first.
@@ -325,13 +307,13 @@ pub fn Waits.remove(edit self, ids: [TaskId]) {
 // Lowers those of these tasks that are more urgent than they should be, and then those that they
 // lent to. An urgency can only fall twice, so this follows no wait more than twice. Returns what's
 // still lent to each task that isn't blocked and is now lent less.
-fn Waits.fall_back(edit self, take pending: List<TaskId>) -> Map<TaskId, Urgency> {
+fn Waits.fall_back(edit self, take pending: List<TaskId>) -> Borrowers {
   proved require @is_falling_back(pending)
 
   claim @is_settled() and @has_the_waits_of(old self)
   claim @has_lent_less(result, old self)
 
-  var still_lent = Map<TaskId, Urgency>()
+  var still_lent: Borrowers = Map()
   while pending.pop() is some(id) {
     invariant @is_falling_back(pending) and @has_the_waits_of(old self)
     invariant @has_lent_less(still_lent, old self)
@@ -341,7 +323,7 @@ fn Waits.fall_back(edit self, take pending: List<TaskId>) -> Map<TaskId, Urgency
     urgency = @urgency_for(blocked.task)
     if urgency == former { continue }
     spec before = self
-    @set_urgency(id, urgency)
+    @refile(id, urgency)
     prove every each: TaskId {
       (@lent_to(each) != before.lent_to(each))
         == (@waits_for(id, each) and former.is_above(@lent_to(each)))
@@ -355,7 +337,7 @@ fn Waits.fall_back(edit self, take pending: List<TaskId>) -> Map<TaskId, Urgency
           == if awaited[..at].has(each)
               and not @is_blocked(each)
               and former.is_above(@lent_to(each)) {
-                some(@lent_to(each))
+                some(Loan { urgency: @lent_to(each), is_lessened: true })
               } else {
                 lent_before.get(each)
               }
@@ -363,7 +345,9 @@ fn Waits.fall_back(edit self, take pending: List<TaskId>) -> Map<TaskId, Urgency
 
       if @is_blocked(other) { continue }
       lent = @lent_to(other)
-      if former.is_above(lent) { still_lent[other] = lent }
+      if former.is_above(lent) {
+        still_lent[other] = Loan { urgency: lent, is_lessened: true }
+      }
     }
 
     pending.append(awaited)
@@ -372,7 +356,9 @@ fn Waits.fall_back(edit self, take pending: List<TaskId>) -> Map<TaskId, Urgency
   still_lent
 }
 
-fn Waits.set_urgency(edit self, id: TaskId, urgency: Urgency) {
+// Sets the urgency that a blocked task has with what's lent to it, and files its waits under that.
+// Its own urgency stays as it was.
+fn Waits.refile(edit self, id: TaskId, urgency: Urgency) {
   proved require @is_blocked(id)
 
   claim @has_the_waits_of(old self)
@@ -584,18 +570,28 @@ pub spec fn Waits.has_set_own_urgency(
   }
 }
 
-// Whether no task is lent more, and `still_lent` has just those that are lent less and aren't
-// blocked.
-pub spec fn Waits.has_lent_less(
+// Whether just these, of the tasks that aren't blocked, are now lent this urgency too.
+pub spec fn Waits.has_lent_more(
   self,
-  still_lent: Map<TaskId, Urgency>,
+  borrowers: Borrowers,
+  urgency: Urgency,
   before: Waits<Work>,
 ) -> Bool {
   every id: TaskId {
+    (borrowers.get(id) is none or borrowers.get(id) == Loan { urgency })
+      and if not @is_blocked(id) {
+        @lent_to(id) == before.lent_to(id).at_least(if borrowers.has(id) { urgency } else { :low })
+      }
+  }
+}
+
+// Whether no task is lent more, and just these, of those that aren't blocked, are lent less.
+pub spec fn Waits.has_lent_less(self, borrowers: Borrowers, before: Waits<Work>) -> Bool {
+  every id: TaskId {
     not @lent_to(id).is_above(before.lent_to(id))
-      and still_lent.get(id)
+      and borrowers.get(id)
         == if @lent_to(id) != before.lent_to(id) and not @is_blocked(id) {
-          some(@lent_to(id))
+          some(Loan { urgency: @lent_to(id), is_lessened: true })
         } else {
           none
         }
