@@ -13,13 +13,14 @@ import ./src/held { Held }
 import ./src/id_set { IdSet }
 import ./src/kinds { Estimates }
 import ./src/line {
-  Borrowers, Lane, Line, Place, StepStart, Task, counted_tasks_have_places, fronts_stand_for_all,
-  ids_tell_places,
+  Lane, Line, Place, counted_tasks_have_places, fronts_stand_for_all, ids_tell_places,
 }
+import ./src/loans { Borrowers }
 import ./src/overdue {
   OverdueStep, find_overdue, has_waited_too_long, is_served_before, urgencies_before,
 }
 import ./src/report { explains_debt }
+import ./src/task { Running, StepStart, Task }
 import ./src/waits { Blocked, Waits, held_in, is_oldest_first }
 
 pub type Access = kinds.Access
@@ -29,9 +30,9 @@ pub type Overrun = report.Overrun
 pub type Patience = overdue.Patience
 pub type Report = report.Report
 pub type Spender = report.Spender
-pub type TaskId = line.TaskId
+pub type TaskId = task.TaskId
 pub type TimedStep = report.TimedStep
-pub type Urgency = line.Urgency
+pub type Urgency = task.Urgency
 
 // A step for the caller to run now. `work` is what the task was added with, or what its last step
 // left to do. A step is forced if it's predicted to take longer than the time that's left.
@@ -71,18 +72,6 @@ Misuse is Shown {
       :unknown_task => "this queue hasn't given out that task's id"
     }
   }
-}
-
-// The task whose work the caller is holding.
-type Running {
-  task: TaskId,
-  kind: Kind,
-  urgency: Urgency,
-  own_urgency: Urgency,
-  start: StepStart,
-  // These are what the step was handed out with.
-  predicted: Duration,
-  is_forced: Bool,
 }
 
 // `Work` is the caller's own description of what a task still has to do.
@@ -763,13 +752,13 @@ pub fn Queue.next_step(edit self) -> Step<Work>? fails Misuse {
     some(_) => @overdue.put_off()
   }
 
-  Task { id, kind, urgency, own_urgency, work, .. } = @line.pop(try chosen)
-  frame.start_step(kind.access)
-  predicted = @estimates.predict(kind)
+  task = @line.pop(try chosen)
+  frame.start_step(task.kind.access)
+  predicted = @estimates.predict(task.kind)
   is_forced = predicted > frame.time_left
   start = StepStart { frame: frame.number, next_turn: @line.next_turn }
-  @running = Running { task: id, kind, urgency, own_urgency, start, predicted, is_forced }
-  Step { task: id, kind, work, predicted, is_forced }
+  @running = Running.new(task, start, predicted, is_forced)
+  Step { task: task.id, kind: take task.kind, work: take task.work, predicted, is_forced }
 }
 
 // Reports how long the running step took. If its task has more to do, it goes to the back of the
@@ -857,8 +846,8 @@ fn Queue.follow(edit self, take outcome: Outcome<Work>) {
     running: none,
   })
 
-  Running { task: id, kind, urgency, own_urgency, start, .. } =
-    @running.take() else panic("a step is running")
+  running = @running.take() else panic("a step is running")
+  id = running.task
   match take outcome {
     :done => {
       @unfinished_ids.remove(id)
@@ -888,10 +877,9 @@ fn Queue.follow(edit self, take outcome: Outcome<Work>) {
       }
     }
     :more(work) => {
-      rest = Task { id, kind, urgency, own_urgency, last_step: start, is_midway: true, work }
-      line_up(rest, edit @line, @waits, @frames_begun)
+      line_up(running.into_task(work, is_midway: true), edit @line, @waits, @frames_begun)
     }
-    :next_frame(work) => @held.push(Task { id, kind, urgency, own_urgency, last_step: start, work })
+    :next_frame(work) => @held.push(running.into_task(work, is_midway: false))
     :give_up => drop_with_waiters([id], edit @waits, edit @unfinished_ids)
   }
 }

@@ -266,8 +266,8 @@ spec fn Queue.has_followed(
 ) -> Bool {
   match outcome {
     :done => @has_freed_waiters_of(ran.task, before)
-    :more(work) => @has_queued(ran.rest(work, is_midway: true), before, is_held: false)
-    :next_frame(work) => @has_queued(ran.rest(work, is_midway: false), before, is_held: true)
+    :more(work) => @has_queued(rest_of(ran, work, is_midway: true), before, is_held: false)
+    :next_frame(work) => @has_queued(rest_of(ran, work, is_midway: false), before, is_held: true)
     :give_up => identical(@line, before.line) and identical(@held, before.held)
   }
 }
@@ -325,13 +325,13 @@ spec fn Queue.has_taken(self, place: Place<Work>, before: Queue<Work>) -> Bool {
   before.is_waiting(place) and not @is_waiting(place)
 }
 
-spec fn Running.rest<Work: Owned>(self, work: Work, is_midway: Bool) -> Task<Work> {
+spec fn rest_of<Work: Owned>(ran: Running, work: Work, is_midway: Bool) -> Task<Work> {
   Task {
-    id: @task,
-    kind: @kind,
-    urgency: @urgency,
-    own_urgency: @own_urgency,
-    last_step: @start,
+    id: ran.task,
+    kind: ran.kind,
+    urgency: ran.urgency,
+    own_urgency: ran.own_urgency,
+    last_step: ran.start,
     is_midway,
     work,
   }

@@ -1,6 +1,6 @@
 // Sets of tasks, each under a key.
 
-import ./line { TaskId }
+import ./task { TaskId }
 
 // A set is dropped when its last task leaves.
 pub type Groups<K: Key + Plain> { sets: Map<K, Set<TaskId>> }

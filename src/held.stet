@@ -1,7 +1,7 @@
 // Work for the next frame, which joins the line when this one ends.
 
 import ./id_set { IdSet }
-import ./line { Task, TaskId, Urgency }
+import ./task { Task, TaskId, Urgency }
 
 pub type Held<Work: Owned> { pub readonly tasks: List<Task<Work>>, ids: IdSet }
   claim every id: TaskId { @ids.has(id) == (@copies(id) > 0) }

@@ -3,7 +3,7 @@
 // Ids are given out in order, so neighbors share a word. A plain Set would miss the processor's
 // cache under a large backlog, and make a short task cost half as much again.
 
-import ./line { TaskId }
+import ./task { TaskId }
 
 // A word is dropped when its last task leaves.
 pub type IdSet { words: Map<Int, u64> }

@@ -5,16 +5,8 @@
 
 import arrays
 import ./kinds { Kind }
-
-pub type Urgency = high | normal | low
-
-pub fn Urgency.is_above(self, other: Urgency) -> Bool { Int(self) < Int(other) }
-
-pub fn Urgency.at_least(self, other: Urgency) -> Urgency {
-  claim Int(result) == min(Int(self), Int(other))
-
-  if other.is_above(self) { other } else { self }
-}
+import ./loans { Borrowers }
+import ./task { StepStart, Task, TaskId, Urgency }
 
 // A pass over a lane costs about as much as moving each of its tasks this many times.
 const moves_per_pass = 4
@@ -23,39 +15,9 @@ const moves_per_pass = 4
 // lost this many waits with no step between, it isn't moved down until it has had one.
 pub const max_waits_lost = 100
 
-// A queue numbers its tasks from 0, in the order that they were added.
-pub type TaskId = distinct Int
-
-// When a step started. The tasks that were in line by then have turns below `next_turn`.
-pub data StepStart { frame: Int, next_turn: Int }
-
-pub data Task<Work: Owned> {
-  id: TaskId,
-  kind: Kind,
-  // The rules go by this, which is above its own urgency if another task has lent it one.
-  urgency: Urgency,
-  own_urgency: Urgency,
-  last_step: StepStart? = none,
-  // Whether its latest step ended with `:more`.
-  is_midway: Bool = false,
-  // In how many frames it has lost its wait by being moved, since its last step.
-  waits_lost: u8 = 0,
-  work: Work,
-}
-
-// A change in what's lent to a task. Either this urgency is now lent to it too, or if the loan is
-// lessened, this is the most that's still lent.
-pub data Loan { urgency: Urgency, is_lessened: Bool = false }
-
-// The tasks that a lender's new urgency has reached, at the ends of its chains.
-pub type Borrowers = Map<TaskId, Loan>
-
-// Whether this loan points away from that urgency. A new loan never lowers a task, and a lessened
-// one never raises it.
-fn Loan.can_move(self, from: Urgency) -> Bool {
-  if @is_lessened { from.is_above(@urgency) } else { @urgency.is_above(from) }
-}
-
+// A task as it's kept in a lane. This repeats `Task`'s fields, and doesn't hold one, for speed: the
+// lane has the kind and the urgency, so a backlog needs no copy of a kind's name for each task, and
+// there's less to shift when a gap is closed. Only the next two functions convert between them.
 pub data Waiter<Work: Owned> {
   id: TaskId,
   // Each arrival gets a higher turn than the one before.
@@ -67,6 +29,21 @@ pub data Waiter<Work: Owned> {
   is_midway: Bool,
   waits_lost: u8,
   work: Work,
+}
+
+// Returns what a lane keeps of a task, and the task's kind.
+fn into_waiter<Work: Owned>(take task: Task<Work>, turn: Int, since: Int) -> (Waiter<Work>, Kind) {
+  Task { id, kind, own_urgency, last_step, is_midway, waits_lost, work, .. } = take task
+  (Waiter { id, turn, since, own_urgency, last_step, is_midway, waits_lost, work }, kind)
+}
+
+fn Waiter.into_place(take self, take kind: Kind, urgency: Urgency) -> Place<Work> {
+  Waiter { id, turn, since, own_urgency, last_step, is_midway, waits_lost, work } = take self
+  Place {
+    task: Task { id, kind, urgency, own_urgency, last_step, is_midway, waits_lost, work },
+    turn,
+    since,
+  }
 }
 
 pub data Lane<Work: Owned> {
@@ -119,18 +96,8 @@ pub fn Line.push(edit self, take task: Task<Work>, frame_number: Int) {
     @copies(other) == (old self).copies(other) + Int(other == old task.id)
   }
 
-  Task { id, kind, urgency, own_urgency, last_step, is_midway, waits_lost, work } = take task
-  waiter = Waiter {
-    id,
-    turn: @next_turn,
-    since: frame_number,
-    own_urgency,
-    last_step,
-    is_midway,
-    waits_lost,
-    work,
-  }
-
+  (urgency, is_midway) = (task.urgency, task.is_midway)
+  (waiter, kind) = into_waiter(task, turn: @next_turn, since: frame_number)
   @next_turn += 1
 
   match @lanes.find_where(lane => lane.urgency == urgency and lane.kind == kind) {
@@ -197,15 +164,6 @@ fn Lane.remove(edit self, at: Int) -> Place<Work> {
   waiter = @waiters.remove(at)
   @midway_count -= Int(waiter.is_midway)
   waiter.into_place(@kind, @urgency)
-}
-
-fn Waiter.into_place(take self, take kind: Kind, urgency: Urgency) -> Place<Work> {
-  Waiter { id, turn, since, own_urgency, last_step, is_midway, waits_lost, work } = take self
-  Place {
-    task: Task { id, kind, urgency, own_urgency, last_step, is_midway, waits_lost, work },
-    turn,
-    since,
-  }
 }
 
 // Moves those of these tasks that are in line, if their loans raise them or let them fall.
@@ -745,11 +703,6 @@ pub spec fn Place.is_moved_by(self, borrowers: Borrowers) -> Bool {
 
 pub spec fn Place.as_moved_by(self, borrowers: Borrowers, frame_number: Int) -> Task<Work> {
   @as_moved(@task.own_urgency.at_least(borrowers.get(@task.id)?.urgency else :low), frame_number)
-}
-
-// Whether this task has started a step since that turn was given out.
-pub spec fn Task.has_run_since(self, turn: Int) -> Bool {
-  @last_step is some(step) and step.next_turn > turn
 }
 
 // Whether this line is `before` with these tasks behind it, in order, and waiting since this frame.

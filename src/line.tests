@@ -1,3 +1,5 @@
+import ./loans { Loan }
+
 // A task's work is its name, and its kind is the name's first letter.
 fn line_of(tasks: [(Str, Urgency)]) -> Line<Text> {
   var line = Line<Text>.new()

@@ -6,7 +6,8 @@
 import ./frame { Frame }
 import ./kinds { Estimates }
 import ./report { Spender, TimedStep }
-import ./line { Lane, Line, Place, Urgency, fronts_stand_for_all }
+import ./task { Urgency }
+import ./line { Lane, Line, Place, fronts_stand_for_all }
 
 // How many whole frames a task can go without a step before it's overdue. With 0, it's overdue as
 // soon as another frame begins.

@@ -1,7 +1,7 @@
 // What a caller is told when a frame ends.
 
 import ./kinds { Kind }
-import ./line { TaskId }
+import ./task { TaskId }
 
 pub data TimedStep { task: TaskId, kind: Kind, predicted: Duration, took: Duration }
 

@@ -3,7 +3,8 @@
 // A chain can be as long as the queue, so nothing here recurses.
 
 import ./groups { Groups }
-import ./line { Borrowers, Loan, Task, TaskId, Urgency }
+import ./loans { Borrowers, Loan }
+import ./task { Task, TaskId, Urgency }
 
 // It can't run in a frame whose number is below `first_frame`.
 pub data Blocked<Work: Owned> { task: Task<Work>, first_frame: Int }
