@@ -23,16 +23,6 @@ pub fn Frame.new(number: Int, time_left: Duration) -> Frame {
 
 pub fn Frame.allows(self, access: Access) -> Bool { access != :read or not @has_written }
 
-// Whether a step this long would leave at least half of the time that the frame began with.
-pub fn Frame.keeps_half_after(self, step_time: Duration) -> Bool {
-  // Halving would round an odd number of microseconds.
-  left = @time_left - step_time
-  left >= @time_at_start - left
-}
-
-// Whether this much spare time is at least an eighth of the time that the frame began with.
-pub fn Frame.covers_margin(self, spare: Duration) -> Bool { spare * 8 >= @time_at_start }
-
 pub fn Frame.start_step(edit self, access: Access) {
   if access == :write { @has_written = true }
 }

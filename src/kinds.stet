@@ -43,6 +43,9 @@ pub fn Estimates.predict(self, kind: Kind) -> StepTime {
   @histories.get(kind)?.predicted else kind.first_guess
 }
 
+// Whether a step of this kind is expected to take no more than this.
+pub fn Estimates.fits(self, kind: Kind, room: Duration) -> Bool { @predict(kind) <= room }
+
 // Whether this kind has had a step since that frame began.
 pub fn Estimates.has_run_since(self, kind: Kind, frame_number: Int) -> Bool {
   @histories.get(kind) is some(history) and history.last_frame >= frame_number

@@ -44,7 +44,7 @@ fn Waiter.into_place(take self, take kind: Kind, urgency: Urgency) -> Place<Work
 pub fn Lane.front(self) -> read Waiter<Work> { @waiters[0] }
 
 pub fn Lane.is_ahead_of(self, other: Lane<Work>) -> Bool {
-  if @urgency != other.urgency { return Int(@urgency) < Int(other.urgency) }
+  if @urgency != other.urgency { return @urgency.is_above(other.urgency) }
   @front().turn < other.front().turn
 }
 
