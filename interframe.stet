@@ -184,9 +184,8 @@ pub fn Queue.add(
     tasks_added: @tasks_added,
   })
 
-  id = @new_id()
-  @unfinished_ids.add(id)
-  @line.push(Task { id, kind, urgency, own_urgency: urgency, work }, @frames_begun)
+  (id, task) = new_task(work, kind, urgency, edit @tasks_added, edit @unfinished_ids)
+  @line.push(task, @frames_begun)
   id
 }
 
@@ -215,9 +214,8 @@ pub fn Queue.add_for_next_frame(
   })
 
   if @frame is none { return @add(work, kind, urgency) }
-  id = @new_id()
-  @unfinished_ids.add(id)
-  @held.push(Task { id, kind, urgency, own_urgency: urgency, work })
+  (id, task) = new_task(work, kind, urgency, edit @tasks_added, edit @unfinished_ids)
+  @held.push(task)
   id
 }
 
@@ -233,28 +231,12 @@ pub fn Queue.add_after(
 ) -> ignorable TaskId fails Misuse {
   claim fails == any id in ids { Int(id) < 0 or Int(id) >= old @tasks_added }
   claim if fails { identical(self, old self) }
-  claim if succeeds { @has_added_after(ids, result, old self) }
   claim if succeeds {
     task = Task { id: result, kind: old kind, urgency, own_urgency: urgency, work: old work }
-    if @is_blocked(result) {
-      @has_blocked(Blocked { task, first_frame: @frames_begun }, old self)
-    } else {
-      @has_queued(task, old self, is_held: false)
-    }
+    @has_queued_after(ids, task, old self, is_for_next_frame: false)
   }
 
-  claim identical(self, Queue {
-    ..old self,
-    line: @line,
-    held: @held,
-    waits: @waits,
-    unfinished_ids: @unfinished_ids,
-    tasks_added: @tasks_added,
-  })
-
-  awaited = @unfinished_among(ids)
-  if awaited.is_empty() { return @add(work, kind, urgency) }
-  @add_blocked(awaited, work, kind, urgency, first_frame: @frames_begun)
+  @add_waiter(ids, work, kind, urgency, is_for_next_frame: false)
 }
 
 // The same, but the task won't run in the frame that's under way, even if it's freed in it.
@@ -267,28 +249,30 @@ pub fn Queue.add_for_next_frame_after(
 ) -> ignorable TaskId fails Misuse {
   claim fails == any id in ids { Int(id) < 0 or Int(id) >= old @tasks_added }
   claim if fails { identical(self, old self) }
-  claim if succeeds { @has_added_after(ids, result, old self) }
   claim if succeeds {
     task = Task { id: result, kind: old kind, urgency, own_urgency: urgency, work: old work }
-    if @is_blocked(result) {
-      @has_blocked(Blocked { task, first_frame: @frames_begun + 1 }, old self)
-    } else {
-      @has_queued(task, old self, is_held: @frame is not none)
-    }
+    @has_queued_after(ids, task, old self, is_for_next_frame: true)
   }
 
-  claim identical(self, Queue {
-    ..old self,
-    line: @line,
-    held: @held,
-    waits: @waits,
-    unfinished_ids: @unfinished_ids,
-    tasks_added: @tasks_added,
-  })
+  @add_waiter(ids, work, kind, urgency, is_for_next_frame: true)
+}
 
+fn Queue.add_waiter(
+  edit self,
+  ids: [TaskId],
+  take work: Work,
+  take kind: Kind,
+  urgency: Urgency,
+  is_for_next_frame: Bool,
+) -> TaskId fails Misuse {
   awaited = @unfinished_among(ids)
-  if awaited.is_empty() { return @add_for_next_frame(work, kind, urgency) }
-  @add_blocked(awaited, work, kind, urgency, first_frame: @frames_begun + 1)
+  if not awaited.is_empty() {
+    @add_blocked(awaited, work, kind, urgency, first_frame: @frames_begun + Int(is_for_next_frame))
+  } else if is_for_next_frame {
+    @add_for_next_frame(work, kind, urgency)
+  } else {
+    @add(work, kind, urgency)
+  }
 }
 
 fn Queue.unfinished_among(self, ids: [TaskId]) -> List<TaskId> fails Misuse {
@@ -334,13 +318,25 @@ fn Queue.add_blocked(
     tasks_added: @tasks_added,
   })
 
-  id = @new_id()
-  @unfinished_ids.add(id)
-  task = Task { id, kind, urgency, own_urgency: urgency, work }
+  (id, task) = new_task(work, kind, urgency, edit @tasks_added, edit @unfinished_ids)
   borrowers = @waits.block(Blocked { task, first_frame }, awaited)
   proof borrowers_are_those_that_move(old self, @waits, borrowers, urgency)
   @line.move_borrowers(borrowers, @frames_begun)
   id
+}
+
+// Gives out the next id, records it as unfinished, and returns it with its task.
+fn new_task<Work: Owned>(
+  take work: Work,
+  take kind: Kind,
+  urgency: Urgency,
+  edit tasks_added: Int,
+  edit unfinished_ids: IdSet,
+) -> (TaskId, Task<Work>) {
+  id = TaskId(tasks_added)
+  tasks_added += 1
+  unfinished_ids.add(id)
+  (id, Task { id, kind, urgency, own_urgency: urgency, work })
 }
 
 // Puts a task at the back of the line, with whatever urgency is lent to it now.
@@ -352,11 +348,6 @@ fn line_up<Work: Owned>(
 ) {
   task.urgency = waits.urgency_for(task)
   line.push(task, frame_number)
-}
-
-fn Queue.new_id(edit self) -> TaskId {
-  @tasks_added += 1
-  TaskId(@tasks_added - 1)
 }
 
 // Sets a task's own urgency, at any time, and returns whether it's still in the queue. It keeps any

@@ -168,6 +168,31 @@ spec fn Queue.has_added_after(self, ids: [TaskId], added: TaskId, before: Queue<
   }
 }
 
+// Whether this new task is blocked by those of `ids` that were in the queue, or else has been
+// queued like any other, and nothing but the tasks has changed.
+spec fn Queue.has_queued_after(
+  self,
+  ids: [TaskId],
+  task: Task<Work>,
+  before: Queue<Work>,
+  is_for_next_frame: Bool,
+) -> Bool {
+  is_in_place = if @is_blocked(task.id) {
+    @has_blocked(Blocked { task, first_frame: @frames_begun + Int(is_for_next_frame) }, before)
+  } else {
+    @has_queued(task, before, is_held: is_for_next_frame and @frame is not none)
+  }
+
+  @has_added_after(ids, task.id, before) and is_in_place and identical(self, Queue {
+    ..before,
+    line: @line,
+    held: @held,
+    waits: @waits,
+    unfinished_ids: @unfinished_ids,
+    tasks_added: @tasks_added,
+  })
+}
+
 spec fn Queue.has_blocked(self, blocked: Blocked<Work>, before: Queue<Work>) -> Bool {
   identical(@waits.as_added(blocked.task.id), some(blocked))
     and identical(@held, before.held)
