@@ -128,23 +128,15 @@ pub fn never_starts_held_work(edit queue: Queue<Int>, held: TaskId, calls: [Call
   true
 }
 
-pub fn never_starts_finished_work(
-  edit queue: Queue<Int>,
-  gone: TaskId,
-  frames: [List<Call>],
-) -> Bool {
+pub fn never_starts_finished_work(edit queue: Queue<Int>, gone: TaskId, events: [Event]) -> Bool {
   proved require queue.is_gone(gone)
 
   claim result
 
-  for calls in frames {
+  for event in events {
     invariant queue.is_gone(gone)
 
-    for call in calls {
-      if make(edit queue, call)?.task == gone { return false }
-    }
-
-    _ = queue.end_frame() catch _ { continue }
+    if play(edit queue, event)?.task == gone { return false }
   }
 
   true
@@ -246,47 +238,27 @@ pub fn blames_the_step_that_overran(edit queue: Queue<Int>, calls: [Call], finis
   }
 }
 
-// A step that was handed out as forced, and takes no more than the time that was then left, becomes
-// its kind's prediction, whatever is called while it runs.
-pub fn recovers_after_a_forced_step(
+// A step that takes no more than the time that was left becomes its kind's prediction, whatever is
+// called while it runs, in two cases. One is that it was handed out as forced. The other is that
+// it's the frame's overdue step, and its kind has had none since the previous frame began. `place`
+// can be any place, and stands for that step's task in the second case.
+pub fn recovers_after_being_shut_out(
   edit queue: Queue<Int>,
+  place: Place<Int>,
   calls: [Call],
   finish: Finish,
 ) -> ProofOnly<Bool> {
   claim result
 
   spec time_left = queue.time_left()
+  spec was_owed_and_idle = queue.is_owed_a_step(place) and queue.has_been_idle(place.task.kind)
   step = (queue.next_step() catch _ { none }) else return proof_only(true)
+  spec is_overdue_and_idle = was_owed_and_idle and not queue.is_waiting(place)
   for call in calls {
     invariant queue.running_kind() == step.kind and queue.time_left() == time_left
     invariant step.predicted == queue.predict(step.kind)
-
-    if call is not :finish_step(_) { _ = make(edit queue, call) }
-  }
-
-  queue.finish_step(finish.took, finish.outcome) catch _ { return proof_only(finish.took < 0s) }
-  prediction = queue.predict(step.kind)
-  proof_only(if step.is_forced and finish.took <= time_left { prediction == finish.took })
-}
-
-// So does the frame's overdue step, if its kind has had none since the previous frame began.
-pub fn recovers_after_an_overdue_step(
-  edit queue: Queue<Int>,
-  owed: Place<Int>,
-  calls: [Call],
-  finish: Finish,
-) -> ProofOnly<Bool> {
-  proved require queue.is_owed_a_step(owed) and queue.has_been_idle(owed.task.kind)
-
-  claim result
-
-  spec time_left = queue.time_left()
-  step = (queue.next_step() catch _ { none }) else return proof_only(true)
-  spec has_started = not queue.is_waiting(owed)
-  for call in calls {
-    invariant queue.running_kind() == step.kind and queue.time_left() == time_left
-    invariant if has_started {
-      step.kind == owed.task.kind and queue.is_running_overdue() and queue.has_been_idle(step.kind)
+    invariant if is_overdue_and_idle {
+      step.kind == place.task.kind and queue.is_running_overdue() and queue.has_been_idle(step.kind)
     }
 
     if call is not :finish_step(_) { _ = make(edit queue, call) }
@@ -294,7 +266,8 @@ pub fn recovers_after_an_overdue_step(
 
   queue.finish_step(finish.took, finish.outcome) catch _ { return proof_only(finish.took < 0s) }
   prediction = queue.predict(step.kind)
-  proof_only(if has_started and finish.took <= time_left { prediction == finish.took })
+  spec was_shut_out = step.is_forced or is_overdue_and_idle
+  proof_only(if was_shut_out and finish.took <= time_left { prediction == finish.took })
 }
 
 // While a task is midway and could start, a less urgent read has to be overdue to have a step, and
