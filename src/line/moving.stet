@@ -77,20 +77,11 @@ pub fn Line.move_borrowers(edit self, take borrowers: Borrowers, frame_number: I
   is_movable = arrays.map(Urgency.all, from => borrowers.any((_, loan) => loan.can_move(from)))
   if not @lanes.any(lane => is_movable[Int(lane.urgency)]) { return }
   @update_index()
-  proof ids_tell_places(self, frame_number)
-  proof counted_tasks_have_places(self)
-
-  // Its lane is enough to tell whether a task rises, but not whether it falls.
-  borrowers.retain((id, loan) => not loan.is_lessened or @would_fall(id, loan.urgency))
-  prove every place: Place<Work> {
-    if @has(place) {
-      place.is_reached_by(borrowers) == place.is_moved_by(old borrowers)
-    }
-  }
-
+  @drop_idle_loans(edit borrowers, frame_number)
   moved = @take_out(borrowers, is_movable)
   spec all_moved = moved
   spec before = self
+  prove every place in all_moved { (old self).has(place) and place.is_moved_by(old borrowers) }
   for at, place in take moved {
     invariant @has_added(
       all_moved[..at].map(each => each.as_moved_by(old borrowers, frame_number)),
@@ -121,6 +112,44 @@ fn Lane.urgency_for(self, at: Int, lent: Urgency) -> Urgency {
 
   urgency = @waiters[at].own_urgency.at_least(lent)
   if @waiters[at].waits_lost >= max_waits_lost { urgency.at_least(@urgency) } else { urgency }
+}
+
+// Leaves out the lessened loans that don't make their tasks fall. A task's lane is enough to tell
+// whether a loan raises it, but whether it falls depends on the task.
+fn Line.drop_idle_loans(self, edit borrowers: Borrowers, frame_number: Int) {
+  proved require @indexed_to == @next_turn and @is_in_order_at(frame_number)
+  proved require every id: TaskId { @copies(id) <= 1 }
+
+  claim every id: TaskId {
+    not borrowers.has(id) or borrowers.get(id) == (old borrowers).get(id)
+  }
+
+  claim every place: Place<Work> {
+    if @has(place) {
+      place.is_reached_by(borrowers) == place.is_moved_by(old borrowers)
+    }
+  }
+
+  proof ids_tell_places(self, frame_number)
+  proof counted_tasks_have_places(self)
+  borrowers.retain((id, loan) => not loan.is_lessened or @would_fall(id, loan.urgency))
+  prove every id: TaskId {
+    borrowers.get(id)
+      == if (old borrowers).get(id) is some(loan)
+          and (not loan.is_lessened or @would_fall(id, loan.urgency)) {
+            some(loan)
+          } else {
+            none
+          }
+  }
+
+  prove every place: Place<Work> {
+    every lent: Urgency {
+      if @has(place) {
+        @would_fall(place.task.id, lent) == place.falls_if_lent(lent)
+      }
+    }
+  }
 }
 
 fn Line.would_fall(self, id: TaskId, lent: Urgency) -> Bool {
