@@ -416,16 +416,7 @@ pub fn Queue.set_urgency(edit self, id: TaskId, urgency: Urgency) -> ignorable B
   })
 
   if not @has_given_out(id) { fail :unknown_task }
-  proof counted_tasks_have_places(@line)
-  prove if @line.copies(id) > 0 and @was_last_given(id, urgency) {
-    every place: Place<Work> {
-      if @is_waiting(place) and place.task.id == id { place.task.own_urgency == urgency }
-    }
-  } by {
-    ids_tell_places(@line, @frames_begun)
-  }
-
-  prove if @is_blocked(id) and @was_last_given(id, urgency) { @own_urgency_of(id) == urgency }
+  proof a_task_has_one_own_urgency(self, id, urgency)
   match @status(id) {
     :not_in_queue => return false
     :running => if edit @running is some(running) { running.own_urgency = urgency }
@@ -434,11 +425,6 @@ pub fn Queue.set_urgency(edit self, id: TaskId, urgency: Urgency) -> ignorable B
     :blocked => @set_blocked_urgency(id, urgency)
   }
 
-  prove every place: Place<Work> {
-    if @is_waiting(place) and place.turn < (old self).next_turn() { (old self).is_still_at(place) }
-  }
-
-  prove @has_set_no_task_back(old self)
   proof no_ground_is_lost(self, old self)
   true
 }
@@ -493,19 +479,12 @@ pub fn Queue.cancel_where(edit self, matches: pure fn(TaskId, Work) -> Bool) -> 
   var canceled = @line.remove_where(matches)
   canceled.append(@held.remove_where(matches))
   canceled.append(@waits.ids_where(matches))
-  prove every id: TaskId {
-    canceled.has(id)
-      == (@line.copies(id) < (old @line).copies(id)
-        or @held.copies(id) < (old @held).copies(id)
-        or ((old @waits).as_added(id) is some(blocked) and matches(id, blocked.task.work)))
-  }
-
   spec matched = canceled
-  drop_with_waiters(canceled, edit @waits, edit @unfinished_ids)
-  prove every id: TaskId {
-    @has(id) == ((old self).has(id) and not @waits.has_dropped(id, matched, old @waits))
-  }
 
+  // These two steps show that a blocked task is only dropped if it matches or loses an awaited one.
+  prove @has_taken_matches(matched, matches, old self)
+  drop_with_waiters(canceled, edit @waits, edit @unfinished_ids)
+  prove @has_lost_just_what_was_dropped(matched, old self)
   count_before - @task_count()
 }
 
@@ -844,28 +823,8 @@ fn Queue.follow(edit self, take outcome: Outcome<Work>) {
       @unfinished_ids.remove(id)
       freed = @waits.finish(id)
       spec all_freed = freed
-      prove every task in held_in(@frames_begun, freed) { (old self).is_blocked(task.id) }
-      prove every task in @waits.joining_in(@frames_begun, freed) { (old self).is_blocked(task.id) }
       release(freed, edit @line, edit @held, @waits, @frames_begun)
-      prove every other: TaskId {
-        if (old self).is_blocked(other) and not @is_blocked(other) {
-          any each in all_freed { each.task.id == other }
-        }
-      }
-
-      prove every other: TaskId {
-        if (old self).is_for_next_frame(other) { @is_for_next_frame(other) }
-      }
-
-      prove every task in @held.tasks {
-        (old self).is_blocked(task.id) or any other in old @held.tasks { identical(other, task) }
-      }
-
-      prove every place: Place<Work> {
-        if @is_waiting(place) {
-          (old self).is_waiting(place) or (old self).is_blocked(place.task.id)
-        }
-      }
+      proof only_blocked_tasks_are_freed(all_freed, @line, @held, @waits, old self)
     }
     :more(work) => {
       line_up(running.into_task(work, is_midway: true), edit @line, @waits, @frames_begun)

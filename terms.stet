@@ -160,6 +160,29 @@ spec fn Queue.has_lost_an_awaited_task(self, id: TaskId, before: Queue<Work>) ->
   any other: TaskId { before.waits_for(id, other) and not @has(other) }
 }
 
+// Whether these are the tasks that have been taken from the line or the held work, and the blocked
+// ones that match.
+spec fn Queue.has_taken_matches(
+  self,
+  ids: [TaskId],
+  matches: pure fn(TaskId, Work) -> Bool,
+  before: Queue<Work>,
+) -> Bool {
+  every id: TaskId {
+    ids.has(id)
+      == (@line.copies(id) < before.line.copies(id)
+        or @held.copies(id) < before.held.copies(id)
+        or (before.waits.as_added(id) is some(blocked) and matches(id, blocked.task.work)))
+  }
+}
+
+// Whether just these tasks have left the queue, along with the waiters that were dropped with them.
+spec fn Queue.has_lost_just_what_was_dropped(self, ids: [TaskId], before: Queue<Work>) -> Bool {
+  every id: TaskId {
+    @has(id) == (before.has(id) and not @waits.has_dropped(id, ids, before.waits))
+  }
+}
+
 // Whether there's one new task, which waits for just those of `ids` that were in the queue.
 spec fn Queue.has_added_after(self, ids: [TaskId], added: TaskId, before: Queue<Work>) -> Bool {
   Int(added) == before.tasks_added and @tasks_added == before.tasks_added + 1 and every id: TaskId {
@@ -587,6 +610,71 @@ proof fn borrowers_are_those_that_move<Work: Owned>(
   counted_tasks_have_places(before.line)
 }
 
+// Wherever a task is, the urgency that it was last given is the own urgency that it has there. This
+// is why `set_urgency` changes nothing if it's given that one again.
+proof fn a_task_has_one_own_urgency<Work: Owned>(queue: Queue<Work>, id: TaskId, urgency: Urgency) {
+  claim every place: Place<Work> {
+    if queue.is_waiting(place) { queue.line.copies(place.task.id) > 0 }
+  }
+
+  claim every place: Place<Work> {
+    if queue.was_last_given(id, urgency) and queue.is_waiting(place) and place.task.id == id {
+      place.task.own_urgency == urgency
+    }
+  }
+
+  claim if queue.is_blocked(id) and queue.was_last_given(id, urgency) {
+    queue.own_urgency_of(id) == urgency
+  }
+
+  counted_tasks_have_places(queue.line)
+  ids_tell_places(queue.line, queue.frames_begun)
+}
+
+// Only tasks that were blocked join the line or the held work when others are freed, and work for
+// the next frame is held. This is why freeing them disturbs no other task's turn or wait.
+proof fn only_blocked_tasks_are_freed<Work: Owned>(
+  freed: List<Blocked<Work>>,
+  line: Line<Work>,
+  held: Held<Work>,
+  waits: Waits<Work>,
+  before: Queue<Work>,
+) {
+  spec frame_number = before.frames_begun
+
+  require waits.has_freed(freed, before.waits)
+  require line.has_added(waits.joining_in(frame_number, freed), before.line, frame_number)
+  require identical(held.tasks, before.held.tasks + held_in(frame_number, freed))
+  require every each in freed {
+    if each.first_frame > frame_number { held.copies(each.task.id) > 0 }
+  }
+
+  claim every place: Place<Work> {
+    if line.has(place) { before.is_waiting(place) or before.is_blocked(place.task.id) }
+  }
+
+  claim every task in held.tasks {
+    before.is_blocked(task.id) or any other in before.held.tasks { identical(other, task) }
+  }
+
+  claim every id: TaskId {
+    if before.is_for_next_frame(id) {
+      held.copies(id) > 0
+        or (waits.as_added(id) is some(blocked) and blocked.first_frame > frame_number)
+    }
+  }
+
+  prove every task in held_in(frame_number, freed) { before.is_blocked(task.id) }
+  prove every task in waits.joining_in(frame_number, freed) { before.is_blocked(task.id) }
+  prove every id: TaskId {
+    if before.is_blocked(id) and not waits.is_blocked(id) {
+      any each in freed { each.task.id == id }
+    }
+  }
+}
+
+// If no task has joined the line with an earlier turn, or gone ahead of another, then none has lost
+// ground, even if its own urgency has been set. The laws on starvation need this of `set_urgency`.
 proof fn no_ground_is_lost<Work: Owned>(queue: Queue<Work>, before: Queue<Work>) {
   require queue.has_set_no_task_back(before)
   require every place: Place<Work> {
