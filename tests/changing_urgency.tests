@@ -1,8 +1,6 @@
 // A task's urgency is set by its id. lending.tests has what that does to tasks that wait.
 import interframe { Kind, Queue, TaskId }
-import ./jobs { Job, add_job, run_frames, run_steps }
-
-fn job(name: Str) -> Job { Job { name, takes: 1ms, steps_left: 1 } }
+import ./jobs { Job, add_job, job, run_frames, run_steps }
 
 // Runs a frame, and returns the task that it forced first, if any.
 fn forced_in_frame(edit queue: Queue<Job>) -> TaskId? {

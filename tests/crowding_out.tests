@@ -1,6 +1,6 @@
 // A forced write's overrun names what first left it too little time, if steps went ahead of it.
 import interframe { Kind, Overrun, Queue, TaskId, TimedStep }
-import ./jobs { Job, add_job, report_of_frame, run_frames, run_steps }
+import ./jobs { Job, add_job, job, report_of_frame, run_frames, run_steps }
 
 const read_kind = Kind { name: "read", access: :read }
 
@@ -11,9 +11,7 @@ fn write_and_reads(read_times: [Duration]) -> Queue<Job> {
   var queue = Queue<Job>.new()
   add_job(edit queue, "write", 2ms, urgency: :high)
   expect run_frames(edit queue, 1ms, count: 2) == "|"
-  for takes in read_times {
-    queue.add(Job { name: "read", takes, steps_left: 1 }, read_kind, :high)
-  }
+  for takes in read_times { queue.add(job("read", takes), read_kind, :high) }
 
   queue
 }
@@ -76,7 +74,7 @@ test "what's named is the first that left too little, and exactly enough isn't t
 test "a read that was predicted at 0 is named, unless the write then fits after all" {
   var queue = write_and_reads([])
   instant = Kind { name: "read", access: :read, first_guess: 0s }
-  read = queue.add(Job { name: "read", takes: 500us, steps_left: 1 }, instant, :high)
+  read = queue.add(job("read", 500us), instant, :high)
   queue.begin_frame(2ms)
   expect run_steps(edit queue, max_steps: 1) == "read"
   step = queue.next_step() else panic("the write should have a step")
@@ -115,7 +113,7 @@ test "if the write is canceled, the next overdue task names the step if it's a w
   (name, takes, is_named) = each(("write2", 3ms, true), ("write2", 9ms, false), ("sum", 3ms, false))
   add_job(edit queue, name, takes, urgency: :high)
   expect run_frames(edit queue, 1ms, count: 2) == "|"
-  queue.add(Job { name: "read", takes: 7ms, steps_left: 1 }, read_kind, :high)
+  queue.add(job("read", 7ms), read_kind, :high)
   queue.begin_frame(8ms)
   expect run_steps(edit queue, max_steps: 1) == "read"
   queue.cancel_where((id, _) => id == write)

@@ -1,5 +1,5 @@
-import interframe { Kind, Queue, TaskId }
-import ./jobs { Job, add_job, endless, report_of_frame, run_frames, run_steps }
+import interframe { Kind, Misuse, Queue, TaskId }
+import ./jobs { Job, add_job, endless, job, report_of_frame, run_frames, run_steps }
 
 test "a long task is spread over frames" {
   var queue = Queue<Job>.new()
@@ -39,7 +39,7 @@ test "a small step fills a gap, and the large one keeps its turn" {
 test "what one task's step took decides whether the next of its kind starts" {
   decode = Kind { name: "decode" }
   var queue = Queue<Job>.new()
-  for name in ["a", "b"] { queue.add(Job { name, takes: 5ms, steps_left: 1 }, decode) }
+  for name in ["a", "b"] { queue.add(job(name, 5ms), decode) }
   expect run_frames(edit queue, 8ms, count: 2) == "a|b"
   expect queue.predict(decode) == 5ms
 }
@@ -83,7 +83,7 @@ test "calls that are out of order are refused, and lose nothing" {
 }
 
 // Returns the message with which a call is refused.
-fn refusal_of(call: fn() fails interframe.Misuse) -> Text {
+fn refusal_of(call: fn() fails Misuse) -> Text {
   call() catch misuse { return "{misuse}" }
   "it wasn't refused"
 }

@@ -6,6 +6,9 @@ pub data Job { name: Text, takes: Duration, steps_left: Int, is_animation: Bool 
 
 pub const endless = 1_000_000
 
+// A job of one step, for a test that adds it to the queue itself.
+pub fn job(name: Str, takes: Duration = 1ms) -> Job { Job { name, takes, steps_left: 1 } }
+
 // Adds a job of its own kind, whose steps take just as long as predicted. It reads or writes
 // if its name starts with that word.
 pub fn add_job(
@@ -19,12 +22,29 @@ pub fn add_job(
 ) -> ignorable TaskId {
   access = Access.all.first_where(access => name.starts_with(access.name)) else :neither
   kind = Kind { name, access, first_guess: takes }
-  job = Job { name, takes, steps_left: steps, is_animation }
+  work = Job { name, takes, steps_left: steps, is_animation }
   if after.is_empty() {
-    queue.add(job, kind, urgency)
+    queue.add(work, kind, urgency)
   } else {
-    queue.add_after(after, job, kind, urgency)
+    queue.add_after(after, work, kind, urgency)
   }
+}
+
+// One endless read, or 100 reads of one step each.
+pub type Reads = long | backlog
+
+// Returns a queue with a high write that has one step in each frame, and these reads.
+pub fn reads_beside_animation(
+  reads: Reads,
+  urgency: Urgency = :normal,
+  read_time: Duration = 1ms,
+  write_time: Duration = 1ms,
+) -> Queue<Job> {
+  var queue = Queue<Job>.new()
+  add_job(edit queue, "write", write_time, steps: endless, urgency: :high, is_animation: true)
+  (count, steps) = if reads == :long { (1, endless) } else { (100, 1) }
+  for _ in 0..count { add_job(edit queue, "read", read_time, steps, urgency) }
+  queue
 }
 
 // Runs steps until there are no more or it has run `max_steps`, and returns their jobs' names.

@@ -1,6 +1,6 @@
 // A task lends its urgency to those that it waits for.
 import interframe { Kind, Patience, Queue }
-import ./jobs { Job, add_job, endless, run_frames, run_steps }
+import ./jobs { Job, add_job, endless, job, run_frames, run_steps }
 
 test "urgency is lent down a chain, and a raised task goes to the back" {
   var queue = Queue<Job>.new()
@@ -154,8 +154,7 @@ test "a running task takes what's lent to it when it joins the line, now or afte
   queue.begin_frame(3ms)
   step = queue.next_step() else panic("the task should have a step")
   add_job(edit queue, "n", 1ms, steps: endless)
-  job = Job { name: "b", takes: 1ms, steps_left: 1 }
-  queue.add_for_next_frame_after([a], job, Kind { name: "b" }, :high)
+  queue.add_for_next_frame_after([a], job("b"), Kind { name: "b" }, :high)
 
   is_held = each(false, true)
   queue.finish_step(1ms, if is_held { :next_frame(step.work) } else { :more(step.work) })

@@ -1,24 +1,16 @@
 // A read may pass again while it leaves half of the frame.
 import interframe { Patience, Queue, Urgency }
-import ./jobs { Job, add_job, endless, groups, run_frames, run_steps }
-
-// An endless normal read, and a high write that has one step in each frame.
-fn read_beside_animation(read_time: Duration = 1ms, write_time: Duration = 1ms) -> Queue<Job> {
-  var queue = Queue<Job>.new()
-  add_job(edit queue, "write", write_time, steps: endless, urgency: :high, is_animation: true)
-  add_job(edit queue, "read", read_time, steps: endless)
-  queue
-}
+import ./jobs { Job, add_job, endless, groups, reads_beside_animation, run_frames, run_steps }
 
 test "a long read has up to half of each frame beside an animation" {
-  var queue = read_beside_animation()
+  var queue = reads_beside_animation(:long)
   for (time_left, reads) in [(8ms, 4), (8ms, 4), (7ms, 3), (3ms, 1)] {
     expect run_frames(edit queue, time_left) == groups(reads, writes: 1)
   }
 }
 
 test "a read that passes again still has to leave the write its time and the margin" {
-  var queue = read_beside_animation(write_time: 5ms)
+  var queue = reads_beside_animation(:long, write_time: 5ms)
   expect run_frames(edit queue, 8ms) == "read read write"
 }
 
@@ -55,12 +47,12 @@ test "an equally urgent long read and long write have one step and seven in ever
 }
 
 test "half of an odd number of microseconds isn't rounded down" {
-  var queue = read_beside_animation(read_time: 1us, write_time: 1us)
+  var queue = reads_beside_animation(:long, read_time: 1us, write_time: 1us)
   expect run_frames(edit queue, 7us) == groups(reads: 3, writes: 1)
 }
 
 test "the half doesn't limit a read's first step of a frame" {
-  var queue = read_beside_animation(read_time: 6ms)
+  var queue = reads_beside_animation(:long, read_time: 6ms)
   expect run_frames(edit queue, 8ms, count: 2) == "read write|read write"
 }
 
@@ -72,7 +64,7 @@ test "the half doesn't limit a step that passes nothing" {
 }
 
 test "the half is of the time that the frame began with, even if that's then lowered" {
-  var queue = read_beside_animation()
+  var queue = reads_beside_animation(:long)
   queue.begin_frame(8ms)
   queue.lower_time_left(6ms)
   expect run_steps(edit queue) == "read read write"
@@ -86,20 +78,20 @@ test "the half includes the time that's set aside for an overdue write" {
 }
 
 test "equally urgent reads take turns at passing, and share the half" {
-  var queue = read_beside_animation()
+  var queue = reads_beside_animation(:long)
   add_job(edit queue, "read2", 1ms, steps: endless)
   expect run_frames(edit queue, 10ms, count: 2)
     == "read read2 read read2 read write|read2 read read2 read read2 write"
 }
 
 test "a read doesn't pass again while an equally urgent task waits" {
-  var queue = read_beside_animation()
+  var queue = reads_beside_animation(:long)
   add_job(edit queue, "sum", 1ms)
   expect run_frames(edit queue, 8ms) == "read write sum"
 }
 
 test "when the half stops the first read in line, the reads behind it wait too" {
-  var queue = read_beside_animation()
+  var queue = reads_beside_animation(:long)
   queue.begin_frame(8ms)
   expect run_steps(edit queue, max_steps: 4) == groups(reads: 4)
   add_job(edit queue, "read_new", 1ms)
@@ -107,7 +99,7 @@ test "when the half stops the first read in line, the reads behind it wait too" 
 }
 
 test "a read whose steps take no time passes until the caller lowers the time left" {
-  var queue = read_beside_animation(read_time: 0s)
+  var queue = reads_beside_animation(:long, read_time: 0s)
   queue.begin_frame(8ms)
   expect run_steps(edit queue, max_steps: 100) == groups(reads: 100)
   queue.lower_time_left(3999us)
@@ -115,7 +107,7 @@ test "a read whose steps take no time passes until the caller lowers the time le
 }
 
 test "such a read doesn't starve the write if the caller ends its frames early" {
-  var queue = read_beside_animation(read_time: 0s)
+  var queue = reads_beside_animation(:long, read_time: 0s)
   expect run_frames(edit queue, 8ms, count: 4, max_steps: 2)
     == "read read|read read|read read|write"
 }

@@ -1,25 +1,10 @@
 // A read that passes a more urgent write leaves a margin of an eighth of the frame.
-import interframe { Overrun, Patience, Queue, Urgency }
-import ./jobs { Job, add_job, endless, groups, run_frames, run_steps }
-
-// A high write that has one step in each frame, and 100 reads of one step each.
-fn reads_beside_animation(
-  read_time: Duration = 1ms,
-  write_time: Duration = 2ms,
-  read_urgency: Urgency = :low,
-) -> Queue<Job> {
-  var queue = Queue<Job>.new()
-  add_job(edit queue, "write", write_time, steps: endless, urgency: :high, is_animation: true)
-  for _ in 0..100 {
-    add_job(edit queue, "read", read_time, urgency: read_urgency)
-  }
-
-  queue
-}
+import interframe { Overrun, Patience, Queue }
+import ./jobs { Job, add_job, endless, groups, reads_beside_animation, run_frames, run_steps }
 
 test "low reads leave an animation its time and an eighth of the frame, and no more" {
   for (write_time, reads) in [(2ms, 5), (2001us, 4)] {
-    var queue = reads_beside_animation(write_time: write_time)
+    var queue = reads_beside_animation(:backlog, :low, write_time: write_time)
     for _ in 1..=10 {
       expect run_frames(edit queue, 8ms) == groups(reads, writes: 1)
     }
@@ -27,12 +12,12 @@ test "low reads leave an animation its time and an eighth of the frame, and no m
 }
 
 test "equally urgent reads leave no margin" {
-  var queue = reads_beside_animation(read_urgency: :high)
+  var queue = reads_beside_animation(:backlog, :high, write_time: 2ms)
   expect run_frames(edit queue, 8ms) == groups(reads: 6, writes: 1)
 }
 
 test "an animation skips no frames beside reads that run a little over" {
-  var queue = reads_beside_animation(read_time: 1190us)
+  var queue = reads_beside_animation(:backlog, :low, read_time: 1190us, write_time: 2ms)
   for _ in 1..=10 {
     var names = List<Text>(), time_left = 8ms
     queue.begin_frame(time_left)
@@ -49,12 +34,12 @@ test "an animation skips no frames beside reads that run a little over" {
 }
 
 test "an eighth of an odd number of microseconds isn't rounded down" {
-  var queue = reads_beside_animation(read_time: 1us, write_time: 1us)
+  var queue = reads_beside_animation(:backlog, :low, read_time: 1us, write_time: 1us)
   expect run_frames(edit queue, 9us) == groups(reads: 6, writes: 1)
 }
 
 test "the margin is of the time that the frame began with, even if that's then lowered" {
-  var queue = reads_beside_animation()
+  var queue = reads_beside_animation(:backlog, :low, write_time: 2ms)
   queue.begin_frame(16ms)
   queue.lower_time_left(8ms)
   expect run_steps(edit queue) == groups(reads: 4, writes: 1)

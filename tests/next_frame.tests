@@ -1,9 +1,7 @@
 import interframe { Kind, Queue }
-import ./jobs { Job, add_job, run_frames, run_steps }
+import ./jobs { Job, add_job, job, run_frames, run_steps }
 
 const tick = Kind { name: "tick" }
-
-fn job(name: Str) -> Job { Job { name, takes: 1ms, steps_left: 1 } }
 
 test "work for the next frame waits, however urgent it is and however much time is left" {
   var queue = Queue<Job>.new()

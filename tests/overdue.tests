@@ -1,5 +1,5 @@
-import interframe { Kind, Patience, Queue }
-import ./jobs { Job, add_job, endless, report_of_frame, run_frames }
+import interframe { Kind, Patience, Queue, Urgency }
+import ./jobs { Job, add_job, endless, job, report_of_frame, run_frames }
 
 const impatient = Patience { high: 0, normal: 0, low: 0 }
 
@@ -10,7 +10,7 @@ test "a step that never fits is forced once its task has waited, and then it wai
 }
 
 test "by default, the three urgencies wait for 2, 15 and 60 frames" {
-  for (urgency, frames) in [(interframe.Urgency.high, 2), (:normal, 15), (:low, 60)] {
+  for (urgency, frames) in [(Urgency.high, 2), (:normal, 15), (:low, 60)] {
     var queue = Queue<Job>.new()
     add_job(edit queue, "a", 20ms, urgency: urgency)
     expect run_frames(edit queue, 5ms, count: frames + 1) == "|".repeat(frames) + "a"
@@ -33,9 +33,7 @@ test "a step says whether it's forced, and one that's overdue but fits isn't" {
 
 test "a forced step that turns out to be quick doesn't let a second one through" {
   var queue = Queue<Job>.new(impatient)
-  for name in ["a", "b"] {
-    queue.add(Job { name, takes: 1ms, steps_left: 1 }, Kind { name, first_guess: 20ms })
-  }
+  for name in ["a", "b"] { queue.add(job(name, 1ms), Kind { name, first_guess: 20ms }) }
 
   expect run_frames(edit queue, 5ms, count: 2) == "a|b"
 }

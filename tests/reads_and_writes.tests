@@ -1,5 +1,5 @@
 import interframe { Kind, Patience, Queue }
-import ./jobs { Job, add_job, endless, run_frames, run_steps }
+import ./jobs { Job, add_job, endless, job, run_frames, run_steps }
 
 test "interleaved reads and writes run as a group of reads and then a group of writes" {
   var queue = Queue<Job>.new()
@@ -91,7 +91,7 @@ test "a read doesn't use an urgent write to get more turns than an equally urgen
 test "a read that runs once in each frame stays ahead of a write that has had steps since" {
   var queue = Queue<Job>.new()
   add_job(edit queue, "write", 1ms, steps: endless)
-  queue.add(Job { name: "read", takes: 1ms, steps_left: 1 }, Kind { name: "read", access: :read })
+  queue.add(job("read", 1ms), Kind { name: "read", access: :read })
   for _ in 0..3 {
     queue.begin_frame(3ms)
     step = queue.next_step() else panic("the read should have a step")
@@ -159,7 +159,7 @@ test "that task has its turn if the write is quicker than predicted" {
   add_job(edit queue, "large", 3ms)
   add_job(edit queue, "small", 1ms, steps: endless)
   place = Kind { name: "place", access: :write, first_guess: 2ms }
-  queue.add(Job { name: "write", takes: 1ms, steps_left: 1 }, place, :low)
+  queue.add(job("write", 1ms), place, :low)
   expect run_frames(edit queue, 4ms) == "write large"
 }
 

@@ -13,8 +13,9 @@ fn queue_of(first_times: [Duration], steps: Int, urgency: Urgency = :high) -> Qu
   queue
 }
 
-// Returns an F for each forced step and an s for each other, with a | between frames.
-fn run_frames(edit queue: Queue<Times>, count: Int = 1, time_left: Duration = 8ms) -> Text {
+// Runs some frames, and returns an F for each forced step and an s for each other, with a | between
+// frames.
+fn mark_steps(edit queue: Queue<Times>, time_left: Duration, count: Int = 1) -> Text {
   var frames = List<Text>()
   for _ in 0..count {
     var steps = ""
@@ -34,27 +35,27 @@ fn run_frames(edit queue: Queue<Times>, count: Int = 1, time_left: Duration = 8m
 
 test "a forced step that turns out to fit makes its kind forget its slow times" {
   var queue = queue_of([20ms, 20ms], steps: 30)
-  expect run_frames(edit queue, count: 7) == "s|||F|||Fsssssss"
+  expect mark_steps(edit queue, 8ms, count: 7) == "s|||F|||Fsssssss"
   expect queue.predict(decode) == 1ms
 }
 
 test "a forced step that takes exactly the time left is its kind's only time" {
   var queue = queue_of([20ms, 20ms, 8ms], steps: 30)
-  expect run_frames(edit queue, count: 7) == "s|||F|||F"
+  expect mark_steps(edit queue, 8ms, count: 7) == "s|||F|||F"
   expect queue.predict(decode) == 8ms
-  expect run_frames(edit queue) == "ssssssss"
+  expect mark_steps(edit queue, 8ms) == "ssssssss"
 }
 
 test "a forced step that overruns forgets nothing" {
   var queue = queue_of([20ms, 20ms, each(9ms, 8001us)], steps: 30)
-  expect run_frames(edit queue, count: 7) == "s|||F|||F"
+  expect mark_steps(edit queue, 8ms, count: 7) == "s|||F|||F"
   expect queue.predict(decode) == 20ms
-  expect run_frames(edit queue) == ""
+  expect mark_steps(edit queue, 8ms) == ""
 }
 
 test "a step that wasn't forced forgets nothing" {
   var queue = queue_of([6ms, 6ms, 1ms], steps: 3)
-  expect run_frames(edit queue, count: 3) == "s|s|s"
+  expect mark_steps(edit queue, 8ms, count: 3) == "s|s|s"
   expect queue.predict(decode) == 6ms
 }
 
@@ -62,16 +63,16 @@ test "an overdue step that's predicted to fit forgets nothing if its kind ran in
   var queue = Queue<Times>.new(Patience { high: 0 })
   slow = each(6ms, 8ms)
   queue.add([slow, slow, 1ms], decode, :high)
-  expect run_frames(edit queue, count: 3) == "s|s|s"
+  expect mark_steps(edit queue, 8ms, count: 3) == "s|s|s"
   expect queue.predict(decode) == slow
 }
 
 test "if its kind has missed a frame, it forgets so long as it takes no more than the time left" {
   took = each(1ms, 8ms, 8001us)
   var queue = queue_of([6ms, 6ms, took], steps: 3)
-  expect run_frames(edit queue, count: 2) == "s|s"
-  expect run_frames(edit queue, count: 2, time_left: 1ms) == "|"
-  expect run_frames(edit queue) == "s"
+  expect mark_steps(edit queue, 8ms, count: 2) == "s|s"
+  expect mark_steps(edit queue, 1ms, count: 2) == "|"
+  expect mark_steps(edit queue, 8ms) == "s"
   expect queue.predict(decode) == if took <= 8ms { took } else { 6ms }
 }
 
@@ -81,18 +82,18 @@ test "a step of another task of that kind counts, from when the previous frame b
   queue.add([6ms, 6ms], decode, :high)
   is_recent = each(false, true)
   for time_left in if is_recent { [8ms, 0s, 8ms] } else { [8ms, 8ms, 0s] } {
-    _ = run_frames(edit queue, time_left: time_left)
+    _ = mark_steps(edit queue, time_left)
   }
 
-  expect run_frames(edit queue) == "s" and queue.task_count() == 0
+  expect mark_steps(edit queue, 8ms) == "s" and queue.task_count() == 0
   expect queue.predict(decode) == if is_recent { 6ms } else { 1ms }
 }
 
 test "a step that isn't overdue forgets nothing, however long its kind has been idle" {
   var queue = queue_of([6ms, 6ms], steps: 2)
-  expect run_frames(edit queue, count: 5) == "s|s|||"
+  expect mark_steps(edit queue, 8ms, count: 5) == "s|s|||"
   queue.add([1ms], decode)
-  expect run_frames(edit queue) == "s" and queue.predict(decode) == 6ms
+  expect mark_steps(edit queue, 8ms) == "s" and queue.predict(decode) == 6ms
 }
 
 test "two mild hiccups cost a low task no more than two bad ones" {
@@ -102,7 +103,7 @@ test "two mild hiccups cost a low task no more than two bad ones" {
   while queue.task_count() > 0 {
     // This stands for an animation's step.
     queue.add([1ms], Kind { name: "animate" }, :high)
-    counts.push(run_frames(edit queue).size - 1)
+    counts.push(mark_steps(edit queue, 8ms).size - 1)
   }
 
   expect counts == [3, 1] + List.filled(60, 0) + List.filled(13, 7) + [5]
@@ -111,16 +112,16 @@ test "two mild hiccups cost a low task no more than two bad ones" {
 test "two slow steps cost a low task two waits" {
   var queue = queue_of([20ms, 20ms], steps: 200, urgency: :low)
   wait = "|".repeat(61)
-  expect run_frames(edit queue, count: 147)
+  expect mark_steps(edit queue, 8ms, count: 147)
     == "s{wait}F{wait}Fsssssss" + "|ssssssss".repeat(23) + "|ssssss"
   expect queue.task_count() == 0
 }
 
 test "a forced step has to fit the time left when it started, and not the whole frame" {
   var queue = queue_of([20ms, 20ms], steps: 2)
-  expect run_frames(edit queue, count: 4) == "s|||F"
+  expect mark_steps(edit queue, 8ms, count: 4) == "s|||F"
   queue.add([], decode, :high)
-  expect run_frames(edit queue, count: 2) == "|"
+  expect mark_steps(edit queue, 8ms, count: 2) == "|"
 
   time_left = each(-1us, 0s, 3ms)
   took = each(0s, 3ms, 4ms)
@@ -136,7 +137,7 @@ test "a kind that has started over still counts as timed, and other kinds keep t
   var queue = Queue<Times>.new(Patience { normal: 0 })
   queue.add([30ms], other)
   queue.add([20ms, 20ms, 1ms, 9ms], decode)
-  expect run_frames(edit queue, count: 3) == "s|s|F"
+  expect mark_steps(edit queue, 8ms, count: 3) == "s|s|F"
 
   queue.begin_frame(8ms)
   for took in [1ms, 9ms] {
@@ -151,7 +152,7 @@ test "a kind that has started over still counts as timed, and other kinds keep t
 test "kinds with one name only share their times if their access and first guess are equal too" {
   var queue = Queue<Times>.new()
   queue.add([5ms], Kind { name: "k" })
-  expect run_frames(edit queue) == "s"
+  expect mark_steps(edit queue, 8ms) == "s"
   expect queue.predict(Kind { name: "k" }) == 5ms
   expect queue.predict(Kind { name: "k", access: :read }) == 1ms
   expect queue.predict(Kind { name: "k", first_guess: 2ms }) == 2ms

@@ -1,5 +1,5 @@
 // Setting a lender lower takes back the urgency that it lent.
-import interframe { Queue, TaskId }
+import interframe { Queue, TaskId, Urgency }
 import ./jobs { Job, add_job, endless, run_frames, run_steps }
 
 // Adds a low A, N, a low C, and a high B that waits for A. Returns the ids of A and B.
@@ -140,7 +140,7 @@ test "nor does a write, if every frame is also ended after one step" {
 
 test "the photo on screen is shown in frame 2 once the others' tasks are lowered" {
   var queue = Queue<Job>.new()
-  urgency = each(interframe.Urgency.low, :high)
+  urgency = each(Urgency.low, :high)
   decodes = List.filled_by(21, _ => add_job(edit queue, "decode", 3ms, steps: 3, urgency: urgency))
   shows = decodes.map(id => add_job(edit queue, "show", 1ms, urgency: :high, after: [id]))
   for id in each(shows[..20] + decodes[..20], decodes[..20] + shows[..20]) {

@@ -1,10 +1,8 @@
 // Tasks that wait for others.
 import interframe { Kind, Patience, Queue, TaskId }
-import ./jobs { Job, add_job, endless, run_frames, run_steps }
+import ./jobs { Job, add_job, endless, job, run_frames, run_steps }
 
 const tick = Kind { name: "tick" }
-
-fn job(name: Str) -> Job { Job { name, takes: 1ms, steps_left: 1 } }
 
 test "a task joins the back of the line when the last that it waits for is done" {
   var queue = Queue<Job>.new()
@@ -64,7 +62,7 @@ test "tasks that are freed together go in the order they were added, whichever w
   var queue = Queue<Job>.new()
   a = add_job(edit queue, "a", 1ms)
   for name in ["stale", "b", "c", "d"] { add_job(edit queue, name, 1ms, after: [a, a]) }
-  expect queue.cancel_where((_, job) => job.name == "stale") == 1
+  expect queue.cancel_where((_, work) => work.name == "stale") == 1
   expect run_frames(edit queue, 8ms) == "a b c d"
 }
 
