@@ -1,3 +1,4 @@
+// Dropping tasks with `cancel_where`.
 import interframe { Kind, Patience, Queue }
 import ./jobs { Job, add_job, run_frames, run_steps }
 

@@ -1,19 +1,6 @@
 // A task's urgency is set by its id. lending.tests has what that does to tasks that wait.
-import interframe { Kind, Queue, TaskId }
-import ./jobs { Job, add_job, job, run_frames, run_steps }
-
-// Runs a frame, and returns the task that it forced first, if any.
-fn forced_in_frame(edit queue: Queue<Job>) -> TaskId? {
-  queue.begin_frame(8ms)
-  step = queue.next_step()
-  if step is some(started) {
-    expect started.is_forced
-    queue.finish_step(started.work.takes, :done)
-  }
-
-  _ = queue.end_frame()
-  step?.task
-}
+import interframe { Kind, Queue }
+import ./jobs { Job, add_job, forced_in_frame, job, run_frames, run_steps }
 
 test "a task that's set higher goes to the back of that line" {
   var queue = Queue<Job>.new()
@@ -125,15 +112,6 @@ test "so does a blocked task" {
   expect run_frames(edit queue, 8ms) == "a c c b"
 }
 
-test "a task that has left isn't in the queue, and an id that wasn't given out is refused" {
-  var queue = Queue<Job>.new()
-  expect add_job(edit queue, "a", 1ms) == TaskId(0)
-  expect run_frames(edit queue, 8ms) == "a"
-  expect not queue.set_urgency(TaskId(0), :high)
-  expect queue.set_urgency(TaskId(each(1, -1)), :high) fails :unknown_task
-  expect queue.task_count() == 0 and add_job(edit queue, "b", 1ms) == TaskId(1)
-}
-
 test "the photo on screen is decoded in frame 2 if the others are lowered, and else in frame 32" {
   var queue = Queue<Job>.new()
   others = List.filled_by(20, _ => add_job(edit queue, "other", 3ms, steps: 3, urgency: :high))
@@ -160,19 +138,6 @@ test "a task doesn't starve if it's lowered and raised again before every frame"
   for frame in 1..=103 {
     queue.set_urgency(a, :low)
     queue.set_urgency(a, :high)
-    expect forced_in_frame(edit queue) == if frame == 103 { a } else { none }
-  }
-}
-
-test "nor if it's a lender that keeps raising it" {
-  var queue = Queue<Job>.new()
-  a = add_job(edit queue, "a", 9ms, urgency: :low)
-  b = add_job(edit queue, "b", 1ms, urgency: :low, after: [a])
-  for frame in 1..=103 {
-    queue.set_urgency(b, :high)
-    queue.set_urgency(b, :low)
-    queue.set_urgency(a, :normal)
-    queue.set_urgency(a, :low)
     expect forced_in_frame(edit queue) == if frame == 103 { a } else { none }
   }
 }

@@ -1,3 +1,4 @@
+// Dropping a task by ending its step with `:give_up`.
 import interframe { Kind, Overrun, Queue, TimedStep }
 import ./jobs { Job, add_job, run_steps }
 

@@ -91,3 +91,16 @@ pub fn run_frames(
 
   frames.join("|")
 }
+
+// Runs a frame, and returns the task that it forced first, if any.
+pub fn forced_in_frame(edit queue: Queue<Job>) -> TaskId? {
+  queue.begin_frame(8ms)
+  step = queue.next_step()
+  if step is some(started) {
+    expect started.is_forced
+    queue.finish_step(started.work.takes, :done)
+  }
+
+  _ = queue.end_frame()
+  step?.task
+}

@@ -11,6 +11,15 @@ test "low reads leave an animation its time and an eighth of the frame, and no m
   }
 }
 
+test "a read goes before more urgent writes only if it leaves them time and the margin" {
+  var queue = Queue<Job>.new()
+  for _ in 0..2 { add_job(edit queue, "write", 2ms, urgency: :high) }
+  add_job(edit queue, "read", 2ms, urgency: :low)
+  time_left = each(6858us, 6857us)
+  expected = if time_left == 6858us { "read write write|" } else { "write write|read" }
+  expect run_frames(edit queue, time_left, count: 2) == expected
+}
+
 test "equally urgent reads leave no margin" {
   var queue = reads_beside_animation(:backlog, :high, write_time: 2ms)
   expect run_frames(edit queue, 8ms) == groups(reads: 6, writes: 1)

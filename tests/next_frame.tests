@@ -1,3 +1,4 @@
+// Work for the next frame never runs in this one.
 import interframe { Kind, Queue }
 import ./jobs { Job, add_job, job, run_frames, run_steps }
 

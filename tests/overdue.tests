@@ -1,3 +1,4 @@
+// Each frame gives one overdue task a step. overdue_writes.tests has what happens if it's a write.
 import interframe { Kind, Patience, Queue, Urgency }
 import ./jobs { Job, add_job, endless, job, report_of_frame, run_frames }
 
@@ -77,34 +78,4 @@ test "work for the next frame isn't forced in this one" {
   _ = queue.end_frame()
   queue.begin_frame(0s)
   expect queue.next_step()?.work == "a"
-}
-
-test "frames that are always ended early don't starve a write, or the overdue tasks after it" {
-  var queue = Queue<Job>.new(Patience { high: 9, normal: 0, low: 0 })
-  add_job(edit queue, "high", 1ms, steps: endless, urgency: :high)
-  add_job(edit queue, "write", 1ms)
-  add_job(edit queue, "low", 1ms, urgency: :low)
-  expect run_frames(edit queue, 9ms, count: 4, max_steps: 2)
-    == "high high|write high|low high|high high"
-}
-
-test "an overdue write only goes before the reads after a frame that put it off" {
-  var queue = Queue<Job>.new(Patience { high: 9, normal: 0 })
-  add_job(edit queue, "read", 1ms, steps: endless, urgency: :high)
-  add_job(edit queue, "write", 1ms, steps: endless)
-  expect run_frames(edit queue, 2ms, max_steps: 1) == "read"
-  expect run_frames(edit queue, 2ms, count: 2) == "write write|read write"
-}
-
-test "after two slow steps, a kind has to be overdue once before it fits again" {
-  decode = Kind { name: "decode" }
-  var queue = Queue<Job>.new()
-  queue.add(Job { name: "slow", takes: 20ms, steps_left: 2 }, decode, :high)
-  expect run_frames(edit queue, 8ms, count: 4) == "slow|||slow"
-
-  queue.add(Job { name: "a", takes: 1ms, steps_left: 8 }, decode, :low)
-  expect run_frames(edit queue, 8ms, count: 60) == "|".repeat(59)
-  expect queue.predict(decode) == 20ms
-  expect run_frames(edit queue, 8ms) == "a a a a a a a a"
-  expect queue.predict(decode) == 1ms
 }

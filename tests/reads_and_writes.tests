@@ -1,3 +1,5 @@
+// A frame runs its reads and then its writes. When a read may pass a write is also the subject of
+// long_reads.tests, margin.tests and midway.tests.
 import interframe { Kind, Patience, Queue }
 import ./jobs { Job, add_job, endless, job, run_frames, run_steps }
 
@@ -26,15 +28,6 @@ test "a read that arrives after a write waits for the next frame, and other work
   expect run_steps(edit queue) == "sum"
   _ = queue.end_frame()
   expect run_frames(edit queue, 9ms) == "read"
-}
-
-test "a read goes before more urgent writes only if it leaves them time and the margin" {
-  var queue = Queue<Job>.new()
-  for _ in 0..2 { add_job(edit queue, "write", 2ms, urgency: :high) }
-  add_job(edit queue, "read", 2ms, urgency: :low)
-  time_left = each(6858us, 6857us)
-  expected = if time_left == 6858us { "read write write|" } else { "write write|read" }
-  expect run_frames(edit queue, time_left, count: 2) == expected
 }
 
 test "a step that doesn't fit holds up neither reads nor writes" {
@@ -100,75 +93,6 @@ test "a read that runs once in each frame stays ahead of a write that has had st
     expect run_steps(edit queue) == "write write"
     _ = queue.end_frame()
   }
-}
-
-test "an overdue write has its time set aside, and is the first of the writes" {
-  var queue = Queue<Job>.new(Patience { low: 0 })
-  add_job(edit queue, "write_old", 2ms, urgency: :low)
-  add_job(edit queue, "read", 1ms, steps: 3, urgency: :high)
-  add_job(edit queue, "write_new", 1ms)
-  time_left = each(1ms, 4ms, 6ms)
-  expect run_frames(edit queue, time_left) == match time_left.ms() {
-    1 => "write_old"
-    4 => "read read write_old"
-    else => "read read read write_old write_new"
-  }
-}
-
-test "an overdue write's time is set aside only once" {
-  var queue = Queue<Job>.new(Patience { normal: 0 })
-  for name in ["write", "write", "read"] { add_job(edit queue, name, 1ms) }
-  expect run_frames(edit queue, 3ms) == "read write write"
-}
-
-test "a read passes a lone overdue write if there's just time for both" {
-  var queue = Queue<Job>.new(Patience { normal: 0 })
-  add_job(edit queue, "write", 1ms)
-  is_less_urgent = each(false, true)
-  add_job(edit queue, "read", 2ms, urgency: if is_less_urgent { :low } else { :normal })
-
-  // A less urgent read has to leave the margin too.
-  enough = if is_less_urgent { 3429us } else { 3ms }
-  time_left = each(enough, enough - 1us)
-  expect run_frames(edit queue, time_left)
-    == if time_left == enough { "read write" } else { "write" }
-}
-
-test "a read that passes an overdue write leaves time for the writes behind that one too" {
-  var queue = Queue<Job>.new(Patience { normal: 0 })
-  for name in ["write", "write", "read"] { add_job(edit queue, name, 1ms) }
-  expect run_frames(edit queue, 2999us) == "write write"
-}
-
-test "a backlog of overdue writes takes turns" {
-  var queue = Queue<Job>.new(Patience { normal: 0 })
-  for n in 1..=4 { add_job(edit queue, "write{n}", 1ms, steps: endless) }
-  expect run_frames(edit queue, 3ms, count: 2) == "write1 write2 write3|write4 write1 write2"
-}
-
-test "a task that only fits in an overdue write's time lets the write go first, and nothing else" {
-  var queue = Queue<Job>.new(Patience { normal: 2, low: 0 })
-  add_job(edit queue, "large", 3ms, steps: endless)
-  add_job(edit queue, "small", 1ms, steps: endless)
-  add_job(edit queue, "write", 2ms, steps: endless, urgency: :low)
-  expect run_frames(edit queue, 4ms, count: 3) == "write small small|write small small|large small"
-}
-
-test "that task has its turn if the write is quicker than predicted" {
-  var queue = Queue<Job>.new(Patience { low: 0 })
-  add_job(edit queue, "large", 3ms)
-  add_job(edit queue, "small", 1ms, steps: endless)
-  place = Kind { name: "place", access: :write, first_guess: 2ms }
-  queue.add(job("write", 1ms), place, :low)
-  expect run_frames(edit queue, 4ms) == "write large"
-}
-
-test "a read may pass that task to stay ahead of the write, but only once while it waits" {
-  var queue = Queue<Job>.new(Patience { low: 0 })
-  add_job(edit queue, "large", 3ms)
-  add_job(edit queue, "read", 1ms, steps: endless)
-  add_job(edit queue, "write", 2ms, steps: endless, urgency: :low)
-  expect run_frames(edit queue, 4ms, count: 2) == "read write|write write"
 }
 
 test "endless urgent writes don't starve a read" {

@@ -1,3 +1,4 @@
+// `status` says where a task is.
 import interframe { Kind, Queue, TaskId }
 
 const tick = Kind { name: "tick" }

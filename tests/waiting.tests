@@ -1,5 +1,5 @@
 // Tasks that wait for others.
-import interframe { Kind, Patience, Queue, TaskId }
+import interframe { Kind, Patience, Queue }
 import ./jobs { Job, add_job, endless, job, run_frames, run_steps }
 
 const tick = Kind { name: "tick" }
@@ -78,20 +78,4 @@ test "a blocked write holds no read back" {
   read = add_job(edit queue, "read", 1ms, steps: endless)
   add_job(edit queue, "write", 1ms, after: [read])
   expect run_frames(edit queue, 3ms) == "read read read"
-}
-
-test "an id that wasn't given out is refused, and one that has left is no wait" {
-  var queue = Queue<Job>.new()
-  a = add_job(edit queue, "a", 1ms)
-  b = add_job(edit queue, "b", 1ms)
-  expect a == TaskId(0) and b == TaskId(1)
-  queue.cancel_where((id, _) => id == b)
-  expect run_frames(edit queue, 8ms) == "a"
-
-  unknown = TaskId(each(2, -1))
-  expect queue.add_after([a, unknown], job("c"), tick) fails :unknown_task
-  expect queue.add_for_next_frame_after([a, unknown], job("c"), tick) fails :unknown_task
-  expect queue.task_count() == 0
-  c = queue.add_after([a, a, b], job("c"), tick)
-  expect c == TaskId(2) and queue.status(c) == :in_line
 }

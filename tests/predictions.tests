@@ -1,5 +1,6 @@
-// How a kind recovers from slow steps.
+// How a kind is predicted, and how it recovers from slow steps.
 import interframe { Kind, Patience, Queue, Urgency }
+import ./jobs { Job, job, run_frames }
 
 const decode = Kind { name: "decode" }
 
@@ -31,6 +32,22 @@ fn mark_steps(edit queue: Queue<Times>, time_left: Duration, count: Int = 1) -> 
   }
 
   frames.join("|")
+}
+
+test "what one task's step took decides whether the next of its kind starts" {
+  var queue = Queue<Job>.new()
+  for name in ["a", "b"] { queue.add(job(name, 5ms), decode) }
+  expect run_frames(edit queue, 8ms, count: 2) == "a|b"
+  expect queue.predict(decode) == 5ms
+}
+
+test "kinds with one name only share their times if their access and first guess are equal too" {
+  var queue = Queue<Times>.new()
+  queue.add([5ms], Kind { name: "k" })
+  expect mark_steps(edit queue, 8ms) == "s"
+  expect queue.predict(Kind { name: "k" }) == 5ms
+  expect queue.predict(Kind { name: "k", access: :read }) == 1ms
+  expect queue.predict(Kind { name: "k", first_guess: 2ms }) == 2ms
 }
 
 test "a forced step that turns out to fit makes its kind forget its slow times" {
@@ -117,6 +134,18 @@ test "two slow steps cost a low task two waits" {
   expect queue.task_count() == 0
 }
 
+test "after two slow steps, a kind has to be overdue once before it fits again" {
+  var queue = Queue<Job>.new()
+  queue.add(Job { name: "slow", takes: 20ms, steps_left: 2 }, decode, :high)
+  expect run_frames(edit queue, 8ms, count: 4) == "slow|||slow"
+
+  queue.add(Job { name: "a", takes: 1ms, steps_left: 8 }, decode, :low)
+  expect run_frames(edit queue, 8ms, count: 60) == "|".repeat(59)
+  expect queue.predict(decode) == 20ms
+  expect run_frames(edit queue, 8ms) == "a a a a a a a a"
+  expect queue.predict(decode) == 1ms
+}
+
 test "a forced step has to fit the time left when it started, and not the whole frame" {
   var queue = queue_of([20ms, 20ms], steps: 2)
   expect mark_steps(edit queue, 8ms, count: 4) == "s|||F"
@@ -147,13 +176,4 @@ test "a kind that has started over still counts as timed, and other kinds keep t
 
   expect queue.end_frame().overruns is [overrun] and overrun.cause is :underestimated(_)
   expect queue.predict(other) == 30ms
-}
-
-test "kinds with one name only share their times if their access and first guess are equal too" {
-  var queue = Queue<Times>.new()
-  queue.add([5ms], Kind { name: "k" })
-  expect mark_steps(edit queue, 8ms) == "s"
-  expect queue.predict(Kind { name: "k" }) == 5ms
-  expect queue.predict(Kind { name: "k", access: :read }) == 1ms
-  expect queue.predict(Kind { name: "k", first_guess: 2ms }) == 2ms
 }

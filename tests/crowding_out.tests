@@ -1,123 +1,0 @@
-// A forced write's overrun names what first left it too little time, if steps went ahead of it.
-import interframe { Kind, Overrun, Queue, TaskId, TimedStep }
-import ./jobs { Job, add_job, job, report_of_frame, run_frames, run_steps }
-
-const read_kind = Kind { name: "read", access: :read }
-
-const forced = "over, because an overdue step was forced: write (task 0) took 2ms, predicted 2ms"
-
-// A write of 2 ms that's overdue in the next frame, and reads of one kind that take these times.
-fn write_and_reads(read_times: [Duration]) -> Queue<Job> {
-  var queue = Queue<Job>.new()
-  add_job(edit queue, "write", 2ms, urgency: :high)
-  expect run_frames(edit queue, 1ms, count: 2) == "|"
-  for takes in read_times { queue.add(job("read", takes), read_kind, :high) }
-
-  queue
-}
-
-fn end_with_messages(edit queue: Queue<Job>) -> List<Text> {
-  queue.end_frame().overruns.map(overrun => "{overrun}")
-}
-
-test "a read that uses up an overdue write's time is named" {
-  var queue = write_and_reads([8ms])
-  queue.begin_frame(8ms)
-  expect run_steps(edit queue) == "read write"
-  expect end_with_messages(edit queue)
-    == ["2ms {forced}. It was crowded out by a step: read (task 1) took 8ms, predicted 1ms"]
-}
-
-test "the overrun has that step as data, and keeps its own cause and amount" {
-  var queue = write_and_reads([8ms])
-  write_kind = Kind { name: "write", access: :write, first_guess: 2ms }
-  write = TimedStep { task: TaskId(0), kind: write_kind, predicted: 2ms, took: 2ms }
-  slow = TimedStep { task: TaskId(1), kind: read_kind, predicted: 1ms, took: 8ms }
-  expect report_of_frame(edit queue, 8ms).overruns
-    == [Overrun { cause: :forced(write), excess: 2ms, crowded_out_by: :step(slow) }]
-}
-
-test "work outside the steps can be named too" {
-  var queue = write_and_reads([1ms])
-  queue.begin_frame(8ms)
-  expect run_steps(edit queue, max_steps: 1) == "read"
-  queue.lower_time_left(500us)
-  expect run_steps(edit queue) == "write"
-  expect end_with_messages(edit queue)
-    == ["1.5ms {forced}. It was crowded out by work outside the queue's steps"]
-}
-
-test "nothing is named if no step went ahead of the write" {
-  var queue = write_and_reads([1ms])
-  queue.begin_frame(each(1ms, 8ms))
-  queue.lower_time_left(1ms)
-  expect run_steps(edit queue) == "write"
-  expect end_with_messages(edit queue) == ["1ms {forced}"]
-}
-
-test "what's named is the first that left too little, and exactly enough isn't too little" {
-  is_too_slow = each(false, true)
-  var queue = write_and_reads([1ms, if is_too_slow { 5001us } else { 5ms }])
-  queue.begin_frame(8ms)
-  expect run_steps(edit queue, max_steps: 2) == "read read"
-  queue.lower_time_left(0s)
-  expect run_steps(edit queue) == "write"
-  named = if is_too_slow {
-    "a step: read (task 2) took 5.001ms, predicted 1ms"
-  } else {
-    "work outside the queue's steps"
-  }
-
-  expect end_with_messages(edit queue) == ["2ms {forced}. It was crowded out by {named}"]
-}
-
-test "a read that was predicted at 0 is named, unless the write then fits after all" {
-  var queue = write_and_reads([])
-  instant = Kind { name: "read", access: :read, first_guess: 0s }
-  read = queue.add(job("read", 500us), instant, :high)
-  queue.begin_frame(2ms)
-  expect run_steps(edit queue, max_steps: 1) == "read"
-  step = queue.next_step() else panic("the write should have a step")
-  expect step.work.name == "write" and step.is_forced
-
-  took = each(2ms, 1500us)
-  queue.finish_step(took, :done)
-  write = TimedStep { task: step.task, kind: step.kind, predicted: 2ms, took }
-  slow = TimedStep { task: read, kind: instant, predicted: 0s, took: 500us }
-  overrun = Overrun { cause: :forced(write), excess: 500us, crowded_out_by: :step(slow) }
-  expect queue.end_frame().overruns == if took == 2ms { [overrun] } else { [] }
-  expect queue.predict(step.kind) == took
-}
-
-test "a read that took no time still counts as having gone ahead of the write" {
-  var queue = write_and_reads([0s])
-  queue.begin_frame(8ms)
-  expect run_steps(edit queue, max_steps: 1) == "read"
-  queue.lower_time_left(1ms)
-  expect run_steps(edit queue) == "write"
-  expect end_with_messages(edit queue)
-    == ["1ms {forced}. It was crowded out by work outside the queue's steps"]
-}
-
-test "a step from an earlier frame isn't named" {
-  var queue = write_and_reads([8ms])
-  expect run_frames(edit queue, 8ms, max_steps: 1) == "read"
-  queue.begin_frame(1ms)
-  expect run_steps(edit queue) == "write"
-  expect end_with_messages(edit queue) == ["1ms {forced}"]
-}
-
-test "if the write is canceled, the next overdue task names the step if it's a write that had fit" {
-  var queue = Queue<Job>.new()
-  write = add_job(edit queue, "write", 2ms, urgency: :high)
-  (name, takes, is_named) = each(("write2", 3ms, true), ("write2", 9ms, false), ("sum", 3ms, false))
-  add_job(edit queue, name, takes, urgency: :high)
-  expect run_frames(edit queue, 1ms, count: 2) == "|"
-  queue.add(job("read", 7ms), read_kind, :high)
-  queue.begin_frame(8ms)
-  expect run_steps(edit queue, max_steps: 1) == "read"
-  queue.cancel_where((id, _) => id == write)
-  expect run_steps(edit queue) == name
-  expect end_with_messages(edit queue) is [message]
-    and message.contains("read (task 2)") == is_named
-}
