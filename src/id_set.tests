@@ -1,6 +1,6 @@
 type NearbyId = Int where -130 <= it <= 130
 
-test "it holds what a plain set does, and keeps no empty word" (toggled: List<NearbyId>) {
+test "an IdSet holds what a plain set does, and keeps no empty word" (toggled: List<NearbyId>) {
   var ids = IdSet.new(), plain = Set<Int>()
   for number in toggled {
     if plain.add(number) {

@@ -20,7 +20,7 @@ test "a task that's set lower goes to the back of that line" {
   expect run_frames(edit queue, 8ms) == "b c a a"
 }
 
-test "its wait starts again, with the patience of its new urgency" {
+test "a task whose urgency is set starts its wait again, with the patience of the new one" {
   var queue = Queue<Job>.new()
   a = add_job(edit queue, "a", 9ms, urgency: :low)
   expect run_frames(edit queue, 8ms, count: 10) == "|||||||||"
@@ -37,7 +37,7 @@ test "a task that's given the same urgency keeps its place" {
   expect run_frames(edit queue, 8ms) == "a b"
 }
 
-test "it keeps its wait too, even if that's done before every frame" {
+test "a task keeps its wait if it's given the same urgency before every frame" {
   var queue = Queue<Job>.new()
   a = add_job(edit queue, "a", 9ms)
   for frame in 1..=16 {
@@ -46,7 +46,7 @@ test "it keeps its wait too, even if that's done before every frame" {
   }
 }
 
-test "a task stays midway" {
+test "a task stays midway when its urgency is set" {
   var queue = Queue<Job>.new()
   write = add_job(edit queue, "write", 1ms, steps: 3)
   expect run_frames(edit queue, 1ms) == "write"
@@ -55,7 +55,7 @@ test "a task stays midway" {
   expect run_frames(edit queue, 8ms, count: 2) == "write write|read"
 }
 
-test "a step that a task has had in this frame still counts" {
+test "a step that a task has had in this frame still counts after its urgency is set" {
   var queue = Queue<Job>.new()
   read = add_job(edit queue, "read", 3ms, steps: 2)
   add_job(edit queue, "write", 1ms, urgency: :high)
@@ -67,7 +67,7 @@ test "a step that a task has had in this frame still counts" {
   expect run_steps(edit queue) == "write"
 }
 
-test "a running task stays so, and joins the line with its new urgency" {
+test "a running task whose urgency is set stays running, and joins the line with the new one" {
   var queue = Queue<Job>.new()
   a = add_job(edit queue, "a", 1ms, steps: 2, urgency: :high)
   add_job(edit queue, "b", 1ms)
@@ -78,7 +78,7 @@ test "a running task stays so, and joins the line with its new urgency" {
   expect run_steps(edit queue) == "b a"
 }
 
-test "so does a held task" {
+test "a held task whose urgency is set stays held, and joins the line with the new one" {
   var queue = Queue<Job>.new()
   queue.begin_frame(8ms)
   queue.add_for_next_frame(job("a"), Kind { name: "a" })
@@ -103,7 +103,7 @@ test "a held task keeps its place among the held work when its urgency is set" {
   expect run_frames(edit queue, 8ms) == "a b c"
 }
 
-test "so does a blocked task" {
+test "a blocked task whose urgency is set stays blocked, and joins the line with the new one" {
   var queue = Queue<Job>.new()
   a = add_job(edit queue, "a", 1ms)
   b = add_job(edit queue, "b", 1ms, after: [a])

@@ -21,7 +21,7 @@ test "tasks that are raised together keep the order in which they stood" {
   expect run_frames(edit queue, 8ms) == "b a b a b c"
 }
 
-test "the more urgent of them go first, and one that isn't raised keeps its place" {
+test "of tasks that are raised together the more urgent go first, and the rest keep their places" {
   var queue = Queue<Job>.new()
   low = add_job(edit queue, "low", 1ms, urgency: :low)
   normal = add_job(edit queue, "normal", 1ms)
@@ -126,7 +126,7 @@ test "a task that's lent less goes at once to the back of its own urgency's line
   expect run_frames(edit queue, 8ms) == "n c a b"
 }
 
-test "it stops at what's still lent" {
+test "a task that's lent less only falls as far as what's still lent" {
   var queue = Queue<Job>.new()
   (a, b) = lend_to_first(edit queue)
   add_job(edit queue, "d", 1ms, after: [a])
@@ -207,7 +207,7 @@ test "tasks that fall together keep the order in which they stood" {
   expect run_frames(edit queue, 8ms) == "d other b a last end"
 }
 
-test "the more urgent of them go first" {
+test "of tasks that fall together, the more urgent go first" {
   var queue = Queue<Job>.new()
   a = add_job(edit queue, "a", 1ms, urgency: :low)
   b = add_job(edit queue, "b", 1ms, urgency: :low)
@@ -231,7 +231,7 @@ test "a task doesn't starve if its lender is lowered and raised again before eve
   }
 }
 
-test "nor if it's a lender that keeps raising it" {
+test "a task doesn't starve if a lender keeps raising it and it keeps being set lower" {
   var queue = Queue<Job>.new()
   a = add_job(edit queue, "a", 9ms, urgency: :low)
   b = add_job(edit queue, "b", 1ms, urgency: :low, after: [a])
@@ -244,7 +244,7 @@ test "nor if it's a lender that keeps raising it" {
   }
 }
 
-test "nor does a write, if every frame is also ended after one step" {
+test "a write doesn't starve if its lender keeps changing and every frame ends after one step" {
   var queue = Queue<Job>.new()
   add_job(edit queue, "read", 1ms, steps: endless, urgency: :high)
   write = add_job(edit queue, "write", 1ms, urgency: :low)
@@ -276,14 +276,14 @@ test "the photo on screen is shown in frame 2 once the others' tasks are lowered
 
 // The rest are on dropping a lender, which takes nothing back at once.
 
-test "it doesn't fall at once if its lender is canceled" {
+test "a task doesn't fall at once if its lender is canceled" {
   var queue = Queue<Job>.new()
   (_, b) = lend_to_first(edit queue)
   queue.cancel_where((id, _) => id == b)
   expect run_frames(edit queue, 8ms) == "a n c"
 }
 
-test "a task falls back only when it next joins the line" {
+test "a task whose lender is canceled falls back only when it next joins the line" {
   var queue = Queue<Job>.new()
   a = add_job(edit queue, "a", 1ms, steps: 2, urgency: :low)
   add_job(edit queue, "n", 1ms, steps: endless)
@@ -292,7 +292,7 @@ test "a task falls back only when it next joins the line" {
   expect run_frames(edit queue, 8ms) == "a n n n n n n n"
 }
 
-test "a chain falls back to what its other lenders lend" {
+test "a chain whose lender is dropped falls back to what its other lenders lend" {
   var queue = Queue<Job>.new()
   a = add_job(edit queue, "a", 1ms, steps: 2, urgency: :low)
   b = add_job(edit queue, "b", 1ms, urgency: :low, after: [a])

@@ -106,7 +106,7 @@ test "a read whose steps take no time passes until the caller lowers the time le
   expect run_steps(edit queue) == "write"
 }
 
-test "such a read doesn't starve the write if the caller ends its frames early" {
+test "a read whose steps take no time doesn't starve a write if frames are ended early" {
   var queue = reads_beside_animation(:long, read_time: 0s)
   expect run_frames(edit queue, 8ms, count: 4, max_steps: 2)
     == "read read|read read|read read|write"

@@ -20,7 +20,7 @@ test "a read goes before more urgent writes only if it leaves them time and the 
   expect run_frames(edit queue, time_left, count: 2) == expected
 }
 
-test "equally urgent reads leave no margin" {
+test "reads leave no margin for an equally urgent write" {
   var queue = reads_beside_animation(:backlog, :high, write_time: 2ms)
   expect run_frames(edit queue, 8ms) == groups(reads: 6, writes: 1)
 }

@@ -78,7 +78,7 @@ test "a midway task holds a read back from behind others of its kind, until it's
     == if is_canceled { "read write" } else { "write write write" }
 }
 
-test "an overdue read still has its step" {
+test "an overdue read has its step even while a more urgent task is midway" {
   var queue = Queue<Job>.new(Patience { low: 1 })
   add_job(edit queue, "write", 1ms, steps: endless, urgency: :high)
   expect run_frames(edit queue, 1ms) == "write"

@@ -417,16 +417,23 @@ test "the queue gives the steps that a plain list does" (seed: u64, frames: [Few
   compare(seed, frames, has_waits: false)
 }
 
-test "it does so when tasks wait for others too" (seed: u64, frames: [FewFrames; 3]) {
+test "the queue matches the plain list when tasks wait for others" (
+  seed: u64,
+  frames: [FewFrames; 3],
+) {
   compare(seed, frames, has_waits: true)
 }
 
-test "it does so when urgencies change too" (seed: u64, frames: [FewFrames; 3], has_waits: Bool) {
+test "the queue matches the plain list when urgencies change" (
+  seed: u64,
+  frames: [FewFrames; 3],
+  has_waits: Bool,
+) {
   compare(seed, frames, has_waits, has_changes: true)
 }
 
 // A busy queue seldom runs out of steps just after its overdue write has been canceled or moved.
-test "it does so when the queue is often empty" (seed: u64) {
+test "the queue matches the plain list when it's often empty" (seed: u64) {
   var session = Session.new(seed, [0, 0, 1], has_waits: true)
   for _ in 0..2000 {
     if session.model.is_putting_off and session.rng.below(2) == 0 {
@@ -437,7 +444,10 @@ test "it does so when the queue is often empty" (seed: u64) {
   }
 }
 
-test "it does so after tasks have lost many waits" (seed: u64, frames: [FewFrames; 3]) {
+test "the queue matches the plain list after tasks have lost many waits" (
+  seed: u64,
+  frames: [FewFrames; 3],
+) {
   var session = Session.new(seed, frames, has_waits: true)
   while session.queue.task_count() < 6 { session.add() }
 

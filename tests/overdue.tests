@@ -54,7 +54,7 @@ test "an overdue backlog of small steps causes no overrun, and doesn't shut out 
   expect run_frames(edit queue, 7ms) == "low high low"
 }
 
-test "the urgencies take turns at being forced through" {
+test "the urgencies take turns at the overdue step" {
   var queue = Queue<Job>.new(impatient)
   for _ in 0..50 { add_job(edit queue, "low", 20ms, urgency: :low) }
   add_job(edit queue, "normal", 20ms, steps: endless)

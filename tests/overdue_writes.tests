@@ -55,7 +55,7 @@ test "a task that only fits in an overdue write's time lets the write go first, 
   expect run_frames(edit queue, 4ms, count: 3) == "write small small|write small small|large small"
 }
 
-test "that task has its turn if the write is quicker than predicted" {
+test "a task that needs an overdue write's time has its turn if the write is quick enough" {
   var queue = Queue<Job>.new(Patience { low: 0 })
   add_job(edit queue, "large", 3ms)
   add_job(edit queue, "small", 1ms, steps: endless)
@@ -64,7 +64,7 @@ test "that task has its turn if the write is quicker than predicted" {
   expect run_frames(edit queue, 4ms) == "write large"
 }
 
-test "a read may pass that task to stay ahead of the write, but only once while it waits" {
+test "a read may pass a task that needs an overdue write's time, but only once while it waits" {
   var queue = Queue<Job>.new(Patience { low: 0 })
   add_job(edit queue, "large", 3ms)
   add_job(edit queue, "read", 1ms, steps: endless)
@@ -116,7 +116,7 @@ test "a write that was put off and then canceled doesn't shut out a later frame'
   expect run_frames(edit queue, 8ms) == "read write_later"
 }
 
-test "nor does one that was moved" {
+test "a write that was put off and then moved doesn't shut out a later frame's reads" {
   var queue = put_off_a_write()
   add_job(edit queue, "x", 1ms, urgency: :high, after: [write])
   queue.finish_step(1500us, :done)

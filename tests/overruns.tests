@@ -99,7 +99,7 @@ fn end_with_messages(edit queue: Queue<Job>) -> List<Text> {
   queue.end_frame().overruns.map(overrun => "{overrun}")
 }
 
-test "a read that uses up an overdue write's time is named" {
+test "a read that uses up an overdue write's time is named as having crowded it out" {
   var queue = write_and_reads([8ms])
   queue.begin_frame(8ms)
   expect run_steps(edit queue) == "read write"
@@ -117,7 +117,7 @@ test "a slow read that takes an overdue write's time is blamed along with it" {
   ]
 }
 
-test "the overrun has that step as data, and keeps its own cause and amount" {
+test "a crowded out write's overrun has the slow step as data, and its own cause and amount" {
   var queue = write_and_reads([8ms])
   write_kind = Kind { name: "write", access: :write, first_guess: 2ms }
   write = TimedStep { task: TaskId(0), kind: write_kind, predicted: 2ms, took: 2ms }
@@ -126,7 +126,7 @@ test "the overrun has that step as data, and keeps its own cause and amount" {
     == [Overrun { cause: :forced(write), excess: 2ms, crowded_out_by: :step(slow) }]
 }
 
-test "work outside the steps can be named too" {
+test "work outside the steps can be named as having crowded out a write" {
   var queue = write_and_reads([1ms])
   queue.begin_frame(8ms)
   expect run_steps(edit queue, max_steps: 1) == "read"
@@ -136,7 +136,7 @@ test "work outside the steps can be named too" {
     == ["1.5ms {forced}. It was crowded out by work outside the queue's steps"]
 }
 
-test "nothing is named if no step went ahead of the write" {
+test "nothing crowded out a forced write if no step went ahead of it" {
   var queue = write_and_reads([1ms])
   queue.begin_frame(each(1ms, 8ms))
   queue.lower_time_left(1ms)
@@ -144,7 +144,7 @@ test "nothing is named if no step went ahead of the write" {
   expect end_with_messages(edit queue) == ["1ms {forced}"]
 }
 
-test "what's named is the first that left too little, and exactly enough isn't too little" {
+test "a write is crowded out by what first left it too little time, and not exactly enough" {
   is_too_slow = each(false, true)
   var queue = write_and_reads([1ms, if is_too_slow { 5001us } else { 5ms }])
   queue.begin_frame(8ms)
@@ -160,7 +160,7 @@ test "what's named is the first that left too little, and exactly enough isn't t
   expect end_with_messages(edit queue) == ["2ms {forced}. It was crowded out by {named}"]
 }
 
-test "a read that was predicted at 0 is named, unless the write then fits after all" {
+test "a read that was predicted at 0 crowds out a write, unless that then fits after all" {
   var queue = write_and_reads([])
   instant = Kind { name: "read", access: :read, first_guess: 0s }
   read = queue.add(job("read", 500us), instant, :high)
@@ -178,7 +178,7 @@ test "a read that was predicted at 0 is named, unless the write then fits after 
   expect queue.predict(step.kind) == took
 }
 
-test "a read that took no time still counts as having gone ahead of the write" {
+test "a read that took no time still counts as having gone ahead of an overdue write" {
   var queue = write_and_reads([0s])
   queue.begin_frame(8ms)
   expect run_steps(edit queue, max_steps: 1) == "read"
@@ -188,7 +188,7 @@ test "a read that took no time still counts as having gone ahead of the write" {
     == ["1ms {forced}. It was crowded out by work outside the queue's steps"]
 }
 
-test "a step from an earlier frame isn't named" {
+test "a step from an earlier frame isn't named as having crowded out a write" {
   var queue = write_and_reads([8ms])
   expect run_frames(edit queue, 8ms, max_steps: 1) == "read"
   queue.begin_frame(1ms)
@@ -196,7 +196,7 @@ test "a step from an earlier frame isn't named" {
   expect end_with_messages(edit queue) == ["1ms {forced}"]
 }
 
-test "if the write is canceled, the next overdue task names the step if it's a write that had fit" {
+test "a write that's forced in place of a canceled one is crowded out too, if it had fit" {
   var queue = Queue<Job>.new()
   write = add_job(edit queue, "write", 2ms, urgency: :high)
   (name, takes, is_named) = each(("write2", 3ms, true), ("write2", 9ms, false), ("sum", 3ms, false))

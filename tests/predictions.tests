@@ -70,7 +70,7 @@ test "a forced step that overruns forgets nothing" {
   expect mark_steps(edit queue, 8ms) == ""
 }
 
-test "a step that wasn't forced forgets nothing" {
+test "a step that's neither forced nor overdue forgets nothing" {
   var queue = queue_of([6ms, 6ms, 1ms], steps: 3)
   expect mark_steps(edit queue, 8ms, count: 3) == "s|s|s"
   expect queue.predict(decode) == 6ms
@@ -84,7 +84,7 @@ test "an overdue step that's predicted to fit forgets nothing if its kind ran in
   expect queue.predict(decode) == slow
 }
 
-test "if its kind has missed a frame, it forgets so long as it takes no more than the time left" {
+test "an overdue step makes a kind that missed a frame forget, if it takes no more than was left" {
   took = each(1ms, 8ms, 8001us)
   var queue = queue_of([6ms, 6ms, took], steps: 3)
   expect mark_steps(edit queue, 8ms, count: 2) == "s|s"
@@ -93,7 +93,7 @@ test "if its kind has missed a frame, it forgets so long as it takes no more tha
   expect queue.predict(decode) == if took <= 8ms { took } else { 6ms }
 }
 
-test "a step of another task of that kind counts, from when the previous frame began" {
+test "a kind hasn't been idle if any of its tasks has had a step since the previous frame began" {
   var queue = Queue<Times>.new(Patience { low: 3 })
   queue.add([1ms], decode, :low)
   queue.add([6ms, 6ms], decode, :high)

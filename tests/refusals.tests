@@ -53,7 +53,7 @@ test "a refusal says what was wrong, and what to call" {
     == "this queue hasn't given out that task's id"
 }
 
-test "an id that wasn't given out is refused, and one that has left is no wait" {
+test "a wait for an id that wasn't given out is refused, and one that has left is no wait" {
   var queue = Queue<Job>.new()
   a = add_job(edit queue, "a", 1ms)
   b = add_job(edit queue, "b", 1ms)
@@ -69,7 +69,7 @@ test "an id that wasn't given out is refused, and one that has left is no wait" 
   expect c == TaskId(2) and queue.status(c) == :in_line
 }
 
-test "a task that has left isn't in the queue, and an id that wasn't given out is refused" {
+test "set_urgency is false for a task that has left, and refuses an id that wasn't given out" {
   var queue = Queue<Job>.new()
   expect add_job(edit queue, "a", 1ms) == TaskId(0)
   expect run_frames(edit queue, 8ms) == "a"

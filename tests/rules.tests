@@ -350,11 +350,20 @@ test "no session breaks a rule" (seed: u64, high: FewFrames, normal: FewFrames, 
   watch(seed, Patience { high, normal, low }, has_waits: false)
 }
 
-test "nor does one with waits" (seed: u64, high: FewFrames, normal: FewFrames, low: FewFrames) {
+test "no session with waits breaks a rule" (
+  seed: u64,
+  high: FewFrames,
+  normal: FewFrames,
+  low: FewFrames,
+) {
   watch(seed, Patience { high, normal, low }, has_waits: true)
 }
 
-test "nor does one in which urgencies change" (seed: u64, frames: [FewFrames; 3], has_waits: Bool) {
+test "no session in which urgencies change breaks a rule" (
+  seed: u64,
+  frames: [FewFrames; 3],
+  has_waits: Bool,
+) {
   patience = Patience { high: frames[0], normal: frames[1], low: frames[2] }
   watch(seed, patience, has_waits, has_changes: true)
 }
