@@ -72,6 +72,8 @@ pub fn Line.move_borrowers(edit self, take borrowers: Borrowers, frame_number: I
     }
   }
 
+  if borrowers.is_empty() { return }
+
   // Only the lanes that some loan can move a task from are searched, and if there are none, the
   // line needn't be indexed.
   is_movable = arrays.map(Urgency.all, from => borrowers.any((_, loan) => loan.can_move(from)))
