@@ -627,7 +627,6 @@ proof fn a_task_has_one_own_urgency<Work: Owned>(queue: Queue<Work>, id: TaskId,
     queue.own_urgency_of(id) == urgency
   }
 
-  counted_tasks_have_places(queue.line)
   ids_tell_places(queue.line, queue.frames_begun)
 }
 
