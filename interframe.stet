@@ -5,7 +5,7 @@
 
 pub module
 
-part terms
+part terms, lemmas
 
 import ./src/choice { choose }
 import ./src/frame { Frame }
