@@ -5,9 +5,8 @@
 
 part line/lanes, line/index, line/moving, line/terms, line/lemmas
 
-import arrays
 import ./kinds { Kind }
-import ./loans { Borrowers }
+import ./loans { Borrowers, movable_urgencies }
 import ./task { StepStart, Task, TaskId, Urgency }
 
 // All that the line knows about one task. Claims use it, so that they needn't speak of lanes.

@@ -14,3 +14,12 @@ pub type Borrowers = Map<TaskId, Loan>
 pub fn Loan.can_move(self, from: Urgency) -> Bool {
   if @is_lessened { from.is_above(@urgency) } else { @urgency.is_above(from) }
 }
+
+// Returns, for each urgency in order, whether any of these loans can move a task that has it.
+pub fn movable_urgencies(borrowers: Borrowers) -> [Bool; 3] {
+  [can_move_any(borrowers, :high), can_move_any(borrowers, :normal), can_move_any(borrowers, :low)]
+}
+
+fn can_move_any(borrowers: Borrowers, from: Urgency) -> Bool {
+  borrowers.any((_, loan) => loan.can_move(from))
+}

@@ -76,7 +76,7 @@ pub fn Line.move_borrowers(edit self, take borrowers: Borrowers, frame_number: I
 
   // Only the lanes that some loan can move a task from are searched, and if there are none, the
   // line needn't be indexed.
-  is_movable = arrays.map(Urgency.all, from => borrowers.any((_, loan) => loan.can_move(from)))
+  is_movable = movable_urgencies(borrowers)
   if not @lanes.any(lane => is_movable[Int(lane.urgency)]) { return }
   @update_index()
   @drop_idle_loans(edit borrowers, frame_number)
